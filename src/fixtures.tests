@@ -1,0 +1,23 @@
+// What several modules' tests share.
+import ./plurals
+
+pub const cldr_text: Str = embed "../example/plurals.txt"
+
+pub fn cldr() -> plurals.Table { plurals.parse(cldr_text) }
+
+// Returns a table with English's usual rule, and these rows for Arabic.
+pub fn table_with(arabic_rows: Str) -> plurals.Table {
+  plurals.parse("en cardinal one n = 1\n{arabic_rows}")
+}
+
+// Arabic's forms as a grammar gives them, with no table.
+pub fn arabic_form(count: Int) -> plurals.Form {
+  if count == 0 { return :zero }
+  if count == 1 { return :one }
+  if count == 2 { return :two }
+  match count % 100 {
+    3..=10 => :few
+    11..=99 => :many
+    else => :other
+  }
+}

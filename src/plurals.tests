@@ -1,0 +1,52 @@
+import ./fixtures { arabic_form, cldr, table_with }
+
+test "CLDR's rules give English two forms and Arabic six" (count: u32) {
+  plurals = cldr()
+  expect plurals.form_of(:arabic, :cardinal, count) == arabic_form(count)
+  expect plurals.form_of(:english, :cardinal, count) == if count == 1 { Form.one } else { :other }
+}
+
+test "ordinals have rules of their own" {
+  plurals = cldr()
+  expect [1, 2, 3, 4, 11, 12, 21, 113].map(n => plurals.form_of(:english, :ordinal, n).name)
+    == ["one", "two", "few", "other", "other", "other", "one", "other"]
+  expect plurals.forms(:arabic, :ordinal) == [:other]
+}
+
+test "`and` binds tighter than `or`, and examples are skipped" {
+  plurals = table_with("ar cardinal few n = 1,5..6 or n%4=0 and i != 8 @integer 1, 4")
+  expect List.filled_by(13, n => n).filter(n => plurals.form_of(:arabic, :cardinal, n) is :few)
+    == [0, 1, 4, 5, 6, 12]
+}
+
+test "a negative number has the form of its size" {
+  expect cldr().form_of(:arabic, :cardinal, -103) == :few
+}
+
+test "the period and the boundaries come from the rules" {
+  plurals = table_with("ar cardinal few n % 4 = 1\nar cardinal many n % 6 = 0 or n = 70..80")
+  expect plurals.period == 12
+  expect plurals.boundaries() == [1, 1, 70, 80]
+}
+
+fn refusal(arabic_rows: Str) -> Text {
+  _ = table_with(arabic_rows) catch e { return e.reason }
+  "accepted"
+}
+
+test "a mistake in the table is named, with its line" {
+  expect refusal("") == "there are no cardinal rules for ar"
+  expect refusal("fr cardinal other") == "line 2: expected the language en or ar"
+  expect refusal("ar few n = 3") == "line 2: expected cardinal or ordinal"
+  expect refusal("ar cardinal lots") == "line 2: expected zero, one, two, few, many or other"
+  expect refusal("ar cardinal few").starts_with("line 2: expected one of the operands")
+  expect refusal("ar cardinal few n > 3") == "line 2: expected = or !="
+  expect refusal("ar cardinal few n = 10..3") == "line 2: this range runs backward"
+  expect refusal("ar cardinal few n % 0 = 3") == "line 2: a modulus has to be from 1 to 1000000"
+  expect refusal("ar cardinal other n = 3") == "line 2: expected the end of the rule"
+  expect refusal("ar cardinal other\nar cardinal other") == "line 3: this form already has a rule"
+  expect refusal("ar cardinal few n = 1000000000000000")
+    == "line 2: a number can have at most 15 digits"
+  expect refusal("ar cardinal few n % 1001 = 0 or n % 1000 = 0")
+    == "line 2: the rules have to repeat within 1000000 numbers"
+}
