@@ -1,5 +1,7 @@
 // What several modules' tests share.
+import ./message { Message }
 import ./plurals
+import ./syntax
 
 pub const cldr_text: Str = embed "../example/plurals.txt"
 
@@ -21,3 +23,9 @@ pub fn arabic_form(count: Int) -> plurals.Form {
     else => :other
   }
 }
+
+pub fn english(source: Str) -> Message {
+  Message { parts: syntax.parse(source), language: :english, plurals: Frozen.of(cldr()) }
+}
+
+pub fn arabic(source: Str) -> Message { Message { ..english(source), language: :arabic } }

@@ -1,202 +1,121 @@
-// A message in ICU MessageFormat, as a tree, and its parser.
-import scan
-import ./plurals { Form, Kind, Number }
+// What a message does when it's given values: which branches it takes, and what it then says.
+import ./plurals { Count, Language, Table }
+import ./syntax { Choice, Key, Part }
 
-pub type Part = text(Text) | placeholder(Placeholder) | choice(Choice)
+pub type Value = count(Count) | word(Text)
 
-// `{n}`, `{n, number}` and a plural's `#` are the same placeholder, unless the plural has an
-// offset.
-pub data Placeholder { name: Text, offset: Number = 0, shown_as: ShownAs = :value }
-pub type ShownAs = value | date | time
+// The value of each name that a message chooses by.
+pub type Values = Map<Text, Value>
 
-// Every choice has an `other` branch, which isn't among its `branches`.
-pub data Choice { name: Text, chooser: Chooser, branches: List<Branch>, other: List<Part> }
-pub type Chooser = select | plural(kind: Kind, offset: Number)
-pub data Branch { key: Key, parts: List<Part> }
-pub type Key = exactly(Int) | form(Form) | word(Text) | other
+// One branch of a choice by `name`.
+pub data Step { name: Text, key: Key }
 
-pub data Malformed { reason: Text }
+pub data Message { parts: List<Part>, language: Language, plurals: Frozen<Table> }
 
-Key is Shown {
+Value is Shown {
   fn text(self) -> Text {
     match self {
-      :exactly(number) => "={number}"
-      :form(form) => "{form.name}"
+      :count(count) => "{count}"
       :word(word) => word
-      :other => "other"
     }
   }
 }
 
-const digits = ascii_set("0123456789")
-
-// ICU skips the left-to-right and right-to-left marks too, which editors slip in beside a brace.
-fn is_space(c: Char) -> Bool {
-  c is ' ' | '\t'..='\r' | '\u{85}' | '\u{200E}' | '\u{200F}' | '\u{2028}' | '\u{2029}'
+spec fn offers(choice: Choice, key: Key) -> Bool {
+  any branch in choice.branches { branch.key == key }
 }
 
-fn is_in_name(c: Char) -> Bool {
-  c is 'a'..='z' | 'A'..='Z' | '0'..='9' | '_' | '-' | '.' or (Int(c) > 127 and not is_space(c))
-}
-
-fn skip_space(edit input: scan.Scanner) { _ = input.eat_chars_while(is_space) }
-
-fn eat_symbol(edit input: scan.Scanner, symbol: Str) -> Bool {
-  skip_space(edit input)
-  input.eat(symbol)
-}
-
-fn expect_symbol(edit input: scan.Scanner, symbol: Str) {
-  if not eat_symbol(edit input, symbol) { fail input.error("expected {symbol}") }
-}
-
-fn parse_name(edit input: scan.Scanner, what: Str) -> Text {
-  skip_space(edit input)
-  name = input.eat_chars_while(is_in_name)
-  if name.is_empty() { fail input.error("expected {what}") }
-  name
-}
-
-fn parse_number(edit input: scan.Scanner) -> Number {
-  skip_space(edit input)
-  if input.eat_while(digits).to_int() is some(number) and Number.of(number) is some(valid) {
-    if not input.rest.starts_with(".") { return valid }
-  }
-
-  fail input.error("expected a whole number of at most 15 digits")
-}
-
-fn parse_key(edit input: scan.Scanner, chooser: Chooser) -> Key {
-  if chooser is :plural(_, _) and input.eat("=") {
-    sign = if input.eat("-") { -1 } else { 1 }
-    return :exactly(sign * parse_number(edit input))
-  }
-
-  start = input.offset()
-  word = parse_name(edit input, "a branch or }")
-  if word == "other" { return :other }
-  if chooser is :select { return :word(word) }
-  :form(Form.from_name(word) else fail input.error_at(start, "{word} isn't a plural form"))
-}
-
-// `count` is what `#` stands for outside this choice.
-fn parse_choice(
-  edit input: scan.Scanner,
-  name: Str,
-  chooser: Chooser,
-  count: Placeholder?,
-) -> Choice {
-  inner_count = if chooser is :plural(_, offset) { Placeholder { name, offset } } else { count }
-  var branches = List<Branch>(), keys = Set<Key>(), other = List<Part>()
-  while not eat_symbol(edit input, "}") {
-    start = input.offset()
-    key = parse_key(edit input, chooser)
-    if keys.has(key) {
-      fail input.error_at(start, "{name} has two branches for {key}")
+// ICU's rule: an exact number beats a plural form, and `other` is for when nothing else fits.
+spec fn Message.selects(self, values: Values, choice: Choice, key: Key) -> Bool {
+  match (choice.chooser, values.get(choice.name)) {
+    (:select, some(:word(word))) => if offers(choice, :word(word)) {
+      key == :word(word)
+    } else {
+      key is :other
     }
-
-    keys.add(key)
-
-    expect_symbol(edit input, "\{")
-    parts = parse_parts(edit input, inner_count, is_branch: true)
-    expect_symbol(edit input, "}")
-    if key is :other { other = parts } else { branches.push(Branch { key, parts }) }
+    (:plural(kind, offset), some(:count(count))) => {
+      form = @plurals.form_of(@language, kind, count, offset)
+      if offers(choice, :exactly(count)) { return key == :exactly(count) }
+      if offers(choice, :form(form)) { key == :form(form) } else { key is :other }
+    }
+    else => key is :other
   }
-
-  if not keys.has(:other) { fail input.error("{name} has no branch for other") }
-  Choice { name, chooser, branches, other }
 }
 
-// Skips the rest of a placeholder, such as `, ::currency/EGP}`.
-fn skip_style(edit input: scan.Scanner) {
-  if not eat_symbol(edit input, ",") { return expect_symbol(edit input, "}") }
-  var depth = 1, is_quoted = false
-  while depth > 0 {
-    match input.next() else fail input.error("expected }") {
-      '\'' => is_quoted = not is_quoted
-      '{' if not is_quoted => depth += 1
-      '}' if not is_quoted => depth -= 1
-      else => {}
+// Whether these values select the step's branch, and every branch that it lies inside.
+pub spec fn Message.reaches(self, values: Values, parts: [Part], step: Step) -> Bool {
+  any part in parts {
+    part is :choice(choice)
+      and ((choice.name == step.name and @selects(values, choice, step.key))
+        or (@selects(values, choice, :other) and @reaches(values, choice.other, step))
+        or any branch in choice.branches {
+          @selects(values, choice, branch.key) and @reaches(values, branch.parts, step)
+        })
+  }
+}
+
+// Returns the keys that would suit the choice's value, with the best one first.
+fn Message.suitable_keys(self, values: Values, choice: Choice) -> List<Key> {
+  match (choice.chooser, values.get(choice.name)) {
+    (:select, some(:word(word))) => [:word(word)]
+    (:plural(kind, offset), some(:count(count))) => [
+      :exactly(count),
+      :form(@plurals.form_of(@language, kind, count, offset)),
+    ]
+    else => []
+  }
+}
+
+// Returns the key and the contents of the branch that the values select.
+pub fn Message.pick(self, values: Values, choice: Choice) -> (Key, [Part]) {
+  claim @selects(values, choice, result.0)
+  claim (result.0 is :other and result.1 == choice.other)
+    or any branch in choice.branches { branch.key == result.0 and branch.parts == result.1 }
+
+  for key in @suitable_keys(values, choice) {
+    if choice.branches.find_where(branch => branch.key == key) is some(at) {
+      return (key, choice.branches[at].parts)
+    }
+  }
+
+  (:other, choice.other)
+}
+
+fn Message.trail_through(self, values: Values, parts: [Part]) -> List<Step> {
+  claim every step in result { @reaches(values, parts, step) }
+
+  var steps = List<Step>()
+  for part in parts {
+    :choice(choice) = part else continue
+    (key, inside) = @pick(values, choice)
+    steps.push(Step { name: choice.name, key })
+    steps.append(@trail_through(values, inside))
+  }
+
+  steps
+}
+
+// Returns the branches that the values select, each before those inside it.
+pub fn Message.trail(self, values: Values) -> List<Step> {
+  claim every step in result { @reaches(values, @parts, step) }
+
+  @trail_through(values, @parts)
+}
+
+fn Message.add_wording(self, values: Values, parts: [Part], edit wording: List<Part>) {
+  for part in parts {
+    match part {
+      :text(text) => syntax.add_text(edit wording, text)
+      :placeholder(_) => wording.push(part)
+      :choice(choice) => @add_wording(values, @pick(values, choice).1, edit wording)
     }
   }
 }
 
-// Parses what follows an opening brace.
-fn parse_argument(edit input: scan.Scanner, count: Placeholder?) -> Part {
-  name = parse_name(edit input, "a name")
-  if eat_symbol(edit input, "}") { return :placeholder(Placeholder { name }) }
-  if not input.eat(",") { fail input.error("expected } or a comma") }
-
-  skip_space(edit input)
-  start = input.offset()
-  format = parse_name(edit input, "a format")
-  if format is "select" | "plural" | "selectordinal" {
-    expect_symbol(edit input, ",")
-    var chooser = Chooser.select
-    if format != "select" {
-      offset = if eat_symbol(edit input, "offset:") { parse_number(edit input) } else { 0 }
-      chooser = :plural(if format == "plural" { :cardinal } else { :ordinal }, offset)
-    }
-
-    return :choice(parse_choice(edit input, name, chooser, count))
-  }
-
-  shown_as: ShownAs = match format {
-    "number" | "spellout" | "ordinal" | "duration" => :value
-    "date" => :date
-    "time" => :time
-    else => fail input.error_at(start, "{format} isn't a known format")
-  }
-
-  skip_style(edit input)
-  :placeholder(Placeholder { name, shown_as })
-}
-
-// Returns the text that an apostrophe stands for or quotes. It only quotes if syntax comes next.
-fn parse_quoted(edit input: scan.Scanner, is_in_plural: Bool) -> Text {
-  if input.eat("'") { return "'" }
-  is_quote = input.peek() is some(c) and (c is '{' | '}' or (c == '#' and is_in_plural))
-  if not is_quote { return "'" }
-
-  var text: Text = input.eat_until('\'')
-  while input.eat("''") { text.add("'{input.eat_until('\'')}") }
-  _ = input.eat("'")  // A quote may also run to the end of the message.
-  text
-}
-
-// Adds text so that no two text parts are side by side, and equal wordings have equal parts.
-pub fn add_text(edit parts: List<Part>, text: Str) {
-  if text.is_empty() { return }
-  if edit parts.last() is some(:text(last)) { last.add(text) } else { parts.push(:text(text)) }
-}
-
-const syntax = ascii_set("\{}#'")
-
-fn parse_parts(edit input: scan.Scanner, count: Placeholder?, is_branch: Bool) -> List<Part> {
-  max_depth 1000
-
-  var parts = List<Part>()
-  loop {
-    add_text(edit parts, input.eat_until_one_of(syntax))
-    if is_branch and input.rest.starts_with("}") { return parts }
-    match input.next() else return parts {
-      '{' => parts.push(parse_argument(edit input, count))
-      '\'' => add_text(edit parts, parse_quoted(edit input, is_in_plural: count is not none))
-      '#' if count is some(placeholder) => parts.push(:placeholder(placeholder))
-      literal => add_text(edit parts, "{literal}")
-    }
-  }
-}
-
-pub fn parse(source: Str) -> List<Part> {
-  var input = scan.new(source)
-  parse_parts(edit input, none, is_branch: false) catch e {
-    reason = match e {
-      scan.ParseError(error) =>
-        "{error.message}, at character {source.first_bytes(error.offset).char_count() + 1}"
-      TooDeep(_) => "its choices are nested too deeply"
-    }
-
-    fail Malformed { reason }
-  }
+// Returns the text and placeholders that are left once every choice is made. Nothing in it depends
+// on how the choices were nested.
+pub fn Message.wording(self, values: Values) -> List<Part> {
+  var wording = List<Part>()
+  @add_wording(values, @parts, edit wording)
+  wording
 }

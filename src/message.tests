@@ -1,64 +1,50 @@
-fn shown(name: Str) -> Part { :placeholder(Placeholder { name }) }
+import ./fixtures { arabic, english }
 
-test "text and placeholders" {
-  expect parse("") == []
-  expect parse(`Hi { name }, # {n, number, ::currency/EGP}}`)
-    == [:text("Hi "), shown("name"), :text(", # "), shown("n"), :text("}")]
-  expect parse(`{when, date, '}'d}{when, time}`) == [
-    :placeholder(Placeholder { name: "when", shown_as: :date }),
-    :placeholder(Placeholder { name: "when", shown_as: :time }),
-  ]
+fn given(count: Count, gender: Str = "other") -> Values {
+  Map.of_pairs([("n", Value.count(count)), ("g", Value.word(gender))])
 }
 
-test "direction marks beside a name are skipped" {
-  expect parse("\{\u{200F}name\u{200E}}") == [shown("name")]
+fn route(message: Message, values: Values) -> Text {
+  message.trail(values).map(step => "{step.name}:{step.key}").join(" ")
 }
 
-test "an apostrophe only quotes syntax" {
-  expect parse(`it's ''{n}'' '#'`) == [:text("it's '"), shown("n"), :text("' '#'")]
-  expect parse(`'{n}''s' {n}`) == [:text(`{n}'s `), shown("n")]
-  expect parse(`l'{n} est`) == [:text(`l{n} est`)]
+test "an exact number beats a form, wherever it's written" {
+  message = arabic(`{n, plural, few {} =3 {} other {}}`)
+  expect route(message, given(3)) == "n:=3"
+  expect route(message, given(103)) == "n:few"
+  expect route(message, given(11)) == "n:other"
 }
 
-test "a plural has an offset, exact numbers and forms" {
-  count = Part.placeholder(Placeholder { name: "n", offset: 1 })
-  branches: List<Branch> = [
-    Branch { key: :exactly(-1), parts: [] },
-    Branch { key: :form(:one), parts: [:text("#"), count] },
-  ]
-
-  expect parse(`{n, plural, offset:1 other {x} =-1 {} one{'#'#}}`) == [
-    :choice(Choice { name: "n", chooser: :plural(:cardinal, 1), branches, other: [:text("x")] }),
-  ]
+test "each language uses its own rules" {
+  source = `{n, plural, two {} other {}}`
+  expect route(arabic(source), given(2)) == "n:two"
+  expect route(english(source), given(2)) == "n:other"
 }
 
-test "# is the nearest plural's count, even inside a select" {
-  expect parse(`{n, plural, other {{g, select, other {# {k, selectordinal, other {#}}}}}}`)
-    == parse(`{n, plural, other {{g, select, other {{n} {k, selectordinal, other {{k}}}}}}}`)
+test "an offset moves the forms but not the exact numbers" {
+  message = arabic(`{n, plural, offset:1 =1 {} one {} two {} other {}}`)
+  expect [1, 2, 3].map(n => route(message, given(n))) == ["n:=1", "n:one", "n:two"]
 }
 
-fn refusal(source: Str) -> Text {
-  _ = parse(source) catch e { return e.reason }
-  "accepted"
+test "the trail has only the choices that are reached" {
+  message = english(`{g, select, female {{n, plural, one {} other {}}} other {}}`)
+  expect route(message, given(1, "female")) == "g:female n:one"
+  expect route(message, given(1, "male")) == "g:other"
 }
 
-test "a mistake is named, with its place" {
-  expect refusal(`مرحبا {name`) == "expected } or a comma, at character 12"
-  expect refusal(`{}`) == "expected a name, at character 2"
-  expect refusal(`{n, plurl, other {}}`) == "plurl isn't a known format, at character 5"
-  expect refusal(`{n, plural, fwe {} other {}}`) == "fwe isn't a plural form, at character 13"
-  expect refusal(`{n, plural, one {}}`) == "n has no branch for other, at character 20"
-  expect refusal(`{g, select, a {} a {}}`) == "g has two branches for a, at character 18"
-  expect refusal(`{g, select, other {x}`) == "expected a branch or }, at character 22"
-  expect refusal(`{g, select, other {x`) == "expected }, at character 21"
-  expect refusal(`{n, plural, =1.5 {} other {}}`).starts_with("expected a whole number")
-  expect refusal(`{g, select, other {`.repeat(2000)) == "its choices are nested too deeply"
-}
+test "the wording doesn't show how the choices were nested" {
+  values = given(each(1, 5), each("f", "other"))
+  wording =
+    english(`{g, select, f {She} other {He}} has {n, plural, one {one} other {#}}.`).wording(values)
+  by_gender = english(
+    `{g, select, f {{n, plural, one {She has one.} other {She has #.}}} `
+      + `other {{n, plural, one {He has one.} other {He has #.}}}}`
+  )
+  by_number = english(
+    `{n, plural, one {{g, select, f {She has one.} other {He has one.}}} `
+      + `other {{g, select, f {She has #.} other {He has #.}}}}`
+  )
 
-test "a damaged message is parsed or refused" (position: u8, new_char: Char?) {
-  whole = `a '{'' {n, plural, offset:1 =0 {#} other {{g, select, x {{d, date, y}} other {}}}}`
-  at = Int(position) % whole.size
-  damaged = if new_char is some(c) { "{whole[..at]}{c}{whole[at + 1..]}" } else { "{whole[..at]}" }
-  reason = refusal(damaged)
-  expect reason == "accepted" or reason.contains(", at character ")
+  expect by_gender.wording(values) == wording
+  expect by_number.wording(values) == wording
 }

@@ -12,6 +12,9 @@ pub type Form = zero | one | two | few | many | other
 // Formatters keep numbers as floats, which are exact up to 15 digits.
 pub type Number = Int where 0 <= it <= 999_999_999_999_999
 
+// What a plural is given. It has room for a Number plus or minus an offset and a few periods.
+pub type Count = Int where -3_000_000_000_000_000 <= it <= 3_000_000_000_000_000
+
 // One whole period is searched for samples. This is the longest that any language has in CLDR.
 const max_period = 1_000_000
 
@@ -36,19 +39,27 @@ BadTable is Shown {
   fn text(self) -> Text { @reason }
 }
 
-fn Relation.holds(self, count: Int) -> Bool {
-  whole = if @operand is :count { count.abs() } else { 0 }
+fn Relation.holds(self, count: Size) -> Bool {
+  whole = if @operand is :count { count } else { 0 }
   value = if @modulus is some(modulus) { whole % modulus } else { whole }
   @ranges.any(range => range.low <= value <= range.high) != @is_negated
 }
 
-fn Rule.applies_to(self, count: Int) -> Bool {
+fn Rule.applies_to(self, count: Size) -> Bool {
   @alternatives.any(relations => relations.all(relation => relation.holds(count)))
 }
 
-pub fn Table.form_of(self, language: Language, kind: Kind, count: Int) -> Form {
+// As in ICU, the offset is subtracted first, and the sign is ignored.
+pub fn Table.form_of(
+  self,
+  language: Language,
+  kind: Kind,
+  count: Count,
+  offset: Number = 0,
+) -> Form {
+  size = (count - offset).abs()
   for rule in @rules {
-    if rule.language == language and rule.kind == kind and rule.applies_to(count) {
+    if rule.language == language and rule.kind == kind and rule.applies_to(size) {
       return rule.form
     }
   }

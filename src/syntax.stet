@@ -1,0 +1,203 @@
+// A message in ICU MessageFormat, as a tree, and its parser.
+import scan
+import ./plurals { Count, Form, Kind, Number }
+
+pub type Part = text(Text) | placeholder(Placeholder) | choice(Choice)
+
+// `{n}`, `{n, number}` and a plural's `#` are the same placeholder, unless the plural has an
+// offset.
+pub data Placeholder { name: Text, offset: Number = 0, shown_as: ShownAs = :value }
+pub type ShownAs = value | date | time
+
+// Every choice has an `other` branch, which isn't among its `branches`.
+pub data Choice { name: Text, chooser: Chooser, branches: List<Branch>, other: List<Part> }
+pub type Chooser = select | plural(kind: Kind, offset: Number)
+pub data Branch { key: Key, parts: List<Part> }
+pub type Key = exactly(Count) | form(Form) | word(Text) | other
+
+pub data Malformed { reason: Text }
+
+Key is Shown {
+  fn text(self) -> Text {
+    match self {
+      :exactly(number) => "={number}"
+      :form(form) => "{form.name}"
+      :word(word) => word
+      :other => "other"
+    }
+  }
+}
+
+const digits = ascii_set("0123456789")
+
+// ICU skips the left-to-right and right-to-left marks too, which editors slip in beside a brace.
+fn is_space(c: Char) -> Bool {
+  c is ' ' | '\t'..='\r' | '\u{85}' | '\u{200E}' | '\u{200F}' | '\u{2028}' | '\u{2029}'
+}
+
+fn is_in_name(c: Char) -> Bool {
+  c is 'a'..='z' | 'A'..='Z' | '0'..='9' | '_' | '-' | '.' or (Int(c) > 127 and not is_space(c))
+}
+
+fn skip_space(edit input: scan.Scanner) { _ = input.eat_chars_while(is_space) }
+
+fn eat_symbol(edit input: scan.Scanner, symbol: Str) -> Bool {
+  skip_space(edit input)
+  input.eat(symbol)
+}
+
+fn expect_symbol(edit input: scan.Scanner, symbol: Str) {
+  if not eat_symbol(edit input, symbol) { fail input.error("expected {symbol}") }
+}
+
+fn parse_name(edit input: scan.Scanner, what: Str) -> Text {
+  skip_space(edit input)
+  name = input.eat_chars_while(is_in_name)
+  if name.is_empty() { fail input.error("expected {what}") }
+  name
+}
+
+fn parse_number(edit input: scan.Scanner) -> Number {
+  skip_space(edit input)
+  if input.eat_while(digits).to_int() is some(number) and Number.of(number) is some(valid) {
+    if not input.rest.starts_with(".") { return valid }
+  }
+
+  fail input.error("expected a whole number of at most 15 digits")
+}
+
+fn parse_key(edit input: scan.Scanner, chooser: Chooser) -> Key {
+  if chooser is :plural(_, _) and input.eat("=") {
+    is_negative = input.eat("-")
+    number = parse_number(edit input)
+    return :exactly(if is_negative { -number } else { number })
+  }
+
+  start = input.offset()
+  word = parse_name(edit input, "a branch or }")
+  if word == "other" { return :other }
+  if chooser is :select { return :word(word) }
+  :form(Form.from_name(word) else fail input.error_at(start, "{word} isn't a plural form"))
+}
+
+// `count` is what `#` stands for outside this choice.
+fn parse_choice(
+  edit input: scan.Scanner,
+  name: Str,
+  chooser: Chooser,
+  count: Placeholder?,
+) -> Choice {
+  inner_count = if chooser is :plural(_, offset) { Placeholder { name, offset } } else { count }
+  var branches = List<Branch>(), keys = Set<Key>(), other = List<Part>()
+  while not eat_symbol(edit input, "}") {
+    start = input.offset()
+    key = parse_key(edit input, chooser)
+    if keys.has(key) {
+      fail input.error_at(start, "{name} has two branches for {key}")
+    }
+
+    keys.add(key)
+
+    expect_symbol(edit input, "\{")
+    parts = parse_parts(edit input, inner_count, is_branch: true)
+    expect_symbol(edit input, "}")
+    if key is :other { other = parts } else { branches.push(Branch { key, parts }) }
+  }
+
+  if not keys.has(:other) { fail input.error("{name} has no branch for other") }
+  Choice { name, chooser, branches, other }
+}
+
+// Skips the rest of a placeholder, such as `, ::currency/EGP}`.
+fn skip_style(edit input: scan.Scanner) {
+  if not eat_symbol(edit input, ",") { return expect_symbol(edit input, "}") }
+  var depth = 1, is_quoted = false
+  while depth > 0 {
+    match input.next() else fail input.error("expected }") {
+      '\'' => is_quoted = not is_quoted
+      '{' if not is_quoted => depth += 1
+      '}' if not is_quoted => depth -= 1
+      else => {}
+    }
+  }
+}
+
+// Parses what follows an opening brace.
+fn parse_argument(edit input: scan.Scanner, count: Placeholder?) -> Part {
+  name = parse_name(edit input, "a name")
+  if eat_symbol(edit input, "}") { return :placeholder(Placeholder { name }) }
+  if not input.eat(",") { fail input.error("expected } or a comma") }
+
+  skip_space(edit input)
+  start = input.offset()
+  format = parse_name(edit input, "a format")
+  if format is "select" | "plural" | "selectordinal" {
+    expect_symbol(edit input, ",")
+    var chooser = Chooser.select
+    if format != "select" {
+      offset = if eat_symbol(edit input, "offset:") { parse_number(edit input) } else { 0 }
+      chooser = :plural(if format == "plural" { :cardinal } else { :ordinal }, offset)
+    }
+
+    return :choice(parse_choice(edit input, name, chooser, count))
+  }
+
+  shown_as: ShownAs = match format {
+    "number" | "spellout" | "ordinal" | "duration" => :value
+    "date" => :date
+    "time" => :time
+    else => fail input.error_at(start, "{format} isn't a known format")
+  }
+
+  skip_style(edit input)
+  :placeholder(Placeholder { name, shown_as })
+}
+
+// Returns the text that an apostrophe stands for or quotes. It only quotes if syntax comes next.
+fn parse_quoted(edit input: scan.Scanner, is_in_plural: Bool) -> Text {
+  if input.eat("'") { return "'" }
+  is_quote = input.peek() is some(c) and (c is '{' | '}' or (c == '#' and is_in_plural))
+  if not is_quote { return "'" }
+
+  var text: Text = input.eat_until('\'')
+  while input.eat("''") { text.add("'{input.eat_until('\'')}") }
+  _ = input.eat("'")  // A quote may also run to the end of the message.
+  text
+}
+
+// Adds text so that no two text parts are side by side, and equal wordings have equal parts.
+pub fn add_text(edit parts: List<Part>, text: Str) {
+  if text.is_empty() { return }
+  if edit parts.last() is some(:text(last)) { last.add(text) } else { parts.push(:text(text)) }
+}
+
+const syntax = ascii_set("\{}#'")
+
+fn parse_parts(edit input: scan.Scanner, count: Placeholder?, is_branch: Bool) -> List<Part> {
+  max_depth 1000
+
+  var parts = List<Part>()
+  loop {
+    add_text(edit parts, input.eat_until_one_of(syntax))
+    if is_branch and input.rest.starts_with("}") { return parts }
+    match input.next() else return parts {
+      '{' => parts.push(parse_argument(edit input, count))
+      '\'' => add_text(edit parts, parse_quoted(edit input, is_in_plural: count is not none))
+      '#' if count is some(placeholder) => parts.push(:placeholder(placeholder))
+      literal => add_text(edit parts, "{literal}")
+    }
+  }
+}
+
+pub fn parse(source: Str) -> List<Part> {
+  var input = scan.new(source)
+  parse_parts(edit input, none, is_branch: false) catch e {
+    reason = match e {
+      scan.ParseError(error) =>
+        "{error.message}, at character {source.first_bytes(error.offset).char_count() + 1}"
+      TooDeep(_) => "its choices are nested too deeply"
+    }
+
+    fail Malformed { reason }
+  }
+}
