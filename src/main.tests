@@ -1,0 +1,54 @@
+// These tests run the real main on a simulated machine.
+import server/scenarios { CommandResult, run_command }
+import ./fixtures { cldr_text }
+
+fn run(
+  english: Str,
+  arabic: Str,
+  rules: Str = cldr_text,
+  arguments: Str = "en ar rules",
+) -> CommandResult {
+  var outcome = CommandResult {}
+  files = [("en", english), ("ar", arabic), ("rules", rules)]
+  scenarios.run(
+    main,
+    autostart: false,
+    files: files.map(x => (x.0, x.1.bytes)),
+    () => outcome = run_command(arguments),
+  )
+  outcome
+}
+
+fn reported(text: Str) -> CommandResult { CommandResult { exit_code: 1, stdout: "{text}\n" } }
+
+fn refused(reason: Str) -> CommandResult {
+  CommandResult { exit_code: 2, stderr: "catalog-match: {reason}\n" }
+}
+
+test "catalogs that match" with scenarios {
+  expect run(`{}`, `{}`) == CommandResult { stdout: "0 pairs of messages, 0 problems\n" }
+  expect run(`{"a": {"b": "Hello"}}`, `{"a.b": "أهلا"}`)
+    == CommandResult { stdout: "1 pair of messages, 0 problems\n" }
+}
+
+test "lone keys and malformed messages are reported, in ASCII" with scenarios {
+  expect run(`{"bye": "Bye", "hi": "Hi"}`, `{"hi": "{اسم", "لا\u001b": ""}`) == reported("""
+    "bye"
+      no partner: this key isn't in the Arabic catalog
+
+    "hi"
+      not checked: the Arabic is malformed: expected } or a comma, at character 5
+
+    "\\u0644\\u0627\\u001b"
+      no partner: this key isn't in the English catalog
+
+    1 pair of messages, 3 problems
+    """)
+}
+
+test "input that can't be used ends with 2" with scenarios {
+  expect run(`{}`, `{}`, arguments: "en gone rules") == refused("gone: no such file or folder")
+  expect run(`{}`, `{"لا": 1}`) == refused(`ar: "\u0644\u0627" is neither a message nor a group`)
+  expect run(`{}`, `{}`, rules: "") == refused("rules: there are no cardinal rules for en")
+  expect run(`{}`, `{}`, arguments: "en ar").exit_code == 2
+}
