@@ -201,3 +201,29 @@ pub fn parse(source: Str) -> List<Part> {
     fail Malformed { reason }
   }
 }
+
+// Returns the contents of every branch, with `other` last.
+pub fn Choice.bodies(self) -> List<[Part]> {
+  @branches.map(branch => branch.parts[..]) + [@other[..]]
+}
+
+// Returns every part at every depth, each before those inside it.
+pub fn all_parts(parts: [Part]) -> List<read Part> {
+  var found = List<read Part>()
+  for part in parts {
+    found.push(part)
+    :choice(choice) = part else continue
+    for body in choice.bodies() { found.append(all_parts(body)) }
+  }
+
+  found
+}
+
+pub fn all_choices(parts: [Part]) -> List<read Choice> {
+  var found = List<read Choice>()
+  for part in all_parts(parts) {
+    if part is :choice(choice) { found.push(choice) }
+  }
+
+  found
+}
