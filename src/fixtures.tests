@@ -1,6 +1,8 @@
 // What several modules' tests share.
+import ./cases { Cases }
 import ./message { Message }
 import ./plurals
+import ./samples { Sampler }
 import ./syntax
 
 pub const cldr_text: Str = embed "../example/plurals.txt"
@@ -29,3 +31,13 @@ pub fn english(source: Str) -> Message {
 }
 
 pub fn arabic(source: Str) -> Message { Message { ..english(source), language: :arabic } }
+
+pub fn cases_of(english_source: Str, arabic_source: Str, rules: plurals.Table = cldr()) -> Cases {
+  shared_rules = Frozen.of(rules)
+  var sampler = Sampler.new(shared_rules)
+  messages = [english(english_source), arabic(arabic_source)]
+  Cases.new(
+    messages.map(each => Frozen.of(Message { ..each, plurals: shared_rules })),
+    edit sampler,
+  )
+}

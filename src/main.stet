@@ -3,6 +3,7 @@ import io
 import ./audit
 import ./catalog
 import ./escape
+import ./pairing
 import ./plurals
 import ./report
 
@@ -12,6 +13,7 @@ data Options {
   english: cli.File,  // the English catalog: ICU messages in JSON
   arabic: cli.File,   // the Arabic catalog
   plurals: cli.File,  // the table of plural rules
+  cases: Text?,       // check just this message, and list all of its cases
 }
 
 Options is cli.Cli {
@@ -29,7 +31,17 @@ fn check(options: Options) -> report.Report {
   english = load(options.english, catalog.parse)
   arabic = load(options.arabic, catalog.parse)
   rules = Frozen.of(load(options.plurals, plurals.parse))
-  report.of(audit.audit(english, arabic, rules))
+
+  var pairings = pairing.pair_keys(english, arabic)
+  if options.cases is some(key) {
+    pairings.retain(keys => keys.english == key or keys.arabic == key)
+    if pairings.is_empty() {
+      fail BadInput { message: "neither catalog has {escape.quoted(key)}" }
+    }
+  }
+
+  entries = audit.audit(pairings, english, arabic, rules)
+  report.of(entries, lists_cases: options.cases is not none)
 }
 
 fn print_line(line: Str) {

@@ -52,3 +52,35 @@ test "input that can't be used ends with 2" with scenarios {
   expect run(`{}`, `{}`, rules: "") == refused("rules: there are no cardinal rules for en")
   expect run(`{}`, `{}`, arguments: "en ar").exit_code == 2
 }
+
+test "a message that can't be expanded is reported" with scenarios {
+  english = `{"a": "{n, plural, other {}}", "b": "{n, selectordinal, other {}}"}`
+  arabic = `{"a": "{n, select, other {}}", "b": "{n, selectordinal, other {}}"}`
+  expect run(english, arabic, rules: "en cardinal other\nar cardinal other") == reported("""
+    "a"
+      not checked: n is used both in a select and in a plural
+
+    "b"
+      not checked: the table has no ordinal rules for en
+
+    2 pairs of messages, 2 problems
+    """)
+}
+
+test "--cases lists one message's cases" with scenarios {
+  english = `{"a": "{who} {n, plural, offset:1 one {+1} other {+#}}", "b": ""}`
+  arabic = `{"a": "{who} '{}' {n, plural, offset:1 other {و#}}"}`
+  rules = "en cardinal one n = 1\nar cardinal other"
+  expect run(english, arabic, rules, "en ar rules --cases a").stdout == """
+    "a"
+      case: n=1
+        English: n[other] "\{who} +0"
+        Arabic:  n[other] "\{who} \\u007b\\u007d \\u06480"
+      case: n=2
+        English: n[one] "\{who} +1"
+        Arabic:  n[other] "\{who} \\u007b\\u007d \\u06481"
+
+    1 pair of messages, 0 problems\n
+    """
+  expect run(english, arabic, rules, "en ar rules --cases c") == refused(`neither catalog has "c"`)
+}

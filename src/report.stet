@@ -1,7 +1,10 @@
 // Puts the results into words.
 import ./audit { Entry, Obstacle }
+import ./cases { Cases }
 import ./escape { quoted }
+import ./message { Message, Step, Value, Values }
 import ./pairing { Pairing }
+import ./syntax { Placeholder }
 
 // `problems` counts what the lines report.
 pub data Report { lines: List<Text> = [], problems: Int = 0 }
@@ -20,23 +23,81 @@ fn describe_keys(keys: Pairing) -> Text? {
 fn describe_obstacle(obstacle: Obstacle) -> Text {
   match obstacle {
     :malformed(language, reason) => "not checked: the {language.title} is malformed: {reason}"
+    :no_rules(language, kind) => "not checked: the table has no {kind} rules for {language.code}"
+    :clash(name) => "not checked: {name} is used both in a select and in a plural"
   }
 }
 
-fn Report.add_entry(edit self, entry: Entry) {
+fn describe_placeholder(placeholder: Placeholder) -> Text {
+  offset = if placeholder.offset == 0 { "" } else { " - {placeholder.offset}" }
+  format = if placeholder.shown_as is :value { "" } else { ", {placeholder.shown_as}" }
+  "\{{placeholder.name}{offset}{format}}"
+}
+
+// A placeholder that no choice depends on has no sample, so it stays in its braces.
+fn fill(placeholder: Placeholder, values: Values) -> Text {
+  match values.get(placeholder.name) {
+    some(:count(count)) if placeholder.shown_as is :value => "{count - placeholder.offset}"
+    some(:word(word)) if placeholder.shown_as is :value => word
+    else => describe_placeholder(placeholder)
+  }
+}
+
+fn render(message: Message, values: Values) -> Text {
+  pieces = message.wording(values).map(part => match part {
+    :text(text) => escape.literal(text)
+    :placeholder(placeholder) => fill(placeholder, values)
+    :choice(_) => panic("a wording has no choices")
+  })
+
+  "\"{pieces.join("")}\""
+}
+
+fn describe_values(values: Values) -> Text {
+  if values.is_empty() { return "any values" }
+  values.map((name, value) => "{name}={value}").join(", ")
+}
+
+// Lists the branches by name, and not from the outside in, so that the nesting doesn't show.
+fn describe_branch(steps: [Step]) -> Text {
+  if steps.is_empty() { return "whole message" }
+  var labels = List<Text>()
+  for step in steps.sorted_by(each => each.name[..]) {
+    labels.push_unique("{step.name}[{step.key}]")
+  }
+
+  labels.join(" ")
+}
+
+fn Report.add_detail(edit self, label: Str, detail: Str) {
+  @lines.push("    {"{label}:".pad_end(9)}{detail}")
+}
+
+fn Report.add_cases(edit self, cases: Cases) {
+  for values in cases.list() {
+    @lines.push("  case: {describe_values(values)}")
+    for message in cases.messages {
+      branch = describe_branch(message.trail(values))
+      @add_detail(message.language.title, "{branch} {render(message, values)}")
+    }
+  }
+}
+
+fn Report.add_entry(edit self, entry: Entry, lists_cases: Bool) {
   key_problem = describe_keys(entry.keys)
-  if key_problem is none and entry.obstacles.is_empty() { return }
+  if key_problem is none and entry.obstacles.is_empty() and not lists_cases { return }
 
   key = entry.keys.english else entry.keys.arabic else panic("a pairing has at least one key")
   @lines.push(quoted(key))
+  if lists_cases and entry.cases is some(cases) { @add_cases(cases) }
   if key_problem is some(summary) { @add_problem(summary) }
   for obstacle in entry.obstacles { @add_problem(describe_obstacle(obstacle)) }
   @lines.push("")
 }
 
-pub fn of(entries: [Entry]) -> Report {
+pub fn of(entries: [Entry], lists_cases: Bool) -> Report {
   var report = Report {}
-  for entry in entries { report.add_entry(entry) }
+  for entry in entries { report.add_entry(entry, lists_cases) }
 
   pairs = entries.count(entry => entry.keys.english is not none and entry.keys.arabic is not none)
   report.lines.push(

@@ -1,0 +1,109 @@
+// Expands the choices of a message, or of a pair, into cases. A case gives a value to every name
+// that either message chooses by, so it means the same to both however they're nested.
+import ./message { Message, Value, Values }
+import ./samples { Sampler, Samples }
+import ./syntax { Choice, Part }
+
+// `samples` is in the order of its names.
+pub type Cases {
+  pub readonly messages: List<Frozen<Message>>,
+  pub readonly samples: Map<Text, Samples>,
+}
+
+// The name is given to both a select and a plural, so no value would suit it.
+pub data Clash { name: Text }
+
+pub fn Cases.new(messages: [Frozen<Message>], edit sampler: Sampler) -> Cases {
+  var by_name = Map<Text, List<read Choice>>()
+  for message in messages {
+    for choice in syntax.all_choices(message.parts) {
+      by_name.get_or_insert(choice.name, []).push(choice)
+    }
+  }
+
+  var all_samples = Map<Text, Samples>()
+  for name in by_name.keys().sorted() {
+    choices = by_name.get(name) else panic("the name is one of the keys")
+    selects = choices.count(choice => choice.chooser is :select)
+    if 0 < selects < choices.size { fail Clash { name } }
+    all_samples[name] = sampler.samples_for(choices)
+  }
+
+  Cases { messages, samples: all_samples }
+}
+
+pub fn Cases.samples_of(self, name: Str) -> read Samples {
+  @samples.get(name) else panic("every name that's chosen by has samples")
+}
+
+pub fn Cases.first(self) -> Values {
+  var values = Map<Text, Value>()
+  for name, each_name in @samples { values[name] = each_name.typical[0] }
+  values
+}
+
+// Which names to try every value of. The others keep the values that they start with.
+pub data Scope {
+  varied: Set<Text>,
+  // The test of a case will try other values of this name, so all of its branches count as reached.
+  compared: Text? = none,
+}
+
+// Returns the name of the first choice that the values reach and that's still to be varied.
+fn Scope.next_name(self, message: Message, values: Values, parts: [Part]) -> Text? {
+  for part in parts {
+    :choice(choice) = part else continue
+    if @varied.has(choice.name) { return choice.name }
+    bodies: List<[Part]> = if @compared == choice.name {
+      choice.bodies()
+    } else {
+      [message.pick(values, choice).1]
+    }
+
+    for body in bodies {
+      if @next_name(message, values, body) is some(name) { return name }
+    }
+  }
+
+  none
+}
+
+// Returns whether every case in the scope passes, and stops at the first that doesn't. A name is
+// only varied where some choice by it is reached, so separate branches add up and don't multiply.
+pub fn Cases.all(self, start: Values, scope: Scope, passes: fn(Values) -> Bool) -> Bool {
+  for message in @messages {
+    name = scope.next_name(message, start, message.parts) else continue
+    var values = copy start, rest = copy scope
+    _ = rest.varied.swap_remove(name)
+    for value in @samples_of(name).typical {
+      values[name] = value
+      if not @all(values, rest, passes) { return false }
+    }
+
+    return true
+  }
+
+  passes(start)
+}
+
+fn Cases.rank(self, values: Values) -> List<Int> {
+  values.map((name, value) => {
+    Int(@samples_of(name).typical.find(value) else panic("a case is made of typical values"))
+  })
+}
+
+// Returns the wanted cases, in an order that doesn't depend on how the messages are nested.
+pub fn Cases.select(self, scope: Scope, is_wanted: fn(Values) -> Bool) -> List<Values> {
+  var wanted = List<(List<Int>, Values)>()
+  _ = @all(@first(), scope, values => {
+    if is_wanted(values) { wanted.push((@rank(values), values)) }
+    true
+  })
+
+  wanted.sort_by(ranked => ranked.0[..])
+  wanted.map(ranked => ranked.1)
+}
+
+pub fn Cases.list(self) -> List<Values> {
+  @select(Scope { varied: Set.of(@samples.keys()) }, _ => true)
+}
