@@ -1,17 +1,24 @@
 // Checks two whole catalogs against each other.
 import ./cases { Cases }
 import ./catalog { Catalog }
+import ./finding { Finding }
 import ./message { Message }
 import ./pairing { Pairing }
 import ./plurals { Kind, Language, Table }
 import ./samples { Sampler }
+import ./search
 import ./syntax
 
 // Why a message, or a pair of them, couldn't be checked.
 pub type Obstacle = malformed(Language, reason: Text) | no_rules(Language, Kind) | clash(name: Text)
 
 // `cases` has the messages that could be read.
-pub data Entry { keys: Pairing, obstacles: List<Obstacle> = [], cases: Cases? = none }
+pub data Entry {
+  keys: Pairing,
+  obstacles: List<Obstacle> = [],
+  cases: Cases? = none,
+  findings: List<Finding> = [],
+}
 
 fn missing_rules(parts: [syntax.Part], plurals: Table) -> Obstacle? {
   for choice in syntax.all_choices(parts) {
@@ -53,6 +60,7 @@ pub fn audit(
       return entry
     }
 
+    entry.findings = search.findings(cases)
     entry.cases = cases
     entry
   })

@@ -1,6 +1,7 @@
 // Expands the choices of a message, or of a pair, into cases. A case gives a value to every name
 // that either message chooses by, so it means the same to both however they're nested.
 import ./message { Message, Value, Values }
+import ./plurals { Language }
 import ./samples { Sampler, Samples }
 import ./syntax { Choice, Part }
 
@@ -32,6 +33,13 @@ pub fn Cases.new(messages: [Frozen<Message>], edit sampler: Sampler) -> Cases {
   Cases { messages, samples: all_samples }
 }
 
+pub fn Cases.is_pair(self) -> Bool { @messages.size == 2 }
+
+pub fn Cases.message(self, language: Language) -> read Frozen<Message> {
+  @messages.first_where(message => message.language == language)
+    else panic("a problem is only looked for in the messages that are there")
+}
+
 pub fn Cases.samples_of(self, name: Str) -> read Samples {
   @samples.get(name) else panic("every name that's chosen by has samples")
 }
@@ -40,6 +48,22 @@ pub fn Cases.first(self) -> Values {
   var values = Map<Text, Value>()
   for name, each_name in @samples { values[name] = each_name.typical[0] }
   values
+}
+
+// Returns whether `name` is a count, and no other number would lead to the same branches.
+pub fn Cases.covers_one_number(self, message: Message, values: Values, name: Str) -> Bool {
+  some(:count(count)) = values.get(name) else return false
+  trail = message.trail(values)
+  numbers = @samples_of(name)
+  (numbers.typical + numbers.spares).all(other => {
+    other == :count(count) or message.trail(with_value(values, name, other)) != trail
+  })
+}
+
+pub fn with_value(values: Values, name: Str, value: Value) -> Values {
+  var changed = copy values
+  changed[name] = value
+  changed
 }
 
 // Which names to try every value of. The others keep the values that they start with.

@@ -2,7 +2,9 @@
 import ./cases { Cases }
 import ./message { Message }
 import ./plurals
+import ./report { describe_branch, describe_placeholder, describe_values }
 import ./samples { Sampler }
+import ./search
 import ./syntax
 
 pub const cldr_text: Str = embed "../example/plurals.txt"
@@ -40,4 +42,16 @@ pub fn cases_of(english_source: Str, arabic_source: Str, rules: plurals.Table = 
     messages.map(each => Frozen.of(Message { ..each, plurals: shared_rules })),
     edit sampler,
   )
+}
+
+// Returns a short line for each finding.
+pub fn found(english_source: Str, arabic_source: Str, rules: plurals.Table = cldr()) -> List<Text> {
+  search.findings(cases_of(english_source, arabic_source, rules)).map(finding => {
+    what = match finding.problem {
+      :lost(placeholder) => "lost {describe_placeholder(placeholder)}"
+      :unknown(placeholder) => "unknown {describe_placeholder(placeholder)}"
+    }
+
+    "{what} in {describe_branch(finding.branch)} at {describe_values(finding.sample)}"
+  })
 }

@@ -84,3 +84,18 @@ test "--cases lists one message's cases" with scenarios {
     """
   expect run(english, arabic, rules, "en ar rules --cases c") == refused(`neither catalog has "c"`)
 }
+
+test "a finding has its branch, a sample and both renderings" with scenarios {
+  english = `{"a": "{n, plural, one {# day} other {# days}}"}`
+  arabic = `{"a": "{n, plural, zero {} one {} two {} few {أيام} many {#} other {#}}"}`
+  expect run(english, arabic) == reported("""
+    "a"
+      lost placeholder: the Arabic leaves out \{n}
+        branch:  Arabic n[few]
+        sample:  n=3
+        English: "3 days"
+        Arabic:  "\\u0623\\u064a\\u0627\\u0645"
+
+    1 pair of messages, 1 problem
+    """)
+}

@@ -2,8 +2,10 @@
 import ./audit { Entry, Obstacle }
 import ./cases { Cases }
 import ./escape { quoted }
+import ./finding { Finding }
 import ./message { Message, Step, Value, Values }
 import ./pairing { Pairing }
+import ./problem { Problem }
 import ./syntax { Placeholder }
 
 // `problems` counts what the lines report.
@@ -28,10 +30,19 @@ fn describe_obstacle(obstacle: Obstacle) -> Text {
   }
 }
 
-fn describe_placeholder(placeholder: Placeholder) -> Text {
+pub fn describe_placeholder(placeholder: Placeholder) -> Text {
   offset = if placeholder.offset == 0 { "" } else { " - {placeholder.offset}" }
   format = if placeholder.shown_as is :value { "" } else { ", {placeholder.shown_as}" }
   "\{{placeholder.name}{offset}{format}}"
+}
+
+fn describe_problem(problem: Problem) -> Text {
+  match problem {
+    :lost(placeholder) =>
+      "lost placeholder: the Arabic leaves out {describe_placeholder(placeholder)}"
+    :unknown(placeholder) =>
+      "unknown placeholder: the English never uses {describe_placeholder(placeholder)}"
+  }
 }
 
 // A placeholder that no choice depends on has no sample, so it stays in its braces.
@@ -53,13 +64,13 @@ fn render(message: Message, values: Values) -> Text {
   "\"{pieces.join("")}\""
 }
 
-fn describe_values(values: Values) -> Text {
+pub fn describe_values(values: Values) -> Text {
   if values.is_empty() { return "any values" }
   values.map((name, value) => "{name}={value}").join(", ")
 }
 
 // Lists the branches by name, and not from the outside in, so that the nesting doesn't show.
-fn describe_branch(steps: [Step]) -> Text {
+pub fn describe_branch(steps: [Step]) -> Text {
   if steps.is_empty() { return "whole message" }
   var labels = List<Text>()
   for step in steps.sorted_by(each => each.name[..]) {
@@ -71,6 +82,15 @@ fn describe_branch(steps: [Step]) -> Text {
 
 fn Report.add_detail(edit self, label: Str, detail: Str) {
   @lines.push("    {"{label}:".pad_end(9)}{detail}")
+}
+
+fn Report.add_finding(edit self, finding: Finding, cases: Cases) {
+  @add_problem(describe_problem(finding.problem))
+  @add_detail("branch", "{finding.message.language.title} {describe_branch(finding.branch)}")
+  @add_detail("sample", describe_values(finding.sample))
+  for message in cases.messages {
+    @add_detail(message.language.title, render(message, finding.sample))
+  }
 }
 
 fn Report.add_cases(edit self, cases: Cases) {
@@ -85,13 +105,18 @@ fn Report.add_cases(edit self, cases: Cases) {
 
 fn Report.add_entry(edit self, entry: Entry, lists_cases: Bool) {
   key_problem = describe_keys(entry.keys)
-  if key_problem is none and entry.obstacles.is_empty() and not lists_cases { return }
+  is_clean = key_problem is none and entry.obstacles.is_empty() and entry.findings.is_empty()
+  if is_clean and not lists_cases { return }
 
   key = entry.keys.english else entry.keys.arabic else panic("a pairing has at least one key")
   @lines.push(quoted(key))
   if lists_cases and entry.cases is some(cases) { @add_cases(cases) }
   if key_problem is some(summary) { @add_problem(summary) }
   for obstacle in entry.obstacles { @add_problem(describe_obstacle(obstacle)) }
+  if entry.cases is some(cases) {
+    for finding in entry.findings { @add_finding(finding, cases) }
+  }
+
   @lines.push("")
 }
 

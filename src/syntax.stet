@@ -227,3 +227,24 @@ pub fn all_choices(parts: [Part]) -> List<read Choice> {
 
   found
 }
+
+fn add_names_leading_to(parts: [Part], name: Str, edit names: Set<Text>) -> Bool {
+  var is_found = false
+  for part in parts {
+    :choice(choice) = part else continue
+    inside = choice.bodies().map(body => add_names_leading_to(body, name, edit names))
+    if choice.name == name or inside.has(true) {
+      names.add(choice.name)
+      is_found = true
+    }
+  }
+
+  is_found
+}
+
+// Returns the names of the choices by `name`, and of the choices that those lie inside.
+pub fn names_leading_to(parts: [Part], name: Str) -> Set<Text> {
+  var names = Set<Text>()
+  _ = add_names_leading_to(parts, name, edit names)
+  names
+}

@@ -1,0 +1,24 @@
+// A problem, the branch that has it, and values that show it. Only this module can make one.
+import ./message { Message, Step, Values }
+import ./problem { Problem }
+
+// `branch` is a part of `message`, named by the steps that lead to it. With none, it's all of it.
+pub type Finding {
+  pub readonly problem: Problem,
+  pub readonly message: Frozen<Message>,
+  pub readonly branch: List<Step>,
+  pub readonly sample: Values,
+}
+  // The sample really selects the branch that's being criticized.
+  claim every step in @branch { @message.reaches(@sample, @message.parts, step) }
+
+// The branch leaves out the choices by `irrelevant` names, since the problem is in all of theirs.
+pub fn Finding.new(
+  problem: Problem,
+  message: Frozen<Message>,
+  sample: Values,
+  irrelevant: Set<Text>,
+) -> Finding {
+  branch = message.trail(sample).filter(step => not irrelevant.has(step.name))
+  Finding { problem, message, branch, sample }
+}

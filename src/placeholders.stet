@@ -1,0 +1,57 @@
+// The rules about placeholders.
+import ./cases { Cases }
+import ./message { Message, Values }
+import ./syntax { Part, Placeholder }
+
+pub fn used_in(message: Message) -> Set<Placeholder> {
+  Set.of(syntax.all_parts(message.parts).filter_map(part => {
+    if part is :placeholder(placeholder) { placeholder } else { none }
+  }))
+}
+
+// Returns the Arabic's placeholders whose names the English never uses, so the app won't pass them.
+pub fn unknown(cases: Cases) -> List<Placeholder> {
+  english = cases.message(:english)
+  var known = Set.of(used_in(english).map(placeholder => placeholder.name))
+  for choice in syntax.all_choices(english.parts) { known.add(choice.name) }
+  used_in(cases.message(:arabic)).keys().filter(placeholder => not known.has(placeholder.name))
+}
+
+pub fn is_shown(message: Message, values: Values, placeholder: Placeholder) -> Bool {
+  message.wording(values).has(:placeholder(placeholder))
+}
+
+pub fn is_lost(cases: Cases, values: Values, placeholder: Placeholder) -> Bool {
+  arabic = cases.message(:arabic)
+  if is_shown(arabic, values, placeholder) { return false }
+  if not is_shown(cases.message(:english), values, placeholder) { return false }
+
+  // A branch that covers exactly one number may spell that number out.
+  not (placeholder.shown_as is :value and cases.covers_one_number(arabic, values, placeholder.name))
+}
+
+type Frequency = never_shown | sometimes | always
+
+fn add_deciders(parts: [Part], placeholder: Placeholder, edit names: Set<Text>) -> Frequency {
+  var overall = Frequency.never_shown
+  for part in parts {
+    if part == :placeholder(placeholder) { overall = :always }
+    :choice(choice) = part else continue
+    by_branch = choice.bodies().map(body => add_deciders(body, placeholder, edit names))
+    if by_branch.all(each => each is :always) {
+      overall = :always
+    } else if by_branch.any(each => each is not :never_shown) {
+      names.add(choice.name)
+      if overall is :never_shown { overall = :sometimes }
+    }
+  }
+
+  overall
+}
+
+// Returns the names whose values can affect whether the message shows the placeholder.
+pub fn deciders(message: Message, placeholder: Placeholder) -> Set<Text> {
+  var names = Set<Text>()
+  _ = add_deciders(message.parts, placeholder, edit names)
+  names
+}
