@@ -48,6 +48,10 @@ pub fn cases_of(english_source: Str, arabic_source: Str, rules: plurals.Table = 
 pub fn found(english_source: Str, arabic_source: Str, rules: plurals.Table = cldr()) -> List<Text> {
   search.findings(cases_of(english_source, arabic_source, rules)).map(finding => {
     what = match finding.problem {
+      :missing_form(language, needed) => "no {language.title} {needed.form}"
+      :missing_distinction(:word(_, word)) => "no branch {word}"
+      :missing_distinction(:number(_, number)) => "no branch ={number}"
+      :missing_distinction(:plural(_)) => "no plural"
       :lost(placeholder) => "lost {describe_placeholder(placeholder)}"
       :unknown(placeholder) => "unknown {describe_placeholder(placeholder)}"
     }

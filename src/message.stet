@@ -81,7 +81,7 @@ pub fn Message.pick(self, values: Values, choice: Choice) -> (Key, [Part]) {
   (:other, choice.other)
 }
 
-fn Message.trail_through(self, values: Values, parts: [Part]) -> List<Step> {
+pub fn Message.trail_through(self, values: Values, parts: [Part]) -> List<Step> {
   claim every step in result { @reaches(values, parts, step) }
 
   var steps = List<Step>()

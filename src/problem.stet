@@ -1,16 +1,26 @@
 // What can be wrong in a case, and which names have to be varied to find out.
 import ./cases { Cases, Scope }
+import ./gaps { Distinction, NeededForm }
 import ./message { Values }
 import ./placeholders
 import ./plurals { Language }
 import ./syntax { Placeholder }
 
-pub type Problem = lost(Placeholder) | unknown(Placeholder)
+pub type Problem =
+  | missing_form(Language, NeededForm)
+  | missing_distinction(Distinction)
+  | lost(Placeholder)
+  | unknown(Placeholder)
 
 // Returns the problems that are worth searching for.
 pub fn suspects(cases: Cases) -> List<Problem> {
   var found = List<Problem>()
+  for message in cases.messages {
+    for each in gaps.needed_forms(message) { found.push(:missing_form(message.language, each)) }
+  }
+
   if cases.is_pair() {
+    for each in gaps.unmatched_distinctions(cases) { found.push(:missing_distinction(each)) }
     for each in placeholders.used_in(cases.message(:english)) { found.push(:lost(each)) }
     for each in placeholders.unknown(cases) { found.push(:unknown(each)) }
   }
@@ -21,13 +31,16 @@ pub fn suspects(cases: Cases) -> List<Problem> {
 // Returns the language of the message that's at fault.
 pub fn Problem.language(self) -> Language {
   match self {
-    :lost(_) | :unknown(_) => :arabic
+    :missing_form(language, _) => language
+    :missing_distinction(_) | :lost(_) | :unknown(_) => :arabic
   }
 }
 
 pub fn Problem.occurs(self, cases: Cases, values: Values) -> Bool {
   message = cases.message(@language())
   match self {
+    :missing_form(_, needed) => gaps.lacks_form(message, values, needed)
+    :missing_distinction(distinction) => distinction.is_missing(cases, values)
     :lost(placeholder) => placeholders.is_lost(cases, values, placeholder)
     :unknown(placeholder) => placeholders.is_shown(message, values, placeholder)
   }
@@ -37,6 +50,10 @@ pub fn Problem.occurs(self, cases: Cases, values: Values) -> Bool {
 pub fn Problem.scope(self, cases: Cases) -> Scope {
   message = cases.message(@language())
   match self {
+    :missing_form(_, needed) => Scope {
+      varied: syntax.names_leading_to(message.parts, needed.name),
+    }
+    :missing_distinction(distinction) => distinction.scope(cases)
     :lost(placeholder) => {
       var varied = placeholders.deciders(message, placeholder)
       varied.add_all(placeholders.deciders(cases.message(:english), placeholder))

@@ -38,6 +38,14 @@ pub fn describe_placeholder(placeholder: Placeholder) -> Text {
 
 fn describe_problem(problem: Problem) -> Text {
   match problem {
+    :missing_form(language, needed) =>
+      "missing case: the {language.title} has no {needed.name}[{needed.form}] branch"
+    :missing_distinction(:word(name, word)) =>
+      "missing case: the Arabic has no {name}[{word}] branch, and the English does"
+    :missing_distinction(:number(name, number)) =>
+      "missing case: the Arabic has no {name}[={number}] branch, and the English does"
+    :missing_distinction(:plural(name)) =>
+      "missing case: the Arabic doesn't choose by {name}, and the English does"
     :lost(placeholder) =>
       "lost placeholder: the Arabic leaves out {describe_placeholder(placeholder)}"
     :unknown(placeholder) =>

@@ -1,0 +1,154 @@
+// The rules about missing cases.
+import ./cases { Cases, Scope, with_value }
+import ./message { Message, Step, Values }
+import ./plurals { Count, Form, Kind, Number }
+import ./syntax { Part }
+
+// A form that the table gives the message's own language, and that a plural by `name` has to cover.
+pub data NeededForm { name: Text, kind: Kind, offset: Number, form: Form }
+
+pub fn needed_forms(message: Message) -> Set<NeededForm> {
+  var needed = Set<NeededForm>()
+  for choice in syntax.all_choices(message.parts) {
+    :plural(kind, offset) = choice.chooser else continue
+    for form in message.plurals.forms(message.language, kind) {
+      if form is not :other {
+        needed.add(NeededForm { name: choice.name, kind, offset, form })
+      }
+    }
+  }
+
+  needed
+}
+
+fn chooses_by(trail: [Step], name: Str) -> Bool { trail.any(step => step.name == name) }
+
+// An `other` that goes on to choose by the same count isn't a fallback, and nor is one that's
+// inside a branch which already named the number or its form.
+fn falls_back(message: Message, values: Values, parts: [Part], needed: NeededForm) -> Bool {
+  parts.any(part => {
+    :choice(choice) = part else return false
+    (key, inside) = message.pick(values, choice)
+    if choice.name == needed.name {
+      is_same_plural = choice.chooser == :plural(needed.kind, needed.offset)
+      if key is :exactly(_) or (is_same_plural and key is :form(_)) { return false }
+      if is_same_plural and not chooses_by(message.trail_through(values, inside), needed.name) {
+        return true
+      }
+    }
+
+    falls_back(message, values, inside, needed)
+  })
+}
+
+pub fn lacks_form(message: Message, values: Values, needed: NeededForm) -> Bool {
+  some(:count(count)) = values.get(needed.name) else return false
+  message.plurals.form_of(message.language, needed.kind, count, needed.offset) == needed.form
+    and falls_back(message, values, message.parts, needed)
+}
+
+// Something that the English tells apart, and so the Arabic has to as well.
+pub type Distinction =
+  | word(name: Text, word: Text)
+  | number(name: Text, number: Count)
+  | plural(name: Text)
+
+pub fn Distinction.subject(self) -> Str {
+  match self {
+    :word(name, _) | :number(name, _) | :plural(name) => name
+  }
+}
+
+// Returns the distinctions that the Arabic fails to make in at least one case.
+pub fn unmatched_distinctions(cases: Cases) -> List<Distinction> {
+  english = cases.message(:english)
+  var made = Set<Distinction>()
+  for choice in syntax.all_choices(english.parts) {
+    if choice.chooser is :plural(kind, _) and needs_forms(cases.message(:arabic), kind) {
+      made.add(:plural(choice.name))
+    }
+
+    for branch in choice.branches {
+      if branch.key is :word(word) { made.add(:word(choice.name, word)) }
+      if branch.key is :exactly(number) { made.add(:number(choice.name, number)) }
+    }
+  }
+
+  made.keys().filter(distinction => {
+    scope = Scope { varied: names_leading_to(cases, distinction.subject()) }
+    not cases.all(cases.first(), scope, values => not distinction.is_unmatched(cases, values))
+  })
+}
+
+fn needs_forms(message: Message, kind: Kind) -> Bool {
+  message.plurals.forms(message.language, kind).any(form => form is not :other)
+}
+
+fn names_leading_to(cases: Cases, name: Str) -> Set<Text> {
+  syntax.names_leading_to(cases.message(:english).parts, name)
+    .union(syntax.names_leading_to(cases.message(:arabic).parts, name))
+}
+
+// Whether the English words a case differently depends on the choices inside its branches too.
+pub fn Distinction.scope(self, cases: Cases) -> Scope {
+  var varied = names_leading_to(cases, @subject())
+  for choice in syntax.all_choices(cases.message(:english).parts) {
+    if choice.name != @subject() { continue }
+    for body in choice.bodies() {
+      varied.extend(syntax.all_choices(body).map(each => each.name))
+    }
+  }
+
+  Scope { varied, compared: @subject() }
+}
+
+// Whether the English makes the distinction in this case, and the Arabic has no branch for it.
+fn Distinction.is_unmatched(self, cases: Cases, values: Values) -> Bool {
+  english = cases.message(:english).trail(values)
+  arabic = cases.message(:arabic)
+  match self {
+    :word(name, word) => {
+      step = Step { name, key: :word(word) }
+      english.has(step) and not arabic.trail(values).has(step)
+    }
+    :number(name, number) => english.has(Step { name, key: :exactly(number) })
+      and not cases.covers_one_number(arabic, values, name)
+      and not has_wider_gap(cases, values, name)
+    :plural(name) => chooses_by(english, name) and not chooses_by(arabic.trail(values), name)
+  }
+}
+
+// If the Arabic lacks the number's form or the whole plural, that's the one thing to report.
+fn has_wider_gap(cases: Cases, values: Values, name: Str) -> Bool {
+  arabic = cases.message(:arabic)
+  if chooses_by(arabic.trail(values), name) {
+    return needed_forms(arabic).any(each => each.name == name and lacks_form(arabic, values, each))
+  }
+
+  syntax.all_choices(cases.message(:english).parts).any(choice => {
+    choice.name == name and choice.chooser is :plural(kind, _) and needs_forms(arabic, kind)
+  })
+}
+
+// An outer choice forces a branch on every case inside it, even on those that read the same for all
+// of its values. So this goes by the English wording, which the nesting has no effect on.
+fn Distinction.matters(self, cases: Cases, values: Values) -> Bool {
+  english = cases.message(:english)
+  wording = english.wording(values)
+  name = @subject()
+  alternatives = cases.samples_of(name).typical.map(value => with_value(values, name, value))
+  match self {
+    :word(_, _) => english.wording(with_value(values, name, :word("other"))) != wording
+    :number(_, _) => alternatives.all(other => {
+      is_exact = english.trail(other).any(step => step.name == name and step.key is :exactly(_))
+      is_exact or english.wording(other) != wording
+    })
+    // English has "1 sheep" and "3 sheep", but an Arabic message with no plural at all is wrong.
+    :plural(_) => alternatives.any(other => english.wording(other) != wording)
+      or not syntax.all_choices(cases.message(:arabic).parts).any(choice => choice.name == name)
+  }
+}
+
+pub fn Distinction.is_missing(self, cases: Cases, values: Values) -> Bool {
+  @is_unmatched(cases, values) and @matters(cases, values)
+}

@@ -1,0 +1,101 @@
+import ./fixtures { found, table_with }
+
+const items = `{n, plural, one {an item} other {items}}`
+const six = `{n, plural, zero {0} one {1} two {2} few {3} many {11} other {100}}`
+
+test "each language needs the forms that the table gives it" {
+  expect found(items, six) == []
+  expect found(items, items) == [
+    "no Arabic zero in n[other] at n=0",
+    "no Arabic two in n[other] at n=2",
+    "no Arabic few in n[other] at n=3",
+    "no Arabic many in n[other] at n=11",
+  ]
+  expect found(`{n, plural, other {items}}`, six) == ["no English one in n[other] at n=1"]
+  expect found(items, items, table_with("ar cardinal one n = 1")) == []
+}
+
+test "exact numbers stand in for a form only if they cover all of it" {
+  expect found(items, `{n, plural, =0 {} =1 {} =2 {} few {} many {} other {}}`) == []
+  three_to_ten = List.filled_by(8, i => "={i + 3} \{}").join(" ")
+  expect found(items, six.replace("few \{3}", three_to_ten))
+    == ["no Arabic few in n[other] at n=103"]
+}
+
+test "a plural may be split over two levels" {
+  expect found(items, `{n, plural, =0 {} other {` + six + `}}`) == []
+  expect found(items, six.replace("\{3}", `{{n, plural, =3 {} other {}}}`)) == []
+}
+
+test "each of two plurals by one count needs every form" {
+  expect found(items, six + six.replace("two \{2}", ""))
+    == ["no Arabic two in n[two] n[other] at n=2"]
+}
+
+test "a form is reported for the genders that lack it" {
+  five = six.replace("few \{3}", "")
+  expect found(items, "\{g, select, f \{{five}} other \{{six}}}")
+    == ["no Arabic few in g[f] n[other] at g=f, n=3"]
+  expect found(items, "\{g, select, f \{{five}} other \{{five}}}")
+    == ["no Arabic few in n[other] at g=f, n=3"]
+}
+
+test "a word that the English tells apart needs a branch" {
+  english = `{g, select, female {She} male {He} other {They}}`
+  expect found(english, `{g, select, femal {} male {} other {}}`)
+    == ["no branch female in g[other] at g=female"]
+  expect found(english, "") == [
+    "no branch female in whole message at g=female",
+    "no branch male in whole message at g=male",
+  ]
+}
+
+test "the Arabic needn't choose where the English only does because of its nesting" {
+  english = `{g, select, f {{n, plural, =0 {None} one {She} other {She}}} `
+    + `other {{n, plural, =0 {None} one {He} other {He}}}}`
+  gender = `{{g, select, f {} other {}}}`
+  arabic =
+    "\{n, plural, zero \{} one {gender} two {gender} few {gender} many {gender} other {gender}}"
+  expect found(english, arabic) == []
+  expect found(english, arabic.replace("two {gender}", `two {}`))
+    == ["no branch f in n[two] at g=f, n=2"]
+}
+
+test "a difference is found even if it hides in the other branch's own choices" {
+  expect found(
+    `{g, select, f {a} other {{k, select, x {a} other {b}}}}`,
+    `{k, select, x {} other {}}`,
+  ) == ["no branch f in k[other] at g=f, k=other"]
+}
+
+test "an exact number needs a branch that covers just that number" {
+  english = `{n, plural, =0 {none} =12 {a dozen} one {an item} other {items}}`
+  expect found(english, six) == ["no branch =12 in n[many] at n=12"]
+  expect found(english, six.replace("zero \{0}", "=12 \{}"))
+    == ["no Arabic zero in n[other] at n=0"]
+}
+
+test "a plural that's left out is reported once" {
+  expect found(items, "") == ["no plural in whole message at n=0"]
+  expect found(`{n, plural, =0 {none} one {sheep} other {sheep}}`, "")
+    == ["no plural in whole message at n=0"]
+  expect found(`{n, plural, one {sheep} other {sheep}}`, "")
+    == ["no plural in whole message at n=0"]
+  expect found(items, "\{g, select, f \{} other \{{six}}}") == ["no plural in g[f] at g=f, n=0"]
+}
+
+test "Arabic ordinals have one form, so they need no choice" {
+  expect found(`{n, selectordinal, one {#st} two {#nd} few {#rd} other {#th}}`, `{n}`) == []
+  expect found(`{n, selectordinal, one {#st} two {#nd} other {#th}}`, `{n}`)
+    == ["no English few in n[other] at n=3"]
+}
+
+test "twenty plurals inside a select don't multiply when they match" {
+  (english, arabic) = (twenty_of(items), twenty_of(six))
+  expect found(english, arabic) == []
+}
+
+fn twenty_of(plural: Str) -> Text {
+  row = List.filled_by(20, i => plural.replace("\{n,", "\{n{i},")).join(" ")
+  "\{g, select, f \{She {row}} other \{He {row}}}"
+}
