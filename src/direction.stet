@@ -1,4 +1,6 @@
-// Unicode's invisible marks for the direction of text (UAX #9).
+// Unicode's invisible marks for the direction of text (UAX #9), and the rule for closing them.
+import ./message { Message, Values }
+import ./syntax { Part }
 
 pub table Mark | char: Char {
   lrm          | '\u{200E}'
@@ -18,3 +20,100 @@ pub table Mark | char: Char {
 pub fn mark_of(c: Char) -> Mark? { Mark.all.first_where(mark => mark.char == c) }
 
 pub fn Mark.abbreviation(self) -> Text { @name.upper_ascii() }
+
+fn marks_in(text: Str) -> List<Mark> { text.char_list().filter_map(mark_of) }
+
+fn Mark.is_embedding(self) -> Bool { self is :lre | :rle | :lro | :rlo }
+fn Mark.is_isolate(self) -> Bool { self is :lri | :rli | :fsi }
+
+fn ends_paragraph(c: Char) -> Bool {
+  c is '\n' | '\r' | '\u{1C}'..='\u{1E}' | '\u{85}' | '\u{2029}'
+}
+
+// A stray mark is a PDF or a PDI with nothing to close, so it could close one outside the message.
+pub type Fault = unclosed(Mark) | stray(Mark)
+
+// Returns the fault that this mark could have. LRM, RLM and ALM open and close nothing.
+fn Mark.possible_fault(self) -> Fault? {
+  if @is_embedding() or @is_isolate() { return :unclosed(self) }
+  if self is :pdf | :pdi { :stray(self) } else { none }
+}
+
+// Follows rules X1 to X8 of UAX #9. A PDI also closes the embeddings inside its isolate, a PDF
+// can't reach out of an isolate, and no mark can be closed in a later paragraph.
+fn faults(text: Str) -> List<Fault> {
+  var found = List<Fault>(), open = List<Mark>()
+  for c in text.chars {
+    if ends_paragraph(c) {
+      for mark in open { found.push(:unclosed(mark)) }
+      open.clear()
+    }
+
+    mark = mark_of(c) else continue
+    if mark.is_embedding() or mark.is_isolate() {
+      open.push(mark)
+    } else if mark is :pdf {
+      if open.last() is some(last) and last.is_embedding() {
+        _ = open.pop()
+      } else {
+        found.push(:stray(mark))
+      }
+    } else if mark is :pdi {
+      if open.find_last_where(each => each.is_isolate()) is some(at) {
+        open.truncate(at)
+      } else {
+        found.push(:stray(mark))
+      }
+    }
+  }
+
+  for mark in open { found.push(:unclosed(mark)) }
+  found
+}
+
+fn own_text(parts: [Part]) -> Text {
+  var all = ""
+  for part in parts {
+    if part is :text(text) { all.add(text) }
+  }
+
+  all
+}
+
+pub fn possible_faults(message: Message) -> Set<Fault> {
+  var possible = Set<Fault>()
+  for part in syntax.all_parts(message.parts) {
+    if part is :text(text) {
+      possible.extend(marks_in(text).filter_map(mark => mark.possible_fault()))
+    }
+  }
+
+  possible
+}
+
+pub fn has_fault(message: Message, values: Values, fault: Fault) -> Bool {
+  faults(own_text(message.wording(values))).has(fault)
+}
+
+// Returns whether the parts always close just what they open, and so leave other marks as they
+// were.
+fn add_deciders(parts: [Part], edit names: Set<Text>) -> Bool {
+  text = own_text(parts)
+  var is_neutral = faults(text).is_empty() and not text.char_list().any(ends_paragraph)
+  for part in parts {
+    :choice(choice) = part else continue
+    if choice.bodies().map(body => add_deciders(body, edit names)).has(false) {
+      names.add(choice.name)
+      is_neutral = false
+    }
+  }
+
+  is_neutral
+}
+
+// Returns the names whose values can affect which faults the message has.
+pub fn deciders(message: Message) -> Set<Text> {
+  var names = Set<Text>()
+  _ = add_deciders(message.parts, edit names)
+  names
+}

@@ -54,6 +54,8 @@ pub fn found(english_source: Str, arabic_source: Str, rules: plurals.Table = cld
       :missing_distinction(:plural(_)) => "no plural"
       :lost(placeholder) => "lost {describe_placeholder(placeholder)}"
       :unknown(placeholder) => "unknown {describe_placeholder(placeholder)}"
+      :bad_mark(language, :unclosed(mark)) => "unclosed {language.title} {mark.abbreviation()}"
+      :bad_mark(language, :stray(mark)) => "stray {language.title} {mark.abbreviation()}"
     }
 
     "{what} in {describe_branch(finding.branch)} at {describe_values(finding.sample)}"

@@ -1,5 +1,6 @@
 // What can be wrong in a case, and which names have to be varied to find out.
 import ./cases { Cases, Scope }
+import ./direction
 import ./gaps { Distinction, NeededForm }
 import ./message { Values }
 import ./placeholders
@@ -11,6 +12,7 @@ pub type Problem =
   | missing_distinction(Distinction)
   | lost(Placeholder)
   | unknown(Placeholder)
+  | bad_mark(Language, direction.Fault)
 
 // Returns the problems that are worth searching for.
 pub fn suspects(cases: Cases) -> List<Problem> {
@@ -25,13 +27,17 @@ pub fn suspects(cases: Cases) -> List<Problem> {
     for each in placeholders.unknown(cases) { found.push(:unknown(each)) }
   }
 
+  for message in cases.messages {
+    for each in direction.possible_faults(message) { found.push(:bad_mark(message.language, each)) }
+  }
+
   found
 }
 
 // Returns the language of the message that's at fault.
 pub fn Problem.language(self) -> Language {
   match self {
-    :missing_form(language, _) => language
+    :missing_form(language, _) | :bad_mark(language, _) => language
     :missing_distinction(_) | :lost(_) | :unknown(_) => :arabic
   }
 }
@@ -43,6 +49,7 @@ pub fn Problem.occurs(self, cases: Cases, values: Values) -> Bool {
     :missing_distinction(distinction) => distinction.is_missing(cases, values)
     :lost(placeholder) => placeholders.is_lost(cases, values, placeholder)
     :unknown(placeholder) => placeholders.is_shown(message, values, placeholder)
+    :bad_mark(_, fault) => direction.has_fault(message, values, fault)
   }
 }
 
@@ -61,5 +68,6 @@ pub fn Problem.scope(self, cases: Cases) -> Scope {
       Scope { varied }
     }
     :unknown(placeholder) => Scope { varied: placeholders.deciders(message, placeholder) }
+    :bad_mark(_, _) => Scope { varied: direction.deciders(message) }
   }
 }

@@ -50,6 +50,10 @@ fn describe_problem(problem: Problem) -> Text {
       "lost placeholder: the Arabic leaves out {describe_placeholder(placeholder)}"
     :unknown(placeholder) =>
       "unknown placeholder: the English never uses {describe_placeholder(placeholder)}"
+    :bad_mark(language, :unclosed(mark)) =>
+      "unclosed direction mark: the {language.title} leaves {mark.abbreviation()} open"
+    :bad_mark(language, :stray(mark)) =>
+      "stray direction mark: the {language.title} has a {mark.abbreviation()} that closes nothing"
   }
 }
 
