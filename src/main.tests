@@ -99,3 +99,17 @@ test "a finding has its branch, a sample and both renderings" with scenarios {
     1 pair of messages, 1 problem
     """)
 }
+
+test "a suggested partner is compared too" with scenarios {
+  expect run(`{"home.hello": "Hi {who}"}`, `{"homeHello": ""}`) == reported("""
+    "home.hello"
+      renamed key? its Arabic partner may be "homeHello", so it's compared with that
+      lost placeholder: the Arabic leaves out \{who}
+        branch:  Arabic whole message
+        sample:  any values
+        English: "Hi \{who}"
+        Arabic:  ""
+
+    1 pair of messages, 2 problems
+    """)
+}

@@ -17,9 +17,10 @@ fn Report.add_problem(edit self, summary: Str) {
 }
 
 fn describe_keys(keys: Pairing) -> Text? {
-  if keys.arabic is none { return "no partner: this key isn't in the Arabic catalog" }
-  if keys.english is none { return "no partner: this key isn't in the English catalog" }
-  none
+  english = keys.english else return "no partner: this key isn't in the English catalog"
+  arabic = keys.arabic else return "no partner: this key isn't in the Arabic catalog"
+  if english == arabic { return none }
+  "renamed key? its Arabic partner may be {quoted(arabic)}, so it's compared with that"
 }
 
 fn describe_obstacle(obstacle: Obstacle) -> Text {

@@ -1,0 +1,46 @@
+fn paired(english: Str, arabic: Str) -> Text {
+  pair_keys(catalog.parse(english), catalog.parse(arabic))
+    .map(keys => "{keys.english else "-"}>{keys.arabic else "-"}")
+    .join(" ")
+}
+
+test "a key that's spelled much the same is suggested" {
+  expect paired(`{"inbox.title": "", "logout": ""}`, `{"help": "", "inboxTitle": ""}`)
+    == "inbox.title>inboxTitle logout>- ->help"
+}
+
+test "a key that has its own partner is never suggested" {
+  expect paired(`{"title": "", "titles": ""}`, `{"title": ""}`) == "title>title titles>-"
+}
+
+test "the names in the messages can settle it" {
+  expect paired(`{"cart.sum": "{price}"}`, `{"cart.sum1": "{n}", "cart.sum2": "{price}"}`)
+    == "cart.sum>cart.sum2 ->cart.sum1"
+  expect paired(`{"x": "{a}{b}{c}"}`, `{"y": "{c}{b}{a}"}`) == "x>y"
+  expect paired(`{"x": "{a}"}`, `{"y": "{a}"}`) == "x>- ->y"
+}
+
+test "a tie suggests nothing" {
+  expect paired(`{"page.a": ""}`, `{"page.b": "", "page.c": ""}`) == "page.a>- ->page.b ->page.c"
+}
+
+test "a key whose favorite is taken gets its second best" {
+  expect paired(`{"user.name": "", "user.names": ""}`, `{"userName": "", "user.nameList": ""}`)
+    == "user.name>userName user.names>user.nameList"
+}
+
+table Name | text: Str {
+  empty    | ""
+  title    | "title"
+  titles   | "titles"
+  upper    | "Title"
+  nested   | "page.title"
+}
+
+test "each key is in exactly one pairing" (english: List<Name>, arabic: List<Name>) {
+  left: Catalog = Map.of(english, name => ("{name.text}", ""))
+  right: Catalog = Map.of(arabic, name => ("{name.text}", ""))
+  pairings = pair_keys(left, right)
+  expect pairings.filter_map(keys => keys.english) == left.keys()
+  expect pairings.filter_map(keys => keys.arabic).sorted() == right.keys().sorted()
+}
