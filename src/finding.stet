@@ -12,13 +12,13 @@ pub type Finding {
   // The sample really selects the branch that's being criticized.
   claim every step in @branch { @message.reaches(@sample, @message.parts, step) }
 
-// The branch leaves out the choices by `irrelevant` names, since the problem is in all of theirs.
+// The branch names only the choices by `relevant` names, since the problem is in all the others.
 pub fn Finding.new(
   problem: Problem,
   message: Frozen<Message>,
   sample: Values,
-  irrelevant: Set<Text>,
+  relevant: Set<Text>,
 ) -> Finding {
-  branch = message.trail(sample).filter(step => not irrelevant.has(step.name))
+  branch = message.trail(sample).filter(step => relevant.has(step.name))
   Finding { problem, message, branch, sample }
 }

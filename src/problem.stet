@@ -14,7 +14,18 @@ pub type Problem =
   | unknown(Placeholder)
   | bad_mark(Language, direction.Fault)
 
-// Returns the problems that are worth searching for.
+// Goes by the kind of problem, then its name, and then by all that it holds.
+fn Problem.sort_key(self) -> (Int, Text, Int, Text) {
+  match self {
+    :missing_form(_, needed) => (0, needed.name, Int(needed.form), "{self}")
+    :missing_distinction(distinction) => (1, distinction.subject(), 0, "{self}")
+    :lost(placeholder) => (2, placeholder.name, 0, "{self}")
+    :unknown(placeholder) => (3, placeholder.name, 0, "{self}")
+    :bad_mark(_, fault) => (4, "", if fault is :unclosed(_) { 0 } else { 1 }, "{self}")
+  }
+}
+
+// Returns the problems that are worth searching for, in an order that the nesting has no effect on.
 pub fn suspects(cases: Cases) -> List<Problem> {
   var found = List<Problem>()
   for message in cases.messages {
@@ -31,7 +42,7 @@ pub fn suspects(cases: Cases) -> List<Problem> {
     for each in direction.possible_faults(message) { found.push(:bad_mark(message.language, each)) }
   }
 
-  found
+  found.sorted_by(each => each.sort_key())
 }
 
 // Returns the language of the message that's at fault.

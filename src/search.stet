@@ -1,48 +1,54 @@
 // Finds the branches that have each problem.
 import ./cases { Cases, Scope }
 import ./finding { Finding }
-import ./message { Step, Values }
+import ./message { Message, Step, Values }
 import ./problem { Problem }
+import ./syntax
 
-// A faulty case, which stays faulty whatever the values of the `irrelevant` names.
-data Region { sample: Values, irrelevant: Set<Text> }
+// Adds the choices that the varied ones lie inside, since those are part of naming a branch.
+fn with_enclosing_names(take scope: Scope, message: Message) -> Scope {
+  var waiting = scope.varied.keys()
+  while waiting.pop() is some(name) {
+    for enclosing in syntax.names_leading_to(message.parts, name) {
+      if not scope.varied.has(enclosing) { waiting.push(enclosing) }
+      scope.varied.add(enclosing)
+    }
+  }
 
-fn Region.contains(self, values: Values) -> Bool {
-  values.all((name, value) => @irrelevant.has(name) or @sample.get(name) == value)
+  scope
+}
+
+fn steps_by(names: Set<Text>, message: Message, values: Values) -> Set<Step> {
+  Set.of(message.trail(values).filter(step => names.has(step.name)))
 }
 
 // Widens a faulty case a name at a time, so that a form that's missing for every gender is reported
 // once. The names are tried in their own order, and so the nesting has no effect on the result.
-fn region_around(sample: Values, problem: Problem, cases: Cases, scope: Scope) -> Region {
-  var widened = Scope { ..scope, varied: Set() }
-  for name, _ in sample {
-    if not scope.varied.has(name) { continue }
-    widened.varied.add(name)
-    if not cases.all(sample, widened, values => problem.occurs(cases, values)) {
-      _ = widened.varied.swap_remove(name)
-    }
+fn widest_finding(sample: Values, problem: Problem, cases: Cases, scope: Scope) -> Finding {
+  message = cases.message(problem.language())
+  var relevant = copy scope.varied
+  for name in scope.varied.keys().sorted() {
+    _ = relevant.swap_remove(name)
+    branch = steps_by(relevant, message, sample)
+    widened = Scope { ..scope, varied: scope.varied.difference(relevant) }
+    is_faulty_throughout = cases.all(sample, widened, values => {
+      problem.occurs(cases, values) and steps_by(relevant, message, values) == branch
+    })
+
+    if not is_faulty_throughout { relevant.add(name) }
   }
 
-  irrelevant = sample.keys().filter(name => widened.varied.has(name) or not scope.varied.has(name))
-  Region { sample, irrelevant: Set.of(irrelevant) }
+  Finding.new(problem, message, sample, relevant)
 }
 
 fn findings_of(problem: Problem, cases: Cases) -> List<Finding> {
-  scope = problem.scope(cases)
-  var regions = List<Region>()
-  for sample in cases.select(scope, values => problem.occurs(cases, values)) {
-    if regions.any(region => region.contains(sample)) { continue }
-    regions.push(region_around(sample, problem, cases, scope))
-  }
-
-  // Several regions may lie in one branch, and one sample of it is enough.
-  var found = List<Finding>(), branches = Set<List<Step>>()
   message = cases.message(problem.language())
-  for region in regions {
-    finding = Finding.new(problem, message, region.sample, region.irrelevant)
-    if branches.has(finding.branch) { continue }
-    branches.add(finding.branch)
-    found.push(finding)
+  scope = with_enclosing_names(problem.scope(cases), message)
+  var found = List<Finding>()
+  for sample in cases.select(scope, values => problem.occurs(cases, values)) {
+    trail = message.trail(sample)
+    if found.any(finding => finding.branch.all(step => trail.has(step))) { continue }
+    found.push(widest_finding(sample, problem, cases, scope))
   }
 
   found
