@@ -43,27 +43,22 @@ fn Mark.possible_fault(self) -> Fault? {
 // can't reach out of an isolate, and no mark can be closed in a later paragraph.
 fn faults(text: Str) -> List<Fault> {
   var found = List<Fault>(), open = List<Mark>()
+  var isolates = List<Size>()  // Where the isolates are in `open`.
   for c in text.chars {
     if ends_paragraph(c) {
       for mark in open { found.push(:unclosed(mark)) }
       open.clear()
+      isolates.clear()
     }
 
     mark = mark_of(c) else continue
-    if mark.is_embedding() or mark.is_isolate() {
-      open.push(mark)
-    } else if mark is :pdf {
-      if open.last() is some(last) and last.is_embedding() {
-        _ = open.pop()
-      } else {
-        found.push(:stray(mark))
-      }
-    } else if mark is :pdi {
-      if open.find_last_where(each => each.is_isolate()) is some(at) {
-        open.truncate(at)
-      } else {
-        found.push(:stray(mark))
-      }
+    if mark.is_isolate() { isolates.push(open.size) }
+    match mark {
+      :lre | :rle | :lro | :rlo | :lri | :rli | :fsi => open.push(mark)
+      :pdf if open.last() is some(last) and last.is_embedding() => _ = open.pop()
+      :pdf => found.push(:stray(mark))
+      :pdi => if isolates.pop() is some(at) { open.truncate(at) } else { found.push(:stray(mark)) }
+      :lrm | :rlm | :alm => {}
     }
   }
 

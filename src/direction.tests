@@ -45,3 +45,7 @@ test "forty choices that close their own marks don't multiply" {
   source = List.filled_by(40, i => "\{g{i}, select, f \{<FSI>a<PDI>} other \{}}").join(" ")
   expect found("", marked(source)) == []
 }
+
+test "many stray marks over many open ones take no time" {
+  expect faults(marked("<RLE>").repeat(100_000) + marked("<PDI>").repeat(100_000)).size == 200_000
+}
