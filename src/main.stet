@@ -17,7 +17,7 @@ data Options {
 }
 
 Options is cli.Cli {
-  english as "ENGLISH", arabic as "ARABIC", plurals as "PLURALS"
+  english as "ENGLISH", arabic as "ARABIC", plurals as "PLURALS", cases as "--cases KEY"
 }
 
 data BadInput { message: Text }
@@ -52,6 +52,9 @@ fn print_line(line: Str) {
 }
 
 fn main() -> u8 {
+  // cli is done before any file is read.
+  claim never uses Console except [print_line, cli.read, cli.report]
+
   options = cli.read<Options>("catalog-match") catch e { return cli.report(e) }
   outcome = check(options) catch e {
     io.print_error(escape.printable("catalog-match: {e.message}"))

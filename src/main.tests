@@ -113,3 +113,12 @@ test "a suggested partner is compared too" with scenarios {
     1 pair of messages, 2 problems
     """)
 }
+
+const example_english: Str = embed "../example/en.json"
+const example_arabic: Str = embed "../example/ar.json"
+const example_report: Str = embed "../example/report.txt"
+
+test "the example's four mistakes are found, and its different nesting isn't one" with scenarios {
+  expect run(example_english, example_arabic)
+    == CommandResult { exit_code: 1, stdout: example_report }
+}

@@ -1,0 +1,63 @@
+#!/usr/bin/env python3
+"""Runs the built program on large catalogs, and reads its report back as another tool would."""
+import ast
+import json
+import os
+import subprocess
+
+RULES = """
+en cardinal one i = 1 and v = 0
+ar cardinal zero n = 0
+ar cardinal one n = 1
+ar cardinal two n = 2
+ar cardinal few n % 100 = 3..10
+ar cardinal many n % 100 = 11..99
+"""
+FORMS = ["zero", "one", "two", "few", "many", "other"]
+
+
+def choice(name, kind, keys, body):
+    return "{%s, %s, %s}" % (name, kind, " ".join("%s {%s}" % (key, body(key)) for key in keys))
+
+
+def gender(body):
+    return choice("g", "select", ["female", "other"], body)
+
+
+def run(english, arabic):
+    for name, text in [("en", json.dumps(english)), ("ar", json.dumps(arabic)), ("rules", RULES)]:
+        with open(name, "w") as file:
+            file.write(text)
+    done = subprocess.run(
+        [os.environ["PROGRAM"], "en", "ar", "rules"], capture_output=True, timeout=120
+    )
+    assert (done.returncode, done.stderr) == (1, b""), done
+    return done.stdout.decode("ascii").splitlines()
+
+
+def check_many_messages():
+    english = gender(lambda g: choice("n", "plural", ["one", "other"], lambda _: g + " #"))
+    good = choice("n", "plural", FORMS, lambda _: gender(lambda _: "\u2068#\u2069 صورة"))
+    bad = good.replace("many {{g, select, female {\u2068#", "many {{g, select, female {\u2068😀")
+    lines = run(
+        {f"key{i}": english for i in range(20_000)},
+        {f"key{i}": bad if i % 100 == 0 else good for i in range(20_000)},
+    )
+    assert lines[-1] == "20,000 pairs of messages, 200 problems", lines[-1]
+    assert lines.count("    branch:  Arabic g[female] n[many]") == 200
+    assert lines.count("    sample:  g=female, n=11") == 200
+    assert ast.literal_eval(lines[5].removeprefix("    Arabic:  ")) == "\u2068😀\u2069 صورة"
+
+
+def check_many_renames():
+    names = [chr(0x4E00 + i) + chr(0x8000 + i) for i in range(5_000)]
+    lines = run(
+        {f"screen.{name}": "" for name in names}, {f"app.screen.{name}": "" for name in names}
+    )
+    assert lines[-1] == "5,000 pairs of messages, 5,000 problems", lines[-1]
+    for key, suggestion in zip(lines[0:-1:3], lines[1::3]):
+        assert f'"app.{key[1:]},' in suggestion, (key, suggestion)
+
+
+check_many_messages()
+check_many_renames()
