@@ -16,3 +16,29 @@
 4. If some values lead to a missing case, a lost placeholder or an unclosed direction mark, I'm told.
 5. Whatever the catalogs hold, the report is plain ASCII that can't disturb my terminal.
 6. No message is passed over in silence: it's compared with its partner, or I'm told why not.
+
+## Other rules
+- Each message is checked for its own plural forms and direction marks, even if it's the English one
+  or has no partner.
+- A form needs its own branch even if it would read the same as `other`. Exact branches can stand in
+  for it if they cover all of its numbers.
+- The Arabic may choose by a name that the English doesn't use, such as a gender.
+- The Arabic may skip a choice in a case that the English words the same for every value. But if the
+  English has a plural, the Arabic has to have one somewhere, unless the table gives it just one form.
+- `#`, `{n}` and `{n, number}` are the same placeholder. A different offset, a date or a time makes a
+  different one. Styles such as `short` aren't compared, and tags such as `<b>` are just text.
+- A count below a plural's offset is only tried if an exact branch names it, or if another plural by
+  that count has a lower offset.
+- A problem that's in all the branches of a choice is reported once, and `branch:` leaves that choice
+  out. With none left, it says "whole message".
+- In a rendering, a placeholder that no choice depends on stays in its braces, and literal braces
+  are escaped.
+- Direction marks follow Unicode's algorithm: a PDI also closes the embeddings inside its isolate,
+  and a mark has to be closed before the next line break. LRM, RLM and ALM need no closing.
+- A renamed key is suggested only if each key is the other's one best match among those left. The two
+  are then compared, and the suggestion counts as a problem.
+- A catalog is refused if it repeats a key, or has a value that's neither text nor an object.
+- If two rows of the table fit a number, the first wins. The `other` row may be left out, unless it's
+  the only one of its kind.
+- Numbers in messages and rules are whole, with at most 15 digits. The table's moduli have to repeat
+  within 1,000,000, which is CLDR's longest period. Choices nest up to 999 deep, and groups up to 100.
