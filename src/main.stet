@@ -44,23 +44,22 @@ fn check(options: Options) -> report.Report {
   report.of(entries, lists_cases: options.cases is not none)
 }
 
-fn print_line(line: Str) {
-  // Nothing that a catalog holds reaches the terminal unescaped.
-  claim before Console.print(printed) { escape.is_printable(printed) }
+// Nothing that a file or an argument holds reaches the terminal unescaped, on either stream.
+claim before Console.print(printed) { escape.is_printable(printed) }
+claim before io.print_error(printed) { escape.is_printable(printed) }
 
-  Console.print(escape.printable(line))
+// cli.read only prints the text of --help, which is fixed.
+claim never uses Stdout except [Console.print, cli.read]
+claim never uses Log except [io.print_error]
+
+fn refuse(reason: Str) -> u8 {
+  io.print_error(escape.printable("catalog-match: {reason}"))
+  2
 }
 
 fn main() -> u8 {
-  // cli is done before any file is read.
-  claim never uses Console except [print_line, cli.read, cli.report]
-
-  options = cli.read<Options>("catalog-match") catch e { return cli.report(e) }
-  outcome = check(options) catch e {
-    io.print_error(escape.printable("catalog-match: {e.message}"))
-    return 2
-  }
-
-  for line in outcome.lines { print_line(line) }
+  options = cli.read<Options>("catalog-match") catch e { return refuse("{e} (see --help)") }
+  outcome = check(options) catch e { return refuse(e.message) }
+  for line in outcome.lines { Console.print(escape.printable(line)) }
   if outcome.problems == 0 { 0 } else { 1 }
 }

@@ -53,6 +53,21 @@ test "input that can't be used ends with 2" with scenarios {
   expect run(`{}`, `{}`, arguments: "en ar").exit_code == 2
 }
 
+test "an error is in ASCII too, whatever caused it" with scenarios {
+  expect run(`{}`, `{}`, arguments: "--لا en ar rules")
+    == refused(`unknown option "--\u0644\u0627" (see --help)`)
+  expect run(`{}`, `{}`, arguments: "en لا rules")
+    == refused(`\u0644\u0627: no such file or folder`)
+  expect run(`{}`, `{}`, arguments: "en ar rules --cases \u{2067}")
+    == refused(`neither catalog has "\N{RLI}"`)
+}
+
+test "--help is in ASCII" with scenarios {
+  help = run(`{}`, `{}`, arguments: "--help")
+  expect help.exit_code == 0 and help.stdout.starts_with("usage: catalog-match")
+  expect help.stdout.bytes.all(byte => byte is ' '..='~' | '\n')
+}
+
 test "a message that can't be expanded is reported" with scenarios {
   english = `{"a": "{n, plural, other {}}", "b": "{n, selectordinal, other {}}"}`
   arabic = `{"a": "{n, select, other {}}", "b": "{n, selectordinal, other {}}"}`
