@@ -1,4 +1,5 @@
 import ./fixtures { found }
+import ./marks_model { Symbol }
 
 // Replaces names such as <RLI> with their marks.
 fn marked(source: Str) -> Text {
@@ -23,6 +24,36 @@ expect faults(marked("<PDI>a<RLI>")) == [:stray(:pdi), :unclosed(:rli)]
 expect faults(marked("<RLI><LRE>a<PDI>")) == []
 expect faults(marked("<RLE><LRI>a<PDF><PDI>")) == [:stray(:pdf), :unclosed(:rle)]
 expect faults(marked("<RLI>a\nb<PDI>")) == [:unclosed(:rli), :stray(:pdi)]
+
+fn expect_model_faults(symbols: [Symbol]) {
+  expected = marks_model.unmatched(symbols).map(symbol => {
+    if symbol is :pdf | :pdi { "stray {symbol}" } else { "unclosed {symbol}" }
+  })
+
+  actual = faults(symbols.map(symbol => symbol.text).join("")).map(fault => match fault {
+    :unclosed(mark) => "unclosed {mark}"
+    :stray(mark) => "stray {mark}"
+  })
+
+  expect actual.sorted() == expected.sorted()
+}
+
+test "any text has the faults that the model finds" (symbols: List<Symbol>) {
+  expect_model_faults(symbols)
+}
+
+test "every run of six marks has the faults that the model finds" {
+  kinds = [Symbol.rle, :pdf, :rli, :pdi, :line_feed]
+  for code in 0..kinds.size.pow(6) {
+    expect_model_faults(List.filled_by(6, at => kinds[code / kinds.size.pow(at) % kinds.size]))
+  }
+}
+
+test "a paragraph ends at Unicode's separators, and at no other space" {
+  separator = each("\n", "\r", "\u{1C}", "\u{1D}", "\u{1E}", "\u{85}", "\u{2029}")
+  expect faults(marked("<RLI>{separator}<PDI>")) == [:unclosed(:rli), :stray(:pdi)]
+  expect faults(marked("<RLI> \t\u{B}\u{C}\u{1F}\u{2028}<PDI>")) == []
+}
 
 test "a mark may open outside a choice and close inside it" {
   expect found("", marked(`<RLI>{g, select, f {a<PDI>} other {b<PDI>}}`)) == []
