@@ -25,6 +25,7 @@
 - The Arabic may choose by a name that the English doesn't use, such as a gender.
 - The Arabic may skip a choice in a case that the English words the same for every value. But if the
   English has a plural, the Arabic has to have one somewhere, unless the table gives it just one form.
+  A `selectordinal` doesn't stand in for a `plural`, nor a `plural` for a `selectordinal`.
 - `#`, `{n}` and `{n, number}` are the same placeholder. A different offset, a date or a time makes a
   different one. Styles such as `short` aren't compared, and tags such as `<b>` are just text.
 - A count below a plural's offset is only tried if an exact branch names it, or if another plural by

@@ -51,7 +51,7 @@ pub fn found(english_source: Str, arabic_source: Str, rules: plurals.Table = cld
       :missing_form(language, needed) => "no {language.title} {needed.form}"
       :missing_distinction(:word(_, word)) => "no branch {word}"
       :missing_distinction(:number(_, number)) => "no branch ={number}"
-      :missing_distinction(:plural(_)) => "no plural"
+      :missing_distinction(:plural(_, _)) => "no plural"
       :lost(placeholder) => "lost {describe_placeholder(placeholder)}"
       :unknown(placeholder) => "unknown {describe_placeholder(placeholder)}"
       :bad_mark(language, :unclosed(mark)) => "unclosed {language.title} {mark.abbreviation()}"

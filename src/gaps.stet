@@ -2,7 +2,7 @@
 import ./cases { Cases, Scope, with_value }
 import ./message { Message, Step, Values }
 import ./plurals { Count, Form, Kind, Number }
-import ./syntax { Part }
+import ./syntax { Choice, Part }
 
 // A form that the table gives the message's own language, and that a plural by `name` has to cover.
 pub data NeededForm { name: Text, kind: Kind, offset: Number, form: Form }
@@ -22,6 +22,18 @@ pub fn needed_forms(message: Message) -> Set<NeededForm> {
 }
 
 fn chooses_by(trail: [Step], name: Str) -> Bool { trail.any(step => step.name == name) }
+
+fn is_plural(choice: Choice, name: Str, kind: Kind) -> Bool {
+  choice.name == name and choice.chooser is :plural(own_kind, _) and own_kind == kind
+}
+
+fn reaches_plural(message: Message, values: Values, parts: [Part], name: Str, kind: Kind) -> Bool {
+  parts.any(part => {
+    :choice(choice) = part else return false
+    is_plural(choice, name, kind)
+      or reaches_plural(message, values, message.pick(values, choice).1, name, kind)
+  })
+}
 
 // An `other` that goes on to choose by the same count isn't a fallback, and nor is one that's
 // inside a branch which already named the number or its form.
@@ -51,11 +63,11 @@ pub fn lacks_form(message: Message, values: Values, needed: NeededForm) -> Bool 
 pub type Distinction =
   | word(name: Text, word: Text)
   | number(name: Text, number: Count)
-  | plural(name: Text)
+  | plural(name: Text, kind: Kind)
 
 pub fn Distinction.subject(self) -> Str {
   match self {
-    :word(name, _) | :number(name, _) | :plural(name) => name
+    :word(name, _) | :number(name, _) | :plural(name, _) => name
   }
 }
 
@@ -65,7 +77,7 @@ pub fn unmatched_distinctions(cases: Cases) -> List<Distinction> {
   var made = Set<Distinction>()
   for choice in syntax.all_choices(english.parts) {
     if choice.chooser is :plural(kind, _) and needs_forms(cases.message(:arabic), kind) {
-      made.add(:plural(choice.name))
+      made.add(:plural(choice.name, kind))
     }
 
     for branch in choice.branches {
@@ -104,30 +116,27 @@ pub fn Distinction.scope(self, cases: Cases) -> Scope {
 
 // Whether the English makes the distinction in this case, and the Arabic has no branch for it.
 fn Distinction.is_unmatched(self, cases: Cases, values: Values) -> Bool {
-  english = cases.message(:english).trail(values)
-  arabic = cases.message(:arabic)
+  (english, arabic) = (cases.message(:english), cases.message(:arabic))
   match self {
     :word(name, word) => {
       step = Step { name, key: :word(word) }
-      english.has(step) and not arabic.trail(values).has(step)
+      english.trail(values).has(step) and not arabic.trail(values).has(step)
     }
-    :number(name, number) => english.has(Step { name, key: :exactly(number) })
+    :number(name, number) => english.trail(values).has(Step { name, key: :exactly(number) })
       and not cases.covers_one_number(arabic, values, name)
       and not has_wider_gap(cases, values, name)
-    :plural(name) => chooses_by(english, name) and not chooses_by(arabic.trail(values), name)
+    :plural(name, kind) => reaches_plural(english, values, english.parts, name, kind)
+      and not reaches_plural(arabic, values, arabic.parts, name, kind)
   }
 }
 
 // If the Arabic lacks the number's form or the whole plural, that's the one thing to report.
 fn has_wider_gap(cases: Cases, values: Values, name: Str) -> Bool {
   arabic = cases.message(:arabic)
-  if chooses_by(arabic.trail(values), name) {
-    return needed_forms(arabic).any(each => each.name == name and lacks_form(arabic, values, each))
-  }
-
-  syntax.all_choices(cases.message(:english).parts).any(choice => {
-    choice.name == name and choice.chooser is :plural(kind, _) and needs_forms(arabic, kind)
-  })
+  needed_forms(arabic).any(each => each.name == name and lacks_form(arabic, values, each))
+    or Kind.all.any(kind => {
+      needs_forms(arabic, kind) and Distinction.plural(name, kind).is_unmatched(cases, values)
+    })
 }
 
 // An outer choice forces a branch on every case inside it, even on those that read the same for all
@@ -144,8 +153,9 @@ fn Distinction.matters(self, cases: Cases, values: Values) -> Bool {
       is_exact or english.wording(other) != wording
     })
     // English has "1 sheep" and "3 sheep", but an Arabic message with no plural at all is wrong.
-    :plural(_) => alternatives.any(other => english.wording(other) != wording)
-      or not syntax.all_choices(cases.message(:arabic).parts).any(choice => choice.name == name)
+    :plural(_, kind) => alternatives.any(other => english.wording(other) != wording)
+      or not syntax.all_choices(cases.message(:arabic).parts)
+        .any(choice => is_plural(choice, name, kind))
   }
 }
 

@@ -90,6 +90,19 @@ test "Arabic ordinals have one form, so they need no choice" {
     == ["no English few in n[other] at n=3"]
 }
 
+test "an ordinal doesn't stand in for a plural" {
+  expect found(items, `{n, selectordinal, other {}}`) == ["no plural in whole message at n=0"]
+}
+
+test "a plural in one branch doesn't make an ordinal in another need a choice" {
+  place = `{n, selectordinal, one {st} two {nd} few {rd} other {th}}`
+  english = "\{g, select, f \{{items}} other \{{place}}}"
+  arabic = "\{g, select, f \{{six}} other \{}}"
+  expect found(english, arabic) == []
+  expect found(english.replace("two \{nd}", "=9 \{last} two \{nd}"), arabic)
+    == ["no branch =9 in g[other] at g=other, n=9"]
+}
+
 test "twenty plurals inside a select don't multiply when they match" {
   (english, arabic) = (twenty_of(items), twenty_of(six))
   expect found(english, arabic) == []

@@ -5,7 +5,6 @@ import ./escape { quoted }
 import ./finding { Finding }
 import ./message { Message, Step, Value, Values }
 import ./pairing { Pairing }
-import ./problem { Problem }
 import ./syntax { Placeholder }
 
 // `problems` counts what the lines report.
@@ -37,16 +36,26 @@ pub fn describe_placeholder(placeholder: Placeholder) -> Text {
   "\{{placeholder.name}{offset}{format}}"
 }
 
-fn describe_problem(problem: Problem) -> Text {
-  match problem {
+fn describe_problem(finding: Finding) -> Text {
+  match finding.problem {
     :missing_form(language, needed) =>
       "missing case: the {language.title} has no {needed.name}[{needed.form}] branch"
     :missing_distinction(:word(name, word)) =>
       "missing case: the Arabic has no {name}[{word}] branch, and the English does"
     :missing_distinction(:number(name, number)) =>
       "missing case: the Arabic has no {name}[={number}] branch, and the English does"
-    :missing_distinction(:plural(name)) =>
-      "missing case: the Arabic doesn't choose by {name}, and the English does"
+    :missing_distinction(:plural(name, kind)) => {
+      has_other_kind = finding.message.trail(finding.sample).any(step => step.name == name)
+      how = if kind is :ordinal {
+        " as an ordinal"
+      } else if has_other_kind {
+        " as a cardinal"
+      } else {
+        ""
+      }
+
+      "missing case: the Arabic doesn't choose by {name}{how}, and the English does"
+    }
     :lost(placeholder) =>
       "lost placeholder: the Arabic leaves out {describe_placeholder(placeholder)}"
     :unknown(placeholder) =>
@@ -98,7 +107,7 @@ fn Report.add_detail(edit self, label: Str, detail: Str) {
 }
 
 fn Report.add_finding(edit self, finding: Finding, cases: Cases) {
-  @add_problem(describe_problem(finding.problem))
+  @add_problem(describe_problem(finding))
   @add_detail("branch", "{finding.message.language.title} {describe_branch(finding.branch)}")
   @add_detail("sample", describe_values(finding.sample))
   for message in cases.messages {
