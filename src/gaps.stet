@@ -111,7 +111,45 @@ pub fn Distinction.scope(self, cases: Cases) -> Scope {
     }
   }
 
-  Scope { varied, compared: @subject() }
+  narrow = Scope { varied, compared: @subject() }
+  if not can_move_text(cases, @subject(), narrow) { return narrow }
+  all_names = syntax.all_choices(cases.message(:english).parts).map(choice => choice.name)
+  Scope { ..narrow, varied: narrow.varied.union(Set.of(all_names)) }
+}
+
+// Returns whether a value of `name` can take text from one of its choices and give it to another.
+// Only then does it depend on the choices in between whether the wording changes.
+fn can_move_text(cases: Cases, name: Str, scope: Scope) -> Bool {
+  english = cases.message(:english)
+  if most_side_by_side(english.parts, name) < 2 { return false }
+  not cases.all(cases.first(), scope, values => {
+    pieces = chosen_pieces(english, values, english.parts, name)
+    cases.samples_of(name).typical.all(value => {
+      others = chosen_pieces(english, with_value(values, name, value), english.parts, name)
+      others.map(piece => piece.size) == pieces.map(piece => piece.size)
+        or others.join("").bytes.sorted() != pieces.join("").bytes.sorted()
+    })
+  })
+}
+
+// Returns the most choices by `name` that one case could reach, not counting those inside another.
+fn most_side_by_side(parts: [Part], name: Str) -> Int {
+  parts.sum(part => {
+    :choice(choice) = part else return 0
+    if choice.name == name { return 1 }
+    choice.bodies().map(body => most_side_by_side(body, name)).max() else 0
+  })
+}
+
+// Returns what each outermost choice by `name` adds to the wording, with a byte for a placeholder.
+fn chosen_pieces(message: Message, values: Values, parts: [Part], name: Str) -> List<Text> {
+  parts.flat_map(part => {
+    :choice(choice) = part else return List<Text>()
+    inside = message.pick(values, choice).1
+    if choice.name != name { return chosen_pieces(message, values, inside, name) }
+    wording = message.wording_of(values, inside)
+    [wording.map(each => if each is :text(text) { text[..] } else { "#" }).join("")]
+  })
 }
 
 // Whether the English makes the distinction in this case, and the Arabic has no branch for it.

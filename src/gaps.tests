@@ -68,6 +68,19 @@ test "a difference is found even if it hides in the other branch's own choices" 
   ) == ["no branch f in k[other] at g=f, k=other"]
 }
 
+test "a difference is found even if it's only a word's place around another choice" {
+  english =
+    `{g, select, f {{who}} other {}}{k, select, x {} other {: }}{g, select, f {} other {{who}}}`
+  expect found(english, `{who}{k, select, x {} other {}}`)
+    == ["no branch f in k[other] at g=f, k=other"]
+}
+
+test "twenty plurals between two selects don't multiply when the Arabic lacks the select" {
+  english = `{g, select, f {She} other {He}}` + row_of(items) + `{g, select, f {her} other {them}}`
+  expect found(english, row_of(six)).map(line => line.cut(',').0)
+    == ["no branch f in whole message at g=f"]
+}
+
 test "an exact number needs a branch that covers just that number" {
   english = `{n, plural, =0 {none} =12 {a dozen} one {an item} other {items}}`
   expect found(english, six) == ["no branch =12 in n[many] at n=12"]
@@ -108,7 +121,11 @@ test "twenty plurals inside a select don't multiply when they match" {
   expect found(english, arabic) == []
 }
 
+fn row_of(plural: Str) -> Text {
+  List.filled_by(20, i => plural.replace("\{n,", "\{n{i},")).join(" ")
+}
+
 fn twenty_of(plural: Str) -> Text {
-  row = List.filled_by(20, i => plural.replace("\{n,", "\{n{i},")).join(" ")
+  row = row_of(plural)
   "\{g, select, f \{She {row}} other \{He {row}}}"
 }

@@ -114,8 +114,10 @@ fn Message.add_wording(self, values: Values, parts: [Part], edit wording: List<P
 
 // Returns the text and placeholders that are left once every choice is made. Nothing in it depends
 // on how the choices were nested.
-pub fn Message.wording(self, values: Values) -> List<Part> {
+pub fn Message.wording(self, values: Values) -> List<Part> { @wording_of(values, @parts) }
+
+pub fn Message.wording_of(self, values: Values, parts: [Part]) -> List<Part> {
   var wording = List<Part>()
-  @add_wording(values, @parts, edit wording)
+  @add_wording(values, parts, edit wording)
   wording
 }
