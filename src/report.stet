@@ -45,10 +45,13 @@ fn describe_problem(finding: Finding) -> Text {
     :missing_distinction(:number(name, number)) =>
       "missing case: the Arabic has no {name}[={number}] branch, and the English does"
     :missing_distinction(:plural(name, kind)) => {
-      has_other_kind = finding.message.trail(finding.sample).any(step => step.name == name)
+      has_ordinal = syntax.all_choices(finding.message.parts).any(choice => {
+        choice.name == name and choice.chooser is :plural(:ordinal, _)
+      })
+
       how = if kind is :ordinal {
         " as an ordinal"
-      } else if has_other_kind {
+      } else if has_ordinal {
         " as a cardinal"
       } else {
         ""

@@ -1,0 +1,124 @@
+// Makes up tables and messages for the model, and runs the real check on their text.
+import random { Rng }
+import ./audit
+import ./marks_model { Symbol }
+import ./model { Arm, Fork, Node, Pair, Row, Slot, Side }
+import ./pairing
+import ./plurals
+import ./report
+
+const forms: [Str; 3] = ["one", "two", "few"]
+
+// An exact number is at most 6, and so is the end of a range plus an offset.
+fn random_rows(edit rng: Rng) -> List<Row> {
+  var rows = List<Row>()
+  for language in ["English", "Arabic"] {
+    for kind in ["cardinal", "ordinal"] {
+      for form in rng.sample(forms, rng.below(4)) {
+        modulus: Int? = if rng.chance(0.4) { rng.between(2, 3) } else { none }
+        low = rng.below(modulus else 4)
+        high = low + if rng.chance(0.25) { 1 } else { 0 }
+        rows.push(Row { language, kind, form, modulus, low, high })
+      }
+    }
+  }
+
+  rows
+}
+
+fn one_of<T: Copy>(edit rng: Rng, items: [T]) -> T { items[rng.below(items.size)] }
+
+// g and k are words, and n and m are counts. The arms are left empty.
+pub fn random_fork(edit rng: Rng, name: Str) -> Fork {
+  var fork = Fork { name, kind: "select", arms: [] }, labels: List<Text> = ["f", "m"]
+  if name is "n" | "m" {
+    fork.kind = if rng.chance(0.25) { "ordinal" } else { "cardinal" }
+    fork.offset = one_of(edit rng, [0, 0, 0, 1, 2])
+    labels = ["={rng.below(3)}", "={rng.between(3, 6)}", "one", "two", "few"]
+  }
+
+  for label in rng.sample(labels, rng.below(labels.size + 1)) + ["other"] {
+    fork.arms.push(Arm { label, nodes: [] })
+  }
+
+  fork
+}
+
+// `count` is what `#` stands for here.
+pub fn random_nodes(edit rng: Rng, names: [Str], depth: Int, count: Slot?) -> List<Node> {
+  var nodes = List<Node>()
+  for _ in 0..rng.below(4) {
+    if depth > 0 and rng.chance(0.45) {
+      var fork = random_fork(edit rng, one_of(edit rng, names))
+      inner = if fork.kind == "select" { count } else { fork.count() }
+      for edit arm in fork.arms { arm.nodes = random_nodes(edit rng, names, depth - 1, inner) }
+      nodes.push(:fork(fork))
+      continue
+    }
+
+    nodes.push(match rng.below(10) {
+      0..=3 => :symbol(one_of(edit rng, [Symbol.a, :a, :b]))
+      4 | 5 =>
+        :symbol(one_of(edit rng, [Symbol.rli, :pdi, :rli, :pdi, :rle, :pdf, :rlm, :line_feed]))
+      6 | 7 => :show(count else Slot { name: "who" })
+      else => :show(Slot { name: one_of(edit rng, names), is_date: rng.chance(0.2) })
+    })
+  }
+
+  nodes
+}
+
+pub fn random_pair(edit rng: Rng) -> Pair {
+  name_sets: [List<Str>; 5] = [["n"], ["g", "n"], ["g", "k"], ["g", "k", "n"], ["g", "n", "m"]]
+  names = one_of(edit rng, name_sets)
+  Pair {
+    rows: random_rows(edit rng),
+    english: Side { language: "English", nodes: random_nodes(edit rng, names, 3, none) },
+    arabic: Side { language: "Arabic", nodes: random_nodes(edit rng, names, 3, none) },
+  }
+}
+
+pub fn source(nodes: [Node]) -> Text {
+  nodes
+    .map(node => match node {
+      :symbol(symbol) => "{symbol.text}"
+      :show(shown) if shown.offset > 0 => "#"
+      :show(shown) => if shown.is_date { "\{{shown.name}, date}" } else { "\{{shown.name}}" }
+      :fork(fork) => {
+        format = match fork.kind {
+          "select" => "select,"
+          "cardinal" => "plural, offset:{fork.offset}"
+          else => "selectordinal, offset:{fork.offset}"
+        }
+
+        arms = fork.arms.map(arm => "{arm.label} \{{source(arm.nodes)}}")
+        "\{{fork.name}, {format} {arms.join(" ")}}"
+      }
+    })
+    .join("")
+}
+
+fn table_source(rows: [Row]) -> Text {
+  var text = "en cardinal other\nen ordinal other\nar cardinal other\nar ordinal other\n"
+  for row in rows {
+    operand = if row.modulus is some(modulus) { "n % {modulus}" } else { "n" }
+    code = row.language[..2].lower_ascii()
+    text.add("{code} {row.kind} {row.form} {operand} = {row.low}..{row.high}\n")
+  }
+
+  text
+}
+
+// Returns the lines that report the pair's problems, five to each, before they're escaped.
+pub fn reported(pair: Pair) -> List<Text> {
+  english: Map<Text, Text> = Map.of_pairs([("key", source(pair.english.nodes))])
+  arabic: Map<Text, Text> = Map.of_pairs([("key", source(pair.arabic.nodes))])
+  rules = Frozen.of(plurals.parse(table_source(pair.rows)))
+  entries = audit.audit(pairing.pair_keys(english, arabic), english, arabic, rules)
+  report.of(entries, lists_cases: false).lines.filter(line => line.starts_with(" "))
+}
+
+// Says which input a test failed on.
+pub fn describe(pair: Pair) -> Text {
+  "{source(pair.english.nodes)} | {source(pair.arabic.nodes)} | {table_source(pair.rows)}"
+}

@@ -1,0 +1,73 @@
+// These tests read the report as a person would, and hold it against the model.
+import random
+import ./model { Case, Given, Pair, Side }
+import ./random_pairs
+
+data Block { problem: Text, side: Text, branch: List<Text>, sample: Given, renderings: List<Text> }
+
+fn read_block(lines: [Text]) -> Block {
+  details = lines[1..].map(line => line[13..])
+  (side, some(branch)) = details[0].cut(' ') else panic("a branch follows its language")
+  var sample = Map<Text, Text>()
+  for setting in details[1].split_text(", ") {
+    if setting.cut('=') is (name, some(value)) { sample[name] = value }
+  }
+
+  Block {
+    problem: lines[0].trim(),
+    side,
+    branch: if branch == "whole message" { [] } else { branch.words().map(step => "{step}") },
+    sample,
+    renderings: details[2..].map(quoted => "{quoted[1..quoted.size - 1]}"),
+  }
+}
+
+fn Block.is_selected_by(self, pair: Pair, given: Given) -> Bool {
+  side = if @side == "English" { pair.english } else { pair.arabic }
+  taken = pair.run(side, given).turns.map(turn => "{turn.name}[{turn.label}]")
+  @branch.all(step => taken.has(step))
+}
+
+// Returns how the report differs from what the model expects.
+fn mistake(pair: Pair) -> Text? {
+  ranges = pair.ranges()
+  blocks = random_pairs.reported(pair).chunks(5).map(read_block)
+  for block in blocks {
+    case = Case { pair, ranges, given: block.sample }
+    blamed = if block.problem.contains(": the English ")
+        and not block.problem.starts_with("unknown") {
+      "English"
+    } else {
+      "Arabic"
+    }
+
+    if not ranges.all((name, values) => values.has(block.sample[name])) {
+      return "no such value: {block}"
+    }
+
+    if not case.problems().has(block.problem) { return "untrue: {block}" }
+    if block.side != blamed { return "wrong message: {block}" }
+    if not block.is_selected_by(pair, block.sample) { return "wrong branch: {block}" }
+    if block.renderings != [case.rendering(pair.english), case.rendering(pair.arabic)] {
+      return "wrong rendering: {block}"
+    }
+  }
+
+  for given in model.every_case(ranges) {
+    for problem in Case { pair, ranges, given }.problems() {
+      if not blocks.any(block => block.problem == problem and block.is_selected_by(pair, given)) {
+        return "missed at {given}: {problem}"
+      }
+    }
+  }
+
+  none
+}
+
+test "for messages of any shape under any table, the report is true and misses nothing" (
+  seed: u64,
+) {
+  var rng = random.new(seed)
+  pair = random_pairs.random_pair(edit rng)
+  expect mistake(pair).map(why => "{why} in {random_pairs.describe(pair)}") == none
+}
