@@ -10,7 +10,7 @@ import ./report
 const forms: [Str; 3] = ["one", "two", "few"]
 
 // An exact number is at most 6, and so is the end of a range plus an offset.
-fn random_rows(edit rng: Rng) -> List<Row> {
+pub fn random_rows(edit rng: Rng) -> List<Row> {
   var rows = List<Row>()
   for language in ["English", "Arabic"] {
     for kind in ["cardinal", "ordinal"] {

@@ -1,0 +1,93 @@
+// These tests nest generated messages in two ways, and compare what's reported.
+import random { Rng }
+import ./model { Arm, Fork, Node, Pair, Row, Side }
+import ./random_pairs { random_fork, random_nodes, reported }
+
+const names: [Str; 3] = ["g", "k", "n"]
+
+fn Fork.filled(self, fill: fn(Int) -> List<Node>) -> List<Node> {
+  arms = List.filled_by(@arms.size, at => Arm { label: @arms[at].label, nodes: fill(at) })
+  [:fork(Fork { ..self, arms })]
+}
+
+// Returns one message twice: with gender outside number, and with number outside gender. The two
+// choices lie `depth` others deep, and have more of them inside and on either side.
+fn both_nestings(edit rng: Rng, depth: Int) -> (List<Node>, List<Node>) {
+  before = random_nodes(edit rng, names, 1, none)
+  after = random_nodes(edit rng, names, 1, none)
+  if depth > 0 {
+    around = random_fork(edit rng, names[rng.below(names.size)])
+    insides = around.arms.map(_ => both_nestings(edit rng, depth - 1))
+    return (
+      before + around.filled(at => insides[at].0) + after,
+      before + around.filled(at => insides[at].1) + after,
+    )
+  }
+
+  gender = random_fork(edit rng, "g")
+  number = random_fork(edit rng, "n")
+  cells =
+    gender.arms.map(_ => number.arms.map(_ => random_nodes(edit rng, names, 1, number.count())))
+  (
+    before + gender.filled(row => number.filled(column => cells[row][column])) + after,
+    before + number.filled(column => gender.filled(row => cells[row][column])) + after,
+  )
+}
+
+test "turning gender and number inside out, at any depth, changes no line of the report" (
+  seed: u64,
+) {
+  var rng = random.new(seed)
+  rows = random_pairs.random_rows(edit rng)
+  english = both_nestings(edit rng, rng.below(2))
+  arabic = both_nestings(edit rng, rng.below(2))
+  reports = [
+    (english.0, arabic.0),
+    (english.0, arabic.1),
+    (english.1, arabic.0),
+    (english.1, arabic.1),
+  ].map(nodes => reported(Pair {
+    rows,
+    english: Side { language: "English", nodes: nodes.0 },
+    arabic: Side { language: "Arabic", nodes: nodes.1 },
+  }))
+
+  for other in reports[1..] { expect other == reports[0] }
+}
+
+// Returns what's left of the nodes once every choice by g is made for this word.
+fn for_gender(nodes: [Node], word: Str) -> List<Node> {
+  nodes.flat_map(node => {
+    :fork(fork) = node else return [node]
+    if fork.name != "g" {
+      return fork.filled(at => for_gender(fork.arms[at].nodes, word))
+    }
+
+    at = fork.arms.find_where(arm => arm.label == word) else fork.arms.size - 1
+    for_gender(fork.arms[at].nodes, word)
+  })
+}
+
+// Unlike a swap, this gives a gender to cases that didn't choose by one.
+fn with_gender_outermost(nodes: [Node]) -> List<Node> {
+  arms = model.words[..].map(word => Arm { label: word, nodes: for_gender(nodes, word) })
+  [:fork(Fork { name: "g", kind: "select", arms })]
+}
+
+test "a message doesn't differ from itself with gender moved to the outside" (seed: u64) {
+  var rng = random.new(seed)
+  rows = random_pairs.random_rows(edit rng).filter(row => row.language == "English")
+  nodes = random_nodes(edit rng, names, 3, none)
+  moved = with_gender_outermost(nodes)
+  for (english, arabic) in [(nodes, moved), (moved, nodes)] {
+    lines = reported(Pair {
+      rows: rows + rows.map(row => Row { ..row, language: "Arabic" }),
+      english: Side { language: "English", nodes: english },
+      arabic: Side { language: "Arabic", nodes: arabic },
+    })
+
+    // Each message may still lack a form or leave a mark open, which isn't a difference.
+    expect lines.filter(line => line.contains("the English does") or line.contains("placeholder"))
+      == []
+  }
+}
