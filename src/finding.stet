@@ -10,7 +10,7 @@ pub type Finding {
   pub readonly sample: Values,
 }
   // The sample really selects the branch that's being criticized.
-  claim every step in @branch { @message.reaches(@sample, @message.parts, step) }
+  claim every step in @branch { @message.route(@sample, @message.parts).has(step) }
 
 // The branch names only the choices by `relevant` names, since the problem is in all the others.
 pub fn Finding.new(

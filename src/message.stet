@@ -21,37 +21,42 @@ Value is Shown {
   }
 }
 
-spec fn offers(choice: Choice, key: Key) -> Bool {
+pub spec fn offers(choice: Choice, key: Key) -> Bool {
   any branch in choice.branches { branch.key == key }
 }
 
 // ICU's rule: an exact number beats a plural form, and `other` is for when nothing else fits.
-spec fn Message.selects(self, values: Values, choice: Choice, key: Key) -> Bool {
-  match (choice.chooser, values.get(choice.name)) {
-    (:select, some(:word(word))) => if offers(choice, :word(word)) {
-      key == :word(word)
-    } else {
-      key is :other
-    }
+pub spec fn Message.selected_key(self, choice: Choice, value: Value?) -> Key {
+  match (choice.chooser, value) {
+    (:select, some(:word(word))) => if offers(choice, :word(word)) { :word(word) } else { :other }
     (:plural(kind, offset), some(:count(count))) => {
       form = @plurals.form_of(@language, kind, count, offset)
-      if offers(choice, :exactly(count)) { return key == :exactly(count) }
-      if offers(choice, :form(form)) { key == :form(form) } else { key is :other }
+      if offers(choice, :exactly(count)) { return :exactly(count) }
+      if offers(choice, :form(form)) { :form(form) } else { :other }
     }
-    else => key is :other
+    else => :other
   }
 }
 
-// Whether these values select the step's branch, and every branch that it lies inside.
-pub spec fn Message.reaches(self, values: Values, parts: [Part], step: Step) -> Bool {
-  any part in parts {
-    part is :choice(choice)
-      and ((choice.name == step.name and @selects(values, choice, step.key))
-        or (@selects(values, choice, :other) and @reaches(values, choice.other, step))
-        or any branch in choice.branches {
-          @selects(values, choice, branch.key) and @reaches(values, branch.parts, step)
-        })
+// Where the key is among the choice's branches, which is none for `other`.
+pub spec fn position(choice: Choice, key: Key) -> Int? {
+  if key is :other { none } else { choice.branches.find_where(branch => branch.key == key) }
+}
+
+// All the branches that the values select and no others, each before those inside it.
+pub spec fn Message.route(self, values: Values, parts: [Part]) -> [Step] {
+  parts.flat_map(part => if part is :choice(choice) { @route_from(values, choice) } else { [] })
+}
+
+pub spec fn Message.route_from(self, values: Values, choice: Choice) -> [Step] {
+  key = @selected_key(choice, values.get(choice.name))
+  inside = if position(choice, key) is some(at) {
+    @route(values, choice.branches[at].parts)
+  } else {
+    @route(values, choice.other)
   }
+
+  [Step { name: choice.name, key }] + inside
 }
 
 // Returns the keys that would suit the choice's value, with the best one first.
@@ -68,9 +73,9 @@ fn Message.suitable_keys(self, values: Values, choice: Choice) -> List<Key> {
 
 // Returns the key and the contents of the branch that the values select.
 pub fn Message.pick(self, values: Values, choice: Choice) -> (Key, [Part]) {
-  claim @selects(values, choice, result.0)
-  claim (result.0 is :other and result.1 == choice.other)
-    or any branch in choice.branches { branch.key == result.0 and branch.parts == result.1 }
+  claim result.0 == @selected_key(choice, values.get(choice.name))
+  claim result.1
+    == if position(choice, result.0) is some(at) { choice.branches[at].parts } else { choice.other }
 
   for key in @suitable_keys(values, choice) {
     if choice.branches.find_where(branch => branch.key == key) is some(at) {
@@ -82,7 +87,7 @@ pub fn Message.pick(self, values: Values, choice: Choice) -> (Key, [Part]) {
 }
 
 pub fn Message.trail_through(self, values: Values, parts: [Part]) -> List<Step> {
-  claim every step in result { @reaches(values, parts, step) }
+  claim result == @route(values, parts)
 
   var steps = List<Step>()
   for part in parts {
@@ -97,7 +102,7 @@ pub fn Message.trail_through(self, values: Values, parts: [Part]) -> List<Step> 
 
 // Returns the branches that the values select, each before those inside it.
 pub fn Message.trail(self, values: Values) -> List<Step> {
-  claim every step in result { @reaches(values, @parts, step) }
+  claim result == @route(values, @parts)
 
   @trail_through(values, @parts)
 }
