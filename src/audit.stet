@@ -16,7 +16,7 @@ pub type Obstacle = malformed(Language, reason: Text) | no_rules(Language, Kind)
 pub data Entry {
   keys: Pairing,
   obstacles: List<Obstacle> = [],
-  cases: Cases? = none,
+  cases: Frozen<Cases>? = none,
   findings: List<Finding> = [],
 }
 
@@ -55,7 +55,7 @@ pub fn audit(
       messages.push(load(:arabic, key, arabic, plurals)) catch e { entry.obstacles.push_unique(e) }
     }
 
-    cases = Cases.new(messages, edit sampler) catch e {
+    cases = Frozen.of(Cases.new(messages, edit sampler)) catch e {
       entry.obstacles.push(:clash(e.name))
       return entry
     }

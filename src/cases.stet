@@ -95,19 +95,35 @@ fn Scope.next_name(self, message: Message, values: Values, parts: [Part]) -> Tex
 // Returns whether every case in the scope passes, and stops at the first that doesn't. A name is
 // only varied where some choice by it is reached, so separate branches add up and don't multiply.
 pub fn Cases.all(self, start: Values, scope: Scope, passes: fn(Values) -> Bool) -> Bool {
-  for message in @messages {
-    name = scope.next_name(message, start, message.parts) else continue
-    var values = copy start, rest = copy scope
-    _ = rest.varied.swap_remove(name)
-    for value in @samples_of(name).typical {
-      values[name] = value
-      if not @all(values, rest, passes) { return false }
+  // This is a loop and not a recursion, so that a proof can follow `passes`.
+  var values = copy start, rest = copy scope
+  var untried = List<(Text, [Value])>()  // The values left for each name that's being varied.
+  loop {
+    if @next_name(values, rest) is some(name) {
+      _ = rest.varied.swap_remove(name)
+      untried.push((name, @samples_of(name).typical))
+    } else if not passes(values) {
+      return false
     }
 
-    return true
+    while untried.last() is some((name, [])) {
+      values[name] = start[name]
+      rest.varied.add(name)
+      _ = untried.pop()
+    }
+
+    edit last = untried.last() else return true
+    values[last.0] = last.1[0]
+    last.1 = last.1[1..]
+  }
+}
+
+fn Cases.next_name(self, values: Values, scope: Scope) -> Text? {
+  for message in @messages {
+    if scope.next_name(message, values, message.parts) is some(name) { return name }
   }
 
-  passes(start)
+  none
 }
 
 fn Cases.rank(self, values: Values) -> List<Int> {
@@ -118,8 +134,12 @@ fn Cases.rank(self, values: Values) -> List<Int> {
 
 // Returns the wanted cases, in an order that doesn't depend on how the messages are nested.
 pub fn Cases.select(self, scope: Scope, is_wanted: fn(Values) -> Bool) -> List<Values> {
+  claim every values in result { is_wanted(values) }
+
   var wanted = List<(List<Int>, Values)>()
   _ = @all(@first(), scope, values => {
+    invariant every ranked in wanted { is_wanted(ranked.1) }
+
     if is_wanted(values) { wanted.push((@rank(values), values)) }
     true
   })

@@ -34,13 +34,19 @@ pub fn english(source: Str) -> Message {
 
 pub fn arabic(source: Str) -> Message { Message { ..english(source), language: :arabic } }
 
-pub fn cases_of(english_source: Str, arabic_source: Str, rules: plurals.Table = cldr()) -> Cases {
+pub fn cases_of(
+  english_source: Str,
+  arabic_source: Str,
+  rules: plurals.Table = cldr(),
+) -> Frozen<Cases> {
   shared_rules = Frozen.of(rules)
   var sampler = Sampler.new(shared_rules)
   messages = [english(english_source), arabic(arabic_source)]
-  Cases.new(
-    messages.map(each => Frozen.of(Message { ..each, plurals: shared_rules })),
-    edit sampler,
+  Frozen.of(
+    Cases.new(
+      messages.map(each => Frozen.of(Message { ..each, plurals: shared_rules })),
+      edit sampler,
+    )
   )
 }
 

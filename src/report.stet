@@ -109,11 +109,11 @@ fn Report.add_detail(edit self, label: Str, detail: Str) {
   @lines.push("    {"{label}:".pad_end(9)}{detail}")
 }
 
-fn Report.add_finding(edit self, finding: Finding, cases: Cases) {
+fn Report.add_finding(edit self, finding: Finding) {
   @add_problem(describe_problem(finding))
   @add_detail("branch", "{finding.message.language.title} {describe_branch(finding.branch)}")
   @add_detail("sample", describe_values(finding.sample))
-  for message in cases.messages {
+  for message in finding.cases.messages {
     @add_detail(message.language.title, render(message, finding.sample))
   }
 }
@@ -138,9 +138,7 @@ fn Report.add_entry(edit self, entry: Entry, lists_cases: Bool) {
   if lists_cases and entry.cases is some(cases) { @add_cases(cases) }
   if key_problem is some(summary) { @add_problem(summary) }
   for obstacle in entry.obstacles { @add_problem(describe_obstacle(obstacle)) }
-  if entry.cases is some(cases) {
-    for finding in entry.findings { @add_finding(finding, cases) }
-  }
+  for finding in entry.findings { @add_finding(finding) }
 
   @lines.push("")
 }

@@ -24,7 +24,9 @@ fn steps_by(names: Set<Text>, message: Message, values: Values) -> Set<Step> {
 
 // Widens a faulty case a name at a time, so that a form that's missing for every gender is reported
 // once. The names are tried in their own order, and so the nesting has no effect on the result.
-fn widest_finding(sample: Values, problem: Problem, cases: Cases, scope: Scope) -> Finding {
+fn widest_finding(sample: Values, problem: Problem, cases: Frozen<Cases>, scope: Scope) -> Finding {
+  proved require problem.occurs(cases, sample)
+
   message = cases.message(problem.language())
   var relevant = copy scope.varied
   for name in scope.varied.keys().sorted() {
@@ -38,10 +40,10 @@ fn widest_finding(sample: Values, problem: Problem, cases: Cases, scope: Scope) 
     if not is_faulty_throughout { relevant.add(name) }
   }
 
-  Finding.new(problem, message, sample, relevant)
+  Finding.new(problem, cases, sample, relevant)
 }
 
-fn findings_of(problem: Problem, cases: Cases) -> List<Finding> {
+fn findings_of(problem: Problem, cases: Frozen<Cases>) -> List<Finding> {
   message = cases.message(problem.language())
   scope = with_enclosing_names(problem.scope(cases), message)
   var found = List<Finding>()
@@ -54,6 +56,6 @@ fn findings_of(problem: Problem, cases: Cases) -> List<Finding> {
   found
 }
 
-pub fn findings(cases: Cases) -> List<Finding> {
+pub fn findings(cases: Frozen<Cases>) -> List<Finding> {
   problem.suspects(cases).flat_map(suspect => findings_of(suspect, cases))
 }
