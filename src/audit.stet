@@ -31,11 +31,65 @@ fn missing_rules(parts: [syntax.Part], plurals: Table) -> Obstacle? {
   none
 }
 
+// Whether the message is the one that the catalog has under this key.
+pub spec fn is_read_from(message: Message, catalog: Catalog, key: Str) -> Bool {
+  catalog.get(key) is some(source) and syntax.parse(source) returns parts and message.parts == parts
+}
+
+// Whether the entry's own messages were searched, both together if there are two, or it says why
+// they weren't.
+pub spec fn Entry.is_accounted_for(self, english: Catalog, arabic: Catalog) -> Bool {
+  if not @obstacles.is_empty() { return true }
+  cases = @cases else return false
+  sides = [(Language.english, @keys.english, english), (Language.arabic, @keys.arabic, arabic)]
+  cases.messages.size == sides.count(side => side.1 is not none)
+    and identical(@findings, search.findings(cases))
+    and every (language, side_key, catalog) in sides {
+      if side_key is some(key) {
+        any message in cases.messages {
+          message.language == language and is_read_from(message, catalog, key)
+        }
+      }
+    }
+}
+
 fn load(language: Language, key: Str, catalog: Catalog, plurals: Frozen<Table>) -> Frozen<Message> {
+  claim if succeeds {
+    result.language == language and is_read_from(result, catalog, key)
+  }
+
   source = catalog.get(key) else panic("a pairing only has keys from its catalogs")
   parts = syntax.parse(source) catch e { fail Obstacle.malformed(language, e.reason) }
   if missing_rules(parts, plurals) is some(obstacle) { fail obstacle }
   Frozen.of(Message { parts, language, plurals })
+}
+
+fn audit_one(
+  keys: Pairing,
+  english: Catalog,
+  arabic: Catalog,
+  plurals: Frozen<Table>,
+  edit sampler: Sampler,
+) -> Entry {
+  claim result.keys == keys and result.is_accounted_for(english, arabic)
+
+  var entry = Entry { keys }, messages = List<Frozen<Message>>()
+  if keys.english is some(key) {
+    messages.push(load(:english, key, english, plurals)) catch e { entry.obstacles.push(e) }
+  }
+
+  if keys.arabic is some(key) {
+    messages.push(load(:arabic, key, arabic, plurals)) catch e { entry.obstacles.push_unique(e) }
+  }
+
+  cases = Frozen.of(Cases.new(messages, edit sampler)) catch e {
+    entry.obstacles.push(:clash(e.name))
+    return entry
+  }
+
+  entry.findings = search.findings(cases)
+  entry.cases = cases
+  entry
 }
 
 pub fn audit(
@@ -44,24 +98,14 @@ pub fn audit(
   arabic: Catalog,
   plurals: Frozen<Table>,
 ) -> List<Entry> {
-  var sampler = Sampler.new(plurals)
-  pairings.map(keys => {
-    var entry = Entry { keys }, messages = List<Frozen<Message>>()
-    if keys.english is some(key) {
-      messages.push(load(:english, key, english, plurals)) catch e { entry.obstacles.push(e) }
-    }
+  // No pairing is passed over in silence.
+  claim result.map(entry => entry.keys) == pairings
+  claim every entry in result { entry.is_accounted_for(english, arabic) }
 
-    if keys.arabic is some(key) {
-      messages.push(load(:arabic, key, arabic, plurals)) catch e { entry.obstacles.push_unique(e) }
-    }
+  var sampler = Sampler.new(plurals), entries = List<Entry>()
+  for keys in pairings {
+    entries.push(audit_one(keys, english, arabic, plurals, edit sampler))
+  }
 
-    cases = Frozen.of(Cases.new(messages, edit sampler)) catch e {
-      entry.obstacles.push(:clash(e.name))
-      return entry
-    }
-
-    entry.findings = search.findings(cases)
-    entry.cases = cases
-    entry
-  })
+  entries
 }

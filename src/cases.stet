@@ -15,6 +15,8 @@ pub type Cases {
 pub data Clash { name: Text }
 
 pub fn Cases.new(messages: [Frozen<Message>], edit sampler: Sampler) -> Cases {
+  claim if succeeds { identical(result.messages, messages) }
+
   var by_name = Map<Text, List<read Choice>>()
   for message in messages {
     for choice in syntax.all_choices(message.parts) {
