@@ -20,6 +20,14 @@ pub data Entry {
   findings: List<Finding> = [],
 }
 
+// Whether both catalogs have the key, and nothing was in the way or was found.
+pub spec fn Entry.is_match(self) -> Bool {
+  @keys.english is some(key)
+    and @keys.arabic == key
+    and @obstacles.is_empty()
+    and @findings.is_empty()
+}
+
 fn missing_rules(parts: [syntax.Part], plurals: Table) -> Obstacle? {
   for choice in syntax.all_choices(parts) {
     :plural(kind, _) = choice.chooser else continue

@@ -1,7 +1,7 @@
 import cli
 import io
-import ./audit
-import ./catalog
+import ./audit { Entry }
+import ./catalog { Catalog }
 import ./escape
 import ./pairing
 import ./plurals
@@ -27,21 +27,54 @@ fn load<T: Owned, E: Shown>(file: cli.File, parse: fn(Str) -> T fails E) -> T {
   parse(text) catch e { fail BadInput { message: "{file.text()}: {e}" } }
 }
 
-fn check(options: Options) -> report.Report {
+// With `only`, just that key's message is compared.
+fn compare(
+  english: Catalog,
+  arabic: Catalog,
+  rules: Frozen<plurals.Table>,
+  only: Text?,
+) -> List<Entry> {
+  // No message is passed over in silence.
+  claim every entry in result { entry.is_accounted_for(english, arabic) }
+  claim every key, _ in english {
+    if only is none or only == key {
+      any entry in result { entry.keys.english == key }
+    }
+  }
+
+  claim every key, _ in arabic {
+    if only is none or only == key {
+      any entry in result { entry.keys.arabic == key }
+    }
+  }
+
+  var pairings = pairing.pair_keys(english, arabic)
+  if only is some(key) {
+    pairings.retain(keys => keys.english == key or keys.arabic == key)
+  }
+
+  audit.audit(pairings, english, arabic, rules)
+}
+
+fn check(options: Options) -> List<Entry> {
+  claim if succeeds { last compare returned entries and identical(entries, result) }
+
   english = load(options.english, catalog.parse)
   arabic = load(options.arabic, catalog.parse)
   rules = Frozen.of(load(options.plurals, plurals.parse))
 
-  var pairings = pairing.pair_keys(english, arabic)
-  if options.cases is some(key) {
-    pairings.retain(keys => keys.english == key or keys.arabic == key)
-    if pairings.is_empty() {
-      fail BadInput { message: "neither catalog has {escape.quoted(key)}" }
-    }
+  entries = compare(english, arabic, rules, options.cases)
+  if options.cases is some(key) and entries.is_empty() {
+    fail BadInput { message: "neither catalog has {escape.quoted(key)}" }
   }
 
-  entries = audit.audit(pairings, english, arabic, rules)
-  report.of(entries, lists_cases: options.cases is not none)
+  entries
+}
+
+fn print_lines(lines: [Text]) {
+  claim Console.print.calls.map(call => call.args.t) == lines.map(line => escape.printable(line))
+
+  for line in lines { Console.print(escape.printable(line)) }
 }
 
 // Nothing that a file or an argument holds reaches the terminal unescaped, on either stream.
@@ -58,8 +91,21 @@ fn refuse(reason: Str) -> u8 {
 }
 
 fn main() -> u8 {
+  // Unless the input is refused, the whole report is printed, and 0 means that everything matched.
+  claim result == 2
+    or (last compare returned entries
+      and result == if every entry in entries { entry.is_match() } { 0 } else { 1 })
+  claim result == 2
+    or (last report.of returned outcome
+      and last print_lines(printed) returned _
+      and printed == outcome.lines)
+  claim before report.of(reported, _) {
+    last compare returned entries and identical(entries, reported)
+  }
+
   options = cli.read<Options>("catalog-match") catch e { return refuse("{e} (see --help)") }
-  outcome = check(options) catch e { return refuse(e.message) }
-  for line in outcome.lines { Console.print(escape.printable(line)) }
+  entries = check(options) catch e { return refuse(e.message) }
+  outcome = report.of(entries, lists_cases: options.cases is not none)
+  print_lines(outcome.lines)
   if outcome.problems == 0 { 0 } else { 1 }
 }

@@ -46,6 +46,26 @@ test "lone keys and malformed messages are reported, in ASCII" with scenarios {
     """)
 }
 
+test "a message is still checked if its partner is missing or malformed" with scenarios {
+  expect run(`{"a": "{"}`, `{"a": "\u2067", "zzz": "\u202c"}`) == reported("""
+    "a"
+      not checked: the English is malformed: expected a name, at character 2
+      unclosed direction mark: the Arabic leaves RLI open
+        branch:  Arabic whole message
+        sample:  any values
+        Arabic:  "\\N\{RLI}"
+
+    "zzz"
+      no partner: this key isn't in the English catalog
+      stray direction mark: the Arabic has a PDF that closes nothing
+        branch:  Arabic whole message
+        sample:  any values
+        Arabic:  "\\N\{PDF}"
+
+    1 pair of messages, 4 problems
+    """)
+}
+
 test "input that can't be used ends with 2" with scenarios {
   expect run(`{}`, `{}`, arguments: "en gone rules") == refused("gone: no such file or folder")
   expect run(`{}`, `{"لا": 1}`) == refused(`ar: "\u0644\u0627" is neither a message nor a group`)

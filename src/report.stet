@@ -10,12 +10,25 @@ import ./syntax { Placeholder }
 // `problems` counts what the lines report.
 pub data Report { lines: List<Text> = [], problems: Int = 0 }
 
+fn problem_line(summary: Str) -> Text { "  {summary}" }
+
+// Whether the lines name the entry's key, and each thing that's wrong with it.
+spec fn tells_of(lines: [Text], entry: Entry) -> Bool {
+  (entry.keys.english else entry.keys.arabic) is some(key)
+    and lines.has(quoted(key))
+    and (if describe_keys(entry.keys) is some(summary) { lines.has(problem_line(summary)) })
+    and (every obstacle in entry.obstacles { lines.has(problem_line(describe_obstacle(obstacle))) })
+    and every finding in entry.findings { lines.has(problem_line(describe_problem(finding))) }
+}
+
 fn Report.add_problem(edit self, summary: Str) {
-  @lines.push("  {summary}")
+  @lines.push(problem_line(summary))
   @problems += 1
 }
 
 fn describe_keys(keys: Pairing) -> Text? {
+  claim (result is none) == (keys.english is some(key) and keys.arabic == key)
+
   english = keys.english else return "no partner: this key isn't in the English catalog"
   arabic = keys.arabic else return "no partner: this key isn't in the Arabic catalog"
   if english == arabic { return none }
@@ -110,6 +123,9 @@ fn Report.add_detail(edit self, label: Str, detail: Str) {
 }
 
 fn Report.add_finding(edit self, finding: Finding) {
+  claim @problems == old @problems + 1
+  claim (old @lines).is_prefix_of(@lines) and @lines.has(problem_line(describe_problem(finding)))
+
   @add_problem(describe_problem(finding))
   @add_detail("branch", "{finding.message.language.title} {describe_branch(finding.branch)}")
   @add_detail("sample", describe_values(finding.sample))
@@ -118,7 +134,33 @@ fn Report.add_finding(edit self, finding: Finding) {
   }
 }
 
+fn Report.add_findings(edit self, findings: [Finding]) {
+  claim @problems == old @problems + findings.size and (old @lines).is_prefix_of(@lines)
+  claim every finding in findings { @lines.has(problem_line(describe_problem(finding))) }
+
+  for at, finding in findings {
+    invariant (old @lines).is_prefix_of(@lines)
+    invariant every done in findings[..at] { @lines.has(problem_line(describe_problem(done))) }
+
+    @add_finding(finding)
+  }
+}
+
+fn Report.add_obstacles(edit self, obstacles: [Obstacle]) {
+  claim @problems == old @problems + obstacles.size and (old @lines).is_prefix_of(@lines)
+  claim every obstacle in obstacles { @lines.has(problem_line(describe_obstacle(obstacle))) }
+
+  for at, obstacle in obstacles {
+    invariant (old @lines).is_prefix_of(@lines)
+    invariant every done in obstacles[..at] { @lines.has(problem_line(describe_obstacle(done))) }
+
+    @add_problem(describe_obstacle(obstacle))
+  }
+}
+
 fn Report.add_cases(edit self, cases: Cases) {
+  claim @problems == old @problems and (old @lines).is_prefix_of(@lines)
+
   for values in cases.list() {
     @lines.push("  case: {describe_values(values)}")
     for message in cases.messages {
@@ -129,6 +171,10 @@ fn Report.add_cases(edit self, cases: Cases) {
 }
 
 fn Report.add_entry(edit self, entry: Entry, lists_cases: Bool) {
+  claim (old @lines).is_prefix_of(@lines)
+  claim if entry.is_match() { @problems == old @problems } else { @problems > old @problems }
+  claim entry.is_match() or tells_of(@lines, entry)
+
   key_problem = describe_keys(entry.keys)
   is_clean = key_problem is none and entry.obstacles.is_empty() and entry.findings.is_empty()
   if is_clean and not lists_cases { return }
@@ -137,15 +183,23 @@ fn Report.add_entry(edit self, entry: Entry, lists_cases: Bool) {
   @lines.push(quoted(key))
   if lists_cases and entry.cases is some(cases) { @add_cases(cases) }
   if key_problem is some(summary) { @add_problem(summary) }
-  for obstacle in entry.obstacles { @add_problem(describe_obstacle(obstacle)) }
-  for finding in entry.findings { @add_finding(finding) }
+  @add_obstacles(entry.obstacles)
+  @add_findings(entry.findings)
 
   @lines.push("")
 }
 
 pub fn of(entries: [Entry], lists_cases: Bool) -> Report {
+  // Nothing that was found goes untold or uncounted.
+  claim every entry in entries { entry.is_match() or tells_of(result.lines, entry) }
+  claim (result.problems == 0) == every entry in entries { entry.is_match() }
+
   var report = Report {}
-  for entry in entries { report.add_entry(entry, lists_cases) }
+  for at, entry in entries {
+    invariant every done in entries[..at] { done.is_match() or tells_of(report.lines, done) }
+
+    report.add_entry(entry, lists_cases)
+  }
 
   pairs = entries.count(entry => entry.keys.english is not none and entry.keys.arabic is not none)
   report.lines.push(
