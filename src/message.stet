@@ -30,7 +30,7 @@ pub spec fn Message.selected_key(self, choice: Choice, value: Value?) -> Key {
   match (choice.chooser, value) {
     (:select, some(:word(word))) => if offers(choice, :word(word)) { :word(word) } else { :other }
     (:plural(kind, offset), some(:count(count))) => {
-      form = @plurals.form_of(@language, kind, count, offset)
+      form = @plurals.form_for(@language, kind, (count - offset).abs())
       if offers(choice, :exactly(count)) { return :exactly(count) }
       if offers(choice, :form(form)) { :form(form) } else { :other }
     }

@@ -1,4 +1,6 @@
 // The supplied table of plural rules, which gives each whole number its form in each language.
+part proofs/plurals
+
 import scan
 
 pub table Language | code: Str | title: Str {
@@ -32,6 +34,7 @@ type Rule { language: Language, kind: Kind, form: Form, alternatives: List<List<
 
 // Away from the `boundaries`, every rule repeats itself after `period` numbers.
 pub type Table { rules: List<Rule>, pub readonly period: Period }
+  claim every rule in @rules { rule.repeats_after(@period) }
 
 pub data BadTable { reason: Text }
 
@@ -39,13 +42,59 @@ BadTable is Shown {
   fn text(self) -> Text { @reason }
 }
 
+spec fn Rule.repeats_after(self, period: Period) -> Bool {
+  every relations in @alternatives {
+    every relation in relations {
+      if relation.modulus is some(modulus) { period % modulus == 0 }
+    }
+  }
+}
+
+// Whether some rule compares the count itself with a range that begins or ends at `number`.
+pub spec fn Table.has_boundary(self, number: Int) -> Bool {
+  any rule in @rules {
+    any relations in rule.alternatives {
+      any relation in relations {
+        relation.modulus is none
+          and any range in relation.ranges { number == range.low or number == range.high }
+      }
+    }
+  }
+}
+
+// CLDR's meaning of a relation, for a whole number that isn't negative.
+spec fn Relation.fits(self, size: Int) -> Bool {
+  whole = if @operand is :count { size } else { 0 }
+  value = if @modulus is some(modulus) { whole % modulus } else { whole }
+  is_listed = any range in @ranges { range.low <= value <= range.high }
+  if @is_negated { not is_listed } else { is_listed }
+}
+
+spec fn Rule.fits(self, size: Int) -> Bool {
+  any relations in @alternatives {
+    every relation in relations { relation.fits(size) }
+  }
+}
+
+// The form in the first row that fits.
+pub spec fn Table.form_for(self, language: Language, kind: Kind, size: Int) -> Form {
+  at = @rules.find_where(
+    rule => rule.language == language and rule.kind == kind and rule.fits(size)
+  )
+  if at is some(first) { @rules[first].form } else { :other }
+}
+
 fn Relation.holds(self, count: Size) -> Bool {
+  claim result == @fits(count)
+
   whole = if @operand is :count { count } else { 0 }
   value = if @modulus is some(modulus) { whole % modulus } else { whole }
   @ranges.any(range => range.low <= value <= range.high) != @is_negated
 }
 
 fn Rule.applies_to(self, count: Size) -> Bool {
+  claim result == @fits(count)
+
   @alternatives.any(relations => relations.all(relation => relation.holds(count)))
 }
 
@@ -57,6 +106,8 @@ pub fn Table.form_of(
   count: Count,
   offset: Number = 0,
 ) -> Form {
+  claim result == @form_for(language, kind, (count - offset).abs())
+
   size = (count - offset).abs()
   for rule in @rules {
     if rule.language == language and rule.kind == kind and rule.applies_to(size) {
@@ -74,17 +125,33 @@ pub fn Table.forms(self, language: Language, kind: Kind) -> List<Form> {
 
 // Returns both ends of every range that's compared with the count itself, and not with a remainder.
 pub fn Table.boundaries(self) -> List<Number> {
-  var ends = List<Number>()
-  for rule in @rules {
-    for relation in rule.relations().filter(each => each.modulus is none) {
-      for range in relation.ranges { ends.extend([range.low, range.high]) }
+  claim every number: Number {
+    if @has_boundary(number) { result.has(number) }
+  }
+
+  @rules.flat_map(rule => rule.boundaries())
+}
+
+fn Rule.boundaries(self) -> List<Number> {
+  claim every relations in @alternatives {
+    every relation in relations {
+      if relation.modulus is none {
+        every range in relation.ranges { result.has(range.low) and result.has(range.high) }
+      }
     }
   }
 
-  ends
+  ranges = @relations().filter(each => each.modulus is none).flat_map(each => each.ranges)
+  ranges.flat_map(range => [range.low, range.high])
 }
 
-fn Rule.relations(self) -> List<Relation> { @alternatives.flat_map(relations => relations) }
+fn Rule.relations(self) -> List<Relation> {
+  claim every relations in @alternatives {
+    every relation in relations { result.has(relation) }
+  }
+
+  @alternatives.flat_map(relations => relations)
+}
 
 const digits = ascii_set("0123456789")
 const letters = ascii_set_where(c => c is 'a'..='z' | 'A'..='Z' | '-' | '_')
@@ -147,16 +214,38 @@ fn parse_rule(row: Str) -> Rule {
   Rule { language, kind, form, alternatives }
 }
 
+fn common_period(a: Period, b: Period) -> Period? {
+  claim if result is some(period) { period % a == 0 and period % b == 0 }
+
+  proof common_multiple(a, b, a.gcd(b))
+  Period.of(a / a.gcd(b) * b)
+}
+
 fn Table.add(edit self, take rule: Rule) {
   if @forms(rule.language, rule.kind).has(rule.form) {
     fail BadTable { reason: "this form already has a rule" }
   }
 
-  for modulus in rule.relations().filter_map(relation => relation.modulus) {
-    @period = Period.of(@period / @period.gcd(modulus) * modulus)
+  moduli = rule.relations().filter_map(relation => relation.modulus)
+  var period = @period
+  for at, modulus in moduli {
+    invariant period % @period == 0 and every done in moduli[..at] { period % done == 0 }
+
+    longer = common_period(period, modulus)
       else fail BadTable { reason: "the rules have to repeat within {max_period} numbers" }
+    proof divides_multiple(@period, period, longer)
+    prove every done in moduli[..at] { longer % done == 0 } by {
+      divides_multiple(done, period, longer)
+    }
+
+    period = longer
   }
 
+  prove every earlier in @rules { earlier.repeats_after(period) } by {
+    repeats_after_multiple(earlier, @period, period)
+  }
+
+  @period = period
   @rules.push(rule)
 }
 
