@@ -66,28 +66,26 @@ fn load(language: Language, key: Str, catalog: Catalog, plurals: Frozen<Table>) 
     result.language == language and is_read_from(result, catalog, key)
   }
 
+  claim if succeeds { identical(result.plurals, plurals) }
+
   source = catalog.get(key) else panic("a pairing only has keys from its catalogs")
   parts = syntax.parse(source) catch e { fail Obstacle.malformed(language, e.reason) }
   if missing_rules(parts, plurals) is some(obstacle) { fail obstacle }
   Frozen.of(Message { parts, language, plurals })
 }
 
-fn audit_one(
-  keys: Pairing,
-  english: Catalog,
-  arabic: Catalog,
-  plurals: Frozen<Table>,
-  edit sampler: Sampler,
-) -> Entry {
+fn audit_one(keys: Pairing, english: Catalog, arabic: Catalog, edit sampler: Sampler) -> Entry {
   claim result.keys == keys and result.is_accounted_for(english, arabic)
 
   var entry = Entry { keys }, messages = List<Frozen<Message>>()
   if keys.english is some(key) {
-    messages.push(load(:english, key, english, plurals)) catch e { entry.obstacles.push(e) }
+    messages.push(load(:english, key, english, sampler.plurals)) catch e { entry.obstacles.push(e) }
   }
 
   if keys.arabic is some(key) {
-    messages.push(load(:arabic, key, arabic, plurals)) catch e { entry.obstacles.push_unique(e) }
+    messages.push(load(:arabic, key, arabic, sampler.plurals)) catch e {
+      entry.obstacles.push_unique(e)
+    }
   }
 
   cases = Frozen.of(Cases.new(messages, edit sampler)) catch e {
@@ -111,9 +109,7 @@ pub fn audit(
   claim every entry in result { entry.is_accounted_for(english, arabic) }
 
   var sampler = Sampler.new(plurals), entries = List<Entry>()
-  for keys in pairings {
-    entries.push(audit_one(keys, english, arabic, plurals, edit sampler))
-  }
+  for keys in pairings { entries.push(audit_one(keys, english, arabic, edit sampler)) }
 
   entries
 }

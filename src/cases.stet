@@ -1,8 +1,10 @@
 // Expands the choices of a message, or of a pair, into cases. A case gives a value to every name
 // that either message chooses by, so it means the same to both however they're nested.
+part proofs/cases
+
 import ./message { Message, Value, Values }
-import ./plurals { Language }
-import ./samples { Sampler, Samples }
+import ./plurals { Count, Language }
+import ./samples { Sampler, Samples, are_alike, is_possible }
 import ./syntax { Choice, Part }
 
 // `samples` is in the order of its names.
@@ -10,23 +12,37 @@ pub type Cases {
   pub readonly messages: List<Frozen<Message>>,
   pub readonly samples: Map<Text, Samples>,
 }
+  claim every name, samples in @samples {
+    every message in @messages {
+      samples.stand_for(choices_by(@messages, name), message.plurals)
+    }
+  }
+
+pub spec fn choices_by(messages: [Frozen<Message>], name: Str) -> [read Choice] {
+  messages
+    .flat_map(message => syntax.choices_in(message.parts))
+    .filter(choice => choice.name == name)
+}
 
 // The name is given to both a select and a plural, so no value would suit it.
 pub data Clash { name: Text }
 
 pub fn Cases.new(messages: [Frozen<Message>], edit sampler: Sampler) -> Cases {
+  proved require every message in messages { identical(message.plurals, sampler.plurals) }
+  claim identical(sampler.plurals, old sampler.plurals)
   claim if succeeds { identical(result.messages, messages) }
 
-  var by_name = Map<Text, List<read Choice>>()
-  for message in messages {
-    for choice in syntax.all_choices(message.parts) {
-      by_name.get_or_insert(choice.name, []).push(choice)
-    }
-  }
-
+  all_choices = messages.flat_map(message => syntax.all_choices(message.parts))
+  by_name = all_choices.group_by(choice => "{choice.name}")
   var all_samples = Map<Text, Samples>()
   for name in by_name.keys().sorted() {
+    invariant identical(sampler.plurals, old sampler.plurals)
+    invariant every done, samples in all_samples {
+      samples.stand_for(choices_by(messages, done), sampler.plurals)
+    }
+
     choices = by_name.get(name) else panic("the name is one of the keys")
+    prove choices == choices_by(messages, name)
     selects = choices.count(choice => choice.chooser is :select)
     if 0 < selects < choices.size { fail Clash { name } }
     all_samples[name] = sampler.samples_for(choices)
@@ -52,17 +68,52 @@ pub fn Cases.first(self) -> Values {
   values
 }
 
-// Returns whether `name` is a count, and no other number would lead to the same branches.
-pub fn Cases.covers_one_number(self, message: Message, values: Values, name: Str) -> Bool {
+// Whether the two sets of values are the same for every name but this one.
+pub spec fn agree_except(a: Values, b: Values, name: Str) -> Bool {
+  every other: Text { other == name or a.get(other) == b.get(other) }
+}
+
+// Whether `name` is a count, and no other number that it could be leads to the same branches.
+pub spec fn Cases.is_only_number(self, message: Message, values: Values, name: Str) -> Bool {
+  choices = choices_by(@messages, name)
+  values.get(name) is some(:count(count))
+    and (any choice in choices { choice.chooser is not :select })
+    and every others: Values {
+      if agree_except(values, others, name) and others.get(name) is some(:count(other)) {
+        other == count
+          or not is_possible(choices, other)
+          or message.route(others, message.parts) != message.route(values, message.parts)
+      }
+    }
+}
+
+pub fn Cases.covers_one_number(self, language: Language, values: Values, name: Str) -> Bool {
+  claim result == @is_only_number(@message(language), values, name)
+
+  message = @message(language)
   some(:count(count)) = values.get(name) else return false
   trail = message.trail(values)
-  numbers = @samples_of(name)
-  (numbers.typical + numbers.spares).all(other => {
-    other == :count(count) or message.trail(with_value(values, name, other)) != trail
-  })
+  samples = @samples_of(name)
+  numbers = samples.typical + samples.spares
+  for at, number in numbers {
+    invariant every done in numbers[..at] {
+      done is :count(other) and (other == count or leads_elsewhere(message, values, name, other))
+    }
+
+    :count(other) = number else return false
+    if other == count { continue }
+    others = with_value(values, name, number)
+    if message.trail(others) == trail { return false }
+    proof leads_elsewhere_once(message, values, others, name, other)
+  }
+
+  proof samples_settle_it(self, message, values, name, count, samples)
+  true
 }
 
 pub fn with_value(values: Values, name: Str, value: Value) -> Values {
+  claim result.get(name) == value and agree_except(values, result, name)
+
   var changed = copy values
   changed[name] = value
   changed

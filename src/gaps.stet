@@ -161,7 +161,7 @@ fn Distinction.is_unmatched(self, cases: Cases, values: Values) -> Bool {
       english.trail(values).has(step) and not arabic.trail(values).has(step)
     }
     :number(name, number) => english.trail(values).has(Step { name, key: :exactly(number) })
-      and not cases.covers_one_number(arabic, values, name)
+      and not cases.covers_one_number(:arabic, values, name)
       and not has_wider_gap(cases, values, name)
     :plural(name, kind) => reaches_plural(english, values, english.parts, name, kind)
       and not reaches_plural(arabic, values, arabic.parts, name, kind)

@@ -27,7 +27,8 @@ pub fn is_lost(cases: Cases, values: Values, placeholder: Placeholder) -> Bool {
   if not is_shown(cases.message(:english), values, placeholder) { return false }
 
   // A branch that covers exactly one number may spell that number out.
-  not (placeholder.shown_as is :value and cases.covers_one_number(arabic, values, placeholder.name))
+  not (placeholder.shown_as is :value
+    and cases.covers_one_number(:arabic, values, placeholder.name))
 }
 
 type Frequency = never_shown | sometimes | always

@@ -60,6 +60,14 @@ pub spec fn Samples.stand_for_counts(self, choices: [read Choice], plurals: Tabl
     }
 }
 
+pub spec fn Samples.stand_for(self, choices: [read Choice], plurals: Table) -> Bool {
+  if every choice in choices { choice.chooser is :select } {
+    @typical.has(:word("other"))
+  } else {
+    @stand_for_counts(choices, plurals)
+  }
+}
+
 // All that decides the samples of a count. Most of a catalog's counts have the same shape.
 data Shape { choosers: List<Chooser>, exact_numbers: List<Count> }
 
@@ -71,11 +79,7 @@ pub fn Sampler.new(plurals: Frozen<Table>) -> Sampler { Sampler { plurals } }
 // The choices are all by one name, and are either all selects or all plurals.
 pub fn Sampler.samples_for(edit self, choices: [read Choice]) -> Samples {
   claim identical(@plurals, old @plurals)
-  claim if choices.all(choice => choice.chooser is :select) {
-    every value in result.typical { value is :word(_) }
-  } else {
-    result.stand_for_counts(choices, @plurals)
-  }
+  claim result.stand_for(choices, @plurals)
 
   if choices.all(choice => choice.chooser is :select) { return words_of(choices) }
   shape = Shape.of(choices)
@@ -94,7 +98,7 @@ fn Sampler.samples_of(edit self, shape: Shape) -> Samples {
 }
 
 fn words_of(choices: [read Choice]) -> Samples {
-  claim every value in result.typical { value is :word(_) }
+  claim result.typical.has(:word("other"))
 
   words = Set.of(choices.flat_map(choice => {
     choice.branches.filter_map(branch => if branch.key is :word(word) { word } else { none })

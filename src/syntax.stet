@@ -219,10 +219,24 @@ pub fn all_parts(parts: [Part]) -> List<read Part> {
   found
 }
 
+// Every choice at every depth, each before those inside it.
+pub spec fn choices_in(parts: [Part]) -> [read Choice] {
+  parts.flat_map(part => if part is :choice(choice) { choices_from(choice) } else { [] })
+}
+
+pub spec fn choices_from(choice: Choice) -> [read Choice] {
+  [choice] + choice.branches.flat_map(branch => choices_in(branch.parts)) + choices_in(choice.other)
+}
+
 pub fn all_choices(parts: [Part]) -> List<read Choice> {
+  claim result == choices_in(parts)
+
   var found = List<read Choice>()
-  for part in all_parts(parts) {
-    if part is :choice(choice) { found.push(choice) }
+  for part in parts {
+    :choice(choice) = part else continue
+    found.push(choice)
+    for branch in choice.branches { found.append(all_choices(branch.parts)) }
+    found.append(all_choices(choice.other))
   }
 
   found
