@@ -54,6 +54,8 @@ pub fn Cases.new(messages: [Frozen<Message>], edit sampler: Sampler) -> Cases {
 pub fn Cases.is_pair(self) -> Bool { @messages.size == 2 }
 
 pub fn Cases.message(self, language: Language) -> read Frozen<Message> {
+  claim result.language == language and any each in @messages { identical(each, result) }
+
   @messages.first_where(message => message.language == language)
     else panic("a problem is only looked for in the messages that are there")
 }

@@ -147,8 +147,8 @@ fn chosen_pieces(message: Message, values: Values, parts: [Part], name: Str) -> 
     :choice(choice) = part else return List<Text>()
     inside = message.pick(values, choice).1
     if choice.name != name { return chosen_pieces(message, values, inside, name) }
-    wording = message.wording_of(values, inside)
-    [wording.map(each => if each is :text(text) { text[..] } else { "#" }).join("")]
+    pieces = message.pieces(values, inside)
+    [pieces.map(each => if each is :text(text) { text[..] } else { "#" }).join("")]
   })
 }
 

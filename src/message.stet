@@ -1,6 +1,6 @@
 // What a message does when it's given values: which branches it takes, and what it then says.
 import ./plurals { Count, Language, Table }
-import ./syntax { Choice, Key, Part }
+import ./syntax { Choice, Key, Part, Placeholder }
 
 pub type Value = count(Count) | word(Text)
 
@@ -107,22 +107,47 @@ pub fn Message.trail(self, values: Values) -> List<Step> {
   @trail_through(values, @parts)
 }
 
-fn Message.add_wording(self, values: Values, parts: [Part], edit wording: List<Part>) {
+// The text and placeholders that the values select, in order.
+pub spec fn Message.says(self, values: Values, parts: [Part]) -> [read Part] {
+  parts.flat_map(part => if part is :choice(choice) { @says_from(values, choice) } else { [part] })
+}
+
+pub spec fn Message.says_from(self, values: Values, choice: Choice) -> [read Part] {
+  if position(choice, @selected_key(choice, values.get(choice.name))) is some(at) {
+    @says(values, choice.branches[at].parts)
+  } else {
+    @says(values, choice.other)
+  }
+}
+
+pub spec fn Message.shows(self, values: Values, placeholder: Placeholder) -> Bool {
+  @says(values, @parts).has(:placeholder(placeholder))
+}
+
+pub fn Message.pieces(self, values: Values, parts: [Part]) -> List<read Part> {
+  claim result == @says(values, parts)
+
+  var pieces = List<read Part>()
   for part in parts {
-    match part {
-      :text(text) => syntax.add_text(edit wording, text)
-      :placeholder(_) => wording.push(part)
-      :choice(choice) => @add_wording(values, @pick(values, choice).1, edit wording)
+    if part is :choice(choice) {
+      pieces.append(@pieces(values, @pick(values, choice).1))
+    } else {
+      pieces.push(part)
     }
   }
+
+  pieces
+}
+
+fn joined(pieces: [read Part]) -> List<Part> {
+  var wording = List<Part>()
+  for piece in pieces {
+    if piece is :text(text) { syntax.add_text(edit wording, text) } else { wording.push(piece) }
+  }
+
+  wording
 }
 
 // Returns the text and placeholders that are left once every choice is made. Nothing in it depends
 // on how the choices were nested.
-pub fn Message.wording(self, values: Values) -> List<Part> { @wording_of(values, @parts) }
-
-pub fn Message.wording_of(self, values: Values, parts: [Part]) -> List<Part> {
-  var wording = List<Part>()
-  @add_wording(values, parts, edit wording)
-  wording
-}
+pub fn Message.wording(self, values: Values) -> List<Part> { joined(@pieces(values, @parts)) }

@@ -18,15 +18,33 @@ pub fn unknown(cases: Cases) -> List<Placeholder> {
 }
 
 pub fn is_shown(message: Message, values: Values, placeholder: Placeholder) -> Bool {
-  message.wording(values).has(:placeholder(placeholder))
+  claim result == message.shows(values, placeholder)
+
+  message.pieces(values, message.parts).has(:placeholder(placeholder))
+}
+
+// Whether the English shows the placeholder for these values, and the Arabic doesn't.
+pub spec fn is_left_out(cases: Cases, values: Values, placeholder: Placeholder) -> Bool {
+  cases.message(:english).shows(values, placeholder)
+    and not cases.message(:arabic).shows(values, placeholder)
 }
 
 pub fn is_lost(cases: Cases, values: Values, placeholder: Placeholder) -> Bool {
+  // A branch that covers exactly one number may leave that number out, and nothing else is excused.
+  claim result
+    == (is_left_out(cases, values, placeholder)
+      and not (placeholder.shown_as is :value
+        and cases.is_only_number(cases.message(:arabic), values, placeholder.name)))
+
+  // However few numbers a branch covers, its reader never loses a name, a date or a time.
+  claim if is_left_out(cases, values, placeholder) and not result {
+    placeholder.shown_as is :value and values.get(placeholder.name) is some(:count(_))
+  }
+
   arabic = cases.message(:arabic)
   if is_shown(arabic, values, placeholder) { return false }
   if not is_shown(cases.message(:english), values, placeholder) { return false }
 
-  // A branch that covers exactly one number may spell that number out.
   not (placeholder.shown_as is :value
     and cases.covers_one_number(:arabic, values, placeholder.name))
 }
