@@ -41,9 +41,9 @@ pub fn is_lost(cases: Cases, values: Values, placeholder: Placeholder) -> Bool {
     placeholder.shown_as is :value and values.get(placeholder.name) is some(:count(_))
   }
 
-  arabic = cases.message(:arabic)
+  (english, arabic) = (cases.message(:english), cases.message(:arabic))
   if is_shown(arabic, values, placeholder) { return false }
-  if not is_shown(cases.message(:english), values, placeholder) { return false }
+  if not is_shown(english, values, placeholder) { return false }
 
   not (placeholder.shown_as is :value
     and cases.covers_one_number(:arabic, values, placeholder.name))

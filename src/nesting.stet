@@ -1,0 +1,84 @@
+// Proofs that nesting gender inside number, or number inside gender, makes no difference.
+part proofs/nesting
+
+import ./message { Message, Step, Values, position }
+import ./syntax { Choice, Part }
+
+// Whether two choices differ only in what their branches hold.
+pub spec fn have_same_keys(a: Choice, b: Choice) -> Bool {
+  a.name == b.name
+    and a.chooser == b.chooser
+    and a.branches.size == b.branches.size
+    and every at, branch in a.branches { branch.key == b.branches[at].key }
+}
+
+// What a branch holds. The position after the last is `other`.
+pub spec fn body(choice: Choice, at: Int) -> [Part] {
+  if 0 <= at < choice.branches.size { choice.branches[at].parts } else { choice.other }
+}
+
+// Whether each choice is the other turned inside out: one is a select and the other a plural, each
+// branch of either holds just a choice like the other, and each pair of branches has the same
+// parts.
+pub spec fn is_inside_out(a: Choice, b: Choice) -> Bool {
+  a.name != b.name
+    and (a.chooser is :select) != (b.chooser is :select)
+    and every row in 0..=a.branches.size {
+      every column in 0..=b.branches.size { share_cell(a, b, row, column) }
+    }
+}
+
+pub spec fn share_cell(a: Choice, b: Choice, row: Int, column: Int) -> Bool {
+  body(a, row) is [:choice(like_b)]
+    and have_same_keys(like_b, b)
+    and body(b, column) is [:choice(like_a)]
+    and have_same_keys(like_a, a)
+    and body(like_b, column) == body(like_a, row)
+}
+
+// Whether the parts are the same, apart from choices at any depth that were turned inside out.
+pub spec fn is_renested(a: [Part], b: [Part]) -> Bool {
+  a.size == b.size and every at, part in a {
+    part == b[at]
+      or (part is :choice(from) and b[at] is :choice(to) and is_renested_choice(from, to))
+  }
+}
+
+pub spec fn is_renested_choice(a: Choice, b: Choice) -> Bool {
+  is_inside_out(a, b)
+    or (have_same_keys(a, b)
+      and is_renested(a.other, b.other)
+      and every at, branch in a.branches { is_renested(branch.parts, b.branches[at].parts) })
+}
+
+// For any values, both nestings take the same branches and say the same thing.
+pub proof fn cases_are_the_same(message: Message, values: Values, a: [Part], b: [Part]) {
+  require is_renested(a, b)
+  claim message.says(values, a) == message.says(values, b)
+  claim every step: Step {
+    message.route(values, a).has(step) == message.route(values, b).has(step)
+  }
+
+  prove every at, part in a {
+    if part is :choice(from) and b[at] is :choice(to) { choose_alike(message, values, from, to) }
+  } by {
+    if part is :choice(from) and b[at] is :choice(to) and from != to {
+      if is_inside_out(from, to) {
+        inside_out_chooses_alike(message, values, from, to)
+      } else {
+        same_keys_same_turn(message, values, from, to)
+        cases_are_the_same(message, values, from.other, to.other)
+        if position(from, message.selected_key(from, values.get(from.name))) is some(taken) {
+          cases_are_the_same(message, values, from.branches[taken].parts, to.branches[taken].parts)
+        }
+      }
+    }
+  }
+
+  prove every step: Step {
+    message.route(values, a).has(step) == message.route(values, b).has(step)
+  } by {
+    route_is_made_of_choices(message, values, a, step)
+    route_is_made_of_choices(message, values, b, step)
+  }
+}
