@@ -1,6 +1,6 @@
 // The rules about missing cases.
 import ./cases { Cases, Scope, with_value }
-import ./message { Message, Step, Values }
+import ./message { Message, Step, Values, position }
 import ./plurals { Count, Form, Kind, Number }
 import ./syntax { Choice, Part }
 
@@ -35,22 +35,59 @@ fn reaches_plural(message: Message, values: Values, parts: [Part], name: Str, ki
   })
 }
 
+pub spec fn ends_in_other(
+  message: Message,
+  values: Values,
+  parts: [Part],
+  needed: NeededForm,
+) -> Bool {
+  any part in parts {
+    part is :choice(choice) and choice_ends_in_other(message, values, choice, needed)
+  }
+}
+
+pub spec fn choice_ends_in_other(
+  message: Message,
+  values: Values,
+  choice: Choice,
+  needed: NeededForm,
+) -> Bool {
+  key = message.selected_key(choice, values.get(choice.name))
+  is_same_plural =
+    choice.name == needed.name and choice.chooser == :plural(needed.kind, needed.offset)
+  if (choice.name == needed.name and key is :exactly(_)) or (is_same_plural and key is :form(_)) {
+    return false
+  }
+
+  if position(choice, key) is some(at) {
+    return ends_in_other(message, values, choice.branches[at].parts, needed)
+  }
+
+  ends_in_other(message, values, choice.other, needed)
+    or (is_same_plural
+      and every step in message.route(values, choice.other) { step.name != needed.name })
+}
+
 // An `other` that goes on to choose by the same count isn't a fallback, and nor is one that's
 // inside a branch which already named the number or its form.
 fn falls_back(message: Message, values: Values, parts: [Part], needed: NeededForm) -> Bool {
-  parts.any(part => {
-    :choice(choice) = part else return false
+  claim result == ends_in_other(message, values, parts, needed)
+
+  for part in parts {
+    :choice(choice) = part else continue
     (key, inside) = message.pick(values, choice)
     if choice.name == needed.name {
       is_same_plural = choice.chooser == :plural(needed.kind, needed.offset)
-      if key is :exactly(_) or (is_same_plural and key is :form(_)) { return false }
+      if key is :exactly(_) or (is_same_plural and key is :form(_)) { continue }
       if is_same_plural and not chooses_by(message.trail_through(values, inside), needed.name) {
         return true
       }
     }
 
-    falls_back(message, values, inside, needed)
-  })
+    if falls_back(message, values, inside, needed) { return true }
+  }
+
+  false
 }
 
 pub fn lacks_form(message: Message, values: Values, needed: NeededForm) -> Bool {

@@ -1,8 +1,13 @@
 // Proofs that nesting gender inside number, or number inside gender, makes no difference.
 part proofs/nesting
 
-import ./message { Message, Step, Values, position }
-import ./syntax { Choice, Part }
+import ./cases { Cases, choices_by }
+import ./gaps { NeededForm }
+import ./message { Message, Step, Values, offers, position }
+import ./plurals { Count, Language }
+import ./problem { Problem }
+import ./samples { is_possible }
+import ./syntax { Choice, Part, Placeholder, choices_from, choices_in }
 
 // Whether two choices differ only in what their branches hold.
 pub spec fn have_same_keys(a: Choice, b: Choice) -> Bool {
@@ -80,5 +85,54 @@ pub proof fn cases_are_the_same(message: Message, values: Values, a: [Part], b: 
   } by {
     route_is_made_of_choices(message, values, a, step)
     route_is_made_of_choices(message, values, b, step)
+  }
+}
+
+// Whether two pairs of messages differ only in how one or both of them are nested.
+pub spec fn are_renested(a: Cases, b: Cases) -> Bool {
+  a.messages.size == b.messages.size and every at, message in a.messages {
+    other = b.messages[at]
+    message.language == other.language
+      and identical(message.plurals, other.plurals)
+      and is_renested(message.parts, other.parts)
+  }
+}
+
+// A problem occurs for the same values under both nestings. This leaves out the two kinds of
+// missing case that compare the wording for every count, which are only tested.
+pub proof fn problems_are_the_same(problem: Problem, values: Values, a: Cases, b: Cases) {
+  require are_renested(a, b)
+  require problem is not :missing_distinction(:number(_, _) | :plural(_, _))
+  claim if problem.occurs(a, values) returns in_a {
+    if problem.occurs(b, values) returns in_b { in_a == in_b }
+  }
+
+  prove every at, message in a.messages {
+    other = b.messages[at]
+    (every each: Values {
+      message.says(each, message.parts) == other.says(each, other.parts)
+    })
+      and (every step: Step {
+        message.route(values, message.parts).has(step) == other.route(values, other.parts).has(step)
+      })
+      and (every needed: NeededForm {
+        gaps.ends_in_other(message, values, message.parts, needed)
+          == gaps.ends_in_other(other, values, other.parts, needed)
+      })
+      and if problem is :lost(placeholder) {
+        a.is_only_number(message, values, placeholder.name)
+          == b.is_only_number(other, values, placeholder.name)
+      }
+  } by {
+    messages_read_alike(message, b.messages[at], values)
+    prove every each: Values {
+      message.says(each, message.parts) == b.messages[at].says(each, b.messages[at].parts)
+    } by {
+      messages_read_alike(message, b.messages[at], each)
+    }
+
+    if problem is :lost(placeholder) {
+      excuses_are_the_same(a, b, message, b.messages[at], values, placeholder.name)
+    }
   }
 }
