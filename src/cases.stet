@@ -97,16 +97,11 @@ pub fn Cases.covers_one_number(self, language: Language, values: Values, name: S
   trail = message.trail(values)
   samples = @samples_of(name)
   numbers = samples.typical + samples.spares
-  for at, number in numbers {
-    invariant every done in numbers[..at] {
-      done is :count(other) and (other == count or leads_elsewhere(message, values, name, other))
-    }
-
+  for number in numbers {
     :count(other) = number else return false
     if other == count { continue }
     others = with_value(values, name, number)
     if message.trail(others) == trail { return false }
-    proof leads_elsewhere_once(message, values, others, name, other)
   }
 
   proof samples_settle_it(self, message, values, name, count, samples)

@@ -83,6 +83,7 @@ pub proof fn cases_are_the_same(message: Message, values: Values, a: [Part], b: 
   prove every step: Step {
     message.route(values, a).has(step) == message.route(values, b).has(step)
   } by {
+    // A step is in a route just if it comes from one of its choices.
     route_is_made_of_choices(message, values, a, step)
     route_is_made_of_choices(message, values, b, step)
   }

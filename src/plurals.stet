@@ -217,7 +217,6 @@ fn parse_rule(row: Str) -> Rule {
 fn common_period(a: Period, b: Period) -> Period? {
   claim if result is some(period) { period % a == 0 and period % b == 0 }
 
-  proof common_multiple(a, b, a.gcd(b))
   Period.of(a / a.gcd(b) * b)
 }
 
@@ -229,21 +228,14 @@ fn Table.add(edit self, take rule: Rule) {
   moduli = rule.relations().filter_map(relation => relation.modulus)
   var period = @period
   for at, modulus in moduli {
-    invariant period % @period == 0 and every done in moduli[..at] { period % done == 0 }
-
     longer = common_period(period, modulus)
       else fail BadTable { reason: "the rules have to repeat within {max_period} numbers" }
-    proof divides_multiple(@period, period, longer)
-    prove every done in moduli[..at] { longer % done == 0 } by {
-      divides_multiple(done, period, longer)
-    }
+    prove every done in moduli[..at] { longer % done == 0 }
 
     period = longer
   }
 
-  prove every earlier in @rules { earlier.repeats_after(period) } by {
-    repeats_after_multiple(earlier, @period, period)
-  }
+  prove every earlier in @rules { earlier.repeats_after(period) }
 
   @period = period
   @rules.push(rule)

@@ -138,24 +138,14 @@ fn Report.add_findings(edit self, findings: [Finding]) {
   claim @problems == old @problems + findings.size and (old @lines).is_prefix_of(@lines)
   claim every finding in findings { @lines.has(problem_line(describe_problem(finding))) }
 
-  for at, finding in findings {
-    invariant (old @lines).is_prefix_of(@lines)
-    invariant every done in findings[..at] { @lines.has(problem_line(describe_problem(done))) }
-
-    @add_finding(finding)
-  }
+  for finding in findings { @add_finding(finding) }
 }
 
 fn Report.add_obstacles(edit self, obstacles: [Obstacle]) {
   claim @problems == old @problems + obstacles.size and (old @lines).is_prefix_of(@lines)
   claim every obstacle in obstacles { @lines.has(problem_line(describe_obstacle(obstacle))) }
 
-  for at, obstacle in obstacles {
-    invariant (old @lines).is_prefix_of(@lines)
-    invariant every done in obstacles[..at] { @lines.has(problem_line(describe_obstacle(done))) }
-
-    @add_problem(describe_obstacle(obstacle))
-  }
+  for obstacle in obstacles { @add_problem(describe_obstacle(obstacle)) }
 }
 
 fn Report.add_cases(edit self, cases: Cases) {

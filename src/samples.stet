@@ -111,11 +111,7 @@ fn Shape.of(choices: [read Choice]) -> Shape {
   claim result.describes(choices)
 
   var shape = Shape { choosers: [], exact_numbers: [] }
-  for at, choice in choices {
-    invariant shape.describes(choices[..at])
-
-    shape.add(choice)
-  }
+  for choice in choices { shape.add(choice) }
 
   shape
 }
@@ -131,13 +127,7 @@ fn Shape.add(edit self, choice: Choice) {
   }
 
   @choosers.push_unique(choice.chooser)
-  for at, branch in choice.branches {
-    invariant every count: Count {
-      @exact_numbers.has(count)
-        == ((old @exact_numbers).has(count)
-          or any done in choice.branches[..at] { done.key == :exactly(count) })
-    }
-
+  for branch in choice.branches {
     if branch.key is :exactly(number) { @exact_numbers.push_unique(number) }
   }
 }
@@ -173,13 +163,7 @@ fn counts_after(landmarks: [Int], reach: Size, lowest: Number) -> List<Count> {
 
   var counts = List<Count>(), next: Int = lowest
   for at, landmark in landmarks {
-    invariant next >= lowest and every count in counts { count >= lowest }
     invariant next == lowest or (at > 0 and next == landmarks[at - 1] + reach + 1)
-    invariant every done in landmarks[..at] {
-      every count: Count {
-        if max(done, lowest) <= count <= done + reach { counts.has(count) }
-      }
-    }
 
     end = landmark + reach + 1
     spec before = counts
@@ -239,8 +223,6 @@ fn Shape.first_two_of_each_class(self, counts: [Count], plurals: Table) -> Sampl
   exact = Set.of(@exact_numbers)
   var samples = Samples { typical: [] }, classes = Map<List<(Form, Form)>, Class>()
   for at, count in counts {
-    invariant every value in samples.typical { value is :count(each) and counts.has(each) }
-    invariant every value in samples.spares { value is :count(each) and counts.has(each) }
     invariant every done in counts[..at] { @is_stood_for(samples, plurals, done) }
     invariant every forms, class in classes {
       samples.typical.has(:count(class.first))

@@ -10,18 +10,6 @@ spec fn leads_elsewhere(message: Message, values: Values, name: Str, count: Coun
   }
 }
 
-proof fn leads_elsewhere_once(
-  message: Message,
-  values: Values,
-  others: Values,
-  name: Str,
-  count: Count,
-) {
-  require agree_except(values, others, name), others.get(name) == Value.count(count)
-  require message.route(others, message.parts) != message.route(values, message.parts)
-  claim leads_elsewhere(message, values, name, count)
-}
-
 spec fn select_alike(message: Message, a: Values, b: Values, choices: [read Choice]) -> Bool {
   every choice in choices {
     message.selected_key(choice, a.get(choice.name))
@@ -116,7 +104,6 @@ proof fn samples_settle_it(
   claim cases.is_only_number(message, values, name)
 
   choices = choices_by(cases.messages, name)
-  prove samples.stand_for_counts(choices, message.plurals)
   prove every others: Values {
     if agree_except(values, others, name) and others.get(name) is some(:count(other)) {
       other == count
@@ -125,12 +112,6 @@ proof fn samples_settle_it(
     }
   } by {
     if others.get(name) is some(:count(other)) and other != count and is_possible(choices, other) {
-      prove any sample: Count {
-        sample != count
-          and samples.has(sample)
-          and are_alike(choices, message.plurals, other, sample)
-      }
-
       prove every sample: Count {
         if sample != count
             and samples.has(sample)

@@ -1,3 +1,4 @@
+// Why each thing that a problem depends on is the same under both nestings.
 part of nesting
 
 // The position of the branch that the values select.
@@ -189,16 +190,11 @@ proof fn one_route_means_together(
     rest = parts[1..]
     rest_v = message.route(v, rest) + after_v
     rest_w = message.route(w, rest) + after_w
-    route_from_the_front(message, v, parts)
-    route_from_the_front(message, w, parts)
     if parts[0] is :choice(choice) {
       key = message.selected_key(choice, v.get(choice.name))
       prove message.route_from(v, choice) + rest_v == message.route_from(w, choice) + rest_w
       prove (message.route_from(v, choice) + rest_v)[0].key == key
       prove key == message.selected_key(choice, w.get(choice.name))
-      inside = body(choice, turn(message, v, choice))
-      prove (message.route_from(v, choice) + rest_v)[1..] == message.route(v, inside) + rest_v
-      prove (message.route_from(w, choice) + rest_w)[1..] == message.route(w, inside) + rest_w
       if position(choice, key) is some(at) {
         one_route_means_together(message, v, w, choice.branches[at].parts, rest_v, rest_w)
       } else {
@@ -208,15 +204,6 @@ proof fn one_route_means_together(
 
     one_route_means_together(message, v, w, parts[1..], after_v, after_w)
   }
-}
-
-proof fn route_from_the_front(message: Message, values: Values, parts: [Part]) {
-  require parts.size > 0
-  claim message.route(values, parts)
-    == (if parts[0] is :choice(choice) { message.route_from(values, choice) } else { [] })
-      + message.route(values, parts[1..])
-
-  prove parts == [parts[0]] + parts[1..]
 }
 
 proof fn together_under_both_nestings(
@@ -239,7 +226,6 @@ proof fn together_under_both_nestings(
         inside_out_stays_together(message, v, w, from, to)
       } else {
         same_keys_same_turn(message, v, from, to)
-        same_keys_same_turn(message, w, from, to)
         together_under_both_nestings(message, v, w, from.other, to.other)
         if position(from, message.selected_key(from, v.get(from.name))) is some(taken) {
           together_under_both_nestings(
@@ -314,12 +300,8 @@ proof fn likes_are_the_same(a: [Part], b: [Part], model: Choice) {
   } by {
     if part is :choice(from) and b[at] is :choice(to) and from != to {
       if is_inside_out(from, to) {
-        prove every row in 0..=from.branches.size {
-          every column in 0..=to.branches.size { share_cell(to, from, column, row) }
-        }
-
         inside_out_keeps_likes(from, to, model)
-        inside_out_keeps_likes(to, from, model)
+        inside_out_keeps_likes(to, from, model)  // Being inside out is mutual.
       } else {
         likes_are_the_same(from.other, to.other, model)
         prove every each, branch in from.branches {
@@ -332,15 +314,6 @@ proof fn likes_are_the_same(a: [Part], b: [Part], model: Choice) {
   }
 }
 
-proof fn likes_by_position(choice: Choice, model: Choice) {
-  claim has_like_from(choice, model)
-    == (have_same_keys(choice, model)
-      or any at in 0..=choice.branches.size { has_like(body(choice, at), model) })
-
-  prove body(choice, choice.branches.size) == choice.other
-  prove every at, branch in choice.branches { body(choice, at) == branch.parts }
-}
-
 proof fn cell_keeps_likes(a: Choice, b: Choice, row: Int, column: Int, model: Choice) {
   require 0 <= row <= a.branches.size, 0 <= column <= b.branches.size, share_cell(a, b, row, column)
   claim if have_same_keys(a, model) { has_like_from(b, model) }
@@ -348,26 +321,17 @@ proof fn cell_keeps_likes(a: Choice, b: Choice, row: Int, column: Int, model: Ch
       and (have_same_keys(like_b, model) or has_like(body(like_b, column), model)) {
     has_like_from(b, model)
   }
-
-  likes_by_position(b, model)
-  if body(b, column) is [:choice(like_a)] {
-    likes_by_position(like_a, model)
-    prove has_like(body(b, column), model) == has_like_from(like_a, model)
-  }
 }
 
 proof fn inside_out_keeps_likes(a: Choice, b: Choice, model: Choice) {
   require is_inside_out(a, b)
   claim if has_like_from(a, model) { has_like_from(b, model) }
 
-  likes_by_position(a, model)
-  cell_keeps_likes(a, b, 0, 0, model)
   prove every row in 0..=a.branches.size {
     if has_like(body(a, row), model) { has_like_from(b, model) }
   } by {
     cell_keeps_likes(a, b, row, 0, model)
     if body(a, row) is [:choice(like_b)] {
-      likes_by_position(like_b, model)
       prove every column in 0..=b.branches.size {
         if has_like(body(like_b, column), model) { has_like_from(b, model) }
       } by {
@@ -405,7 +369,6 @@ proof fn choices_are_alike(a: Cases, b: Cases, name: Str) {
     (any choice in choices_by(a.messages, name) { have_same_keys(choice, model) })
       and any choice in choices_by(b.messages, name) { have_same_keys(choice, model) }
   } by {
-    prove have_same_keys(model, model)
     likes_in_cases(a, name, model)
     likes_in_cases(b, name, model)
     prove every at, message in a.messages {
@@ -431,8 +394,6 @@ proof fn routes_part_alike(a: Message, b: Message, v: Values, w: Values) {
   require have_same_rules(a, b), is_renested(a.parts, b.parts)
   claim (a.route(v, a.parts) == a.route(w, a.parts)) == (b.route(v, b.parts) == b.route(w, b.parts))
 
-  same_rules_same_case(a, b, v, b.parts)
-  same_rules_same_case(a, b, w, b.parts)
   together_under_both_nestings(a, v, w, a.parts, b.parts)
   if a.route(v, a.parts) == a.route(w, a.parts) {
     one_route_means_together(a, v, w, a.parts, [], [])
@@ -441,7 +402,7 @@ proof fn routes_part_alike(a: Message, b: Message, v: Values, w: Values) {
 
   if a.route(v, b.parts) == a.route(w, b.parts) {
     one_route_means_together(a, v, w, b.parts, [], [])
-    together_means_one_route(a, v, w, a.parts)
+    together_means_one_route(a, v, w, a.parts)  // This is the same argument in reverse.
   }
 }
 
@@ -457,6 +418,8 @@ proof fn excuses_are_the_same(
   claim a.is_only_number(from, values, name) == b.is_only_number(to, values, name)
 
   choices_are_alike(a, b, name)
+
+  // Each has a choice like any of the other's, so the same counts are possible in both.
   likes_keep_counts(choices_by(a.messages, name), choices_by(b.messages, name))
   likes_keep_counts(choices_by(b.messages, name), choices_by(a.messages, name))
   prove every others: Values {

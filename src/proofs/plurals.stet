@@ -1,37 +1,9 @@
 // Why a table's forms repeat with its period.
 part of plurals
 
-proof fn divides_multiple(a: Int, b: Int, c: Int) {
-  require a > 0, b > 0, c > 0, b % a == 0, c % b == 0
-  claim c % a == 0
-
-  division_is_unique(c, a, (c / b) * (b / a), 0)
-}
-
-proof fn common_multiple(a: Int, b: Int, divisor: Int) {
-  require a > 0, b > 0, divisor > 0, a % divisor == 0, b % divisor == 0
-  claim (a / divisor * b) % a == 0 and (a / divisor * b) % b == 0
-
-  division_is_unique(a / divisor * b, a, b / divisor, 0)
-  division_is_unique(a / divisor * b, b, a / divisor, 0)
-}
-
-proof fn repeats_after_multiple(rule: Rule, period: Period, longer: Period) {
-  require rule.repeats_after(period), longer % period == 0
-  claim rule.repeats_after(longer)
-
-  prove every modulus: Period {
-    if period % modulus == 0 { longer % modulus == 0 }
-  } by {
-    divides_multiple(modulus, period, longer)
-  }
-}
-
 proof fn remainder_repeats(size: Int, period: Int, modulus: Int) {
   require size >= 0, period > 0, modulus > 0, period % modulus == 0
   claim (size + period) % modulus == size % modulus
-
-  division_is_unique(size + period, modulus, size / modulus + period / modulus, size % modulus)
 }
 
 // Two numbers that are a period apart have the same form, unless a boundary lies between them.

@@ -83,7 +83,6 @@ proof fn class_repeats(shape: Shape, plurals: Table, low: Count, high: Count) {
 
   claim shape.are_alike(plurals, low, high)
 
-  prove not shape.has_landmark(plurals, low) and not shape.has_landmark(plurals, high)
   prove every chooser in shape.choosers { have_same_forms(chooser, plurals, low, high) } by {
     if chooser is :plural(kind, offset) {
       prove shape.has_landmark(plurals, offset)
@@ -96,7 +95,7 @@ proof fn class_repeats(shape: Shape, plurals: Table, low: Count, high: Count) {
 
       size = min((low - offset).abs(), (high - offset).abs())
       forms_repeat(plurals, :english, kind, size)
-      forms_repeat(plurals, :arabic, kind, size)
+      forms_repeat(plurals, :arabic, kind, size)  // A class has the forms of both languages.
     }
   }
 }
@@ -151,8 +150,4 @@ proof fn alike_for_choices(
 ) {
   require shape.describes(choices), shape.are_alike(plurals, a, b)
   claim are_alike(choices, plurals, a, b)
-
-  prove every at, chooser in shape.choosers { have_same_forms(chooser, plurals, a, b) } by {
-    prove shape.class_of(a, plurals)[at] == shape.class_of(b, plurals)[at]
-  }
 }
