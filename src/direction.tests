@@ -68,6 +68,14 @@ test "a line break in one branch leaves a mark unclosed" {
     == ["unclosed Arabic RLE in g[other] at g=other", "stray Arabic PDF in g[other] at g=other"]
 }
 
+test "each kind of mark is reported when it stands alone, if it opens or closes anything" {
+  symbol = each(Symbol.all)
+  what = if symbol is :pdf | :pdi { "stray" } else { "unclosed" }
+  expect found("", symbol.text) == marks_model.unmatched([symbol]).map(mark => {
+    "{what} Arabic {mark.name.upper_ascii()} in whole message at any values"
+  })
+}
+
 test "the English is checked too" {
   expect found(marked("<LRO>a"), "") == ["unclosed English LRO in whole message at any values"]
 }

@@ -102,6 +102,22 @@ test "a message that can't be expanded is reported" with scenarios {
     """)
 }
 
+test "rules that only the Arabic lacks are missed too" with scenarios {
+  catalog = `{"a": "{n, selectordinal, other {}}"}`
+  rules = "en cardinal other\nen ordinal other\nar cardinal other"
+  expect run(catalog, catalog, rules) == reported("""
+    "a"
+      not checked: the table has no ordinal rules for ar
+
+    1 pair of messages, 1 problem
+    """)
+}
+
+test "--cases finds a key that only the Arabic has" with scenarios {
+  outcome = run(`{}`, `{"a": ""}`, arguments: "en ar rules --cases a")
+  expect outcome.exit_code == 1 and outcome.stdout.contains("isn't in the English catalog")
+}
+
 test "--cases lists one message's cases" with scenarios {
   english = `{"a": "{who} {n, plural, offset:1 one {+1} other {+#}}", "b": ""}`
   arabic = `{"a": "{who} '{}' {n, plural, offset:1 other {و#}}"}`

@@ -20,6 +20,11 @@ test "the names in the messages can settle it" {
   expect paired(`{"x": "{a}"}`, `{"y": "{a}"}`) == "x>- ->y"
 }
 
+test "a name counts if it's only chosen by, and a malformed message can still find a partner" {
+  expect paired(`{"x": "{a}{b}{c}"}`, `{"y": "{a}{b}{c, select, other {}}"}`) == "x>y"
+  expect paired(`{"page.title": "{"}`, `{"pageTitle": "{"}`) == "page.title>pageTitle"
+}
+
 test "a tie suggests nothing" {
   expect paired(`{"page.a": ""}`, `{"page.b": "", "page.c": ""}`) == "page.a>- ->page.b ->page.c"
 }

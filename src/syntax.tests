@@ -62,3 +62,9 @@ test "a damaged message is parsed or refused" (position: u8, new_char: Char?) {
   reason = refusal(damaged)
   expect reason == "accepted" or reason.contains(", at character ")
 }
+
+test "a style ends at its own brace, so it hides nothing that follows" {
+  style = each(`{x}`, `'}'`, `'{'`)
+  expect parse("\{a, number, {style}}\{b}") == parse(`{a}{b}`)
+  expect parse(`{a, number, {x}`) fails Malformed { .. }
+}
