@@ -14,7 +14,8 @@
 3. A branch that covers exactly one number may leave that number out. A branch that covers two or
    more may not, and no other placeholder is excused.
 4. If some values lead to a missing case, a lost placeholder or an unclosed direction mark, I'm told.
-5. Whatever the catalogs hold, the report is plain ASCII that can't disturb my terminal.
+5. Whatever the catalogs hold, the report is plain ASCII that can't disturb my terminal. So is an
+   error.
 6. No message is passed over in silence: it's compared with its partner, or I'm told why not.
 
 ## Other rules
@@ -22,6 +23,11 @@
   or has no partner.
 - A form needs its own branch even if it would read the same as `other`. Exact branches can stand in
   for it if they cover all of its numbers.
+- An `other` branch isn't a missing form if it goes on to choose by the same count, or lies inside a
+  branch that already named the number or its form.
+- An exact number in the English needs an Arabic branch for just that number, unless it reads the
+  same as some count that has no exact branch. If the Arabic lacks that number's form or the whole
+  plural, only that is reported.
 - The Arabic may choose by a name that the English doesn't use, such as a gender.
 - The Arabic may skip a choice in a case that the English words the same for every value. But if the
   English has a plural, the Arabic has to have one somewhere, unless the table gives it just one form.

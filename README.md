@@ -53,17 +53,42 @@ multiply the work when they all bear on one problem. The worst such case that we
 `select` branch around a row of plurals: six take a second, and eight take half a minute and 3 GB.
 
 ## What's proved, and what's tested
-Proved:
-- Every branch that a finding names is selected by its sample, by ICU's rule for choosing a branch,
-  and so is each branch around it. Parsing, working out a number's form from the table, and putting
-  the finding into words are only tested.
-- Every line of the report is printable ASCII. That the escapes say exactly what the text was is
-  only tested.
-- Pairing leaves out no key of either catalog, and a key that both have is paired with itself.
+The numbers are those of the rules in [NOTES.md](NOTES.md). The proofs begin once the files are
+parsed, and are about runs that finish. None of them rules out a crash or a long wait.
 
-Only tested:
-- That each finding is true, that none is missed, and that just the branches for one number are
-  excused. Generated messages are compared with a model that tries every count up to 219.
-- That turning either message inside out changes no finding.
-- That the sample numbers stand for all numbers, under generated plural rules.
-- The suggestions for renamed keys, the error messages, and large catalogs.
+1. **A sample selects the branch that's criticized.** Proved: the problem occurs at the sample, the
+   branch is in the message that the problem blames, and the sample selects it, by ICU's rule and the
+   table's first row that fits. A choice that the sample reaches is only left out of the branch if
+   the problem stays for each sample value of that name. "Occurs" is the program's own test of one
+   case. That this test is right about missing cases and direction marks is only tested, and so is
+   putting a finding into words. ([finding.stet](src/finding.stet))
+2. **Nesting is no difference.** Proved: turn a `select` of plurals into a plural of selects, or
+   back, at any depth of either message. Then any values take the same branches and give the same
+   wording. They also have the same lost and unknown placeholders, faulty marks, missing forms and
+   missing `select` branches. Only tested: the same for a missing exact number or a missing plural,
+   that the report is the same line for line, and that moving gender to the outside of a message of
+   any shape is no difference. ([nesting.stet](src/nesting.stet))
+3. **Only a branch for one number may leave it out.** Proved, for any values and any table: a
+   placeholder that the English shows and the Arabic doesn't is lost, unless it's a count and no other
+   number would take the same Arabic branches. A word, a date or a time is never excused. This is
+   about all the numbers that a message can be given, since the few that are tried are proved to
+   stand for them. It leaves out those below the offset, as NOTES.md says. That the search then
+   reports each loss is rule 4. ([placeholders.stet](src/placeholders.stet))
+4. **Nothing is missed.** Only tested, apart from the sample numbers above. The search skips names
+   that can't matter, and no proof covers that. The report is compared with a
+   [model](src/model.tests) that shares no code with the program and tries every value. Its messages
+   have any shape, with offsets, ordinals and up to three names, under generated tables. A second
+   model tries the standard table up to 219, and a third pairs direction marks by Unicode's
+   definitions.
+5. **The output is plain ASCII.** Proved: each line of the report and each error line is printable
+   ASCII, and the program prints nothing else but `--help`. Only tested: that `--help` is ASCII, and
+   that the escapes say exactly what the text was. ([main.stet](src/main.stet))
+6. **No message is passed over.** Proved: each key of either catalog, or the one after `--cases`, is
+   searched together with its partner, if it has one, or else has a reason why not. A key that both
+   catalogs have is its own partner. The printed report has the key and a line for each reason and
+   finding. Unless the input is refused, the exit code is 0 just when each of those keys is in both
+   catalogs, and was searched with nothing found. Only tested: that a reason is true, that each line
+   stands under its own key, and when input is refused. ([audit.stet](src/audit.stet))
+
+Also only tested: parsing the catalogs, the messages and the table, the suggestions for renamed keys,
+the cases that `--cases` lists, and large catalogs.
