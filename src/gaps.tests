@@ -107,6 +107,13 @@ test "an ordinal doesn't stand in for a plural" {
   expect found(items, `{n, selectordinal, other {}}`) == ["no plural in whole message at n=0"]
 }
 
+test "an ordinal inside `other` doesn't stand in for a plural's forms, nor the reverse" {
+  expect found(items, six.replace("two \{2}", "").replace("100", `{n, selectordinal, other {}}`))
+    == ["no Arabic two in n[other] at n=2"]
+  expect found(`{n, selectordinal, one {st} two {nd} other {th of ` + items + `}}`, six)
+    == ["no English few in n[other] at n=3"]
+}
+
 test "a plural in one branch doesn't make an ordinal in another need a choice" {
   place = `{n, selectordinal, one {st} two {nd} few {rd} other {th}}`
   english = "\{g, select, f \{{items}} other \{{place}}}"
