@@ -127,7 +127,10 @@ fn Pair.lacked_forms(self, side: Side, given: Given) -> List<(Text, Text)> {
     form = @form(side.language, turn.kind, count - turn.offset)
     inside = turns[at + 1..].split_where(later => later.depth <= turn.depth)[0]
     if turn.label != "other" or form == "other" or is_named_outside { continue }
-    if not inside.any(inner => inner.name == turn.name) { lacked.push((turn.name, form)) }
+    own = inside.filter(inner => inner.name == turn.name)
+    if not own.any(inner => inner.is_exact() or inner.kind == turn.kind) {
+      lacked.push((turn.name, form))
+    }
   }
 
   lacked
