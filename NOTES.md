@@ -23,8 +23,9 @@
   or has no partner.
 - A form needs its own branch even if it would read the same as `other`. Exact branches can stand in
   for it if they cover all of its numbers.
-- An `other` branch isn't a missing form if it goes on to choose by the same count, or lies inside a
-  branch that already named the number or its form.
+- An `other` branch isn't a missing form if it goes on to a branch for that very number or to the same
+  kind of plural by that count, or if it lies inside a branch that already named the number or its
+  form.
 - An exact number in the English needs an Arabic branch for just that number, unless it reads the
   same as some count that has no exact branch. If the Arabic lacks that number's form or the whole
   plural, only that is reported.

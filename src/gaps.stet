@@ -2,7 +2,7 @@
 import ./cases { Cases, Scope, with_value }
 import ./message { Message, Step, Values, position }
 import ./plurals { Count, Form, Kind, Number }
-import ./syntax { Choice, Part }
+import ./syntax { Choice, Chooser, Part }
 
 // A form that the table gives the message's own language, and that a plural by `name` has to cover.
 pub data NeededForm { name: Text, kind: Kind, offset: Number, form: Form }
@@ -21,18 +21,17 @@ pub fn needed_forms(message: Message) -> Set<NeededForm> {
   needed
 }
 
-fn chooses_by(trail: [Step], name: Str) -> Bool { trail.any(step => step.name == name) }
-
-fn is_plural(choice: Choice, name: Str, kind: Kind) -> Bool {
-  choice.name == name and choice.chooser is :plural(own_kind, _) and own_kind == kind
+fn is_plural(chooser: Chooser, kind: Kind) -> Bool {
+  chooser is :plural(own_kind, _) and own_kind == kind
 }
 
-fn reaches_plural(message: Message, values: Values, parts: [Part], name: Str, kind: Kind) -> Bool {
-  parts.any(part => {
-    :choice(choice) = part else return false
-    is_plural(choice, name, kind)
-      or reaches_plural(message, values, message.pick(values, choice).1, name, kind)
-  })
+fn reaches_plural(message: Message, values: Values, name: Str, kind: Kind) -> Bool {
+  message.trail(values).any(step => step.name == name and is_plural(step.chooser, kind))
+}
+
+// Whether a step inside `other` can do the job of the form's own branch.
+fn takes_over(step: Step, needed: NeededForm) -> Bool {
+  step.name == needed.name and (step.key is :exactly(_) or is_plural(step.chooser, needed.kind))
 }
 
 pub spec fn ends_in_other(
@@ -65,11 +64,11 @@ pub spec fn choice_ends_in_other(
 
   ends_in_other(message, values, choice.other, needed)
     or (is_same_plural
-      and every step in message.route(values, choice.other) { step.name != needed.name })
+      and every step in message.route(values, choice.other) { not takes_over(step, needed) })
 }
 
-// An `other` that goes on to choose by the same count isn't a fallback, and nor is one that's
-// inside a branch which already named the number or its form.
+// An `other` that goes on to a step which takes over isn't a fallback, and nor is one that's inside
+// a branch which already named the number or its form.
 fn falls_back(message: Message, values: Values, parts: [Part], needed: NeededForm) -> Bool {
   claim result == ends_in_other(message, values, parts, needed)
 
@@ -79,9 +78,8 @@ fn falls_back(message: Message, values: Values, parts: [Part], needed: NeededFor
     if choice.name == needed.name {
       is_same_plural = choice.chooser == :plural(needed.kind, needed.offset)
       if key is :exactly(_) or (is_same_plural and key is :form(_)) { continue }
-      if is_same_plural and not chooses_by(message.trail_through(values, inside), needed.name) {
-        return true
-      }
+      onward = message.trail_through(values, inside)
+      if is_same_plural and not onward.any(step => takes_over(step, needed)) { return true }
     }
 
     if falls_back(message, values, inside, needed) { return true }
@@ -194,14 +192,15 @@ fn Distinction.is_unmatched(self, cases: Cases, values: Values) -> Bool {
   (english, arabic) = (cases.message(:english), cases.message(:arabic))
   match self {
     :word(name, word) => {
-      step = Step { name, key: :word(word) }
+      step = Step { name, chooser: :select, key: :word(word) }
       english.trail(values).has(step) and not arabic.trail(values).has(step)
     }
-    :number(name, number) => english.trail(values).has(Step { name, key: :exactly(number) })
+    :number(name, number) => english.trail(values)
+        .any(step => step.name == name and step.key == :exactly(number))
       and not cases.covers_one_number(:arabic, values, name)
       and not has_wider_gap(cases, values, name)
-    :plural(name, kind) => reaches_plural(english, values, english.parts, name, kind)
-      and not reaches_plural(arabic, values, arabic.parts, name, kind)
+    :plural(name, kind) =>
+      reaches_plural(english, values, name, kind) and not reaches_plural(arabic, values, name, kind)
   }
 }
 
@@ -230,7 +229,7 @@ fn Distinction.matters(self, cases: Cases, values: Values) -> Bool {
     // English has "1 sheep" and "3 sheep", but an Arabic message with no plural at all is wrong.
     :plural(_, kind) => alternatives.any(other => english.wording(other) != wording)
       or not syntax.all_choices(cases.message(:arabic).parts)
-        .any(choice => is_plural(choice, name, kind))
+        .any(choice => choice.name == name and is_plural(choice.chooser, kind))
   }
 }
 

@@ -1,6 +1,6 @@
 // What a message does when it's given values: which branches it takes, and what it then says.
 import ./plurals { Count, Language, Table }
-import ./syntax { Choice, Key, Part, Placeholder }
+import ./syntax { Choice, Chooser, Key, Part, Placeholder }
 
 pub type Value = count(Count) | word(Text)
 
@@ -8,7 +8,7 @@ pub type Value = count(Count) | word(Text)
 pub type Values = Map<Text, Value>
 
 // One branch of a choice by `name`.
-pub data Step { name: Text, key: Key }
+pub data Step { name: Text, chooser: Chooser, key: Key }
 
 pub data Message { parts: List<Part>, language: Language, plurals: Frozen<Table> }
 
@@ -56,7 +56,7 @@ pub spec fn Message.route_from(self, values: Values, choice: Choice) -> [Step] {
     @route(values, choice.other)
   }
 
-  [Step { name: choice.name, key }] + inside
+  [Step { name: choice.name, chooser: choice.chooser, key }] + inside
 }
 
 // Returns the keys that would suit the choice's value, with the best one first.
@@ -93,7 +93,7 @@ pub fn Message.trail_through(self, values: Values, parts: [Part]) -> List<Step> 
   for part in parts {
     :choice(choice) = part else continue
     (key, inside) = @pick(values, choice)
-    steps.push(Step { name: choice.name, key })
+    steps.push(Step { name: choice.name, chooser: choice.chooser, key })
     steps.append(@trail_through(values, inside))
   }
 
