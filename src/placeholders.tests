@@ -42,6 +42,13 @@ test "a placeholder that every branch lacks is reported once" {
     == [`lost {who} in whole message at g=f`]
 }
 
+test "that holds too if only one branch has a choice inside it" {
+  english = `{who}{g, select, f {{who}} other {}}{k, select, x {{who}} other {}}`
+  arabic = `{g, select, f {{k, select, x {} other {}}} other {}}`
+  expect found(english, arabic).filter(line => line.starts_with("lost"))
+    == [`lost {who} in whole message at g=f, k=x`]
+}
+
 test "a quoted or renamed placeholder is lost" {
   expect found(`{who}`, `'{who}'`) == [`lost {who} in whole message at any values`]
   expect found(`{who}`, `{من}`)
