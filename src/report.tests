@@ -53,11 +53,22 @@ fn mistake(pair: Pair) -> Text? {
     }
   }
 
-  for given in model.every_case(ranges) {
-    for problem in Case { pair, ranges, given }.problems() {
+  all_cases = model.every_case(ranges)
+  var occurrences = Map<Text, Int>()
+  for given in all_cases {
+    for problem in Set.of(Case { pair, ranges, given }.problems()) {
       if not blocks.any(block => block.problem == problem and block.is_selected_by(pair, given)) {
         return "missed at {given}: {problem}"
       }
+
+      occurrences.increment(problem)
+    }
+  }
+
+  // One line can stand for the missing forms of several plurals, so those aren't counted.
+  for block in blocks.filter(block => not block.problem.ends_with("] branch")) {
+    if occurrences[block.problem] == all_cases.size and not block.branch.is_empty() {
+      return "it's in the whole message: {block}"
     }
   }
 
