@@ -22,22 +22,44 @@ fn steps_by(names: Set<Text>, message: Message, values: Values) -> Set<Step> {
   Set.of(message.trail(values).filter(step => names.has(step.name)))
 }
 
+// Returns the names that are left if the sample's branch can be widened to just the `wanted` ones.
+// A choice that only some branches of the others lead to can't be named without them, so it goes
+// too.
+fn widen_to(
+  take wanted: Set<Text>,
+  sample: Values,
+  problem: Problem,
+  cases: Cases,
+  scope: Scope,
+) -> Set<Text>? {
+  message = cases.message(problem.language())
+  loop {
+    branch = steps_by(wanted, message, sample)
+    var changed = Set<Step>()
+    widened = Scope { ..scope, varied: scope.varied.difference(wanted) }
+    is_faulty_throughout = cases.all(sample, widened, values => {
+      if not problem.occurs(cases, values) { return false }
+      steps = steps_by(wanted, message, values)
+      changed = steps.difference(branch).union(branch.difference(steps))
+      changed.is_empty()
+    })
+
+    if is_faulty_throughout { return wanted }
+    if changed.is_empty() { return none }
+    for step in changed { _ = wanted.swap_remove(step.name) }
+  }
+}
+
 // Widens a faulty case a name at a time, so that a form that's missing for every gender is reported
 // once. The names are tried in their own order, and so the nesting has no effect on the result.
 fn widest_finding(sample: Values, problem: Problem, cases: Frozen<Cases>, scope: Scope) -> Finding {
   proved require problem.occurs(cases, sample)
 
-  message = cases.message(problem.language())
   var relevant = copy scope.varied
   for name in scope.varied.keys().sorted() {
-    _ = relevant.swap_remove(name)
-    branch = steps_by(relevant, message, sample)
-    widened = Scope { ..scope, varied: scope.varied.difference(relevant) }
-    is_faulty_throughout = cases.all(sample, widened, values => {
-      problem.occurs(cases, values) and steps_by(relevant, message, values) == branch
-    })
-
-    if not is_faulty_throughout { relevant.add(name) }
+    if not relevant.has(name) { continue }
+    others = relevant.difference(Set.of([name]))
+    if widen_to(others, sample, problem, cases, scope) is some(left) { relevant = left }
   }
 
   Finding.new(problem, cases, sample, relevant)
