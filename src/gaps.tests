@@ -128,6 +128,11 @@ test "twenty plurals inside a select don't multiply when they match" {
   expect found(english, arabic) == []
 }
 
+test "twenty plurals inside a select don't multiply when the Arabic lacks the select" {
+  expect found(twenty_of(items), row_of(six)).map(line => line.cut(',').0)
+    == ["no branch f in whole message at g=f"]
+}
+
 fn row_of(plural: Str) -> Text {
   List.filled_by(20, i => plural.replace("\{n,", "\{n{i},")).join(" ")
 }
