@@ -1,14 +1,9 @@
 // These tests nest generated messages in two ways, and compare what's reported.
 import random { Rng }
-import ./model { Arm, Fork, Node, Pair, Row, Side }
-import ./random_pairs { random_fork, random_nodes, reported }
+import ./model { Node, Pair, Row, Side }
+import ./random_pairs { random_fork, random_nodes, reported, with_gender_outermost }
 
 const names: [Str; 3] = ["g", "k", "n"]
-
-fn Fork.filled(self, fill: fn(Int) -> List<Node>) -> List<Node> {
-  arms = List.filled_by(@arms.size, at => Arm { label: @arms[at].label, nodes: fill(at) })
-  [:fork(Fork { ..self, arms })]
-}
 
 // Returns one message twice: with gender outside number, and with number outside gender. The two
 // choices lie `depth` others deep, and have more of them inside and on either side.
@@ -53,25 +48,6 @@ test "turning gender and number inside out, at any depth, changes no line of the
   }))
 
   for other in reports[1..] { expect other == reports[0] }
-}
-
-// Returns what's left of the nodes once every choice by g is made for this word.
-fn for_gender(nodes: [Node], word: Str) -> List<Node> {
-  nodes.flat_map(node => {
-    :fork(fork) = node else return [node]
-    if fork.name != "g" {
-      return fork.filled(at => for_gender(fork.arms[at].nodes, word))
-    }
-
-    at = fork.arms.find_where(arm => arm.label == word) else fork.arms.size - 1
-    for_gender(fork.arms[at].nodes, word)
-  })
-}
-
-// Unlike a swap, this gives a gender to cases that didn't choose by one.
-fn with_gender_outermost(nodes: [Node]) -> List<Node> {
-  arms = model.words[..].map(word => Arm { label: word, nodes: for_gender(nodes, word) })
-  [:fork(Fork { name: "g", kind: "select", arms })]
 }
 
 test "a message doesn't differ from itself with gender moved to the outside" (seed: u64) {

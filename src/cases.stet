@@ -4,6 +4,7 @@ part proofs/cases
 
 import ./message { Message, Value, Values }
 import ./plurals { Count, Language }
+import ./reach { Family }
 import ./samples { Sampler, Samples, are_alike, is_possible }
 import ./syntax { Choice, Part }
 
@@ -144,16 +145,25 @@ fn Scope.next_name(self, message: Message, values: Values, parts: [Part]) -> Tex
 
 // Returns whether every case in the scope passes, and stops at the first that doesn't. A name is
 // only varied where some choice by it is reached, so separate branches add up and don't multiply.
-pub fn Cases.all(self, start: Values, scope: Scope, passes: fn(Values) -> Bool) -> Bool {
+// A family of cases that `surely_pass` is skipped.
+pub fn Cases.all(
+  self,
+  start: Values,
+  scope: Scope,
+  surely_pass: fn(Family) -> Bool,
+  passes: fn(Values) -> Bool,
+) -> Bool {
   // This is a loop and not a recursion, so that a proof can follow `passes`.
   var values = copy start, rest = copy scope
   var untried = List<(Text, [Value])>()  // The values left for each name that's being varied.
   loop {
-    if @next_name(values, rest) is some(name) {
-      _ = rest.varied.swap_remove(name)
-      untried.push((name, @samples_of(name).typical))
-    } else if not passes(values) {
-      return false
+    if not surely_pass(Family { values, open: rest.varied }) {
+      if @next_name(values, rest) is some(name) {
+        _ = rest.varied.swap_remove(name)
+        untried.push((name, @samples_of(name).typical))
+      } else if not passes(values) {
+        return false
+      }
     }
 
     while untried.last() is some((name, [])) {
@@ -183,11 +193,16 @@ fn Cases.rank(self, values: Values) -> List<Int> {
 }
 
 // Returns the wanted cases, in an order that doesn't depend on how the messages are nested.
-pub fn Cases.select(self, scope: Scope, is_wanted: fn(Values) -> Bool) -> List<Values> {
+pub fn Cases.select(
+  self,
+  scope: Scope,
+  has_none: fn(Family) -> Bool,
+  is_wanted: fn(Values) -> Bool,
+) -> List<Values> {
   claim every values in result { is_wanted(values) }
 
   var wanted = List<(List<Int>, Values)>()
-  _ = @all(@first(), scope, values => {
+  _ = @all(@first(), scope, has_none, values => {
     invariant every ranked in wanted { is_wanted(ranked.1) }
 
     if is_wanted(values) { wanted.push((@rank(values), values)) }
@@ -199,5 +214,5 @@ pub fn Cases.select(self, scope: Scope, is_wanted: fn(Values) -> Bool) -> List<V
 }
 
 pub fn Cases.list(self) -> List<Values> {
-  @select(Scope { varied: Set.of(@samples.keys()) }, _ => true)
+  @select(Scope { varied: Set.of(@samples.keys()) }, _ => false, _ => true)
 }

@@ -90,16 +90,29 @@ pub fn has_fault(message: Message, values: Values, fault: Fault) -> Bool {
   faults(own_text(message.wording(values))).has(fault)
 }
 
+fn leaves_mark_open(text: Str) -> Bool { faults(text).any(fault => fault is :unclosed(_)) }
+
 // Returns whether the parts always close just what they open, and so leave other marks as they
-// were.
-fn add_deciders(parts: [Part], edit names: Set<Text>) -> Bool {
+// were. A line break only spoils that if the parts are `enclosed`, in a mark that may be open.
+fn add_deciders(parts: [Part], enclosed: Bool, edit names: Set<Text>) -> Bool {
   text = own_text(parts)
-  var is_neutral = faults(text).is_empty() and not text.char_list().any(ends_paragraph)
+  var is_neutral =
+    faults(text).is_empty() and not (enclosed and text.char_list().any(ends_paragraph))
+
+  // The paragraph so far, and whether it may have open marks other than those in that text.
+  var paragraph = "", has_more = enclosed
   for part in parts {
+    if part is :text(run) {
+      for c in run.chars {
+        if ends_paragraph(c) { (paragraph, has_more) = ("", false) } else { paragraph.push_char(c) }
+      }
+    }
+
     :choice(choice) = part else continue
-    if choice.bodies().map(body => add_deciders(body, edit names)).has(false) {
+    is_inside_mark = has_more or leaves_mark_open(paragraph)
+    if choice.bodies().map(body => add_deciders(body, is_inside_mark, edit names)).has(false) {
       names.add(choice.name)
-      is_neutral = false
+      (is_neutral, has_more) = (false, true)
     }
   }
 
@@ -109,6 +122,6 @@ fn add_deciders(parts: [Part], edit names: Set<Text>) -> Bool {
 // Returns the names whose values can affect which faults the message has.
 pub fn deciders(message: Message) -> Set<Text> {
   var names = Set<Text>()
-  _ = add_deciders(message.parts, edit names)
+  _ = add_deciders(message.parts, enclosed: false, edit names)
   names
 }

@@ -1,7 +1,9 @@
 // The rules about missing cases.
 import ./cases { Cases, Scope, with_value }
-import ./message { Message, Step, Values, position }
+import ./message { Message, Step, Value, Values, position }
 import ./plurals { Count, Form, Kind, Number }
+import ./reach { Family }
+import ./rewording
 import ./syntax { Choice, Chooser, Part }
 
 // A form that the table gives the message's own language, and that a plural by `name` has to cover.
@@ -122,8 +124,12 @@ pub fn unmatched_distinctions(cases: Cases) -> List<Distinction> {
   }
 
   made.keys().filter(distinction => {
-    scope = Scope { varied: names_leading_to(cases, distinction.subject()) }
-    not cases.all(cases.first(), scope, values => not distinction.is_unmatched(cases, values))
+    not cases.all(
+      cases.first(),
+      Scope { varied: distinction.match_deciders(cases) },
+      family => distinction.is_surely_matched(cases, family),
+      values => not distinction.is_unmatched(cases, values),
+    )
   })
 }
 
@@ -131,60 +137,61 @@ fn needs_forms(message: Message, kind: Kind) -> Bool {
   message.plurals.forms(message.language, kind).any(form => form is not :other)
 }
 
-fn names_leading_to(cases: Cases, name: Str) -> Set<Text> {
-  syntax.names_leading_to(cases.message(:english).parts, name)
-    .union(syntax.names_leading_to(cases.message(:arabic).parts, name))
+// Whether the part is a choice that has a branch for the distinction.
+fn Distinction.is_made_by(self, part: Part) -> Bool {
+  part is :choice(choice) and choice.name == @subject() and match self {
+    :word(_, word) => choice.branches.any(branch => branch.key is :word(own) and own == word)
+    :number(_, number) => choice.branches.any(branch => branch.key == :exactly(number))
+    :plural(_, kind) => is_plural(choice.chooser, kind)
+  }
 }
 
-// Whether the English words a case differently depends on the choices inside its branches too.
-pub fn Distinction.scope(self, cases: Cases) -> Scope {
-  var varied = names_leading_to(cases, @subject())
-  for choice in syntax.all_choices(cases.message(:english).parts) {
-    if choice.name != @subject() { continue }
-    for body in choice.bodies() {
-      varied.extend(syntax.all_choices(body).map(each => each.name))
-    }
+// Returns the one value for which the distinction can be unmatched. A plural has none.
+fn Distinction.value(self) -> Value? {
+  match self {
+    :word(_, word) => :word(word)
+    :number(_, number) => :count(number)
+    :plural(_, _) => none
+  }
+}
+
+// If this is true, then the distinction is unmatched in none of the family's cases.
+pub fn Distinction.is_surely_matched(self, cases: Cases, family: Family) -> Bool {
+  name = @subject()
+  (not family.open.has(name) and @value() is some(value) and family.values[name] != value)
+    or family.surely_reaches(cases.message(:arabic), part => @is_made_by(part))
+}
+
+// Returns the names whose values can affect whether the distinction is unmatched.
+fn Distinction.match_deciders(self, cases: Cases) -> Set<Text> {
+  var names = Set.of(["{@subject()}"])
+  for message in cases.messages {
+    names.add_all(
+      if self is :number(name, _) {
+        // Any plural by the name can single the number out, or have a wider gap.
+        syntax.names_leading_to(message.parts, name)
+      } else {
+        reach.deciders(message, part => @is_made_by(part))
+      }
+    )
   }
 
-  narrow = Scope { varied, compared: @subject() }
-  if not can_move_text(cases, @subject(), narrow) { return narrow }
-  all_names = syntax.all_choices(cases.message(:english).parts).map(choice => choice.name)
-  Scope { ..narrow, varied: narrow.varied.union(Set.of(all_names)) }
+  names
 }
 
-// Returns whether a value of `name` can take text from one of its choices and give it to another.
-// Only then does it depend on the choices in between whether the wording changes.
-fn can_move_text(cases: Cases, name: Str, scope: Scope) -> Bool {
-  english = cases.message(:english)
-  if most_side_by_side(english.parts, name) < 2 { return false }
-  not cases.all(cases.first(), scope, values => {
-    pieces = chosen_pieces(english, values, english.parts, name)
-    cases.samples_of(name).typical.all(value => {
-      others = chosen_pieces(english, with_value(values, name, value), english.parts, name)
-      others.map(piece => piece.size) == pieces.map(piece => piece.size)
-        or others.join("").bytes.sorted() != pieces.join("").bytes.sorted()
-    })
-  })
-}
+// Adds the names whose values can affect whether the distinction matters.
+pub fn Distinction.scope(self, cases: Cases) -> Scope {
+  (english, name) = (cases.message(:english), @subject())
+  typical = cases.samples_of(name).typical
+  alternatives: List<Value> = if self is :word(_, _) { [:word("other")] } else { typical }
+  own = rewording.given(english, name, @value() else typical[0])
 
-// Returns the most choices by `name` that one case could reach, not counting those inside another.
-fn most_side_by_side(parts: [Part], name: Str) -> Int {
-  parts.sum(part => {
-    :choice(choice) = part else return 0
-    if choice.name == name { return 1 }
-    choice.bodies().map(body => most_side_by_side(body, name)).max() else 0
-  })
-}
+  var varied = @match_deciders(cases)
+  for value in alternatives {
+    varied.add_all(rewording.deciders(own, rewording.given(english, name, value)))
+  }
 
-// Returns what each outermost choice by `name` adds to the wording, with a byte for a placeholder.
-fn chosen_pieces(message: Message, values: Values, parts: [Part], name: Str) -> List<Text> {
-  parts.flat_map(part => {
-    :choice(choice) = part else return List<Text>()
-    inside = message.pick(values, choice).1
-    if choice.name != name { return chosen_pieces(message, values, inside, name) }
-    pieces = message.pieces(values, inside)
-    [pieces.map(each => if each is :text(text) { text[..] } else { "#" }).join("")]
-  })
+  Scope { varied, compared: name }
 }
 
 // Whether the English makes the distinction in this case, and the Arabic has no branch for it.

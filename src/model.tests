@@ -14,6 +14,11 @@ pub data Arm { label: Text, nodes: List<Node> }
 
 pub fn Fork.count(self) -> Slot { Slot { name: @name, offset: @offset } }
 
+pub fn Fork.filled(self, fill: fn(Int) -> List<Node>) -> List<Node> {
+  arms = List.filled_by(@arms.size, at => Arm { label: @arms[at].label, nodes: fill(at) })
+  [:fork(Fork { ..self, arms })]
+}
+
 pub data Side { language: Text, nodes: List<Node> }
 pub data Pair { rows: List<Row>, english: Side, arabic: Side }
 

@@ -1,7 +1,8 @@
 // The rules about placeholders.
 import ./cases { Cases }
 import ./message { Message, Values }
-import ./syntax { Part, Placeholder }
+import ./reach
+import ./syntax { Placeholder }
 
 pub fn used_in(message: Message) -> Set<Placeholder> {
   Set.of(syntax.all_parts(message.parts).filter_map(part => {
@@ -49,28 +50,7 @@ pub fn is_lost(cases: Cases, values: Values, placeholder: Placeholder) -> Bool {
     and cases.covers_one_number(:arabic, values, placeholder.name))
 }
 
-type Frequency = never_shown | sometimes | always
-
-fn add_deciders(parts: [Part], placeholder: Placeholder, edit names: Set<Text>) -> Frequency {
-  var overall = Frequency.never_shown
-  for part in parts {
-    if part == :placeholder(placeholder) { overall = :always }
-    :choice(choice) = part else continue
-    by_branch = choice.bodies().map(body => add_deciders(body, placeholder, edit names))
-    if by_branch.all(each => each is :always) {
-      overall = :always
-    } else if by_branch.any(each => each is not :never_shown) {
-      names.add(choice.name)
-      if overall is :never_shown { overall = :sometimes }
-    }
-  }
-
-  overall
-}
-
 // Returns the names whose values can affect whether the message shows the placeholder.
 pub fn deciders(message: Message, placeholder: Placeholder) -> Set<Text> {
-  var names = Set<Text>()
-  _ = add_deciders(message.parts, placeholder, edit names)
-  names
+  reach.deciders(message, part => part == :placeholder(placeholder))
 }

@@ -5,6 +5,7 @@ import ./gaps { Distinction, NeededForm }
 import ./message { Values }
 import ./placeholders
 import ./plurals { Language }
+import ./reach { Family }
 import ./syntax { Placeholder }
 
 pub type Problem =
@@ -80,5 +81,15 @@ pub fn Problem.scope(self, cases: Cases) -> Scope {
     }
     :unknown(placeholder) => Scope { varied: placeholders.deciders(message, placeholder) }
     :bad_mark(_, _) => Scope { varied: direction.deciders(message) }
+  }
+}
+
+// If this is true, then the problem occurs in none of the family's cases.
+pub fn Problem.is_ruled_out(self, cases: Cases, family: Family) -> Bool {
+  match self {
+    :missing_distinction(distinction) => distinction.is_surely_matched(cases, family)
+    :lost(placeholder) =>
+      family.surely_reaches(cases.message(:arabic), part => part == :placeholder(placeholder))
+    :missing_form(_, _) | :unknown(_) | :bad_mark(_, _) => false
   }
 }

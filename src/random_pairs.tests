@@ -78,6 +78,25 @@ pub fn random_pair(edit rng: Rng) -> Pair {
   }
 }
 
+// Returns what's left of the nodes once every choice by g is made for this word.
+fn for_gender(nodes: [Node], word: Str) -> List<Node> {
+  nodes.flat_map(node => {
+    :fork(fork) = node else return [node]
+    if fork.name != "g" {
+      return fork.filled(at => for_gender(fork.arms[at].nodes, word))
+    }
+
+    at = fork.arms.find_where(arm => arm.label == word) else fork.arms.size - 1
+    for_gender(fork.arms[at].nodes, word)
+  })
+}
+
+// Unlike a swap, this gives a gender to cases that didn't choose by one.
+pub fn with_gender_outermost(nodes: [Node]) -> List<Node> {
+  arms = model.words[..].map(word => Arm { label: word, nodes: for_gender(nodes, word) })
+  [:fork(Fork { name: "g", kind: "select", arms })]
+}
+
 pub fn source(nodes: [Node]) -> Text {
   nodes
     .map(node => match node {

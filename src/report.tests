@@ -82,3 +82,11 @@ test "for messages of any shape under any table, the report is true and misses n
   pair = random_pairs.random_pair(edit rng)
   expect mistake(pair).map(why => "{why} in {random_pairs.describe(pair)}") == none
 }
+
+// The branches of such a message have much in common, which is where the search skips the most.
+test "that holds too with the English's gender moved to the outside" (seed: u64) {
+  var rng = random.new(seed)
+  var pair = random_pairs.random_pair(edit rng)
+  pair.english.nodes = random_pairs.with_gender_outermost(pair.english.nodes)
+  expect mistake(pair).map(why => "{why} in {random_pairs.describe(pair)}") == none
+}

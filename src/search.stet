@@ -37,12 +37,17 @@ fn widen_to(
     branch = steps_by(wanted, message, sample)
     var changed = Set<Step>()
     widened = Scope { ..scope, varied: scope.varied.difference(wanted) }
-    is_faulty_throughout = cases.all(sample, widened, values => {
-      if not problem.occurs(cases, values) { return false }
-      steps = steps_by(wanted, message, values)
-      changed = steps.difference(branch).union(branch.difference(steps))
-      changed.is_empty()
-    })
+    is_faulty_throughout = cases.all(
+      sample,
+      widened,
+      _ => false,
+      values => {
+        if not problem.occurs(cases, values) { return false }
+        steps = steps_by(wanted, message, values)
+        changed = steps.difference(branch).union(branch.difference(steps))
+        changed.is_empty()
+      },
+    )
 
     if is_faulty_throughout { return wanted }
     if changed.is_empty() { return none }
@@ -66,10 +71,25 @@ fn widest_finding(sample: Values, problem: Problem, cases: Frozen<Cases>, scope:
 }
 
 fn findings_of(problem: Problem, cases: Frozen<Cases>) -> List<Finding> {
+  // Naming a branch takes more names than finding out whether there's one to name.
+  deciding = problem.scope(cases)
+  is_absent = cases.all(
+    cases.first(),
+    deciding,
+    family => problem.is_ruled_out(cases, family),
+    values => not problem.occurs(cases, values),
+  )
+  if is_absent { return [] }
+
   message = cases.message(problem.language())
-  scope = with_enclosing_names(problem.scope(cases), message)
+  scope = with_enclosing_names(deciding, message)
   var found = List<Finding>()
-  for sample in cases.select(scope, values => problem.occurs(cases, values)) {
+  samples = cases.select(
+    scope,
+    family => problem.is_ruled_out(cases, family),
+    values => problem.occurs(cases, values),
+  )
+  for sample in samples {
     trail = message.trail(sample)
     if found.any(finding => finding.branch.all(step => trail.has(step))) { continue }
     found.push(widest_finding(sample, problem, cases, scope))
