@@ -88,6 +88,17 @@ test "an exact number needs a branch that covers just that number" {
     == ["no Arabic zero in n[other] at n=0"]
 }
 
+test "an exact number that reads like another form needs a branch, however it's nested" {
+  english = each(
+    `{g, select, f {{n, plural, =1 {one} other {some}}} `
+      + `other {{n, plural, =12 {a box} one {a box} other {some}}}}`,
+    `{n, plural, =1 {{g, select, f {one} other {a box}}} `
+      + `=12 {{g, select, f {some} other {a box}}} other {some}}`,
+  )
+  expect found(english, "\{g, select, f \{{six}} other \{{six}}}")
+    == ["no branch =12 in g[other] n[many] at g=other, n=12"]
+}
+
 test "a plural that's left out is reported once" {
   expect found(items, "") == ["no plural in whole message at n=0"]
   expect found(`{n, plural, =0 {none} one {sheep} other {sheep}}`, "")
