@@ -1,6 +1,6 @@
 // These tests nest generated messages in two ways, and compare what's reported.
 import random { Rng }
-import ./model { Node, Pair, Row, Side }
+import ./model { Arm, Fork, Node, Pair, Row, Side }
 import ./random_pairs { random_fork, random_nodes, reported, with_gender_outermost }
 
 const names: [Str; 3] = ["g", "k", "n"]
@@ -66,4 +66,34 @@ test "a message doesn't differ from itself with gender moved to the outside" (se
     expect lines.filter(line => line.contains("the English does") or line.contains("placeholder"))
       == []
   }
+}
+
+// Gives each plural by n a branch for the number, with a copy of what that number read before.
+fn with_exact_branch(pair: Pair, nodes: [Node], number: Int) -> List<Node> {
+  nodes.flat_map(node => {
+    :fork(fork) = node else return [node]
+    var arms =
+      fork.arms.map(arm => Arm { ..arm, nodes: with_exact_branch(pair, arm.nodes, number) })
+    if fork.name == "n" {
+      taken = arms[pair.arm_for("English", fork, "{number}")]
+      if taken.label != "={number}" { arms.insert(0, Arm { ..taken, label: "={number}" }) }
+    }
+
+    [Node.fork(Fork { ..fork, arms })]
+  })
+}
+
+// Moving number to the outside does this, when another gender has a branch for that number.
+test "an exact branch that changes no English wording asks nothing more of the Arabic" (seed: u64) {
+  var rng = random.new(seed)
+  pair = random_pairs.random_pair(edit rng)
+  var changed = copy pair
+  for number in 2..=6 {
+    changed.english.nodes = with_exact_branch(pair, pair.english.nodes, number)
+    expect demands(changed) == demands(pair)
+  }
+}
+
+fn demands(pair: Pair) -> Set<Text> {
+  Set.of(reported(pair).filter(line => line.ends_with("the English does")))
 }

@@ -50,6 +50,16 @@ fn Pair.form(self, language: Str, kind: Str, count: Int) -> Text {
   if row is some(found) { found.form } else { "other" }
 }
 
+pub fn Pair.arm_for(self, language: Str, fork: Fork, value: Str) -> Int {
+  wanted: List<Text> = if value.to_int() is some(count) {
+    ["={count}", @form(language, fork.kind, count - fork.offset), "other"]
+  } else {
+    [value, "other"]
+  }
+
+  wanted.filter_map(label => fork.arms.find_where(arm => arm.label == label))[0]
+}
+
 fn Pair.follow(self, language: Str, nodes: [Node], given: Given, depth: Int, edit run: Run) {
   for node in nodes {
     :fork(fork) = node else {
@@ -57,13 +67,7 @@ fn Pair.follow(self, language: Str, nodes: [Node], given: Given, depth: Int, edi
       continue
     }
 
-    wanted: List<Text> = if number(given, fork.name) is some(count) {
-      ["={count}", @form(language, fork.kind, count - fork.offset), "other"]
-    } else {
-      [given[fork.name], "other"]
-    }
-
-    at = wanted.filter_map(label => fork.arms.find_where(arm => arm.label == label))[0]
+    at = @arm_for(language, fork, given[fork.name])
     label = fork.arms[at].label
     run.turns.push(Turn { name: fork.name, kind: fork.kind, offset: fork.offset, label, depth })
     @follow(language, fork.arms[at].nodes, given, depth + 1, edit run)
