@@ -26,8 +26,8 @@
 - An `other` branch isn't a missing form if it goes on to a branch for that very number or to the same
   kind of plural by that count, or if it lies inside a branch that already named the number or its
   form.
-- An exact number in the English needs an Arabic branch for just that number, unless it reads the
-  same as some count that has no exact branch. If the Arabic lacks that number's form or the whole
+- An exact number in the English needs an Arabic branch for just that number, unless the English
+  would read the same without that branch. If the Arabic lacks that number's form or the whole
   plural, only that is reported.
 - The Arabic may choose by a name that the English doesn't use, such as a gender.
 - The Arabic may skip a choice in a case that the English words the same for every value. But if the

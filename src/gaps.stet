@@ -4,7 +4,7 @@ import ./message { Message, Step, Value, Values, position }
 import ./plurals { Count, Form, Kind, Number }
 import ./reach { Family }
 import ./rewording
-import ./syntax { Choice, Chooser, Part }
+import ./syntax { Choice, Chooser, Key, Part }
 
 // A form that the table gives the message's own language, and that a plural by `name` has to cover.
 pub data NeededForm { name: Text, kind: Kind, offset: Number, form: Form }
@@ -183,15 +183,35 @@ fn Distinction.match_deciders(self, cases: Cases) -> Set<Text> {
 pub fn Distinction.scope(self, cases: Cases) -> Scope {
   (english, name) = (cases.message(:english), @subject())
   typical = cases.samples_of(name).typical
-  alternatives: List<Value> = if self is :word(_, _) { [:word("other")] } else { typical }
   own = rewording.given(english, name, @value() else typical[0])
-
-  var varied = @match_deciders(cases)
-  for value in alternatives {
-    varied.add_all(rewording.deciders(own, rewording.given(english, name, value)))
+  alternatives: List<List<Part>> = match self {
+    :word(_, _) => [rewording.given(english, name, :word("other"))]
+    :number(_, number) => [
+      rewording.given(without_exact(english, name, number), name, :count(number)),
+    ]
+    :plural(_, _) => typical.map(value => rewording.given(english, name, value))
   }
 
+  var varied = @match_deciders(cases)
+  for other in alternatives { varied.add_all(rewording.deciders(own, other)) }
   Scope { varied, compared: name }
+}
+
+fn drop_branches(edit parts: List<Part>, name: Str, key: Key) {
+  for edit part in parts {
+    if edit part is :choice(choice) {
+      if choice.name == name { choice.branches.retain(branch => branch.key != key) }
+      for edit branch in choice.branches { drop_branches(edit branch.parts, name, key) }
+      drop_branches(edit choice.other, name, key)
+    }
+  }
+}
+
+// Returns the message as it would be if the number were left to its plural form.
+fn without_exact(message: Message, name: Str, number: Count) -> Message {
+  var plain = copy message
+  drop_branches(edit plain.parts, name, :exactly(number))
+  plain
 }
 
 // Whether the English makes the distinction in this case, and the Arabic has no branch for it.
@@ -226,15 +246,12 @@ fn Distinction.matters(self, cases: Cases, values: Values) -> Bool {
   english = cases.message(:english)
   wording = english.wording(values)
   name = @subject()
-  alternatives = cases.samples_of(name).typical.map(value => with_value(values, name, value))
   match self {
     :word(_, _) => english.wording(with_value(values, name, :word("other"))) != wording
-    :number(_, _) => alternatives.all(other => {
-      is_exact = english.trail(other).any(step => step.name == name and step.key is :exactly(_))
-      is_exact or english.wording(other) != wording
-    })
+    :number(_, number) => without_exact(english, name, number).wording(values) != wording
     // English has "1 sheep" and "3 sheep", but an Arabic message with no plural at all is wrong.
-    :plural(_, kind) => alternatives.any(other => english.wording(other) != wording)
+    :plural(_, kind) => cases.samples_of(name).typical
+        .any(value => english.wording(with_value(values, name, value)) != wording)
       or not syntax.all_choices(cases.message(:arabic).parts)
         .any(choice => choice.name == name and is_plural(choice.chooser, kind))
   }

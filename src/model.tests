@@ -87,6 +87,14 @@ pub fn all_nodes(nodes: [Node]) -> List<Node> {
   })
 }
 
+fn without_arm(nodes: [Node], name: Str, label: Str) -> List<Node> {
+  nodes.flat_map(node => {
+    :fork(fork) = node else return [node]
+    arms = fork.arms.filter(arm => fork.name != name or arm.label != label)
+    Fork { ..fork, arms }.filled(at => without_arm(arms[at].nodes, name, label))
+  })
+}
+
 fn forks(nodes: [Node]) -> List<Fork> {
   all_nodes(nodes).filter_map(node => if node is :fork(fork) { fork } else { none })
 }
@@ -199,10 +207,8 @@ fn Case.missing_cases(self, turn: Turn) -> List<Text> {
   if not turn.is_exact() or @is_one_number(name) { return [] }
   has_wider_gap = @pair.lacked_forms(@pair.arabic, @given).any(lacked => lacked.0 == name)
     or english.turns.any(each => each.name == name and @skips_plural(each))
-  is_special = @other_runs(@pair.english, name).all(run => {
-    run.said != english.said or run.turns.any(each => each.name == name and each.is_exact())
-  })
-
+  plain = Side { ..@pair.english, nodes: without_arm(@pair.english.nodes, name, turn.label) }
+  is_special = @run(plain).said != english.said
   if is_special and not has_wider_gap { [no_branch] } else { [] }
 }
 

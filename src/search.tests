@@ -71,8 +71,7 @@ fn model_problems(english: Grid, arabic: Grid, is_female: Bool, n: Int) -> List<
     problems.push(:missing_distinction(:word("g", "female")))
   }
 
-  is_special =
-    source != english.cells[row][english.column(false, 1)] and source != english.cells[row][7]
+  is_special = source != english.cells[row][7]  // In English, 0 and 7 are both `other`.
   if column <= 1 and is_special and not is_one_number and not lacks_form {
     problems.push(:missing_distinction(:number("n", n)))
   }
