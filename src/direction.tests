@@ -76,6 +76,12 @@ test "each kind of mark is reported when it stands alone, if it opens or closes 
   })
 }
 
+test "a mark in a date's pattern is printed too" {
+  expect found(`{d, date}`, marked(`{d, date, <RLI>d MMM}`))
+    == ["unclosed Arabic RLI in whole message at any values"]
+  expect found(`{d, date}`, marked(`<RLI>{d, date, d<RLM>/M<PDI>}`)) == []
+}
+
 test "the English is checked too" {
   expect found(marked("<LRO>a"), "") == ["unclosed English LRO in whole message at any values"]
 }
