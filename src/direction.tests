@@ -25,12 +25,14 @@ expect faults(marked("<RLI><LRE>a<PDI>")) == []
 expect faults(marked("<RLE><LRI>a<PDF><PDI>")) == [:stray(:pdf), :unclosed(:rle)]
 expect faults(marked("<RLI>a\nb<PDI>")) == [:unclosed(:rli), :stray(:pdi)]
 
+fn text_of(symbols: [Symbol]) -> Text { symbols.map(symbol => symbol.text).join("") }
+
 fn expect_model_faults(symbols: [Symbol]) {
   expected = marks_model.unmatched(symbols).map(symbol => {
     if symbol is :pdf | :pdi { "stray {symbol}" } else { "unclosed {symbol}" }
   })
 
-  actual = faults(symbols.map(symbol => symbol.text).join("")).map(fault => match fault {
+  actual = faults(text_of(symbols)).map(fault => match fault {
     :unclosed(mark) => "unclosed {mark}"
     :stray(mark) => "stray {mark}"
   })
@@ -80,6 +82,17 @@ test "a mark in a date's pattern is printed too" {
   expect found(`{d, date}`, marked(`{d, date, <RLI>d MMM}`))
     == ["unclosed Arabic RLI in whole message at any values"]
   expect found(`{d, date}`, marked(`<RLI>{d, date, d<RLM>/M<PDI>}`)) == []
+}
+
+test "marks have the same faults in a pattern as they would beside it" (
+  before: List<Symbol>,
+  inside: List<Symbol>,
+  after: List<Symbol>,
+) {
+  format = each("number", "date", "time")
+  (left, middle, right) = (text_of(before), text_of(inside), text_of(after))
+  expect found("", "{left}\{d, {format}, 0{middle}0}{right}")
+    == found("", "{left}\{d, {format}}{middle}{right}")
 }
 
 test "the English is checked too" {
