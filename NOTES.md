@@ -42,7 +42,8 @@
 - In a rendering, a placeholder that no choice depends on stays in its braces, and literal braces
   are escaped.
 - Direction marks follow Unicode's algorithm: a PDI also closes the embeddings inside its isolate,
-  and a mark has to be closed before the next line break. LRM, RLM and ALM need no closing.
+  and a mark has to be closed before the next line break. LRM, RLM and ALM need no closing. Marks in
+  a date's or a number's pattern count too, and a rendering shows them beside the placeholder.
 - A renamed key is suggested only if each key is the other's one best match among those left. The two
   are then compared, and the suggestion counts as a problem.
 - A catalog is refused if it repeats a key, or has a value that's neither text nor an object.

@@ -39,6 +39,11 @@ fn Mark.possible_fault(self) -> Fault? {
   if self is :pdf | :pdi { :stray(self) } else { none }
 }
 
+// Whether the character opens a mark, or can end one.
+pub fn opens_or_closes(c: Char) -> Bool {
+  ends_paragraph(c) or (mark_of(c) is some(mark) and mark.possible_fault() is not none)
+}
+
 // Follows rules X1 to X8 of UAX #9. A PDI also closes the embeddings inside its isolate, a PDF
 // can't reach out of an isolate, and no mark can be closed in a later paragraph.
 fn faults(text: Str) -> List<Fault> {

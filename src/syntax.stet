@@ -1,5 +1,6 @@
 // A message in ICU MessageFormat, as a tree, and its parser.
 import scan
+import ./direction
 import ./plurals { Count, Form, Kind, Number }
 
 pub type Part = text(Text) | placeholder(Placeholder) | choice(Choice)
@@ -108,24 +109,42 @@ fn parse_choice(
   Choice { name, chooser, branches, other }
 }
 
-// Skips the rest of a placeholder, such as `, ::currency/EGP}`.
-fn skip_style(edit input: scan.Scanner) {
-  if not eat_symbol(edit input, ",") { return expect_symbol(edit input, "}") }
-  var depth = 1, is_quoted = false
-  while depth > 0 {
-    match input.next() else fail input.error("expected }") {
+// Reads the rest of a placeholder, such as `, ::currency/EGP}`, and returns its style.
+fn parse_style(edit input: scan.Scanner) -> Text {
+  if not eat_symbol(edit input, ",") {
+    expect_symbol(edit input, "}")
+    return ""
+  }
+
+  var style = "", depth = 1, is_quoted = false
+  loop {
+    c = input.next() else fail input.error("expected }")
+    match c {
       '\'' => is_quoted = not is_quoted
       '{' if not is_quoted => depth += 1
       '}' if not is_quoted => depth -= 1
       else => {}
     }
+
+    if depth == 0 { return style.trim() }
+    style.push_char(c)
   }
 }
 
+// A formatter prints a pattern's direction marks and line breaks, so they're kept as text around
+// the placeholder. A skeleton, which begins with `::`, prints none.
+fn add_styled(edit parts: List<Part>, placeholder: Placeholder, style: Str) {
+  pattern = if style.starts_with("::") { List<Char>() } else { style.char_list() }
+  start = pattern.find_where(c => not direction.opens_or_closes(c)) else pattern.size
+  for c in pattern[..start] { add_text(edit parts, "{c}") }
+  parts.push(:placeholder(placeholder))
+  for c in pattern[start..].filter(direction.opens_or_closes) { add_text(edit parts, "{c}") }
+}
+
 // Parses what follows an opening brace.
-fn parse_argument(edit input: scan.Scanner, count: Placeholder?) -> Part {
+fn parse_argument(edit input: scan.Scanner, count: Placeholder?, edit parts: List<Part>) {
   name = parse_name(edit input, "a name")
-  if eat_symbol(edit input, "}") { return :placeholder(Placeholder { name }) }
+  if eat_symbol(edit input, "}") { return parts.push(:placeholder(Placeholder { name })) }
   if not input.eat(",") { fail input.error("expected } or a comma") }
 
   skip_space(edit input)
@@ -139,7 +158,7 @@ fn parse_argument(edit input: scan.Scanner, count: Placeholder?) -> Part {
       chooser = :plural(if format == "plural" { :cardinal } else { :ordinal }, offset)
     }
 
-    return :choice(parse_choice(edit input, name, chooser, count))
+    return parts.push(:choice(parse_choice(edit input, name, chooser, count)))
   }
 
   shown_as: ShownAs = match format {
@@ -149,8 +168,7 @@ fn parse_argument(edit input: scan.Scanner, count: Placeholder?) -> Part {
     else => fail input.error_at(start, "{format} isn't a known format")
   }
 
-  skip_style(edit input)
-  :placeholder(Placeholder { name, shown_as })
+  add_styled(edit parts, Placeholder { name, shown_as }, parse_style(edit input))
 }
 
 // Returns the text that an apostrophe stands for or quotes. It only quotes if syntax comes next.
@@ -181,7 +199,7 @@ fn parse_parts(edit input: scan.Scanner, count: Placeholder?, is_branch: Bool) -
     add_text(edit parts, input.eat_until_one_of(syntax))
     if is_branch and input.rest.starts_with("}") { return parts }
     match input.next() else return parts {
-      '{' => parts.push(parse_argument(edit input, count))
+      '{' => parse_argument(edit input, count, edit parts)
       '\'' => add_text(edit parts, parse_quoted(edit input, is_in_plural: count is not none))
       '#' if count is some(placeholder) => parts.push(:placeholder(placeholder))
       literal => add_text(edit parts, "{literal}")

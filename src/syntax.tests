@@ -10,6 +10,13 @@ test "text and placeholders" {
   ]
 }
 
+test "a pattern's marks stand around its placeholder, and a style's own line breaks are dropped" {
+  expect parse("\{n, number, \u{2066}0\u{200E}%\u{2069}}")
+    == [:text("\u{2066}"), shown("n"), :text("\u{2069}")]
+  expect parse("\{n, number,\n  integer\n}\{n, number, ::percent\n  .00}")
+    == [shown("n"), shown("n")]
+}
+
 test "direction marks beside a name are skipped" {
   expect parse("\{\u{200F}name\u{200E}}") == [shown("name")]
 }
