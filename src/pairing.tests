@@ -25,6 +25,12 @@ test "a name counts if it's only chosen by, and a malformed message can still fi
   expect paired(`{"page.title": "{"}`, `{"pageTitle": "{"}`) == "page.title>pageTitle"
 }
 
+test "a key that only changed its case or separators finds its partner" {
+  expect paired(`{"step11": "", "step111": ""}`, `{"step_111": "", "step_11": ""}`)
+    == "step11>step_11 step111>step_111"
+  expect paired(`{"inbox.title": "{a}{b}{c}{d}"}`, `{"inboxTitle": ""}`) == "inbox.title>inboxTitle"
+}
+
 test "a tie suggests nothing" {
   expect paired(`{"page.a": ""}`, `{"page.b": "", "page.c": ""}`) == "page.a>- ->page.b ->page.c"
 }
