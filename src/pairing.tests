@@ -55,3 +55,25 @@ test "each key is in exactly one pairing" (english: List<Name>, arabic: List<Nam
   expect pairings.filter_map(keys => keys.english) == left.keys()
   expect pairings.filter_map(keys => keys.arabic).sorted() == right.keys().sorted()
 }
+
+// With few digits and names, keys and messages are often much alike.
+type Digit = Int where 1 <= it <= 2
+type Field = a | b | c | d
+data Restyled { digits: List<Digit>, english: List<Field>, arabic: List<Field> }
+
+fn showing(fields: [Field]) -> Text { fields.map(field => "\{{field}}").join("") }
+
+test "restyling every key pairs each with its own, whatever the messages hold" (
+  messages: List<Restyled>,
+) {
+  var english = Map<Text, Text>(), arabic = Map<Text, Text>()
+  for each in messages {
+    number = each.digits.map(digit => "{digit}").join("")
+    english["page.step{number}"] = showing(each.english)
+    arabic["PAGE_STEP_{number}"] = showing(each.arabic)
+  }
+
+  pairings = pair_keys(english, arabic)
+  expect pairings.size == english.size
+  expect pairings.filter_map(keys => keys.arabic) == arabic.keys()
+}
