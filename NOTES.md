@@ -44,7 +44,8 @@
 - Direction marks follow Unicode's algorithm: a PDI also closes the embeddings inside its isolate,
   and a mark has to be closed before the next line break. LRM, RLM and ALM need no closing. Marks in
   a date's or a number's pattern count too, and a rendering shows them beside the placeholder.
-- A renamed key is suggested only if each key is the other's one best match among those left. The two
+- Two keys that differ only in case and separators are suggested as a rename, unless a third is
+  spelled that way too. Any other two have to be each other's one best match among those left. The two
   are then compared, and the suggestion counts as a problem.
 - A catalog is refused if it repeats a key, or has a value that's neither text nor an object.
 - If two rows of the table fit a number, the first wins. The `other` row may be left out, unless it's

@@ -8,12 +8,15 @@ const points_per_missing_name = -15
 const min_points = 50
 
 // A message that has no partner under its own key.
-pub type Orphan { key: Text, letter_pairs: Set<Text>, names: Set<Text> }
+pub type Orphan { key: Text, spelling: List<Char>, letter_pairs: Set<Text>, names: Set<Text> }
 
 // Case and separators are ignored, so `inboxTitle` is spelled like `inbox.title`.
-fn letter_pairs(key: Str) -> Set<Text> {
-  letters = unicode.lower(key).char_list().filter(c => unicode.is_letter(c) or unicode.is_digit(c))
-  padded = ['^'] + letters + ['$']
+fn spelling_of(key: Str) -> List<Char> {
+  unicode.lower(key).char_list().filter(c => unicode.is_letter(c) or unicode.is_digit(c))
+}
+
+fn letter_pairs(spelling: List<Char>) -> Set<Text> {
+  padded = ['^'] + spelling + ['$']
   Set.of(List.filled_by(padded.size - 1, at => "{padded[at]}{padded[at + 1]}"))
 }
 
@@ -26,7 +29,8 @@ pub fn Orphan.new(key: Str, source: Str) -> Orphan {
     if part is :choice(choice) { names.add(choice.name) }
   }
 
-  Orphan { key, letter_pairs: letter_pairs(key), names }
+  spelling = spelling_of(key)
+  Orphan { key, spelling, letter_pairs: letter_pairs(spelling), names }
 }
 
 // For each feature, the positions of the orphans that have it.
@@ -87,16 +91,29 @@ fn mutual_favorites(english: [Orphan], arabic: [Orphan]) -> List<(Text, Text)> {
   pairs
 }
 
+// Returns the pairs of keys that are spelled the same, and like no other key.
+fn twins(english: [Orphan], arabic: [Orphan]) -> List<(Text, Text)> {
+  by_spelling = arabic.group_by(orphan => copy orphan.spelling)
+  english.group_by(orphan => copy orphan.spelling).filter_map((spelling, group) => {
+    if group is [from] and by_spelling.get(spelling) is some([to]) {
+      (from.key, to.key)
+    } else {
+      none
+    }
+  })
+}
+
 // Returns the suggested Arabic key for each English key that has one.
 pub fn suggest(take english: List<Orphan>, take arabic: List<Orphan>) -> Map<Text, Text> {
-  var partners = Map<Text, Text>()
+  var partners = Map<Text, Text>(), pairs = twins(english, arabic)
   loop {
-    // An orphan whose favorite went to another may find its second best in the next round.
-    pairs = mutual_favorites(english, arabic)
-    if pairs.is_empty() { return partners }
     for (from, to) in pairs { partners[from] = to }
     taken = Set.of(pairs.map(pair => pair.1))
     english.retain(orphan => not partners.has(orphan.key))
     arabic.retain(orphan => not taken.has(orphan.key))
+
+    // An orphan whose favorite went to another may find its second best in the next round.
+    pairs = mutual_favorites(english, arabic)
+    if pairs.is_empty() { return partners }
   }
 }
