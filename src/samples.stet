@@ -60,9 +60,18 @@ pub spec fn Samples.stand_for_counts(self, choices: [read Choice], plurals: Tabl
     }
 }
 
+// Every word that has a branch is a sample, and "other" stands for the rest.
+pub spec fn Samples.stand_for_words(self, choices: [read Choice]) -> Bool {
+  @typical.has(:word("other")) and every choice in choices {
+    every branch in choice.branches {
+      if branch.key is :word(word) { @typical.has(:word(word)) }
+    }
+  }
+}
+
 pub spec fn Samples.stand_for(self, choices: [read Choice], plurals: Table) -> Bool {
   if every choice in choices { choice.chooser is :select } {
-    @typical.has(:word("other"))
+    @stand_for_words(choices)
   } else {
     @stand_for_counts(choices, plurals)
   }
@@ -97,14 +106,27 @@ fn Sampler.samples_of(edit self, shape: Shape) -> Samples {
   samples
 }
 
+fn branch_words(choice: Choice) -> List<Text> {
+  claim every branch in choice.branches {
+    if branch.key is :word(word) { result.has(word) }
+  }
+
+  choice.branches.filter_map(branch => if branch.key is :word(word) { word } else { none })
+}
+
 fn words_of(choices: [read Choice]) -> Samples {
-  claim result.typical.has(:word("other"))
+  claim result.stand_for_words(choices)
 
-  words = Set.of(choices.flat_map(choice => {
-    choice.branches.filter_map(branch => if branch.key is :word(word) { word } else { none })
-  }))
+  listed = choices.flat_map(choice => branch_words(choice))
+  words = Set.of(listed).keys().sorted() + ["other"]
+  typical = words.map(word => Value.word(word))
+  prove every word in listed { words.has(word) }
+  prove every word in listed { typical.has(:word(word)) }
+  prove every choice in choices {
+    every word in branch_words(choice) { listed.has(word) }
+  }
 
-  Samples { typical: (words.keys().sorted() + ["other"]).map(word => Value.word(word)) }
+  Samples { typical }
 }
 
 fn Shape.of(choices: [read Choice]) -> Shape {
