@@ -188,15 +188,7 @@ fn counts_after(landmarks: [Int], reach: Size, lowest: Number) -> List<Count> {
     invariant next == lowest or (at > 0 and next == landmarks[at - 1] + reach + 1)
 
     end = landmark + reach + 1
-    spec before = counts
-    for count in max(next, landmark)..end {
-      invariant before.is_prefix_of(counts) and every each in counts { each >= lowest }
-      invariant every done: Count {
-        if max(next, landmark) <= done < count { counts.has(done) }
-      }
-
-      counts.push(count)
-    }
+    for count in max(next, landmark)..end { counts.push(count) }
 
     next = max(next, end)
   }

@@ -330,7 +330,6 @@ proof fn inside_out_keeps_likes(a: Choice, b: Choice, model: Choice) {
   prove every row in 0..=a.branches.size {
     if has_like(body(a, row), model) { has_like_from(b, model) }
   } by {
-    cell_keeps_likes(a, b, row, 0, model)
     if body(a, row) is [:choice(like_b)] {
       prove every column in 0..=b.branches.size {
         if has_like(body(like_b, column), model) { has_like_from(b, model) }
