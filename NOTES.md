@@ -6,7 +6,23 @@
 - **Can a count be a fraction?** Taken as no. Counts are whole numbers from 0 up.
 - **Is `#` the count in a `select` that's inside a `plural`?** Taken as yes, since otherwise the
   order of nesting would make a difference. Some formatters, ICU's own among them, print a plain `#`
-  there. An app that uses one of those should write `{count}` in such a branch.
+  there. An app that uses one of those should write `{count}` in such a branch. The
+  example's `inbox.shared` has this shape, and passes.
+- **Should a message with too many cases be given up on?** Taken as no, since the spec has no limit.
+  So one of the slow mistakes that README.md lists can hold up the whole report. A limit would give
+  "not checked" for that message instead.
+- **Can a message's key begin with `@`?** Taken as no, so `"@mention": "Hi {who}"` is skipped in
+  silence, against rule 6. Skipping only `@@` keys and objects would check it, but would also treat a
+  translator's note that's plain text as a message.
+- **Does a gender need an Arabic branch if the English reads the same for it?** Taken as no. So
+  `{g, select, female {Hi} other {Hi}}` asks nothing of the Arabic, though it may be there for the
+  Arabic's sake.
+- **Is a `select` value that only the Arabic has a mistake?** Taken as no. So a misspelled `femal`
+  passes if the English has no gender, or if another Arabic `select` in that case has `female`.
+- **Is an empty Arabic message, or a different offset, a mistake in itself?** Taken as no. Each is
+  only reported if it loses a placeholder or a case.
+- **Can a count be below a plural's offset?** Taken as no, with the exceptions under "Other rules". If
+  it can, then with `offset:1` and no `=0`, both 0 and 2 select `one`, which couldn't omit the number.
 
 ## Rules that must always hold
 1. Every sample that I'm shown really selects the branch that's being criticized.

@@ -18,7 +18,7 @@ That finds [four mistakes](example/report.txt), such as this one:
 
 The report is plain ASCII. Each rendering is a Python string literal, with direction marks named, as
 in `\N{RLI}`. The exit code is 0 if the catalogs match, 1 if anything is reported, and 2 if a file
-can't be used.
+can't be used. If the report can't be written, it's never 0.
 
 To see all the cases of one message, with the branch that each language takes:
 
@@ -48,9 +48,12 @@ rules.
 
 [NOTES.md](NOTES.md) has the finer points.
 
-20,000 pairs with gender and number take about two seconds. Choices that stand side by side only
-multiply the work when they all bear on one problem. The worst such case that we know of is a missing
-`select` branch around a row of plurals: six take a second, and eight take half a minute and 3 GB.
+20,000 pairs with gender and number take about a second. Choices that stand side by side only
+multiply the work when they all bear on one problem, so a correct row of twenty plurals takes no time.
+A mistake that runs through such a row can still be slow. If the English shows one placeholder in some
+branches of every plural and the Arabic never does, six plurals take half a second, and eight take half
+a minute. So can a mark that's open around the row, or a gender that's wrong inside each plural.
+Nesting is slow too: 300 levels take a second or two.
 
 ## What's proved, and what's tested
 The numbers are those of the rules in [NOTES.md](NOTES.md). The proofs begin once the files are
@@ -62,20 +65,22 @@ parsed, and are about runs that finish. None of them rules out a crash or a long
    the problem stays for each sample value of that name. "Occurs" is the program's own test of one
    case. That this test is right about missing cases and direction marks is only tested, and so is
    putting a finding into words. ([finding.stet](src/finding.stet))
-2. **Nesting is no difference.** Proved: turn a `select` of plurals into a plural of selects, or
-   back, at any depth of either message. Then any values take the same branches and give the same
-   wording. They also have the same lost and unknown placeholders, faulty marks, missing forms and
-   missing `select` branches. Only tested: the same for a missing exact number or a missing plural,
-   that the report is the same line for line, and that moving gender to the outside of a message of
-   any shape is no difference. ([nesting.stet](src/nesting.stet))
+2. **Nesting is no difference.** Proved: take a `select` in which each branch holds just a plural,
+   all with the same branches, and turn it into a plural of selects, or back, at any depth of either
+   message. Then any values take the same branches and give the same wording. They also have the same
+   lost and unknown placeholders, faulty marks, missing forms and missing `select` branches. Only
+   tested: the same for a missing exact number or a missing plural, that the report is the same line
+   for line, that moving gender to the outside of a message of any shape is no difference, and that
+   one gender may have an exact number which another lacks. ([nesting.stet](src/nesting.stet))
 3. **Only a branch for one number may leave it out.** Proved, for any values and any table: a
    placeholder that the English shows and the Arabic doesn't is lost, unless it's a count and no other
    number would take the same Arabic branches. A word, a date or a time is never excused. This is
    about all the numbers that a message can be given, since the few that are tried are proved to
    stand for them. It leaves out those below the offset, as NOTES.md says. That the search then
    reports each loss is rule 4. ([placeholders.stet](src/placeholders.stet))
-4. **Nothing is missed.** Only tested, apart from the sample numbers above. The search skips names
-   that can't matter, and no proof covers that. The report is compared with a
+4. **Nothing is missed.** Only tested, apart from the sample numbers above, and that every word with a
+   branch is a sample. The search skips names and cases that can't matter, and no proof covers that.
+   The report is compared with a
    [model](src/model.tests) that shares no code with the program and tries every value. Its messages
    have any shape, with offsets, ordinals and up to three names, under generated tables. A second
    model tries the standard table up to 219, and a third pairs direction marks by Unicode's
@@ -88,7 +93,8 @@ parsed, and are about runs that finish. None of them rules out a crash or a long
    catalogs have is its own partner. The printed report has the key and a line for each reason and
    finding. Unless the input is refused, the exit code is 0 just when each of those keys is in both
    catalogs, and was searched with nothing found. Only tested: that a reason is true, that each line
-   stands under its own key, and when input is refused. ([audit.stet](src/audit.stet))
+   stands under its own key, and when input is refused. Keys that begin with `@` are dropped before
+   any of this. ([audit.stet](src/audit.stet))
 
 Also only tested: parsing the catalogs, the messages and the table, the suggestions for renamed keys,
 the cases that `--cases` lists, and large catalogs.
