@@ -99,6 +99,21 @@ fn forks(nodes: [Node]) -> List<Fork> {
   all_nodes(nodes).filter_map(node => if node is :fork(fork) { fork } else { none })
 }
 
+// Only a count with an offset is written as `#`. ICU fills that in just where its fork is a plural.
+fn has_plain_hash(nodes: [Node]) -> Bool {
+  forks(nodes).any(fork => {
+    fork.kind == "select"
+      and fork.arms.any(arm => arm.nodes.any(node => node is :show(shown) and shown.offset > 0))
+  })
+}
+
+// Returns the lines that should come first, and that have no branch or sample.
+pub fn Pair.plain_hashes(self) -> List<Text> {
+  [@english, @arabic].filter(side => has_plain_hash(side.nodes)).map(side => {
+    "  plain #: the {side.language} has a # directly in a select, where ICU prints it as it is"
+  })
+}
+
 // Returns every value of each name that either message chooses by.
 pub fn Pair.ranges(self) -> Map<Text, List<Text>> {
   var ranges = Map<Text, List<Text>>()

@@ -128,11 +128,16 @@ fn table_source(rows: [Row]) -> Text {
   text
 }
 
-// Returns the lines that report the pair's problems, five to each, before they're escaped.
+// Returns the lines that report the pair's problems, before they're escaped. A plain # has one
+// line, and any other problem has five.
 pub fn reported(pair: Pair) -> List<Text> {
-  english: Map<Text, Text> = Map.of_pairs([("key", source(pair.english.nodes))])
-  arabic: Map<Text, Text> = Map.of_pairs([("key", source(pair.arabic.nodes))])
-  rules = Frozen.of(plurals.parse(table_source(pair.rows)))
+  reported_for(source(pair.english.nodes), source(pair.arabic.nodes), pair.rows)
+}
+
+pub fn reported_for(english_source: Text, arabic_source: Text, rows: [Row] = []) -> List<Text> {
+  english: Map<Text, Text> = Map.of_pairs([("key", english_source)])
+  arabic: Map<Text, Text> = Map.of_pairs([("key", arabic_source)])
+  rules = Frozen.of(plurals.parse(table_source(rows)))
   entries = audit.audit(pairing.pair_keys(english, arabic), english, arabic, rules)
   report.of(entries, lists_cases: false).lines.filter(line => line.starts_with(" "))
 }

@@ -31,7 +31,9 @@ fn Block.is_selected_by(self, pair: Pair, given: Given) -> Bool {
 // Returns how the report differs from what the model expects.
 fn mistake(pair: Pair) -> Text? {
   ranges = pair.ranges()
-  blocks = random_pairs.reported(pair).chunks(5).map(read_block)
+  (lines, plain_hashes) = (random_pairs.reported(pair), pair.plain_hashes())
+  if lines.first_items(plain_hashes.size) != plain_hashes { return "missed: {plain_hashes}" }
+  blocks = lines[plain_hashes.size..].chunks(5).map(read_block)
   for block in blocks {
     case = Case { pair, ranges, given: block.sample }
     blamed = if block.problem.contains(": the English ")
