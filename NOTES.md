@@ -4,10 +4,6 @@
 - **Which formats?** The spec names none. Catalogs are JSON with ICU MessageFormat messages, and the
   table is plain text with CLDR's conditions.
 - **Can a count be a fraction?** Taken as no. Counts are whole numbers from 0 up.
-- **Is `#` the count in a `select` that's inside a `plural`?** Taken as yes, since otherwise the
-  order of nesting would make a difference. Some formatters, ICU's own among them, print a plain `#`
-  there. An app that uses one of those should write `{count}` in such a branch. The
-  example's `inbox.shared` has this shape, and passes.
 - **Should a message with too many cases be given up on?** Taken as no, since the spec has no limit.
   So one of the slow mistakes that README.md lists can hold up the whole report. A limit would give
   "not checked" for that message instead.
@@ -26,7 +22,8 @@
 
 ## Rules that must always hold
 1. Every sample that I'm shown really selects the branch that's being criticized.
-2. Nesting gender inside number, or number inside gender, never counts as a difference.
+2. Nesting gender inside number, or number inside gender, never counts as a difference. With
+   the count written as `{count}`, both nestings give the same report.
 3. A branch that covers exactly one number may leave that number out. A branch that covers two or
    more may not, and no other placeholder is excused.
 4. If some values lead to a missing case, a lost placeholder or an unclosed direction mark, I'm told.
@@ -51,6 +48,10 @@
   A `selectordinal` doesn't stand in for a `plural`, nor a `plural` for a `selectordinal`.
 - `#`, `{n}` and `{n, number}` are the same placeholder. A different offset, a date or a time makes a
   different one. Styles such as `short` aren't compared, and tags such as `<b>` are just text.
+- A plain `#` is one problem for each well-formed message that has any, even one that's otherwise not
+  checked. It has no branch or sample, and comes after the lines about keys and `not checked`, the
+  English first. It's still compared and rendered as the count. A quoted `'#'`, one in a number's
+  pattern, or one outside every plural isn't reported.
 - A count below a plural's offset is only tried if an exact branch names it, or if another plural by
   that count has a lower offset.
 - A problem that's in all the branches of a choice is reported once, and `branch:` leaves that choice

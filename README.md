@@ -42,9 +42,13 @@ rules.
 | lost placeholder | The English shows it and the Arabic doesn't, for the same values. A branch that covers exactly one number, such as `two` or `=5`, may leave that number out. |
 | unknown placeholder | The Arabic shows a name that the English never uses. |
 | unclosed or stray direction mark | An embedding, override or isolate is left open, or a PDF or PDI closes nothing. |
+| plain # | The nearest choice around a `#` is a `select` inside a `plural` or `selectordinal`. ICU prints that `#` as it is, with no number. |
 | renamed key? | Two keys with no partner have similar spellings or placeholders. |
 | no partner | A key is in only one catalog. |
 | not checked | A message is malformed, or needs rules that the table lacks, or uses one name for both a word and a count. |
+
+To cure a plain `#`, write the count by its name, as `{count}`, like the example's `inbox.shared`. If
+the plural has an offset, which `{count}` doesn't subtract, put the `select` outside the plural instead.
 
 [NOTES.md](NOTES.md) has the finer points.
 

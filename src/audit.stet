@@ -12,10 +12,12 @@ import ./syntax
 // Why a message, or a pair of them, couldn't be checked.
 pub type Obstacle = malformed(Language, reason: Text) | no_rules(Language, Kind) | clash(name: Text)
 
-// `cases` has the messages that could be read.
+// `plain_hashes` names the messages with a # that ICU prints as it is. That depends on the nesting
+// and not on any values, so it isn't a finding. `cases` has the messages that could be read.
 pub data Entry {
   keys: Pairing,
   obstacles: List<Obstacle> = [],
+  plain_hashes: List<Language> = [],
   cases: Frozen<Cases>? = none,
   findings: List<Finding> = [],
 }
@@ -25,6 +27,7 @@ pub spec fn Entry.is_match(self) -> Bool {
   @keys.english is some(key)
     and @keys.arabic == key
     and @obstacles.is_empty()
+    and @plain_hashes.is_empty()
     and @findings.is_empty()
 }
 
@@ -41,15 +44,26 @@ fn missing_rules(parts: [syntax.Part], plurals: Table) -> Obstacle? {
 
 // Whether the message is the one that the catalog has under this key.
 pub spec fn is_read_from(message: Message, catalog: Catalog, key: Str) -> Bool {
-  catalog.get(key) is some(source) and syntax.parse(source) returns parts and message.parts == parts
+  catalog.get(key) is some(source)
+    and syntax.parse(source) returns parsed
+    and message.parts == parsed.parts
+}
+
+pub spec fn has_plain_hash(catalog: Catalog, key: Str) -> Bool {
+  catalog.get(key) is some(source) and syntax.parse(source) returns parsed and parsed.has_plain_hash
 }
 
 // Whether the entry's own messages were searched, both together if there are two, or it says why
-// they weren't.
+// they weren't. Either way, it names just the ones that have a plain #.
 pub spec fn Entry.is_accounted_for(self, english: Catalog, arabic: Catalog) -> Bool {
+  sides = [(Language.english, @keys.english, english), (Language.arabic, @keys.arabic, arabic)]
+  names_plain_hashes = every (language, side_key, catalog) in sides {
+    @plain_hashes.has(language) == (side_key is some(key) and has_plain_hash(catalog, key))
+  }
+
+  if not names_plain_hashes { return false }
   if not @obstacles.is_empty() { return true }
   cases = @cases else return false
-  sides = [(Language.english, @keys.english, english), (Language.arabic, @keys.arabic, arabic)]
   cases.messages.size == sides.count(side => side.1 is not none)
     and identical(@findings, search.findings(cases))
     and every (language, side_key, catalog) in sides {
@@ -61,17 +75,26 @@ pub spec fn Entry.is_accounted_for(self, english: Catalog, arabic: Catalog) -> B
     }
 }
 
-fn load(language: Language, key: Str, catalog: Catalog, plurals: Frozen<Table>) -> Frozen<Message> {
+fn load(
+  language: Language,
+  key: Str,
+  catalog: Catalog,
+  plurals: Frozen<Table>,
+  edit plain_hashes: List<Language>,
+) -> Frozen<Message> {
   claim if succeeds {
     result.language == language and is_read_from(result, catalog, key)
   }
 
   claim if succeeds { identical(result.plurals, plurals) }
+  claim plain_hashes
+    == old plain_hashes + if has_plain_hash(catalog, key) { [language] } else { [] }
 
   source = catalog.get(key) else panic("a pairing only has keys from its catalogs")
-  parts = syntax.parse(source) catch e { fail Obstacle.malformed(language, e.reason) }
-  if missing_rules(parts, plurals) is some(obstacle) { fail obstacle }
-  Frozen.of(Message { parts, language, plurals })
+  parsed = syntax.parse(source) catch e { fail Obstacle.malformed(language, e.reason) }
+  if parsed.has_plain_hash { plain_hashes.push(language) }
+  if missing_rules(parsed.parts, plurals) is some(obstacle) { fail obstacle }
+  Frozen.of(Message { parts: parsed.parts, language, plurals })
 }
 
 fn audit_one(keys: Pairing, english: Catalog, arabic: Catalog, edit sampler: Sampler) -> Entry {
@@ -79,11 +102,13 @@ fn audit_one(keys: Pairing, english: Catalog, arabic: Catalog, edit sampler: Sam
 
   var entry = Entry { keys }, messages = List<Frozen<Message>>()
   if keys.english is some(key) {
-    messages.push(load(:english, key, english, sampler.plurals)) catch e { entry.obstacles.push(e) }
+    messages.push(load(:english, key, english, sampler.plurals, edit entry.plain_hashes)) catch e {
+      entry.obstacles.push(e)
+    }
   }
 
   if keys.arabic is some(key) {
-    messages.push(load(:arabic, key, arabic, sampler.plurals)) catch e {
+    messages.push(load(:arabic, key, arabic, sampler.plurals, edit entry.plain_hashes)) catch e {
       entry.obstacles.push_unique(e)
     }
   }

@@ -29,7 +29,7 @@ pub fn arabic_form(count: Int) -> plurals.Form {
 }
 
 pub fn english(source: Str) -> Message {
-  Message { parts: syntax.parse(source), language: :english, plurals: Frozen.of(cldr()) }
+  Message { parts: syntax.parse(source).parts, language: :english, plurals: Frozen.of(cldr()) }
 }
 
 pub fn arabic(source: Str) -> Message { Message { ..english(source), language: :arabic } }

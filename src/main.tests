@@ -226,6 +226,16 @@ test "a # that ICU would print as it is gets reported, and no other" with scenar
     """)
 }
 
+test "with the count written by name, both nestings give the same report" with scenarios {
+  by_number = `{count, plural, one {{gender, select, female {She has {count} photo} `
+    + `other {He has {count} photo}}} other {{gender, select, female {She has {count} photos} `
+    + `other {He has {count} photos}}}}`
+  english = each(by_number, english_photos.replace("#", `{count}`))
+  arabic = arabic_photos(`{count}`)
+  expect run(catalog_of([("a", english)]), catalog_of([("a", arabic)]))
+    == CommandResult { stdout: "1 pair of messages, 0 problems\n" }
+}
+
 test "a plain # is reported in either language, and is still taken as the count" with scenarios {
   english = `{count, plural, one {{gender, select, female {She has # photo} `
     + `other {He has # photo}}} other {{gender, select, female {She has # photos} `

@@ -7,12 +7,12 @@ const by_number =
 
 test "a message is a renesting of itself turned inside out, either way and at any depth" {
   around = each(`@`, `Hi {k, select, x {@!} other {@}}`)
-  a = syntax.parse(around.replace("@", by_gender))
-  b = syntax.parse(around.replace("@", by_number))
+  a = syntax.parse(around.replace("@", by_gender)).parts
+  b = syntax.parse(around.replace("@", by_number)).parts
   claim is_renested(a, b) and is_renested(b, a)
 }
 
 test "a message with other words or branches isn't a renesting" {
   changed = each(by_number.replace(`{c}`, `{x}`), by_number.replace("one", "two"))
-  claim not is_renested(syntax.parse(by_gender), syntax.parse(changed))
+  claim not is_renested(syntax.parse(by_gender).parts, syntax.parse(changed).parts)
 }

@@ -22,7 +22,7 @@ fn letter_pairs(spelling: List<Char>) -> Set<Text> {
 
 pub fn Orphan.new(key: Str, source: Str) -> Orphan {
   // A malformed message is reported later, and its key can still find it a partner.
-  parts = syntax.parse(source) catch syntax.Malformed(_) { List<syntax.Part>() }
+  parts = syntax.parse(source).parts catch syntax.Malformed(_) { List<syntax.Part>() }
   var names = Set<Text>()
   for part in syntax.all_parts(parts) {
     if part is :placeholder(placeholder) { names.add(placeholder.name) }

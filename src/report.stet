@@ -5,6 +5,7 @@ import ./escape { quoted }
 import ./finding { Finding }
 import ./message { Message, Step, Value, Values }
 import ./pairing { Pairing }
+import ./plurals { Language }
 import ./syntax { Placeholder }
 
 // `problems` counts what the lines report.
@@ -18,6 +19,7 @@ spec fn tells_of(lines: [Text], entry: Entry) -> Bool {
     and lines.has(quoted(key))
     and (if describe_keys(entry.keys) is some(summary) { lines.has(problem_line(summary)) })
     and (every obstacle in entry.obstacles { lines.has(problem_line(describe_obstacle(obstacle))) })
+    and (every language in entry.plain_hashes { lines.has(problem_line(describe_hash(language))) })
     and every finding in entry.findings { lines.has(problem_line(describe_problem(finding))) }
 }
 
@@ -41,6 +43,10 @@ fn describe_obstacle(obstacle: Obstacle) -> Text {
     :no_rules(language, kind) => "not checked: the table has no {kind} rules for {language.code}"
     :clash(name) => "not checked: {name} is used both in a select and in a plural"
   }
+}
+
+fn describe_hash(language: Language) -> Text {
+  "plain #: the {language.title} has a # directly in a select, where ICU prints it as it is"
 }
 
 pub fn describe_placeholder(placeholder: Placeholder) -> Text {
@@ -148,6 +154,13 @@ fn Report.add_obstacles(edit self, obstacles: [Obstacle]) {
   for obstacle in obstacles { @add_problem(describe_obstacle(obstacle)) }
 }
 
+fn Report.add_plain_hashes(edit self, languages: [Language]) {
+  claim @problems == old @problems + languages.size and (old @lines).is_prefix_of(@lines)
+  claim every language in languages { @lines.has(problem_line(describe_hash(language))) }
+
+  for language in languages { @add_problem(describe_hash(language)) }
+}
+
 fn Report.add_cases(edit self, cases: Cases) {
   claim @problems == old @problems and (old @lines).is_prefix_of(@lines)
 
@@ -166,7 +179,10 @@ fn Report.add_entry(edit self, entry: Entry, lists_cases: Bool) {
   claim entry.is_match() or tells_of(@lines, entry)
 
   key_problem = describe_keys(entry.keys)
-  is_clean = key_problem is none and entry.obstacles.is_empty() and entry.findings.is_empty()
+  is_clean = key_problem is none
+    and entry.obstacles.is_empty()
+    and entry.plain_hashes.is_empty()
+    and entry.findings.is_empty()
   if is_clean and not lists_cases { return }
 
   key = entry.keys.english else entry.keys.arabic else panic("a pairing has at least one key")
@@ -174,6 +190,7 @@ fn Report.add_entry(edit self, entry: Entry, lists_cases: Bool) {
   if lists_cases and entry.cases is some(cases) { @add_cases(cases) }
   if key_problem is some(summary) { @add_problem(summary) }
   @add_obstacles(entry.obstacles)
+  @add_plain_hashes(entry.plain_hashes)
   @add_findings(entry.findings)
 
   @lines.push("")

@@ -2,7 +2,7 @@ import ./fixtures { cldr, table_with }
 
 fn samples_of(source: Str, plurals: Table) -> Samples {
   var sampler = Sampler.new(Frozen.of(plurals))
-  parts = syntax.parse(source)
+  parts = syntax.parse(source).parts
   sampler.samples_for(syntax.all_choices(parts))
 }
 

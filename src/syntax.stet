@@ -16,6 +16,10 @@ pub type Chooser = select | plural(kind: Kind, offset: Number)
 pub data Branch { key: Key, parts: List<Part> }
 pub type Key = exactly(Count) | form(Form) | word(Text) | other
 
+// A plain # is one whose nearest choice is a select inside a plural. ICU prints it as it is, but
+// `parts` has it as the count that it was meant to be.
+pub data Parsed { parts: List<Part>, has_plain_hash: Bool }
+
 pub data Malformed { reason: Text }
 
 Key is Shown {
@@ -87,6 +91,7 @@ fn parse_choice(
   name: Str,
   chooser: Chooser,
   count: Placeholder?,
+  edit has_plain_hash: Bool,
 ) -> Choice {
   inner_count = if chooser is :plural(_, offset) { Placeholder { name, offset } } else { count }
   var branches = List<Branch>(), keys = Set<Key>(), other = List<Part>()
@@ -100,7 +105,7 @@ fn parse_choice(
     keys.add(key)
 
     expect_symbol(edit input, "\{")
-    parts = parse_parts(edit input, inner_count, is_branch: true)
+    parts = parse_parts(edit input, inner_count, chooser, edit has_plain_hash)
     expect_symbol(edit input, "}")
     if key is :other { other = parts } else { branches.push(Branch { key, parts }) }
   }
@@ -142,7 +147,12 @@ fn add_styled(edit parts: List<Part>, placeholder: Placeholder, style: Str) {
 }
 
 // Parses what follows an opening brace.
-fn parse_argument(edit input: scan.Scanner, count: Placeholder?, edit parts: List<Part>) {
+fn parse_argument(
+  edit input: scan.Scanner,
+  count: Placeholder?,
+  edit parts: List<Part>,
+  edit has_plain_hash: Bool,
+) {
   name = parse_name(edit input, "a name")
   if eat_symbol(edit input, "}") { return parts.push(:placeholder(Placeholder { name })) }
   if not input.eat(",") { fail input.error("expected } or a comma") }
@@ -158,7 +168,7 @@ fn parse_argument(edit input: scan.Scanner, count: Placeholder?, edit parts: Lis
       chooser = :plural(if format == "plural" { :cardinal } else { :ordinal }, offset)
     }
 
-    return parts.push(:choice(parse_choice(edit input, name, chooser, count)))
+    return parts.push(:choice(parse_choice(edit input, name, chooser, count, edit has_plain_hash)))
   }
 
   shown_as: ShownAs = match format {
@@ -191,25 +201,34 @@ pub fn add_text(edit parts: List<Part>, text: Str) {
 
 const syntax = ascii_set("\{}#'")
 
-fn parse_parts(edit input: scan.Scanner, count: Placeholder?, is_branch: Bool) -> List<Part> {
+// `nearest` is the choice that the parts are a branch of, or none for the whole message.
+fn parse_parts(
+  edit input: scan.Scanner,
+  count: Placeholder?,
+  nearest: Chooser?,
+  edit has_plain_hash: Bool,
+) -> List<Part> {
   max_depth 1000
 
   var parts = List<Part>()
   loop {
     add_text(edit parts, input.eat_until_one_of(syntax))
-    if is_branch and input.rest.starts_with("}") { return parts }
+    if nearest is not none and input.rest.starts_with("}") { return parts }
     match input.next() else return parts {
-      '{' => parse_argument(edit input, count, edit parts)
+      '{' => parse_argument(edit input, count, edit parts, edit has_plain_hash)
       '\'' => add_text(edit parts, parse_quoted(edit input, is_in_plural: count is not none))
-      '#' if count is some(placeholder) => parts.push(:placeholder(placeholder))
+      '#' if count is some(placeholder) => {
+        parts.push(:placeholder(placeholder))
+        if nearest is some(:select) { has_plain_hash = true }
+      }
       literal => add_text(edit parts, "{literal}")
     }
   }
 }
 
-pub fn parse(source: Str) -> List<Part> {
-  var input = scan.new(source)
-  parse_parts(edit input, none, is_branch: false) catch e {
+pub fn parse(source: Str) -> Parsed {
+  var input = scan.new(source), has_plain_hash = false
+  parts = parse_parts(edit input, count: none, nearest: none, edit has_plain_hash) catch e {
     reason = match e {
       scan.ParseError(error) =>
         "{error.message}, at character {source.first_bytes(error.offset).char_count() + 1}"
@@ -218,6 +237,8 @@ pub fn parse(source: Str) -> List<Part> {
 
     fail Malformed { reason }
   }
+
+  Parsed { parts, has_plain_hash }
 }
 
 // Returns the contents of every branch, with `other` last.

@@ -1,30 +1,31 @@
 fn shown(name: Str) -> Part { :placeholder(Placeholder { name }) }
+fn parts_of(source: Str) -> List<Part> { parse(source).parts }
 
 test "text and placeholders" {
-  expect parse("") == []
-  expect parse(`Hi { name }, # {n, number, ::currency/EGP}}`)
+  expect parts_of("") == []
+  expect parts_of(`Hi { name }, # {n, number, ::currency/EGP}}`)
     == [:text("Hi "), shown("name"), :text(", # "), shown("n"), :text("}")]
-  expect parse(`{when, date, '}'d}{when, time}`) == [
+  expect parts_of(`{when, date, '}'d}{when, time}`) == [
     :placeholder(Placeholder { name: "when", shown_as: :date }),
     :placeholder(Placeholder { name: "when", shown_as: :time }),
   ]
 }
 
 test "a pattern's marks stand around its placeholder, and a style's own line breaks are dropped" {
-  expect parse("\{n, number, \u{2066}0\u{200E}%\u{2069}}")
+  expect parts_of("\{n, number, \u{2066}0\u{200E}%\u{2069}}")
     == [:text("\u{2066}"), shown("n"), :text("\u{2069}")]
-  expect parse("\{n, number,\n  integer\n}\{n, number, ::percent\n  .00}")
+  expect parts_of("\{n, number,\n  integer\n}\{n, number, ::percent\n  .00}")
     == [shown("n"), shown("n")]
 }
 
 test "direction marks beside a name are skipped" {
-  expect parse("\{\u{200F}name\u{200E}}") == [shown("name")]
+  expect parts_of("\{\u{200F}name\u{200E}}") == [shown("name")]
 }
 
 test "an apostrophe only quotes syntax" {
-  expect parse(`it's ''{n}'' '#'`) == [:text("it's '"), shown("n"), :text("' '#'")]
-  expect parse(`'{n}''s' {n}`) == [:text(`{n}'s `), shown("n")]
-  expect parse(`l'{n} est`) == [:text(`l{n} est`)]
+  expect parts_of(`it's ''{n}'' '#'`) == [:text("it's '"), shown("n"), :text("' '#'")]
+  expect parts_of(`'{n}''s' {n}`) == [:text(`{n}'s `), shown("n")]
+  expect parts_of(`l'{n} est`) == [:text(`l{n} est`)]
 }
 
 test "a plural has an offset, exact numbers and forms" {
@@ -34,14 +35,14 @@ test "a plural has an offset, exact numbers and forms" {
     Branch { key: :form(:one), parts: [:text("#"), count] },
   ]
 
-  expect parse(`{n, plural, offset:1 other {x} =-1 {} one{'#'#}}`) == [
+  expect parts_of(`{n, plural, offset:1 other {x} =-1 {} one{'#'#}}`) == [
     :choice(Choice { name: "n", chooser: :plural(:cardinal, 1), branches, other: [:text("x")] }),
   ]
 }
 
 test "# is the nearest plural's count, even inside a select" {
-  expect parse(`{n, plural, other {{g, select, other {# {k, selectordinal, other {#}}}}}}`)
-    == parse(`{n, plural, other {{g, select, other {{n} {k, selectordinal, other {{k}}}}}}}`)
+  expect parts_of(`{n, plural, other {{g, select, other {# {k, selectordinal, other {#}}}}}}`)
+    == parts_of(`{n, plural, other {{g, select, other {{n} {k, selectordinal, other {{k}}}}}}}`)
 }
 
 fn refusal(source: Str) -> Text {

@@ -37,8 +37,8 @@ def run(english, arabic):
 
 def check_many_messages():
     english = gender(lambda g: choice("n", "plural", ["one", "other"], lambda _: g + " #"))
-    good = choice("n", "plural", FORMS, lambda _: gender(lambda _: "\u2068#\u2069 صورة"))
-    bad = good.replace("many {{g, select, female {\u2068#", "many {{g, select, female {\u2068😀")
+    good = choice("n", "plural", FORMS, lambda _: gender(lambda _: "\u2068{n}\u2069 صورة"))
+    bad = good.replace("many {{g, select, female {\u2068{n}", "many {{g, select, female {\u2068😀")
     lines = run(
         {f"key{i}": english for i in range(20_000)},
         {f"key{i}": bad if i % 100 == 0 else good for i in range(20_000)},
