@@ -227,6 +227,9 @@ fn Case.missing_cases(self, turn: Turn) -> List<Text> {
   if is_special and not has_wider_gap { [no_branch] } else { [] }
 }
 
+// Every symbol but the two letters is white space or a direction mark.
+pub fn Node.is_seen(self) -> Bool { self is :show(_) | :symbol(:a | :b) }
+
 // Returns the line that should be reported for each of the case's problems.
 pub fn Case.problems(self) -> List<Text> {
   var lines = List<Text>()
@@ -271,6 +274,10 @@ pub fn Case.problems(self) -> List<Text> {
     if not is_known {
       lines.push("unknown placeholder: the English never uses {shown.text()}")
     }
+  }
+
+  if english.said.any(node => node.is_seen()) and not arabic.said.any(node => node.is_seen()) {
+    lines.push("empty case: the Arabic shows nothing, and the English does")
   }
 
   lines

@@ -97,6 +97,21 @@ pub fn with_gender_outermost(nodes: [Node]) -> List<Node> {
   [:fork(Fork { name: "g", kind: "select", arms })]
 }
 
+// Drops most of the letters and placeholders, so that both messages are often blank.
+pub fn mostly_blank(edit rng: Rng, nodes: [Node]) -> List<Node> {
+  var kept = List<Node>()
+  for node in nodes {
+    if node is :fork(fork) {
+      insides = fork.arms.map(arm => mostly_blank(edit rng, arm.nodes))
+      kept.append(fork.filled(at => insides[at]))
+    } else if not node.is_seen() or rng.chance(0.3) {
+      kept.push(node)
+    }
+  }
+
+  kept
+}
+
 pub fn source(nodes: [Node]) -> Text {
   nodes
     .map(node => match node {

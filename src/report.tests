@@ -92,3 +92,11 @@ test "that holds too with the English's gender moved to the outside" (seed: u64)
   pair.english.nodes = random_pairs.with_gender_outermost(pair.english.nodes)
   expect mistake(pair).map(why => "{why} in {random_pairs.describe(pair)}") == none
 }
+
+test "that holds too if both messages are blank in many of their cases" (seed: u64) {
+  var rng = random.new(seed)
+  var pair = random_pairs.random_pair(edit rng)
+  pair.english.nodes = random_pairs.mostly_blank(edit rng, pair.english.nodes)
+  pair.arabic.nodes = random_pairs.mostly_blank(edit rng, pair.arabic.nodes)
+  expect mistake(pair).map(why => "{why} in {random_pairs.describe(pair)}") == none
+}

@@ -1,0 +1,21 @@
+import ./marks_model { Symbol }
+import ./random_pairs { reported_for }
+
+// The characters that have White_Space in Unicode's PropList.txt.
+const white_space = "\t\n\u{B}\u{C}\r \u{85}\u{A0}\u{1680}\u{2000}\u{2001}\u{2002}\u{2003}\u{2004}"
+  + "\u{2005}\u{2006}\u{2007}\u{2008}\u{2009}\u{200A}\u{2028}\u{2029}\u{202F}\u{205F}\u{3000}"
+
+fn is_reported(english: Str, arabic: Str) -> Bool {
+  reported_for(english, arabic).any(line => line.starts_with("  empty case"))
+}
+
+test "white space and direction marks are blank, in either language" {
+  marks = Symbol.all.filter(symbol => symbol is not :a | :b).map(symbol => symbol.text).join("")
+  c = each((white_space + marks).char_list())
+  expect is_reported("a", "{c}") and not is_reported("{c}", "")
+}
+
+test "no other character is, even one that can't be seen" {
+  c = each("a.\u{0}\u{1C}\u{1F}\u{AD}\u{180E}\u{200B}\u{200D}\u{2060}\u{206A}\u{FEFF}".char_list())
+  expect not is_reported("a", " {c} ") and is_reported(" {c} ", "")
+}
