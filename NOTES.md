@@ -15,8 +15,8 @@
   Arabic's sake.
 - **Is a `select` value that only the Arabic has a mistake?** Taken as no. So a misspelled `femal`
   passes if the English has no gender, or if another Arabic `select` in that case has `female`.
-- **Is an empty Arabic message, or a different offset, a mistake in itself?** Taken as no. Each is
-  only reported if it loses a placeholder or a case.
+- **Is a different offset a mistake in itself?** Taken as no. It's only reported if it loses a
+  placeholder or a case.
 - **Can a count be below a plural's offset?** Taken as no, with the exceptions under "Other rules". If
   it can, then with `offset:1` and no `=0`, both 0 and 2 select `one`, which couldn't omit the number.
 
@@ -26,7 +26,8 @@
    the count written as `{count}`, both nestings give the same report.
 3. A branch that covers exactly one number may leave that number out. A branch that covers two or
    more may not, and no other placeholder is excused.
-4. If some values lead to a missing case, a lost placeholder or an unclosed direction mark, I'm told.
+4. If some values lead to a missing case, a lost placeholder or an unclosed direction mark, or leave
+   the Arabic blank where the English shows something, I'm told.
 5. Whatever the catalogs hold, the report is plain ASCII that can't disturb my terminal. So is an
    error.
 6. No message is passed over in silence: it's compared with its partner, or I'm told why not.
@@ -48,6 +49,9 @@
   A `selectordinal` doesn't stand in for a `plural`, nor a `plural` for a `selectordinal`.
 - `#`, `{n}` and `{n, number}` are the same placeholder. A different offset, a date or a time makes a
   different one. Styles such as `short` aren't compared, and tags such as `<b>` are just text.
+- A wording is blank if it has no placeholder, and no character but Unicode's white space and
+  direction marks, LRM, RLM and ALM included. A zero-width space isn't blank. An empty case comes after
+  the message's other problems, and a branch for just one number isn't excused from it.
 - A plain `#` is one problem for each well-formed message that has any, even one that's otherwise not
   checked. It has no branch or sample, and comes after the lines about keys and `not checked`, the
   English first. It's still compared and rendered as the count. A quoted `'#'`, one in a number's

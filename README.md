@@ -42,6 +42,7 @@ rules.
 | lost placeholder | The English shows it and the Arabic doesn't, for the same values. A branch that covers exactly one number, such as `two` or `=5`, may leave that number out. |
 | unknown placeholder | The Arabic shows a name that the English never uses. |
 | unclosed or stray direction mark | An embedding, override or isolate is left open, or a PDF or PDI closes nothing. |
+| empty case | For some values the whole Arabic wording is blank, and the English isn't. An empty branch beside other text is fine. |
 | plain # | The nearest choice around a `#` is a `select` inside a `plural` or `selectordinal`. ICU prints that `#` as it is, with no number. |
 | renamed key? | Two keys with no partner have similar spellings or placeholders. |
 | no partner | A key is in only one catalog. |

@@ -96,7 +96,7 @@ test "marks have the same faults in a pattern as they would beside it" (
 }
 
 test "the English is checked too" {
-  expect found(marked("<LRO>a"), "") == ["unclosed English LRO in whole message at any values"]
+  expect found(marked("<LRO>a"), "b") == ["unclosed English LRO in whole message at any values"]
 }
 
 test "forty choices that close their own marks don't multiply" {

@@ -62,6 +62,7 @@ pub fn found(english_source: Str, arabic_source: Str, rules: plurals.Table = cld
       :unknown(placeholder) => "unknown {describe_placeholder(placeholder)}"
       :bad_mark(language, :unclosed(mark)) => "unclosed {language.title} {mark.abbreviation()}"
       :bad_mark(language, :stray(mark)) => "stray {language.title} {mark.abbreviation()}"
+      :empty_case => "empty"
     }
 
     "{what} in {describe_branch(finding.branch)} at {describe_values(finding.sample)}"

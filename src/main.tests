@@ -138,7 +138,8 @@ test "--cases lists one message's cases" with scenarios {
 
 test "a finding has its branch, a sample and both renderings" with scenarios {
   english = `{"a": "{n, plural, one {# day} other {# days}}"}`
-  arabic = `{"a": "{n, plural, zero {} one {} two {} few {أيام} many {#} other {#}}"}`
+  arabic =
+    `{"a": "{n, plural, zero {لا أيام} one {يوم} two {يومان} few {أيام} many {#} other {#}}"}`
   expect run(english, arabic) == reported("""
     "a"
       lost placeholder: the Arabic leaves out \{n}
@@ -152,14 +153,14 @@ test "a finding has its branch, a sample and both renderings" with scenarios {
 }
 
 test "a suggested partner is compared too" with scenarios {
-  expect run(`{"home.hello": "Hi {who}"}`, `{"homeHello": ""}`) == reported("""
+  expect run(`{"home.hello": "Hi {who}"}`, `{"homeHello": "Hi"}`) == reported("""
     "home.hello"
       renamed key? its Arabic partner may be "homeHello", so it's compared with that
       lost placeholder: the Arabic leaves out \{who}
         branch:  Arabic whole message
         sample:  any values
         English: "Hi \{who}"
-        Arabic:  ""
+        Arabic:  "Hi"
 
     1 pair of messages, 2 problems
     """)

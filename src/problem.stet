@@ -1,4 +1,5 @@
 // What can be wrong in a case, and which names have to be varied to find out.
+import ./blanks
 import ./cases { Cases, Scope }
 import ./direction
 import ./gaps { Distinction, NeededForm }
@@ -14,6 +15,7 @@ pub type Problem =
   | lost(Placeholder)
   | unknown(Placeholder)
   | bad_mark(Language, direction.Fault)
+  | empty_case
 
 // Goes by the kind of problem, then its name, and then by all that it holds.
 fn Problem.sort_key(self) -> (Int, Text, Int, Text) {
@@ -23,6 +25,7 @@ fn Problem.sort_key(self) -> (Int, Text, Int, Text) {
     :lost(placeholder) => (2, placeholder.name, 0, "{self}")
     :unknown(placeholder) => (3, placeholder.name, 0, "{self}")
     :bad_mark(_, fault) => (4, "", if fault is :unclosed(_) { 0 } else { 1 }, "{self}")
+    :empty_case => (5, "", 0, "{self}")
   }
 }
 
@@ -37,6 +40,7 @@ pub fn suspects(cases: Cases) -> List<Problem> {
     for each in gaps.unmatched_distinctions(cases) { found.push(:missing_distinction(each)) }
     for each in placeholders.used_in(cases.message(:english)) { found.push(:lost(each)) }
     for each in placeholders.unknown(cases) { found.push(:unknown(each)) }
+    found.push(:empty_case)
   }
 
   for message in cases.messages {
@@ -50,7 +54,7 @@ pub fn suspects(cases: Cases) -> List<Problem> {
 pub fn Problem.language(self) -> Language {
   match self {
     :missing_form(language, _) | :bad_mark(language, _) => language
-    :missing_distinction(_) | :lost(_) | :unknown(_) => :arabic
+    :missing_distinction(_) | :lost(_) | :unknown(_) | :empty_case => :arabic
   }
 }
 
@@ -62,6 +66,7 @@ pub fn Problem.occurs(self, cases: Cases, values: Values) -> Bool {
     :lost(placeholder) => placeholders.is_lost(cases, values, placeholder)
     :unknown(placeholder) => placeholders.is_shown(message, values, placeholder)
     :bad_mark(_, fault) => direction.has_fault(message, values, fault)
+    :empty_case => blanks.is_empty_case(cases, values)
   }
 }
 
@@ -81,6 +86,7 @@ pub fn Problem.scope(self, cases: Cases) -> Scope {
     }
     :unknown(placeholder) => Scope { varied: placeholders.deciders(message, placeholder) }
     :bad_mark(_, _) => Scope { varied: direction.deciders(message) }
+    :empty_case => blanks.scope(cases)
   }
 }
 
@@ -90,6 +96,7 @@ pub fn Problem.is_ruled_out(self, cases: Cases, family: Family) -> Bool {
     :missing_distinction(distinction) => distinction.is_surely_matched(cases, family)
     :lost(placeholder) =>
       family.surely_reaches(cases.message(:arabic), part => part == :placeholder(placeholder))
+    :empty_case => blanks.is_surely_filled(cases, family)
     :missing_form(_, _) | :unknown(_) | :bad_mark(_, _) => false
   }
 }

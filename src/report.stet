@@ -86,6 +86,7 @@ fn describe_problem(finding: Finding) -> Text {
       "unclosed direction mark: the {language.title} leaves {mark.abbreviation()} open"
     :bad_mark(language, :stray(mark)) =>
       "stray direction mark: the {language.title} has a {mark.abbreviation()} that closes nothing"
+    :empty_case => "empty case: the Arabic shows nothing, and the English does"
   }
 }
 

@@ -178,7 +178,7 @@ test "skipping names and numbers hides no problem" (english: [Token; 12], arabic
 }
 
 test "a branch with no plural isn't taken for its neighbor's plural branch" {
-  arabic = `{g, select, f {{n, plural, =3 {} other {}}} other {}}`
+  arabic = `{g, select, f {{n, plural, =3 {} other {}}} other {}}.`
   expect found(`{n}`, arabic, fixtures.table_with("ar cardinal other"))
     == [`lost {n} in g[f] n[other] at g=f, n=0`, `lost {n} in g[other] at g=other, n=0`]
 }
