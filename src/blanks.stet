@@ -1,7 +1,7 @@
 // The rule about cases in which the Arabic shows nothing.
-import ./cases { Cases, Scope }
+import ./cases { Cases, Scope, with_value }
 import ./direction
-import ./message { Message, Values }
+import ./message { Message, Value, Values }
 import ./reach { Family }
 import ./syntax { Part }
 
@@ -28,14 +28,52 @@ pub fn is_empty_case(cases: Cases, values: Values) -> Bool {
     and shows_something(cases.message(:english), values)
 }
 
-// Returns the names whose values can affect whether either message is blank.
+// Returns the typical values of a name that only the English chooses by. Those that lead to nothing
+// visible are all alike, so only the first of them is kept.
+fn distinct_values(cases: Cases, name: Str) -> List<Value> {
+  english = cases.message(:english)
+  choices = syntax.all_choices(english.parts).filter(choice => choice.name == name)
+  typical = cases.samples_of(name).typical
+  idle = typical.filter(value => {
+    values = with_value(Map(), name, value)
+    choices.all(choice => {
+      not syntax.all_parts(english.pick(values, choice).1).any(part => is_visible(part))
+    })
+  })
+
+  typical.filter(value => not idle.has(value) or value == idle[0])
+}
+
+// Varies the names whose values can affect whether either message is blank.
 pub fn scope(cases: Cases) -> Scope {
   var varied = Set<Text>()
   for message in cases.messages { varied.add_all(reach.deciders(message, is_visible)) }
-  Scope { varied }
+
+  in_arabic = syntax.all_choices(cases.message(:arabic).parts)
+  english_only = varied.filter(name => not in_arabic.any(choice => choice.name == name))
+  narrowed = Map.of(english_only.keys(), name => (name, distinct_values(cases, name)))
+  Scope { varied, goal: is_visible, narrowed }
+}
+
+// Whether the Arabic is sure to show something wherever these parts of the English do. It takes
+// their choices one at a time, so that a row of them doesn't multiply.
+fn is_filled_for(parts: [Part], cases: Cases, family: Family) -> Bool {
+  english = cases.message(:english)
+  family.surely_reaches(cases.message(:arabic), is_visible) or parts.all(part => {
+    :choice(choice) = part else return not is_visible(part)
+    if not family.open.has(choice.name) {
+      return is_filled_for(english.pick(family.values, choice).1, cases, family)
+    }
+
+    open = family.open.difference(Set.of([choice.name]))
+    cases.samples_of(choice.name).typical.all(value => {
+      values = with_value(family.values, choice.name, value)
+      is_filled_for(english.pick(values, choice).1, cases, Family { values, open })
+    })
+  })
 }
 
 // If this is true, then none of the family's cases is an empty one.
 pub fn is_surely_filled(cases: Cases, family: Family) -> Bool {
-  family.surely_reaches(cases.message(:arabic), is_visible)
+  is_filled_for(cases.message(:english).parts, cases, family)
 }

@@ -57,3 +57,29 @@ test "a summary that lacks gender is reported once" (summary: Summary) {
   expect found(english.english(), arabic.arabic()).map(line => line.cut(',').0)
     == ["no branch f in whole message at g=f"]
 }
+
+// This row has no text outside its choices, so it's blank in a great many cases.
+fn badges(text: Str) -> Text {
+  row(at => "\{k{at}, select, yes \{{text}} no \{} unsure \{ } other \{}}")
+}
+
+test "a row that's mostly blank matches its translation" {
+  expect found(badges("a"), each(badges("x"), by_gender(badges))) == []
+}
+
+fn empty_branches(english: Str, arabic: Str) -> List<Text> {
+  found(english, arabic).filter_map(line => {
+    line.cut_text(" at ").0.strip_prefix("empty in ").map(branch => "{branch}")
+  })
+}
+
+test "a summary that wasn't translated is one empty case" (summary: Summary) {
+  plain = Summary { ..summary, gender: :absent, shows_one_unit: false, leaves_out_zeros: true }
+  expect empty_branches(plain.english(), "") == ["whole message"]
+  expect empty_branches(plain.english(), "\{g, select, f \{} other \{{plain.arabic()}}}")
+    == ["g[f]"]
+}
+
+test "so is a row that's mostly blank" {
+  expect empty_branches(badges("a"), "") == ["whole message"]
+}

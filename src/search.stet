@@ -33,10 +33,11 @@ fn widen_to(
   scope: Scope,
 ) -> Set<Text>? {
   message = cases.message(problem.language())
+  var widened = copy scope
   loop {
     branch = steps_by(wanted, message, sample)
     var changed = Set<Step>()
-    widened = Scope { ..scope, varied: scope.varied.difference(wanted) }
+    widened.varied = scope.varied.difference(wanted)
     is_faulty_throughout = cases.all(
       sample,
       widened,
