@@ -348,3 +348,20 @@ test "an unfilled branch is reported, unless the English is blank there too" wit
     3 pairs of messages, 2 problems
     """)
 }
+
+test "a message whose key begins with @ is checked, and ARB's notes aren't" with scenarios {
+  english = `{"@@locale": "en", "@mention": "Hi {who}", "chat": {"@all": "Everyone"}, `
+    + `"title": "Chat", "@title": {"description": "A heading {"}}`
+  arabic = `{"@@locale": "ar", "@mention": "أهلا", "chat": {"@all": "الجميع"}, "title": "محادثة"}`
+  expect run(english, arabic) == reported("""
+    "@mention"
+      lost placeholder: the Arabic leaves out \{who}
+        branch:  Arabic whole message
+        sample:  any values
+        English: "Hi \{who}"
+        Arabic:  "\\u0623\\u0647\\u0644\\u0627"
+
+    3 pairs of messages, 1 problem
+    """)
+  expect run(english, arabic, arguments: "en ar rules --cases @mention").exit_code == 1
+}
