@@ -7,9 +7,6 @@
 - **Should a message with too many cases be given up on?** Taken as no, since the spec has no limit.
   So one of the slow mistakes that README.md lists can hold up the whole report. A limit would give
   "not checked" for that message instead.
-- **Can a message's key begin with `@`?** Taken as no, so `"@mention": "Hi {who}"` is skipped in
-  silence, against rule 6. Skipping only `@@` keys and objects would check it, but would also treat a
-  translator's note that's plain text as a message.
 - **Does a gender need an Arabic branch if the English reads the same for it?** Taken as no. So
   `{g, select, female {Hi} other {Hi}}` asks nothing of the Arabic, though it may be there for the
   Arabic's sake.
@@ -30,7 +27,8 @@
    the Arabic blank where the English shows something, I'm told.
 5. Whatever the catalogs hold, the report is plain ASCII that can't disturb my terminal. So is an
    error.
-6. No message is passed over in silence: it's compared with its partner, or I'm told why not.
+6. No message is passed over in silence: it's compared with its partner, or I'm told why not. That
+   holds whatever its key begins with, apart from `@@`.
 
 ## Other rules
 - Each message is checked for its own plural forms and direction marks, even if it's the English one
@@ -68,7 +66,8 @@
 - Two keys that differ only in case and separators are suggested as a rename, unless a third is
   spelled that way too. Any other two have to be each other's one best match among those left. The two
   are then compared, and the suggestion counts as a problem.
-- A catalog is refused if it repeats a key, or has a value that's neither text nor an object.
+- A catalog is refused if it repeats a key, or has a value that's neither text nor an object. The keys
+  that are skipped don't count.
 - If two rows of the table fit a number, the first wins. The `other` row may be left out, unless it's
   the only one of its kind.
 - Numbers in messages and rules are whole, with at most 15 digits. The table's moduli have to repeat

@@ -26,8 +26,9 @@ To see all the cases of one message, with the branch that each language takes:
 
 ## Input
 **A catalog** is a JSON object of messages in ICU MessageFormat, with `select`, `plural` and
-`selectordinal`. Nested objects give keys such as `inbox.unread`. Keys that begin with `@` are
-skipped, so ARB files work.
+`selectordinal`. Nested objects give keys such as `inbox.unread`. A key that begins with `@` and
+holds text is a message like any other, unless it begins with `@@`. The other keys that begin with `@`
+are skipped, with all that they hold, so ARB files work.
 
 **The table of plural rules** has a row for each form: `en` or `ar`, `cardinal` or `ordinal`, the
 form, and its condition in CLDR's syntax. [example/plurals.txt](example/plurals.txt) has the standard
@@ -98,7 +99,7 @@ parsed, and are about runs that finish. None of them rules out a crash or a long
    catalogs have is its own partner. The printed report has the key and a line for each reason and
    finding. Unless the input is refused, the exit code is 0 just when each of those keys is in both
    catalogs, and was searched with nothing found. Only tested: that a reason is true, that each line
-   stands under its own key, and when input is refused. Keys that begin with `@` are dropped before
+   stands under its own key, when input is refused, and which keys are skipped as ARB's notes before
    any of this. ([audit.stet](src/audit.stet))
 
 Also only tested: parsing the catalogs, the messages and the table, the suggestions for renamed keys,

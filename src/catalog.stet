@@ -13,10 +13,16 @@ BadCatalog is Shown {
 
 fn repeated(key: Str) -> BadCatalog { BadCatalog { reason: "{escape.quoted(key)} appears twice" } }
 
+// ARB has notes on the whole file under `@@`, and an object of notes on a message under `@`.
+fn is_note(member: json.Member) -> Bool {
+  member.name.starts_with("@@")
+    or (member.name.starts_with("@") and member.value.value() is not :text(_))
+}
+
 fn add_group(edit catalog: Catalog, prefix: Str, members: json.Members) {
   var names = Set<Text>()
   for member in members {
-    if member.name.starts_with("@") { continue }  // These are ARB's notes for translators.
+    if is_note(member) { continue }
     key = prefix + member.name
     if names.has(member.name) { fail repeated(key) }
     names.add(member.name)
