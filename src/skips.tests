@@ -7,6 +7,7 @@ import ./direction
 import ./fixtures
 import ./marks_model { Symbol }
 import ./message { Message, Value, Values }
+import ./rewording
 import ./syntax
 
 // Returns each way to give the names one of their values.
@@ -120,5 +121,95 @@ test "nor in a larger one, which mixes embeddings and isolates" (seed: u64) {
   for _ in 0..20 {
     shape = random_shape(edit rng, leaves, 3)
     expect decides_marks(shape, like)
+  }
+}
+
+// Each of these differs from another in just one way: its name, its kind, its offset, its keys, or
+// their order. `@` stands for a branch's contents.
+const choices: [Str; 10] = [
+  `{k, select, x {@} other {@}}`,
+  `{j, select, x {@} other {@}}`,
+  `{k, select, y {@} other {@}}`,
+  `{k, select, x {@} y {@} other {@}}`,
+  `{k, select, y {@} x {@} other {@}}`,
+  `{n, plural, one {@} other {@}}`,
+  `{n, selectordinal, one {@} other {@}}`,
+  `{n, plural, offset:1 one {@} other {@}}`,
+  `{n, plural, =2 {@} other {@}}`,
+  `{m, plural, one {@} other {@}}`,
+]
+
+fn cases_of_choices() -> List<Values> {
+  counts = [1, 2, 21].map(count => Value.count(count))
+  every_case([("j", words("x other")), ("k", words("x y other")), ("m", counts), ("n", counts)])
+}
+
+// A message as the search has it once a gender is given, and its wording in each case.
+data Reading { source: Text, parts: List<syntax.Part>, wordings: List<List<syntax.Part>> }
+
+fn Reading.new(source: Str, like: Message, cases: [Values]) -> Reading {
+  message = Message { ..like, parts: syntax.parse(source).parts }
+  parts = rewording.given(message, "g", :word("f"))
+  Reading { source, parts, wordings: cases.map(values => message.wording(values)) }
+}
+
+fn decides_sameness(a: Reading, b: Reading, cases: [Values]) -> Bool {
+  are_same = List.filled_by(cases.size, at => a.wordings[at] == b.wordings[at])
+  are_enough(rewording.deciders(a.parts, b.parts), cases, are_same)
+}
+
+fn every_filling(template: Str, fillers: [Str]) -> List<Text> {
+  (before, some(after)) = template.cut('@') else return [template]
+  every_filling(after, fillers).flat_map(rest => fillers.map(filler => "{before}{filler}{rest}"))
+}
+
+test "no name that decides whether two wordings differ is skipped, for any text or one choice" {
+  set_time_limit(120s)
+  (like, cases) = (fixtures.english(""), cases_of_choices())
+  templates = choices[..].map(choice => "{choice}@") + ["@@@"]
+  readings = templates
+    .flat_map(template => every_filling(template, ["", "a", "b"]))
+    .map(source => Reading.new(source, like, cases))
+  a = readings[each(0..readings.size)]
+  for b in readings { expect decides_sameness(a, b, cases) }
+}
+
+// Returns two messages that are alike in most places, as two genders' wordings are.
+fn random_likes(edit rng: Rng, depth: Int) -> (Text, Text) {
+  leaves = ["", "a", "b", "ab", `{who}`]
+  var a = "", b = ""
+  for _ in 0..rng.between(1, 2) {
+    if depth == 0 or rng.chance(0.35) {
+      leaf = leaves[rng.below(leaves.size)]
+      a.add(leaf)
+      b.add(if rng.chance(0.5) { leaf } else { leaves[rng.below(leaves.size)] })
+      continue
+    }
+
+    insides = List.filled_by(3, _ => random_likes(edit rng, depth - 1))
+    choice = choices[rng.below(choices.size)]
+    a.add(filled(choice, insides.map(inside => inside.0)))
+    b.add(match rng.below(6) {
+      0 => insides[0].1
+      1 => filled(choices[rng.below(choices.size)], insides.map(inside => inside.1))
+      else => filled(choice, insides.map(inside => inside.1))
+    })
+  }
+
+  (a, b)
+}
+
+fn filled(template: Str, fillers: [Text]) -> Text {
+  (before, some(after)) = template.cut('@') else return template
+  before + fillers[0] + filled(after, fillers[1..])
+}
+
+test "nor for nested choices, or a row of them" (seed: u64) {
+  var rng = random.new(seed)
+  (like, cases) = (fixtures.english(""), cases_of_choices())
+  for _ in 0..20 {
+    sources = random_likes(edit rng, 2)
+    (a, b) = (Reading.new(sources.0, like, cases), Reading.new(sources.1, like, cases))
+    expect decides_sameness(a, b, cases) and decides_sameness(b, a, cases)
   }
 }
