@@ -1,3 +1,4 @@
+import ./fixtures { found }
 import ./marks_model { Symbol }
 import ./random_pairs { reported_for }
 
@@ -18,4 +19,9 @@ test "white space and direction marks are blank, in either language" {
 test "no other character is, even one that can't be seen" {
   c = each("a.\u{0}\u{1C}\u{1F}\u{AD}\u{180E}\u{200B}\u{200D}\u{2060}\u{206A}\u{FEFF}".char_list())
   expect not is_reported("a", " {c} ") and is_reported(" {c} ", "")
+}
+
+test "the sample is the first case in which the English shows something" {
+  english = `{j, select, x {} y {} other {a}}{k, select, x {} y {b} other {}}`
+  expect found(english, "").last() == "empty in whole message at j=x, k=y"
 }

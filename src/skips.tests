@@ -7,6 +7,7 @@ import ./direction
 import ./fixtures
 import ./marks_model { Symbol }
 import ./message { Message, Value, Values }
+import ./problem
 import ./rewording
 import ./syntax
 
@@ -211,5 +212,26 @@ test "nor for nested choices, or a row of them" (seed: u64) {
     sources = random_likes(edit rng, 2)
     (a, b) = (Reading.new(sources.0, like, cases), Reading.new(sources.1, like, cases))
     expect decides_sameness(a, b, cases) and decides_sameness(b, a, cases)
+  }
+}
+
+// The English chooses by c between two wordings that are mostly alike, and the Arabic may not.
+test "no name that decides whether a case is missing is skipped" (seed: u64) {
+  var rng = random.new(seed)
+  (a, b) = random_likes(edit rng, 1)
+  plural = `{c, plural, zero {} one {} two {} few {} many {} other {}}`
+  (english, arabic) = each(
+    (`{c, select, f {@} other {@}}`, ""),
+    (`{c, plural, =5 {@} other {@}}`, plural),
+    (`{c, plural, one {@} other {@}}`, "\{h, select, x \{} other \{{plural}}}"),
+  )
+
+  pair = fixtures.cases_of(filled(english, [a, b]), arabic)
+  cases = every_case(pair.samples.map((name, samples) => (name, samples.typical)))
+  for suspect in problem.suspects(pair) {
+    if suspect is :missing_distinction(distinction) and distinction.subject() == "c" {
+      answers = cases.map(values => suspect.occurs(pair, values))
+      expect are_enough(suspect.scope(pair).varied, cases, answers)
+    }
   }
 }
