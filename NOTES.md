@@ -1,21 +1,8 @@
 # Notes
 
 ## Open questions about the spec
-- **Which formats?** The spec names none. Catalogs are JSON with ICU MessageFormat messages, and the
-  table is plain text with CLDR's conditions.
-- **Can a count be a fraction?** Taken as no. Counts are whole numbers from 0 up.
-- **Should a message with too many cases be given up on?** Taken as no, since the spec has no limit.
-  So one of the slow mistakes that README.md lists can hold up the whole report. A limit would give
-  "not checked" for that message instead.
-- **Does a gender need an Arabic branch if the English reads the same for it?** Taken as no. So
-  `{g, select, female {Hi} other {Hi}}` asks nothing of the Arabic, though it may be there for the
-  Arabic's sake.
-- **Is a `select` value that only the Arabic has a mistake?** Taken as no. So a misspelled `femal`
-  passes if the English has no gender, or if another Arabic `select` in that case has `female`.
-- **Is a different offset a mistake in itself?** Taken as no. It's only reported if it loses a
-  placeholder or a case.
-- **Can a count be below a plural's offset?** Taken as no, with the exceptions under "Other rules". If
-  it can, then with `offset:1` and no `=0`, both 0 and 2 select `one`, which couldn't omit the number.
+- **Can a group's key begin with `@`?** Taken as no, since `"@chat": {"hi": "Hi"}` looks just like
+  ARB's notes on a message. So the texts in such a group are skipped, and aren't messages for rule 6.
 
 ## Rules that must always hold
 1. Every sample that I'm shown really selects the branch that's being criticized.
@@ -31,6 +18,9 @@
    holds whatever its key begins with, apart from `@@`.
 
 ## Other rules
+- Counts are whole numbers from 0 up, and never fractions.
+- There's no limit on work, so no message is given up on. One of the slow mistakes that README.md
+  lists can hold up the whole report.
 - Each message is checked for its own plural forms and direction marks, even if it's the English one
   or has no partner.
 - A form needs its own branch even if it would read the same as `other`. Exact branches can stand in
@@ -41,12 +31,16 @@
 - An exact number in the English needs an Arabic branch for just that number, unless the English
   would read the same without that branch. If the Arabic lacks that number's form or the whole
   plural, only that is reported.
-- The Arabic may choose by a name that the English doesn't use, such as a gender.
+- The Arabic may choose by a name that the English doesn't use, such as a gender. A `select` value
+  that only the Arabic has isn't a mistake.
+- A gender needs no Arabic branch if the English reads the same for it, as in
+  `{g, select, female {Hi} other {Hi}}`.
 - The Arabic may skip a choice in a case that the English words the same for every value. But if the
   English has a plural, the Arabic has to have one somewhere, unless the table gives it just one form.
   A `selectordinal` doesn't stand in for a `plural`, nor a `plural` for a `selectordinal`.
 - `#`, `{n}` and `{n, number}` are the same placeholder. A different offset, a date or a time makes a
   different one. Styles such as `short` aren't compared, and tags such as `<b>` are just text.
+- A different offset isn't a mistake in itself. It's only reported if it loses a placeholder or a case.
 - A wording is blank if it has no placeholder, and no character but Unicode's white space and
   direction marks, LRM, RLM and ALM included. A zero-width space isn't blank. An empty case comes after
   the message's other problems, and a branch for just one number isn't excused from it.

@@ -1,8 +1,8 @@
 # Arabic Message Catalog Match
 
 Pairs English and Arabic interface messages branch by branch, however each nests its choices. It
-reports missing cases, lost placeholders and unclosed direction marks, and suggests partners for
-renamed keys.
+reports missing and empty cases, lost placeholders and unclosed direction marks, and suggests partners
+for renamed keys.
 
     stet build
     tmp/main example/en.json example/ar.json example/plurals.txt
@@ -52,13 +52,18 @@ rules.
 To cure a plain `#`, write the count by its name, as `{count}`, like the example's `inbox.shared`. If
 the plural has an offset, which `{count}` doesn't subtract, put the `select` outside the plural instead.
 
+**A misspelled `select` value can pass,** since the Arabic may have values of its own. `femal` goes
+unreported if the English words nothing differently for `female`, or if another Arabic `select` in that
+case has `female`.
+
 [NOTES.md](NOTES.md) has the finer points.
 
 20,000 pairs with gender and number take about a second. Choices that stand side by side only
 multiply the work when they all bear on one problem, so a correct row of twenty plurals takes no time.
 A mistake that runs through such a row can still be slow. If the English shows one placeholder in some
 branches of every plural and the Arabic never does, six plurals take half a second, and eight take half
-a minute. So can a mark that's open around the row, or a gender that's wrong inside each plural.
+a minute. So can a mark that's open around the row, a gender that's wrong inside each plural, or
+unfilled branches in every plural of an Arabic row that has no other text.
 Nesting is slow too: 300 levels take a second or two.
 
 ## What's proved, and what's tested
@@ -69,15 +74,16 @@ parsed, and are about runs that finish. None of them rules out a crash or a long
    branch is in the message that the problem blames, and the sample selects it, by ICU's rule and the
    table's first row that fits. A choice that the sample reaches is only left out of the branch if
    the problem stays for each sample value of that name. "Occurs" is the program's own test of one
-   case. That this test is right about missing cases and direction marks is only tested, and so is
-   putting a finding into words. ([finding.stet](src/finding.stet))
+   case. That this test is right about missing cases, empty cases and direction marks is only tested,
+   and so is putting a finding into words. ([finding.stet](src/finding.stet))
 2. **Nesting is no difference.** Proved: take a `select` in which each branch holds just a plural,
    all with the same branches, and turn it into a plural of selects, or back, at any depth of either
    message. Then any values take the same branches and give the same wording. They also have the same
-   lost and unknown placeholders, faulty marks, missing forms and missing `select` branches. Only
-   tested: the same for a missing exact number or a missing plural, that the report is the same line
-   for line, that moving gender to the outside of a message of any shape is no difference, and that
-   one gender may have an exact number which another lacks. ([nesting.stet](src/nesting.stet))
+   lost and unknown placeholders, faulty marks, empty cases, missing forms and missing `select`
+   branches. Only tested: the same for a missing exact number or a missing plural, that the report is
+   the same line for line, that moving gender to the outside of a message of any shape is no
+   difference, and that one gender may have an exact number which another lacks. A plain `#` does
+   depend on the nesting, so all this leaves that line out. ([nesting.stet](src/nesting.stet))
 3. **Only a branch for one number may leave it out.** Proved, for any values and any table: a
    placeholder that the English shows and the Arabic doesn't is lost, unless it's a count and no other
    number would take the same Arabic branches. A word, a date or a time is never excused. This is
@@ -90,15 +96,18 @@ parsed, and are about runs that finish. None of them rules out a crash or a long
    [model](src/model.tests) that shares no code with the program and tries every value. Its messages
    have any shape, with offsets, ordinals and up to three names, under generated tables. A second
    model tries the standard table up to 219, and a third pairs direction marks by Unicode's
-   definitions.
+   definitions. The names that are varied for a mark, or to compare two wordings, are also
+   [tested](src/skips.tests) against trying every case, on all small messages of a few kinds and on
+   generated larger ones.
 5. **The output is plain ASCII.** Proved: each line of the report and each error line is printable
    ASCII, and the program prints nothing else but `--help`. Only tested: that `--help` is ASCII, and
    that the escapes say exactly what the text was. ([main.stet](src/main.stet))
 6. **No message is passed over.** Proved: each key of either catalog, or the one after `--cases`, is
    searched together with its partner, if it has one, or else has a reason why not. A key that both
    catalogs have is its own partner. The printed report has the key and a line for each reason and
-   finding. Unless the input is refused, the exit code is 0 just when each of those keys is in both
-   catalogs, and was searched with nothing found. Only tested: that a reason is true, that each line
+   finding, and for each message in which the parser saw a plain `#`. Unless the input is refused, the
+   exit code is 0 just when each of those keys is in both catalogs, has no such `#`, and was searched
+   with nothing found. Only tested: that a reason is true, which `#` is a plain one, that each line
    stands under its own key, when input is refused, and which keys are skipped as ARB's notes before
    any of this. ([audit.stet](src/audit.stet))
 
