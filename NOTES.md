@@ -1,8 +1,10 @@
 # Notes
 
 ## Open questions about the spec
-- **Can a group's key begin with `@`?** Taken as no, since `"@chat": {"hi": "Hi"}` looks just like
-  ARB's notes on a message. So the texts in such a group are skipped, and aren't messages for rule 6.
+- **May the Arabic lose a tag that wraps two different counts in turn?** The English has
+  `<b>{files}</b>` and `<b>{folders}</b>`, and the Arabic rightly spells out both. Taken as no, since
+  each `<b>` has to hold "that count". So it's a lost tag, once for each such pair of branches. Giving
+  each count a tag of its own cures it.
 
 ## Rules that must always hold
 1. Every sample that I'm shown really selects the branch that's being criticized.
@@ -16,6 +18,10 @@
    error.
 6. No message is passed over in silence: it's compared with its partner, or I'm told why not. That
    holds whatever its key begins with, apart from `@@`.
+7. With `--tags`, if some values lead to a lost, unknown, unclosed, stray or empty tag, I'm told, with
+   a sample that selects the branch.
+8. The report is the same whether a tag stands around a choice or inside each of its branches, and
+   however gender and number are nested.
 
 ## Other rules
 - Counts are whole numbers from 0 up, and never fractions.
@@ -39,7 +45,7 @@
   English has a plural, the Arabic has to have one somewhere, unless the table gives it just one form.
   A `selectordinal` doesn't stand in for a `plural`, nor a `plural` for a `selectordinal`.
 - `#`, `{n}` and `{n, number}` are the same placeholder. A different offset, a date or a time makes a
-  different one. Styles such as `short` aren't compared, and tags such as `<b>` are just text.
+  different one. Styles such as `short` aren't compared. Without `--tags`, `<b>` is just text.
 - A different offset isn't a mistake in itself. It's only reported if it loses a placeholder or a case.
 - A wording is blank if it has no placeholder, and no character but Unicode's white space and
   direction marks, LRM, RLM and ALM included. A zero-width space isn't blank. An empty case comes after
@@ -60,9 +66,33 @@
 - Two keys that differ only in case and separators are suggested as a rename, unless a third is
   spelled that way too. Any other two have to be each other's one best match among those left. The two
   are then compared, and the suggestion counts as a problem.
+- A group under an `@` key, such as `"@chat": {"hi": "Hi"}`, is skipped like ARB's notes, so its texts
+  aren't messages for rule 6.
 - A catalog is refused if it repeats a key, or has a value that's neither text nor an object. The keys
   that are skipped don't count.
 - If two rows of the table fit a number, the first wins. The `other` row may be left out, unless it's
   the only one of its kind.
 - Numbers in messages and rules are whole, with at most 15 digits. The table's moduli have to repeat
   within 1,000,000, which is CLDR's longest period. Choices nest up to 999 deep, and groups up to 100.
+
+With `--tags`:
+- A tag's name is an ASCII letter and then any ASCII letters, digits, `-`, `_` or `.`. Case matters,
+  and `<br/>` differs from `<br>`. Spaces before `>` or `/>` are dropped, but not tabs, line breaks or
+  direction marks.
+- A `<` or `</` that's followed by an ASCII letter and isn't such a tag makes the message malformed.
+  Any other `<` is text, which a rendering shows as `\u003c`. An apostrophe quotes a `<` as it does a
+  brace. A number's or a date's pattern has no tags. Renames go by this reading of a message too.
+- Tags are judged on the whole wording, so one may open in a branch and close outside it, or after a
+  line break. For a lost tag, their order and how often each appears don't matter.
+- `</b>` closes the nearest open `<b>`. Tags opened since then and still open are unclosed, and nothing
+  later closes them. With no `<b>` open, `</b>` is stray and changes nothing. Each message is checked
+  for these two, even if it's the English one or has no partner.
+- Opening and closing tags are blank, and a stand-alone tag shows something. All tags count when
+  deciding whether the English words two cases differently.
+- Where the Arabic rightly leaves out a count, it may also lose or empty a tag, if each tag of that
+  name in the English wording is closed, and holds that count once and nothing else that isn't blank.
+  No other tag is excused, nor is this one if the Arabic shows the count. As for a lost placeholder, a
+  different offset makes a different count.
+- Problems with tags come after the direction marks and before an empty case: lost, unknown, unclosed,
+  stray and then empty. Each kind goes by the tag as printed, in ASCII order, and the English first.
+- A correct row of twenty plurals, with each branch's text in a tag, takes well under a second.
