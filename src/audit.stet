@@ -43,22 +43,31 @@ fn missing_rules(parts: [syntax.Part], plurals: Table) -> Obstacle? {
 }
 
 // Whether the message is the one that the catalog has under this key.
-pub spec fn is_read_from(message: Message, catalog: Catalog, key: Str) -> Bool {
+pub spec fn is_read_from(message: Message, catalog: Catalog, key: Str, reads_tags: Bool) -> Bool {
   catalog.get(key) is some(source)
-    and syntax.parse(source) returns parsed
+    and syntax.parse(source, reads_tags) returns parsed
     and message.parts == parsed.parts
+    and message.reads_tags == reads_tags
 }
 
-pub spec fn has_plain_hash(catalog: Catalog, key: Str) -> Bool {
-  catalog.get(key) is some(source) and syntax.parse(source) returns parsed and parsed.has_plain_hash
+pub spec fn has_plain_hash(catalog: Catalog, key: Str, reads_tags: Bool) -> Bool {
+  catalog.get(key) is some(source)
+    and syntax.parse(source, reads_tags) returns parsed
+    and parsed.has_plain_hash
 }
 
 // Whether the entry's own messages were searched, both together if there are two, or it says why
 // they weren't. Either way, it names just the ones that have a plain #.
-pub spec fn Entry.is_accounted_for(self, english: Catalog, arabic: Catalog) -> Bool {
+pub spec fn Entry.is_accounted_for(
+  self,
+  english: Catalog,
+  arabic: Catalog,
+  reads_tags: Bool,
+) -> Bool {
   sides = [(Language.english, @keys.english, english), (Language.arabic, @keys.arabic, arabic)]
   names_plain_hashes = every (language, side_key, catalog) in sides {
-    @plain_hashes.has(language) == (side_key is some(key) and has_plain_hash(catalog, key))
+    @plain_hashes.has(language)
+      == (side_key is some(key) and has_plain_hash(catalog, key, reads_tags))
   }
 
   if not names_plain_hashes { return false }
@@ -69,7 +78,7 @@ pub spec fn Entry.is_accounted_for(self, english: Catalog, arabic: Catalog) -> B
     and every (language, side_key, catalog) in sides {
       if side_key is some(key) {
         any message in cases.messages {
-          message.language == language and is_read_from(message, catalog, key)
+          message.language == language and is_read_from(message, catalog, key, reads_tags)
         }
       }
     }
@@ -79,36 +88,47 @@ fn load(
   language: Language,
   key: Str,
   catalog: Catalog,
+  reads_tags: Bool,
   plurals: Frozen<Table>,
   edit plain_hashes: List<Language>,
 ) -> Frozen<Message> {
   claim if succeeds {
-    result.language == language and is_read_from(result, catalog, key)
+    result.language == language and is_read_from(result, catalog, key, reads_tags)
   }
 
   claim if succeeds { identical(result.plurals, plurals) }
   claim plain_hashes
-    == old plain_hashes + if has_plain_hash(catalog, key) { [language] } else { [] }
+    == old plain_hashes + if has_plain_hash(catalog, key, reads_tags) { [language] } else { [] }
 
   source = catalog.get(key) else panic("a pairing only has keys from its catalogs")
-  parsed = syntax.parse(source) catch e { fail Obstacle.malformed(language, e.reason) }
+  parsed = syntax.parse(source, reads_tags) catch e { fail Obstacle.malformed(language, e.reason) }
   if parsed.has_plain_hash { plain_hashes.push(language) }
   if missing_rules(parsed.parts, plurals) is some(obstacle) { fail obstacle }
-  Frozen.of(Message { parts: parsed.parts, language, plurals })
+  Frozen.of(Message { parts: parsed.parts, language, plurals, reads_tags })
 }
 
-fn audit_one(keys: Pairing, english: Catalog, arabic: Catalog, edit sampler: Sampler) -> Entry {
-  claim result.keys == keys and result.is_accounted_for(english, arabic)
+fn audit_one(
+  keys: Pairing,
+  english: Catalog,
+  arabic: Catalog,
+  reads_tags: Bool,
+  edit sampler: Sampler,
+) -> Entry {
+  claim result.keys == keys and result.is_accounted_for(english, arabic, reads_tags)
 
   var entry = Entry { keys }, messages = List<Frozen<Message>>()
   if keys.english is some(key) {
-    messages.push(load(:english, key, english, sampler.plurals, edit entry.plain_hashes)) catch e {
+    messages.push(
+      load(:english, key, english, reads_tags, sampler.plurals, edit entry.plain_hashes)
+    ) catch e {
       entry.obstacles.push(e)
     }
   }
 
   if keys.arabic is some(key) {
-    messages.push(load(:arabic, key, arabic, sampler.plurals, edit entry.plain_hashes)) catch e {
+    messages.push(
+      load(:arabic, key, arabic, reads_tags, sampler.plurals, edit entry.plain_hashes)
+    ) catch e {
       entry.obstacles.push_unique(e)
     }
   }
@@ -127,14 +147,17 @@ pub fn audit(
   pairings: [Pairing],
   english: Catalog,
   arabic: Catalog,
+  reads_tags: Bool,
   plurals: Frozen<Table>,
 ) -> List<Entry> {
   // No pairing is passed over in silence.
   claim result.map(entry => entry.keys) == pairings
-  claim every entry in result { entry.is_accounted_for(english, arabic) }
+  claim every entry in result { entry.is_accounted_for(english, arabic, reads_tags) }
 
   var sampler = Sampler.new(plurals), entries = List<Entry>()
-  for keys in pairings { entries.push(audit_one(keys, english, arabic, edit sampler)) }
+  for keys in pairings {
+    entries.push(audit_one(keys, english, arabic, reads_tags, edit sampler))
+  }
 
   entries
 }

@@ -15,6 +15,7 @@ fn is_visible(part: Part) -> Bool {
   match part {
     :text(text) => not is_blank_text(text)
     :placeholder(_) => true
+    :tag(tag) => tag.role is :stand_alone
     :choice(_) => false
   }
 }

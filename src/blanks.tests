@@ -6,8 +6,9 @@ import ./random_pairs { reported_for }
 const white_space = "\t\n\u{B}\u{C}\r \u{85}\u{A0}\u{1680}\u{2000}\u{2001}\u{2002}\u{2003}\u{2004}"
   + "\u{2005}\u{2006}\u{2007}\u{2008}\u{2009}\u{200A}\u{2028}\u{2029}\u{202F}\u{205F}\u{3000}"
 
-fn is_reported(english: Str, arabic: Str) -> Bool {
-  reported_for(english, arabic).any(line => line.starts_with("  empty case"))
+fn is_reported(english: Str, arabic: Str, reads_tags: Bool = false) -> Bool {
+  reported_for(english, arabic, reads_tags: reads_tags)
+    .any(line => line.starts_with("  empty case"))
 }
 
 test "white space and direction marks are blank, in either language" {
@@ -24,4 +25,11 @@ test "no other character is, even one that can't be seen" {
 test "the sample is the first case in which the English shows something" {
   english = `{j, select, x {} y {} other {a}}{k, select, x {} y {b} other {}}`
   expect found(english, "").last() == "empty in whole message at j=x, k=y"
+}
+
+test "opening and closing tags are blank, and one that stands alone isn't" {
+  expect is_reported("Pay", "<b> </b>", reads_tags: true) and not is_reported("Pay", "<b> </b>")
+  expect not is_reported("<b></b>", "", reads_tags: true)
+  expect is_reported("<br/>", "", reads_tags: true)
+    and not is_reported("Pay", "<br/>", reads_tags: true)
 }

@@ -14,6 +14,7 @@ data Options {
   arabic: cli.File,   // the Arabic catalog
   plurals: cli.File,  // the table of plural rules
   cases: Text?,       // check just this message, and list all of its cases
+  tags: Bool,         // check tags too, such as <b> and <br/>
 }
 
 Options is cli.Cli {
@@ -31,11 +32,12 @@ fn load<T: Owned, E: Shown>(file: cli.File, parse: fn(Str) -> T fails E) -> T {
 fn compare(
   english: Catalog,
   arabic: Catalog,
+  reads_tags: Bool,
   rules: Frozen<plurals.Table>,
   only: Text?,
 ) -> List<Entry> {
   // No message is passed over in silence.
-  claim every entry in result { entry.is_accounted_for(english, arabic) }
+  claim every entry in result { entry.is_accounted_for(english, arabic, reads_tags) }
   claim every key, _ in english {
     if only is none or only == key {
       any entry in result { entry.keys.english == key }
@@ -48,12 +50,12 @@ fn compare(
     }
   }
 
-  var pairings = pairing.pair_keys(english, arabic)
+  var pairings = pairing.pair_keys(english, arabic, reads_tags)
   if only is some(key) {
     pairings.retain(keys => keys.english == key or keys.arabic == key)
   }
 
-  audit.audit(pairings, english, arabic, rules)
+  audit.audit(pairings, english, arabic, reads_tags, rules)
 }
 
 fn check(options: Options) -> List<Entry> {
@@ -63,7 +65,7 @@ fn check(options: Options) -> List<Entry> {
   arabic = load(options.arabic, catalog.parse)
   rules = Frozen.of(load(options.plurals, plurals.parse))
 
-  entries = compare(english, arabic, rules, options.cases)
+  entries = compare(english, arabic, options.tags, rules, options.cases)
   if options.cases is some(key) and entries.is_empty() {
     fail BadInput { message: "neither catalog has {escape.quoted(key)}" }
   }

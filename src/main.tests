@@ -452,3 +452,38 @@ test "a missing gender is found where the genders' own choices only look alike" 
     2 pairs of messages, 2 problems
     """)
 }
+
+const with_tags = "en ar rules --tags"
+
+test "with --tags, a rendering tells a tag from a < that's text" with scenarios {
+  (english, arabic) = (`{"<a>": "<b >{n}</b> <3 '<i>'"}`, `{"<a>": "<b>x</b>"}`)
+  expect run(english, arabic, arguments: with_tags) == reported("""
+    "<a>"
+      lost placeholder: the Arabic leaves out \{n}
+        branch:  Arabic whole message
+        sample:  any values
+        English: "<b>\{n}</b> \\u003c3 \\u003ci>"
+        Arabic:  "<b>x</b>"
+
+    1 pair of messages, 1 problem
+    """)
+  expect run(english, arabic).stdout.contains(`English: "<b >{n}</b> <3 '<i>'"`)
+}
+
+test "without --tags, they're just text" with scenarios {
+  english = catalog_of([
+    ("terms", "Accept the <terms>Terms</terms> and <privacy>Policy</privacy>"),
+    ("lines", "One<br/>Two"),
+    ("help", `See <a href=\"/help\">help</a>`),
+    ("quote", `'<{who}>'`),
+  ])
+
+  arabic = catalog_of([
+    ("terms", "اقبل <terms>الشروط</terms> والسياسة"),
+    ("lines", "أ<br>ب"),
+    ("help", "<b></b>"),
+    ("quote", `'<{who}>'`),
+  ])
+
+  expect run(english, arabic) == CommandResult { stdout: "4 pairs of messages, 0 problems\n" }
+}

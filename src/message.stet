@@ -10,7 +10,13 @@ pub type Values = Map<Text, Value>
 // One branch of a choice by `name`.
 pub data Step { name: Text, chooser: Chooser, key: Key }
 
-pub data Message { parts: List<Part>, language: Language, plurals: Frozen<Table> }
+// Unless the message `reads_tags`, they're just part of its text.
+pub data Message {
+  parts: List<Part>,
+  language: Language,
+  plurals: Frozen<Table>,
+  reads_tags: Bool = false,
+}
 
 Value is Shown {
   fn text(self) -> Text {
@@ -107,7 +113,7 @@ pub fn Message.trail(self, values: Values) -> List<Step> {
   @trail_through(values, @parts)
 }
 
-// The text and placeholders that the values select, in order.
+// The text, placeholders and tags that the values select, in order.
 pub spec fn Message.says(self, values: Values, parts: [Part]) -> [read Part] {
   parts.flat_map(part => if part is :choice(choice) { @says_from(values, choice) } else { [part] })
 }
@@ -148,6 +154,6 @@ fn joined(pieces: [read Part]) -> List<Part> {
   wording
 }
 
-// Returns the text and placeholders that are left once every choice is made. Nothing in it depends
-// on how the choices were nested.
+// Returns the text, placeholders and tags that are left once every choice is made. Nothing in it
+// depends on how the choices were nested.
 pub fn Message.wording(self, values: Values) -> List<Part> { joined(@pieces(values, @parts)) }

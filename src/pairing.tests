@@ -1,5 +1,5 @@
-fn paired(english: Str, arabic: Str) -> Text {
-  pair_keys(catalog.parse(english), catalog.parse(arabic))
+fn paired(english: Str, arabic: Str, reads_tags: Bool = false) -> Text {
+  pair_keys(catalog.parse(english), catalog.parse(arabic), reads_tags)
     .map(keys => "{keys.english else "-"}>{keys.arabic else "-"}")
     .join(" ")
 }
@@ -23,6 +23,12 @@ test "the names in the messages can settle it" {
 test "a name counts if it's only chosen by, and a malformed message can still find a partner" {
   expect paired(`{"x": "{a}{b}{c}"}`, `{"y": "{a}{b}{c, select, other {}}"}`) == "x>y"
   expect paired(`{"page.title": "{"}`, `{"pageTitle": "{"}`) == "page.title>pageTitle"
+}
+
+test "a name that's quoted after a < doesn't count, if tags are read" {
+  (english, arabic) = (`{"x": "'<{a}{b}{c}>'"}`, `{"y": "{a}{b}{c}"}`)
+  expect paired(english, arabic) == "x>y"
+  expect paired(english, arabic, reads_tags: true) == "x>- ->y"
 }
 
 test "a key that only changed its case or separators finds its partner" {

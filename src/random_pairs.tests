@@ -149,11 +149,16 @@ pub fn reported(pair: Pair) -> List<Text> {
   reported_for(source(pair.english.nodes), source(pair.arabic.nodes), pair.rows)
 }
 
-pub fn reported_for(english_source: Text, arabic_source: Text, rows: [Row] = []) -> List<Text> {
+pub fn reported_for(
+  english_source: Text,
+  arabic_source: Text,
+  rows: [Row] = [],
+  reads_tags: Bool = false,
+) -> List<Text> {
   english: Map<Text, Text> = Map.of_pairs([("key", english_source)])
   arabic: Map<Text, Text> = Map.of_pairs([("key", arabic_source)])
   rules = Frozen.of(plurals.parse(table_source(rows)))
-  entries = audit.audit(pairing.pair_keys(english, arabic), english, arabic, rules)
+  entries = audit.audit(pairing.pair_keys(english, arabic), english, arabic, reads_tags, rules)
   report.of(entries, lists_cases: false).lines.filter(line => line.starts_with(" "))
 }
 

@@ -20,9 +20,9 @@ fn letter_pairs(spelling: List<Char>) -> Set<Text> {
   Set.of(List.filled_by(padded.size - 1, at => "{padded[at]}{padded[at + 1]}"))
 }
 
-pub fn Orphan.new(key: Str, source: Str) -> Orphan {
+pub fn Orphan.new(key: Str, source: Str, reads_tags: Bool) -> Orphan {
   // A malformed message is reported later, and its key can still find it a partner.
-  parts = syntax.parse(source).parts catch syntax.Malformed(_) { List<syntax.Part>() }
+  parts = syntax.parse(source, reads_tags).parts catch syntax.Malformed(_) { List<syntax.Part>() }
   var names = Set<Text>()
   for part in syntax.all_parts(parts) {
     if part is :placeholder(placeholder) { names.add(placeholder.name) }

@@ -101,8 +101,10 @@ fn fill(placeholder: Placeholder, values: Values) -> Text {
 
 fn render(message: Message, values: Values) -> Text {
   pieces = message.wording(values).map(part => match part {
+    :text(text) if message.reads_tags => escape.literal(text).replace("<", `\u003c`)
     :text(text) => escape.literal(text)
     :placeholder(placeholder) => fill(placeholder, values)
+    :tag(tag) => "{tag}"
     :choice(_) => panic("a wording has no choices")
   })
 

@@ -6,7 +6,7 @@ import ./syntax { Branch, Choice, Part }
 fn settled(message: Message, values: Values, parts: [Part]) -> List<Part> {
   parts.flat_map(part => match part {
     :text(text) => text.char_list().map(c => Part.text("{c}"))
-    :placeholder(_) => [part]
+    :placeholder(_) | :tag(_) => [part]
     :choice(choice) if values.has(choice.name) =>
       settled(message, values, message.pick(values, choice).1)
     :choice(choice) => {

@@ -3,12 +3,16 @@ import scan
 import ./direction
 import ./plurals { Count, Form, Kind, Number }
 
-pub type Part = text(Text) | placeholder(Placeholder) | choice(Choice)
+pub type Part = text(Text) | placeholder(Placeholder) | tag(Tag) | choice(Choice)
 
 // `{n}`, `{n, number}` and a plural's `#` are the same placeholder, unless the plural has an
 // offset.
 pub data Placeholder { name: Text, offset: Number = 0, shown_as: ShownAs = :value }
 pub type ShownAs = value | date | time
+
+// `<b>`, `</b>` or `<br/>`. Each is a part by itself, since a pair may lie in different branches.
+pub data Tag { name: Text, role: Role }
+pub type Role = opening | closing | stand_alone
 
 // Every choice has an `other` branch, which isn't among its `branches`.
 pub data Choice { name: Text, chooser: Chooser, branches: List<Branch>, other: List<Part> }
@@ -33,7 +37,18 @@ Key is Shown {
   }
 }
 
+Tag is Shown {
+  fn text(self) -> Text {
+    match @role {
+      :opening => "<{@name}>"
+      :closing => "</{@name}>"
+      :stand_alone => "<{@name}/>"
+    }
+  }
+}
+
 const digits = ascii_set("0123456789")
+const in_tag_name = ascii_set_where(c => c is 'a'..='z' | 'A'..='Z' | '0'..='9' | '-' | '_' | '.')
 
 // ICU skips the left-to-right and right-to-left marks too, which editors slip in beside a brace.
 fn is_space(c: Char) -> Bool {
@@ -91,6 +106,7 @@ fn parse_choice(
   name: Str,
   chooser: Chooser,
   count: Placeholder?,
+  reads_tags: Bool,
   edit has_plain_hash: Bool,
 ) -> Choice {
   inner_count = if chooser is :plural(_, offset) { Placeholder { name, offset } } else { count }
@@ -105,7 +121,7 @@ fn parse_choice(
     keys.add(key)
 
     expect_symbol(edit input, "\{")
-    parts = parse_parts(edit input, inner_count, chooser, edit has_plain_hash)
+    parts = parse_parts(edit input, inner_count, chooser, reads_tags, edit has_plain_hash)
     expect_symbol(edit input, "}")
     if key is :other { other = parts } else { branches.push(Branch { key, parts }) }
   }
@@ -150,6 +166,7 @@ fn add_styled(edit parts: List<Part>, placeholder: Placeholder, style: Str) {
 fn parse_argument(
   edit input: scan.Scanner,
   count: Placeholder?,
+  reads_tags: Bool,
   edit parts: List<Part>,
   edit has_plain_hash: Bool,
 ) {
@@ -168,7 +185,8 @@ fn parse_argument(
       chooser = :plural(if format == "plural" { :cardinal } else { :ordinal }, offset)
     }
 
-    return parts.push(:choice(parse_choice(edit input, name, chooser, count, edit has_plain_hash)))
+    choice = parse_choice(edit input, name, chooser, count, reads_tags, edit has_plain_hash)
+    return parts.push(:choice(choice))
   }
 
   shown_as: ShownAs = match format {
@@ -181,10 +199,25 @@ fn parse_argument(
   add_styled(edit parts, Placeholder { name, shown_as }, parse_style(edit input))
 }
 
+// Parses what follows a `<`. Returns none, and reads nothing, if that `<` is just text.
+fn parse_tag(edit input: scan.Scanner) -> Tag? {
+  start = input.offset() - 1
+  first = try input.rest.trim_prefix("/").get(0)
+  if not first.is_letter() { return none }
+
+  var role: Role = if input.eat("/") { :closing } else { :opening }
+  name = input.eat_while(in_tag_name)
+  input.skip_while(" ")
+  if role is :opening and input.eat("/") { role = :stand_alone }
+  if not input.eat(">") { fail input.error_at(start, "bad tag") }
+  Tag { name, role }
+}
+
 // Returns the text that an apostrophe stands for or quotes. It only quotes if syntax comes next.
-fn parse_quoted(edit input: scan.Scanner, is_in_plural: Bool) -> Text {
+fn parse_quoted(edit input: scan.Scanner, is_in_plural: Bool, reads_tags: Bool) -> Text {
   if input.eat("'") { return "'" }
-  is_quote = input.peek() is some(c) and (c is '{' | '}' or (c == '#' and is_in_plural))
+  is_quote = input.peek() is some(c)
+    and (c is '{' | '}' or (c == '#' and is_in_plural) or (c == '<' and reads_tags))
   if not is_quote { return "'" }
 
   var text: Text = input.eat_until('\'')
@@ -200,23 +233,30 @@ pub fn add_text(edit parts: List<Part>, text: Str) {
 }
 
 const syntax = ascii_set("\{}#'")
+const syntax_with_tags = ascii_set("\{}#'<")
 
 // `nearest` is the choice that the parts are a branch of, or none for the whole message.
 fn parse_parts(
   edit input: scan.Scanner,
   count: Placeholder?,
   nearest: Chooser?,
+  reads_tags: Bool,
   edit has_plain_hash: Bool,
 ) -> List<Part> {
   max_depth 1000
 
   var parts = List<Part>()
   loop {
-    add_text(edit parts, input.eat_until_one_of(syntax))
+    add_text(edit parts, input.eat_until_one_of(if reads_tags { syntax_with_tags } else { syntax }))
     if nearest is not none and input.rest.starts_with("}") { return parts }
     match input.next() else return parts {
-      '{' => parse_argument(edit input, count, edit parts, edit has_plain_hash)
-      '\'' => add_text(edit parts, parse_quoted(edit input, is_in_plural: count is not none))
+      '{' => parse_argument(edit input, count, reads_tags, edit parts, edit has_plain_hash)
+      '\'' =>
+        add_text(edit parts, parse_quoted(edit input, is_in_plural: count is not none, reads_tags))
+      '<' if reads_tags => match parse_tag(edit input) {
+        some(tag) => parts.push(:tag(tag))
+        none => add_text(edit parts, "<")
+      }
       '#' if count is some(placeholder) => {
         parts.push(:placeholder(placeholder))
         if nearest is some(:select) { has_plain_hash = true }
@@ -226,9 +266,15 @@ fn parse_parts(
   }
 }
 
-pub fn parse(source: Str) -> Parsed {
+pub fn parse(source: Str, reads_tags: Bool = false) -> Parsed {
   var input = scan.new(source), has_plain_hash = false
-  parts = parse_parts(edit input, count: none, nearest: none, edit has_plain_hash) catch e {
+  parts = parse_parts(
+    edit input,
+    count: none,
+    nearest: none,
+    reads_tags,
+    edit has_plain_hash,
+  ) catch e {
     reason = match e {
       scan.ParseError(error) =>
         "{error.message}, at character {source.first_bytes(error.offset).char_count() + 1}"

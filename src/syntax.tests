@@ -76,3 +76,53 @@ test "a style ends at its own brace, so it hides nothing that follows" {
   expect parse("\{a, number, {style}}\{b}") == parse(`{a}{b}`)
   expect parse(`{a, number, {x}`) fails Malformed { .. }
 }
+
+fn tag(name: Str, role: Role) -> Part { :tag(Tag { name, role }) }
+fn with_tags(source: Str) -> List<Part> { parse(source, reads_tags: true).parts }
+
+test "a tag opens, closes or stands alone, and its last spaces are dropped" {
+  expect with_tags("<b>x</B  ><a-1_Z. /><br >") == [
+    tag("b", :opening),
+    :text("x"),
+    tag("B", :closing),
+    tag("a-1_Z.", :stand_alone),
+    tag("br", :opening),
+  ]
+}
+
+test "a < is text unless a letter follows it, or its slash" {
+  source = each("<", "</", "1 < 2 <3", "<>", "</>", "< b>", "</ b>", "<//b>", "<_b>", "<رابط>")
+  expect with_tags(source) == [:text(source)]
+  expect with_tags(`<<b><{n}>`)
+    == [:text("<"), tag("b", :opening), :text("<"), shown("n"), :text(">")]
+}
+
+test "anything else that begins like a tag is malformed, at its <" {
+  bad = each(
+    `<a href="x">`,
+    "<b",
+    "</b",
+    "</b/>",
+    "<br/ >",
+    "<b\t>",
+    "<bé>",
+    `<b{n}>`,
+    "<a:b>",
+    "<b<i>",
+  )
+  expect with_tags("لا <i>{bad}") fails Malformed { reason: "bad tag, at character 7" }
+}
+
+test "an apostrophe quotes a < as it does a brace" {
+  expect with_tags(`'<a href>' <b>`) == [:text("<a href> "), tag("b", :opening)]
+  expect with_tags(`l'<3 {n}`) == [:text(`l<3 {n}`)]
+  expect with_tags(`''<b>'>`) == [:text("'"), tag("b", :opening), :text("'>")]
+}
+
+test "a pattern has no tags" {
+  expect with_tags(`{n, number, <b>0</b><a b>}`) == [shown("n")]
+}
+
+test "unless tags are read, they're text and can't be quoted" {
+  expect parts_of(`<b><a b>'<{n}>'`) == [:text("<b><a b>'<"), shown("n"), :text(">'")]
+}
