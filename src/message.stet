@@ -79,6 +79,7 @@ fn Message.suitable_keys(self, values: Values, choice: Choice) -> List<Key> {
 
 // Returns the key and the contents of the branch that the values select.
 pub fn Message.pick(self, values: Values, choice: Choice) -> (Key, [Part]) {
+  from choice
   claim result.0 == @selected_key(choice, values.get(choice.name))
   claim result.1
     == if position(choice, result.0) is some(at) { choice.branches[at].parts } else { choice.other }

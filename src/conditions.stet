@@ -1,0 +1,152 @@
+// Works out which cases have some kind of wording, without trying them one by one. The answers are
+// kept as a reduced, ordered decision diagram, in which a row of choices adds up and doesn't
+// multiply, and a name only appears if it makes a difference.
+import ./cases { Cases, with_value }
+import ./message { Message }
+import ./reach { Family }
+import ./syntax { Choice, Part }
+
+// Two conditions from one diagram are equal just if they hold in the same cases.
+pub type Condition = no | yes | depends(node: Size)
+
+// `next` has what's left to ask for each typical value of the name at this level. Those conditions
+// aren't all equal, and only depend on later levels.
+data Node { level: Size, next: List<Condition> }
+
+// Its conditions are about the cases of `family`. Names get their levels as they're met, so that a
+// choice is asked about before those inside it.
+pub type Diagram {
+  cases: read Cases,
+  family: Family,
+  levels: Map<Text, Size> = Map(),
+  nodes: List<Node> = [],
+  positions: Map<Node, Size> = Map(),
+  chosen: Map<(Condition, Condition, Condition), Condition> = Map(),
+}
+
+pub fn Diagram.new(cases: Cases, family: Family) -> Diagram { Diagram { cases, family } }
+
+fn Diagram.condition_of(edit self, node: Node) -> Condition {
+  if node.next.all(each => each == node.next[0]) { return node.next[0] }
+  at = @positions.get_or_insert(node, @nodes.size)
+  if at == @nodes.size { @nodes.push(node) }
+  :depends(at)
+}
+
+// Returns what's left of the condition once the name at `level` has its typical value number `at`.
+fn Diagram.given(self, condition: Condition, level: Size, at: Int) -> Condition {
+  :depends(node) = condition else return condition
+  if @nodes[node].level == level { @nodes[node].next[at] } else { condition }
+}
+
+// Returns the condition that's `then` where `asked` holds, and `otherwise` everywhere else.
+fn Diagram.choose(edit self, asked: Condition, then: Condition, otherwise: Condition) -> Condition {
+  if asked is :yes or then == otherwise { return then }
+  if asked is :no { return otherwise }
+  if then is :yes and otherwise is :no { return asked }
+  if @chosen.get((asked, then, otherwise)) is some(known) { return known }
+
+  nodes = [asked, then, otherwise].filter_map(each => if each is :depends(at) { at } else { none })
+  first = nodes.min_by(at => @nodes[at].level) else panic("`asked` depends on a name")
+  level = @nodes[first].level
+  next = List.filled_by(@nodes[first].next.size, at => {
+    @choose(@given(asked, level, at), @given(then, level, at), @given(otherwise, level, at))
+  })
+
+  condition = @condition_of(Node { level, next })
+  @chosen[(asked, then, otherwise)] = condition
+  condition
+}
+
+pub fn Diagram.both(edit self, a: Condition, b: Condition) -> Condition { @choose(a, b, :no) }
+pub fn Diagram.either(edit self, a: Condition, b: Condition) -> Condition { @choose(a, :yes, b) }
+pub fn Diagram.unless(edit self, a: Condition, b: Condition) -> Condition { @choose(b, :no, a) }
+
+// Returns the contents of each branch that the family can take, and when it does.
+fn Diagram.branches(edit self, message: Message, choice: Choice) -> List<([Part], Condition)> {
+  if not @family.open.has(choice.name) { return [(message.pick(@family.values, choice).1, :yes)] }
+  level = @levels.get_or_insert(choice.name, @levels.size)
+  picks = @cases.samples_of(choice.name).typical
+    .map(value => message.pick(with_value(Map(), choice.name, value), choice))
+  var keys = Set<syntax.Key>(), branches = List<([Part], Condition)>()
+  for (key, body) in picks {
+    if keys.has(key) { continue }
+    keys.add(key)
+    next = picks.map(pick => if pick.0 == key { Condition.yes } else { Condition.no })
+    branches.push((body, @condition_of(Node { level, next })))
+  }
+
+  branches
+}
+
+// Returns each state that reading the parts can lead to, and when it does.
+fn Diagram.follow<S: Key + Copy + Owned>(
+  edit self,
+  message: Message,
+  parts: [Part],
+  take states: List<(S, Condition)>,
+  advance: fn(edit S, Part),
+) -> List<(S, Condition)> {
+  for part in parts {
+    :choice(choice) = part else {
+      for edit state in states { advance(edit state.0, part) }
+      continue
+    }
+
+    var merged = Map<S, Condition>()
+    for (body, is_taken) in @branches(message, choice) {
+      for (state, condition) in @follow(message, body, states, advance) {
+        leads_here = @both(is_taken, condition)
+        if leads_here is not :no {
+          merged[state] = @either(merged.get(state) else :no, leads_here)
+        }
+      }
+    }
+
+    states = merged.map((state, condition) => (state, condition))
+  }
+
+  states
+}
+
+// Returns when the state is wanted, once it has been advanced over each part of the wording. The
+// work grows with the number of different states, so one should hold no more than it needs.
+pub fn Diagram.ends_in<S: Key + Copy + Owned>(
+  edit self,
+  message: Message,
+  start: S,
+  advance: fn(edit S, Part),
+  is_wanted: fn(S) -> Bool,
+) -> Condition {
+  var wanted = Condition.no
+  for (state, condition) in @follow(message, message.parts, [(start, :yes)], advance) {
+    if is_wanted(state) { wanted = @either(wanted, condition) }
+  }
+
+  wanted
+}
+
+// Returns when the wording has this tag or placeholder.
+pub fn Diagram.has(edit self, message: Message, wanted: Part) -> Condition {
+  @ends_in(
+    message,
+    false,
+    (edit is_seen, part) => is_seen = is_seen or part == wanted,
+    is_seen => is_seen,
+  )
+}
+
+// Returns the names whose values can affect whether the condition holds.
+pub fn Diagram.deciders(self, condition: Condition) -> Set<Text> {
+  level_names = @levels.keys()
+  var names = Set<Text>(), visited = Set<Size>(), waiting: List<Condition> = [condition]
+  while waiting.pop() is some(next) {
+    :depends(at) = next else continue
+    if visited.has(at) { continue }
+    visited.add(at)
+    names.add(level_names[@nodes[at].level])
+    waiting.extend(@nodes[at].next)
+  }
+
+  names
+}

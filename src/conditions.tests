@@ -1,0 +1,76 @@
+// These tests hold a diagram's conditions against the wording of every case.
+import random
+import ./fixtures
+import ./message { Values }
+import ./random_pairs
+import ./syntax { Placeholder }
+
+const who = Part.placeholder(Placeholder { name: "who" })
+
+fn Diagram.holds(self, condition: Condition, values: Values) -> Bool {
+  :depends(at) = condition else return condition is :yes
+  name = @levels.keys()[@nodes[at].level]
+  taken = @cases.samples_of(name).typical.find(values[name]) else panic("a value is typical")
+  @holds(@nodes[at].next[taken], values)
+}
+
+// Returns each case that has the typical values of the open names.
+fn cases_in(cases: Cases, family: Family) -> List<Values> {
+  var all: List<Values> = [family.values]
+  for name in family.open {
+    typical = cases.samples_of(name).typical
+    all = all.flat_map(values => typical.map(value => with_value(values, name, value)))
+  }
+
+  all
+}
+
+test "a condition holds in just the right cases, and names just what makes a difference" (
+  seed: u64,
+) {
+  var rng = random.new(seed)
+  pair = random_pairs.random_pair(edit rng)
+  cases = fixtures.cases_of(
+    random_pairs.source(pair.english.nodes),
+    random_pairs.source(pair.arabic.nodes),
+  )
+  (english, arabic) = (cases.message(:english), cases.message(:arabic))
+  start = rng.choice(cases.list()) else panic("there's always a case")
+  open = Set.of(cases.samples.keys().filter(_ => rng.chance(0.8)))
+  family = Family { values: start, open }
+
+  var diagram = Diagram.new(cases, family)
+  a = diagram.has(english, who)
+  b = diagram.ends_in(
+    arabic,
+    false,
+    (edit is_odd, part) => is_odd = is_odd != (part is :placeholder(_)),
+    is_odd => is_odd,
+  )
+  conditions = [a, b, diagram.both(a, b), diagram.either(a, b), diagram.unless(a, b)]
+
+  var deciders = List.filled(conditions.size, Set<Text>())
+  for values in cases_in(cases, family) {
+    in_a = english.wording(values).has(who)
+    in_b = arabic.wording(values).count(part => part is :placeholder(_)) % 2 == 1
+    answers = [in_a, in_b, in_a and in_b, in_a or in_b, in_a and not in_b]
+    for at, condition in conditions {
+      expect diagram.holds(condition, values) == answers[at]
+      deciders[at].add_all(open.filter(name => {
+        diagram.holds(condition, with_value(values, name, start[name])) != answers[at]
+      }))
+    }
+  }
+
+  expect conditions.map(condition => diagram.deciders(condition)) == deciders
+}
+
+test "a row gives the same condition in either order, with no need to try its cases" {
+  row = List.filled_by(60, at => "\{k{at}, select, x \{\{who}} y \{} other \{}}")
+  cases = fixtures.cases_of(row.join(""), row.reversed().join(""))
+  (start, open) = (cases.first(), Set.of(cases.samples.keys()))
+  var diagram = Diagram.new(cases, Family { values: start, open })
+  in_english = diagram.has(cases.message(:english), who)
+  expect diagram.has(cases.message(:arabic), who) == in_english
+  expect diagram.deciders(in_english) == open
+}
