@@ -95,7 +95,7 @@ fn Diagram.follow<S: Key + Copy + Owned>(
 
     var merged = Map<S, Condition>()
     for (body, is_taken) in @branches(message, choice) {
-      for (state, condition) in @follow(message, body, states, advance) {
+      for (state, condition) in @follow(message, body, copy states, advance) {
         leads_here = @both(is_taken, condition)
         if leads_here is not :no {
           merged[state] = @either(merged.get(state) else :no, leads_here)

@@ -38,21 +38,27 @@ pub fn cases_of(
   english_source: Str,
   arabic_source: Str,
   rules: plurals.Table = cldr(),
+  reads_tags: Bool = false,
 ) -> Frozen<Cases> {
   shared_rules = Frozen.of(rules)
   var sampler = Sampler.new(shared_rules)
-  messages = [english(english_source), arabic(arabic_source)]
-  Frozen.of(
-    Cases.new(
-      messages.map(each => Frozen.of(Message { ..each, plurals: shared_rules })),
-      edit sampler,
-    )
-  )
+  sources = [(plurals.Language.english, english_source), (plurals.Language.arabic, arabic_source)]
+  messages = sources.map(((language, source)) => {
+    parts = syntax.parse(source, reads_tags).parts
+    Frozen.of(Message { parts, language, plurals: shared_rules, reads_tags })
+  })
+
+  Frozen.of(Cases.new(messages, edit sampler))
 }
 
 // Returns a short line for each finding.
-pub fn found(english_source: Str, arabic_source: Str, rules: plurals.Table = cldr()) -> List<Text> {
-  search.findings(cases_of(english_source, arabic_source, rules)).map(finding => {
+pub fn found(
+  english_source: Str,
+  arabic_source: Str,
+  rules: plurals.Table = cldr(),
+  reads_tags: Bool = false,
+) -> List<Text> {
+  search.findings(cases_of(english_source, arabic_source, rules, reads_tags)).map(finding => {
     what = match finding.problem {
       :missing_form(language, needed) => "no {language.title} {needed.form}"
       :missing_distinction(:word(_, word)) => "no branch {word}"
@@ -62,6 +68,7 @@ pub fn found(english_source: Str, arabic_source: Str, rules: plurals.Table = cld
       :unknown(placeholder) => "unknown {describe_placeholder(placeholder)}"
       :bad_mark(language, :unclosed(mark)) => "unclosed {language.title} {mark.abbreviation()}"
       :bad_mark(language, :stray(mark)) => "stray {language.title} {mark.abbreviation()}"
+      :tag_fault(fault) => "{fault.mistake} {fault.tag}"
       :empty_case => "empty"
     }
 

@@ -487,3 +487,66 @@ test "without --tags, they're just text" with scenarios {
 
   expect run(english, arabic) == CommandResult { stdout: "4 pairs of messages, 0 problems\n" }
 }
+
+test "with --tags, a < may be a tag, text or a mistake" with scenarios {
+  english = catalog_of([
+    ("less", "1 < 2 <3"),
+    ("spaces", "One<br />Two <b >x</b >"),
+    ("quoted", "Type '<b>' for <b>bold</b>"),
+    ("translated", "<link>Go</link>"),
+    ("attribute", `See <a href=\"/help\">help</a>`),
+  ])
+
+  arabic = catalog_of([
+    ("less", "1 < 2"),
+    ("spaces", "أ<br/>ب <b>ج</b>"),
+    ("quoted", "اكتب '<b>'"),
+    ("translated", "<رابط>هيا</رابط>"),
+    ("attribute", "راجع <a>هذا</a"),
+  ])
+
+  expect run(english, arabic, arguments: with_tags) == reported("""
+    "quoted"
+      lost tag: the Arabic leaves out <b>
+        branch:  Arabic whole message
+        sample:  any values
+        English: "Type \\u003cb> for <b>bold</b>"
+        Arabic:  "\\u0627\\u0643\\u062a\\u0628 \\u003cb>"
+
+    "translated"
+      lost tag: the Arabic leaves out <link>
+        branch:  Arabic whole message
+        sample:  any values
+        English: "<link>Go</link>"
+        Arabic:  "\\u003c\\u0631\\u0627\\u0628\\u0637>\\u0647\\u064a\\u0627\\u003c/\\u0631\\u0627\\u0628\\u0637>"
+
+    "attribute"
+      not checked: the English is malformed: bad tag, at character 5
+      not checked: the Arabic is malformed: bad tag, at character 12
+
+    5 pairs of messages, 4 problems
+    """)
+}
+
+test "--tags works with --cases" with scenarios {
+  english = catalog_of([("write", "<b>Write</b> <3")])
+
+  arabic = catalog_of([("write", `{gender, select, female {<b>اكتبي</b> <3} other {اكتب <3}}`)])
+
+  expect run(english, arabic, arguments: "{with_tags} --cases write") == reported("""
+    "write"
+      case: gender=female
+        English: whole message "<b>Write</b> \\u003c3"
+        Arabic:  gender[female] "<b>\\u0627\\u0643\\u062a\\u0628\\u064a</b> \\u003c3"
+      case: gender=other
+        English: whole message "<b>Write</b> \\u003c3"
+        Arabic:  gender[other] "\\u0627\\u0643\\u062a\\u0628 \\u003c3"
+      lost tag: the Arabic leaves out <b>
+        branch:  Arabic gender[other]
+        sample:  gender=other
+        English: "<b>Write</b> \\u003c3"
+        Arabic:  "\\u0627\\u0643\\u062a\\u0628 \\u003c3"
+
+    1 pair of messages, 1 problem
+    """)
+}

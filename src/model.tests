@@ -1,11 +1,12 @@
 // A slow model of the whole check, written from README.md and NOTES.md. It has its own trees and
 // plural rules, tries every value of every name, and uses none of the program's code.
 import ./marks_model { Symbol }
+import ./tags_model
 
 // A row of the table, which fits `n % modulus = low..high`, or `n = low..high` with no modulus.
 pub data Row { language: Text, kind: Text, form: Text, modulus: Int?, low: Int, high: Int }
 
-pub type Node = symbol(Symbol) | show(Slot) | fork(Fork)
+pub type Node = symbol(Symbol) | show(Slot) | tag(printed: Text) | fork(Fork)
 pub data Slot { name: Text, offset: Int = 0, is_date: Bool = false }
 
 // `kind` is select, cardinal or ordinal. The last arm is `other`.
@@ -20,7 +21,7 @@ pub fn Fork.filled(self, fill: fn(Int) -> List<Node>) -> List<Node> {
 }
 
 pub data Side { language: Text, nodes: List<Node> }
-pub data Pair { rows: List<Row>, english: Side, arabic: Side }
+pub data Pair { rows: List<Row>, english: Side, arabic: Side, reads_tags: Bool = false }
 
 // Each name's word, or its number as text.
 pub type Given = Map<Text, Text>
@@ -228,7 +229,9 @@ fn Case.missing_cases(self, turn: Turn) -> List<Text> {
 }
 
 // Every symbol but the two letters is white space or a direction mark.
-pub fn Node.is_seen(self) -> Bool { self is :show(_) | :symbol(:a | :b) }
+pub fn Node.is_seen(self) -> Bool {
+  self is :show(_) | :symbol(:a | :b) or (self is :tag(tag) and tag.ends_with("/>"))
+}
 
 // Returns the line that should be reported for each of the case's problems.
 pub fn Case.problems(self) -> List<Text> {
@@ -268,7 +271,7 @@ pub fn Case.problems(self) -> List<Text> {
     is_known = all_nodes(@pair.english.nodes).any(each => match each {
       :show(known) => known.name == shown.name
       :fork(fork) => fork.name == shown.name
-      :symbol(_) => false
+      :symbol(_) | :tag(_) => false
     })
 
     if not is_known {
@@ -276,6 +279,7 @@ pub fn Case.problems(self) -> List<Text> {
     }
   }
 
+  lines.append(tags_model.problems(english.said, arabic.said, all_nodes(@pair.english.nodes)))
   if english.said.any(node => node.is_seen()) and not arabic.said.any(node => node.is_seen()) {
     lines.push("empty case: the Arabic shows nothing, and the English does")
   }
@@ -288,6 +292,7 @@ pub fn Case.rendering(self, side: Side) -> Text {
   @run(side).said
     .map(node => match node {
       :symbol(symbol) => "{symbol.text}"
+      :tag(tag) => tag
       :show(shown) if shown.is_date or not @given.has(shown.name) => shown.text()
       :show(shown) => if number(@given, shown.name) is some(n) {
         "{n - shown.offset}"

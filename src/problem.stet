@@ -8,6 +8,7 @@ import ./placeholders
 import ./plurals { Language }
 import ./reach { Family }
 import ./syntax { Placeholder }
+import ./tags
 
 pub type Problem =
   | missing_form(Language, NeededForm)
@@ -15,6 +16,7 @@ pub type Problem =
   | lost(Placeholder)
   | unknown(Placeholder)
   | bad_mark(Language, direction.Fault)
+  | tag_fault(tags.Fault)
   | empty_case
 
 // Goes by the kind of problem, then its name, and then by all that it holds.
@@ -25,7 +27,8 @@ fn Problem.sort_key(self) -> (Int, Text, Int, Text) {
     :lost(placeholder) => (2, placeholder.name, 0, "{self}")
     :unknown(placeholder) => (3, placeholder.name, 0, "{self}")
     :bad_mark(_, fault) => (4, "", if fault is :unclosed(_) { 0 } else { 1 }, "{self}")
-    :empty_case => (5, "", 0, "{self}")
+    :tag_fault(fault) => (5 + Int(fault.mistake), "{fault.tag}", Int(fault.language), "")
+    :empty_case => (5 + tags.Mistake.all.size, "", 0, "{self}")
   }
 }
 
@@ -47,6 +50,8 @@ pub fn suspects(cases: Cases) -> List<Problem> {
     for each in direction.possible_faults(message) { found.push(:bad_mark(message.language, each)) }
   }
 
+  for each in tags.suspects(cases) { found.push(:tag_fault(each)) }
+
   found.sorted_by(each => each.sort_key())
 }
 
@@ -54,6 +59,7 @@ pub fn suspects(cases: Cases) -> List<Problem> {
 pub fn Problem.language(self) -> Language {
   match self {
     :missing_form(language, _) | :bad_mark(language, _) => language
+    :tag_fault(fault) => fault.language
     :missing_distinction(_) | :lost(_) | :unknown(_) | :empty_case => :arabic
   }
 }
@@ -66,6 +72,7 @@ pub fn Problem.occurs(self, cases: Cases, values: Values) -> Bool {
     :lost(placeholder) => placeholders.is_lost(cases, values, placeholder)
     :unknown(placeholder) => placeholders.is_shown(message, values, placeholder)
     :bad_mark(_, fault) => direction.has_fault(message, values, fault)
+    :tag_fault(fault) => fault.occurs(cases, values)
     :empty_case => blanks.is_empty_case(cases, values)
   }
 }
@@ -86,6 +93,7 @@ pub fn Problem.scope(self, cases: Cases) -> Scope {
     }
     :unknown(placeholder) => Scope { varied: placeholders.deciders(message, placeholder) }
     :bad_mark(_, _) => Scope { varied: direction.deciders(message) }
+    :tag_fault(fault) => fault.scope(cases)
     :empty_case => blanks.scope(cases)
   }
 }
@@ -96,6 +104,7 @@ pub fn Problem.is_ruled_out(self, cases: Cases, family: Family) -> Bool {
     :missing_distinction(distinction) => distinction.is_surely_matched(cases, family)
     :lost(placeholder) =>
       family.surely_reaches(cases.message(:arabic), part => part == :placeholder(placeholder))
+    :tag_fault(fault) => fault.is_ruled_out(cases, family)
     :empty_case => blanks.is_surely_filled(cases, family)
     :missing_form(_, _) | :unknown(_) | :bad_mark(_, _) => false
   }

@@ -112,10 +112,45 @@ pub fn mostly_blank(edit rng: Rng, nodes: [Node]) -> List<Node> {
   kept
 }
 
+const tag_names: [Str; 3] = ["b", "b", "i"]
+
+// Puts tags around some runs of nodes at every depth, and adds a few single ones.
+pub fn tagged(edit rng: Rng, nodes: [Node]) -> List<Node> {
+  var marked = List<Node>()
+  for node in nodes {
+    if node is :fork(fork) {
+      insides = fork.arms.map(arm => tagged(edit rng, arm.nodes))
+      marked.append(fork.filled(at => insides[at]))
+    } else {
+      marked.push(node)
+    }
+  }
+
+  while rng.chance(0.35) {
+    (name, start) = (one_of(edit rng, tag_names), rng.between(0, marked.size))
+    marked.insert(rng.between(start, marked.size), :tag("</{name}>"))
+    marked.insert(start, :tag("<{name}>"))
+  }
+
+  while rng.chance(0.15) {
+    single = one_of(edit rng, ["<b>", "</b>", "<i>", "</i>", "<b/>"])
+    marked.insert(rng.between(0, marked.size), :tag(single))
+  }
+
+  marked
+}
+
+pub fn with_tags(edit rng: Rng, take pair: Pair) -> Pair {
+  pair.english.nodes = tagged(edit rng, pair.english.nodes)
+  pair.arabic.nodes = tagged(edit rng, pair.arabic.nodes)
+  Pair { ..pair, reads_tags: true }
+}
+
 pub fn source(nodes: [Node]) -> Text {
   nodes
     .map(node => match node {
       :symbol(symbol) => "{symbol.text}"
+      :tag(tag) => tag
       :show(shown) if shown.offset > 0 => "#"
       :show(shown) => if shown.is_date { "\{{shown.name}, date}" } else { "\{{shown.name}}" }
       :fork(fork) => {
@@ -146,7 +181,7 @@ fn table_source(rows: [Row]) -> Text {
 // Returns the lines that report the pair's problems, before they're escaped. A plain # has one
 // line, and any other problem has five.
 pub fn reported(pair: Pair) -> List<Text> {
-  reported_for(source(pair.english.nodes), source(pair.arabic.nodes), pair.rows)
+  reported_for(source(pair.english.nodes), source(pair.arabic.nodes), pair.rows, pair.reads_tags)
 }
 
 pub fn reported_for(

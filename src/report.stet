@@ -7,6 +7,7 @@ import ./message { Message, Step, Value, Values }
 import ./pairing { Pairing }
 import ./plurals { Language }
 import ./syntax { Placeholder }
+import ./tags
 
 // `problems` counts what the lines report.
 pub data Report { lines: List<Text> = [], problems: Int = 0 }
@@ -55,6 +56,14 @@ pub fn describe_placeholder(placeholder: Placeholder) -> Text {
   "\{{placeholder.name}{offset}{format}}"
 }
 
+fn describe_tag_fault(fault: tags.Fault) -> Text {
+  (title, tag) = (fault.language.title, fault.tag)
+  match fault.mistake {
+    :lost => "lost tag: the {title} leaves out {tag}"
+    :unknown => "unknown tag: the English never uses {tag}"
+  }
+}
+
 fn describe_problem(finding: Finding) -> Text {
   match finding.problem {
     :missing_form(language, needed) =>
@@ -86,6 +95,7 @@ fn describe_problem(finding: Finding) -> Text {
       "unclosed direction mark: the {language.title} leaves {mark.abbreviation()} open"
     :bad_mark(language, :stray(mark)) =>
       "stray direction mark: the {language.title} has a {mark.abbreviation()} that closes nothing"
+    :tag_fault(fault) => describe_tag_fault(fault)
     :empty_case => "empty case: the Arabic shows nothing, and the English does"
   }
 }

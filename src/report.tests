@@ -100,3 +100,10 @@ test "that holds too if both messages are blank in many of their cases" (seed: u
   pair.arabic.nodes = random_pairs.mostly_blank(edit rng, pair.arabic.nodes)
   expect mistake(pair).map(why => "{why} in {random_pairs.describe(pair)}") == none
 }
+
+test "that holds too with tags anywhere in both messages" (seed: u64) {
+  var rng = random.new(seed)
+  plain = random_pairs.random_pair(edit rng)
+  pair = random_pairs.with_tags(edit rng, plain)
+  expect mistake(pair).map(why => "{why} in {random_pairs.describe(pair)}") == none
+}

@@ -1,0 +1,76 @@
+// The rules about tags.
+import ./cases { Cases, Scope }
+import ./conditions { Condition, Diagram }
+import ./message { Message, Values }
+import ./plurals { Language }
+import ./reach { Family }
+import ./syntax { Tag }
+
+// These are reported in this order.
+pub type Mistake = lost | unknown
+
+// `language` is that of the message at fault.
+pub data Fault { mistake: Mistake, tag: Tag, language: Language = :arabic }
+
+fn used_in(message: Message) -> Set<Tag> {
+  if not message.reads_tags { return Set() }
+  Set.of(syntax.all_parts(message.parts).filter_map(part => {
+    if part is :tag(tag) { tag } else { none }
+  }))
+}
+
+// Returns the faults that are worth searching for.
+pub fn suspects(cases: Cases) -> List<Fault> {
+  var found = List<Fault>()
+  if not cases.is_pair() { return found }
+  in_english = used_in(cases.message(:english))
+  for tag in in_english {
+    if tag.role is not :closing { found.push(Fault { mistake: :lost, tag }) }
+  }
+
+  for tag in used_in(cases.message(:arabic)).difference(in_english) {
+    if tag.role is not :closing { found.push(Fault { mistake: :unknown, tag }) }
+  }
+
+  found
+}
+
+fn has(message: Message, values: Values, tag: Tag) -> Bool {
+  message.pieces(values, message.parts).has(:tag(tag))
+}
+
+pub fn Fault.occurs(self, cases: Cases, values: Values) -> Bool {
+  message = cases.message(@language)
+  match @mistake {
+    :lost => has(cases.message(:english), values, @tag) and not has(message, values, @tag)
+    :unknown => has(message, values, @tag)
+  }
+}
+
+// Returns when the fault occurs.
+fn Fault.condition(self, cases: Cases, edit diagram: Diagram) -> Condition {
+  message = cases.message(@language)
+  match @mistake {
+    :lost => {
+      is_kept = diagram.has(message, :tag(@tag))
+      is_wanted = diagram.has(cases.message(:english), :tag(@tag))
+      diagram.unless(is_wanted, is_kept)
+    }
+    :unknown => diagram.has(message, :tag(@tag))
+  }
+}
+
+// Varies the names whose values can affect whether the fault occurs.
+pub fn Fault.scope(self, cases: Cases) -> Scope {
+  (values, open) = (cases.first(), Set.of(cases.samples.keys()))
+  var diagram = Diagram.new(cases, Family { values, open })
+  condition = @condition(cases, edit diagram)
+  Scope { varied: diagram.deciders(condition) }
+}
+
+// If this is true, then the fault occurs in none of the family's cases.
+pub fn Fault.is_ruled_out(self, cases: Cases, family: Family) -> Bool {
+  if family.open.is_empty() { return false }  // It's quicker to try the one case.
+  var diagram = Diagram.new(cases, family)
+  @condition(cases, edit diagram) is :no
+}
