@@ -550,3 +550,133 @@ test "--tags works with --cases" with scenarios {
     1 pair of messages, 1 problem
     """)
 }
+
+test "lost and unknown tags are reported" with scenarios {
+  english = catalog_of([
+    ("terms", "Accept the <terms>Terms</terms> and <privacy>Policy</privacy>"),
+    ("order", "<b>New</b> <i>offer</i> <b>now</b>"),
+    ("hello", `Hi <b>{who}</b>`),
+    ("lines", "One<br/>Two"),
+  ])
+
+  arabic = catalog_of([
+    ("terms", "اقبل <terms>الشروط</terms> والسياسة"),
+    ("order", "<i>عرض</i> <b>جديد</b>"),
+    ("hello", "أهلا <B>بك</B>"),
+    ("lines", "أ<br>ب"),
+  ])
+
+  expect run(english, arabic, arguments: with_tags) == reported("""
+    "terms"
+      lost tag: the Arabic leaves out <privacy>
+        branch:  Arabic whole message
+        sample:  any values
+        English: "Accept the <terms>Terms</terms> and <privacy>Policy</privacy>"
+        Arabic:  "\\u0627\\u0642\\u0628\\u0644 <terms>\\u0627\\u0644\\u0634\\u0631\\u0648\\u0637</terms> \\u0648\\u0627\\u0644\\u0633\\u064a\\u0627\\u0633\\u0629"
+
+    "hello"
+      lost placeholder: the Arabic leaves out \{who}
+        branch:  Arabic whole message
+        sample:  any values
+        English: "Hi <b>\{who}</b>"
+        Arabic:  "\\u0623\\u0647\\u0644\\u0627 <B>\\u0628\\u0643</B>"
+      lost tag: the Arabic leaves out <b>
+        branch:  Arabic whole message
+        sample:  any values
+        English: "Hi <b>\{who}</b>"
+        Arabic:  "\\u0623\\u0647\\u0644\\u0627 <B>\\u0628\\u0643</B>"
+      unknown tag: the English never uses <B>
+        branch:  Arabic whole message
+        sample:  any values
+        English: "Hi <b>\{who}</b>"
+        Arabic:  "\\u0623\\u0647\\u0644\\u0627 <B>\\u0628\\u0643</B>"
+
+    "lines"
+      lost tag: the Arabic leaves out <br/>
+        branch:  Arabic whole message
+        sample:  any values
+        English: "One<br/>Two"
+        Arabic:  "\\u0623<br>\\u0628"
+      unknown tag: the English never uses <br>
+        branch:  Arabic whole message
+        sample:  any values
+        English: "One<br/>Two"
+        Arabic:  "\\u0623<br>\\u0628"
+      unclosed tag: the Arabic leaves <br> open
+        branch:  Arabic whole message
+        sample:  any values
+        English: "One<br/>Two"
+        Arabic:  "\\u0623<br>\\u0628"
+
+    4 pairs of messages, 7 problems
+    """)
+}
+
+test "unclosed and stray tags are reported in each message" with scenarios {
+  english = catalog_of([
+    ("crossed", "<b><i>New</i></b>"),
+    ("both", "<b>New"),
+    ("across", `<b>Write\nnow</b>`),
+    ("half", "<b>Write</b>"),
+    ("alone", "Done</b>"),
+  ])
+
+  arabic = catalog_of([
+    ("crossed", "<b><i>جديد</b></i>"),
+    ("both", `\u2067<b>جديد`),
+    ("across", `{gender, select, female {<b>اكتبي} other {<b>اكتب}}\nالآن</b>`),
+    ("half", `{gender, select, female {<b>اكتبي} other {اكتب}}</b>`),
+  ])
+
+  expect run(english, arabic, arguments: with_tags) == reported("""
+    "crossed"
+      unclosed tag: the Arabic leaves <i> open
+        branch:  Arabic whole message
+        sample:  any values
+        English: "<b><i>New</i></b>"
+        Arabic:  "<b><i>\\u062c\\u062f\\u064a\\u062f</b></i>"
+      stray tag: the Arabic has a </i> that closes nothing
+        branch:  Arabic whole message
+        sample:  any values
+        English: "<b><i>New</i></b>"
+        Arabic:  "<b><i>\\u062c\\u062f\\u064a\\u062f</b></i>"
+
+    "both"
+      unclosed direction mark: the Arabic leaves RLI open
+        branch:  Arabic whole message
+        sample:  any values
+        English: "<b>New"
+        Arabic:  "\\N\{RLI}<b>\\u062c\\u062f\\u064a\\u062f"
+      unclosed tag: the English leaves <b> open
+        branch:  English whole message
+        sample:  any values
+        English: "<b>New"
+        Arabic:  "\\N\{RLI}<b>\\u062c\\u062f\\u064a\\u062f"
+      unclosed tag: the Arabic leaves <b> open
+        branch:  Arabic whole message
+        sample:  any values
+        English: "<b>New"
+        Arabic:  "\\N\{RLI}<b>\\u062c\\u062f\\u064a\\u062f"
+
+    "half"
+      lost tag: the Arabic leaves out <b>
+        branch:  Arabic gender[other]
+        sample:  gender=other
+        English: "<b>Write</b>"
+        Arabic:  "\\u0627\\u0643\\u062a\\u0628</b>"
+      stray tag: the Arabic has a </b> that closes nothing
+        branch:  Arabic gender[other]
+        sample:  gender=other
+        English: "<b>Write</b>"
+        Arabic:  "\\u0627\\u0643\\u062a\\u0628</b>"
+
+    "alone"
+      no partner: this key isn't in the Arabic catalog
+      stray tag: the English has a </b> that closes nothing
+        branch:  English whole message
+        sample:  any values
+        English: "Done</b>"
+
+    4 pairs of messages, 9 problems
+    """)
+}

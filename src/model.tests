@@ -241,6 +241,7 @@ pub fn Case.problems(self) -> List<Text> {
       lines.push("missing case: the {side.language} has no {name}[{form}] branch")
     }
 
+    lines.append(tags_model.own_problems(side.language, @run(side).said))
     symbols = @run(side).said.filter_map(node => if node is :symbol(each) { each } else { none })
     for mark in marks_model.unmatched(symbols) {
       name = mark.name.upper_ascii()

@@ -61,6 +61,8 @@ fn describe_tag_fault(fault: tags.Fault) -> Text {
   match fault.mistake {
     :lost => "lost tag: the {title} leaves out {tag}"
     :unknown => "unknown tag: the English never uses {tag}"
+    :unclosed => "unclosed tag: the {title} leaves {tag} open"
+    :stray => "stray tag: the {title} has a {tag} that closes nothing"
   }
 }
 

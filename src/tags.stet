@@ -4,10 +4,11 @@ import ./conditions { Condition, Diagram }
 import ./message { Message, Values }
 import ./plurals { Language }
 import ./reach { Family }
+import ./spans { Shape, Sought }
 import ./syntax { Tag }
 
 // These are reported in this order.
-pub type Mistake = lost | unknown
+pub type Mistake = lost | unknown | unclosed | stray
 
 // `language` is that of the message at fault.
 pub data Fault { mistake: Mistake, tag: Tag, language: Language = :arabic }
@@ -22,6 +23,18 @@ fn used_in(message: Message) -> Set<Tag> {
 // Returns the faults that are worth searching for.
 pub fn suspects(cases: Cases) -> List<Fault> {
   var found = List<Fault>()
+  for message in cases.messages {
+    for tag in used_in(message) {
+      mistake: Mistake = match tag.role {
+        :opening => :unclosed
+        :closing => :stray
+        :stand_alone => continue
+      }
+
+      found.push(Fault { mistake, tag, language: message.language })
+    }
+  }
+
   if not cases.is_pair() { return found }
   in_english = used_in(cases.message(:english))
   for tag in in_english {
@@ -39,11 +52,15 @@ fn has(message: Message, values: Values, tag: Tag) -> Bool {
   message.pieces(values, message.parts).has(:tag(tag))
 }
 
+fn Fault.sought(self, shape: Shape) -> Sought { Sought { name: @tag.name, shape } }
+
 pub fn Fault.occurs(self, cases: Cases, values: Values) -> Bool {
   message = cases.message(@language)
   match @mistake {
     :lost => has(cases.message(:english), values, @tag) and not has(message, values, @tag)
     :unknown => has(message, values, @tag)
+    :unclosed => @sought(:unclosed).is_in(message, values)
+    :stray => @sought(:stray).is_in(message, values)
   }
 }
 
@@ -57,6 +74,8 @@ fn Fault.condition(self, cases: Cases, edit diagram: Diagram) -> Condition {
       diagram.unless(is_wanted, is_kept)
     }
     :unknown => diagram.has(message, :tag(@tag))
+    :unclosed => @sought(:unclosed).condition(message, edit diagram)
+    :stray => @sought(:stray).condition(message, edit diagram)
   }
 }
 

@@ -28,3 +28,33 @@ test "tags still count when the English words two cases differently" {
     == ["no branch f in whole message at g=f"]
   expect found(`{g, select, f {<b >a</b>} other {<b>a</b >}}`, "<b>x</b>") == []
 }
+
+test "a closing tag takes the nearest of its name, and leaves those inside it unclosed" {
+  english = "<b><i>a</i></b>"
+  expect faults(english, "<b><i><b>x</b></i></b>") == []
+  expect faults(english, "<b><b><i>x</i></b>") == ["unclosed <b>"]
+  expect faults(english, "<b><i>x</b></i>") == ["unclosed <i>", "stray </i>"]
+  expect faults(english, "<i><b><i>x</b></i>") == ["unclosed <i>"]
+}
+
+test "a stray tag closes nothing else" {
+  expect faults("<b>a</b>", "<b>x</i></b>") == ["stray </i>"]
+  expect faults("<b/>", "<b/></b>") == ["stray </b>"]
+}
+
+test "an English closing tag doesn't make its opening one known" {
+  expect faults("a</b>", "<b>x</b>") == ["unknown <b>", "stray </b>"]
+}
+
+test "each kind of fault goes by the tag as it's printed" {
+  expect faults("<b><ba/><b1/><b/><b-/><C/></b>", "x")
+    == ["lost <C/>", "lost <b-/>", "lost <b/>", "lost <b1/>", "lost <b>", "lost <ba/>"]
+  expect faults("</a><b><b1>", "</a1><b><b1>") == [
+    "unclosed <b1>", "unclosed <b1>", "unclosed <b>", "unclosed <b>", "stray </a1>", "stray </a>",
+  ]
+}
+
+test "two choices by one name may open and close a tag between them" {
+  message = `{g, select, f {<b>} other {}}a{g, select, f {</b>} other {}}`
+  expect found(message, message) == []
+}

@@ -8,6 +8,40 @@ fn tags_in(nodes: [Node]) -> List<Text> {
 
 fn is_closer(tag: Str) -> Bool { tag.starts_with("</") }
 
+fn is_opener(tag: Str) -> Bool { not is_closer(tag) and not tag.ends_with("/>") }
+
+// Returns where each closed tag opens and closes. An opener is used up once it's inside a pair.
+fn pairs(wording: [Node]) -> List<(Int, Int)> {
+  var found = List<(Int, Int)>()
+  for end, node in wording {
+    :tag(tag) = node else continue
+    name = tag.strip_prefix("</") else continue
+    for start in reverse 0..end {
+      if wording[start] == :tag("<{name}") and not found.any(pair => pair.0 <= start <= pair.1) {
+        found.push((start, end))
+        break
+      }
+    }
+  }
+
+  found
+}
+
+pub fn own_problems(language: Str, wording: [Node]) -> List<Text> {
+  paired = pairs(wording).flat_map(pair => [pair.0, pair.1])
+  var lines = List<Text>()
+  for at, node in wording {
+    :tag(tag) = node else continue
+    if paired.has(at) { continue }
+    if is_opener(tag) { lines.push("unclosed tag: the {language} leaves {tag} open") }
+    if is_closer(tag) {
+      lines.push("stray tag: the {language} has a {tag} that closes nothing")
+    }
+  }
+
+  lines
+}
+
 // `english` and `arabic` are the wordings, and `known` is all that the English message has.
 pub fn problems(english: [Node], arabic: [Node], known: [Node]) -> List<Text> {
   var lines = List<Text>()
