@@ -11,7 +11,7 @@ fn is_blank_text(text: Str) -> Bool {
 }
 
 // Whether the part is enough by itself to keep a wording from being blank.
-fn is_visible(part: Part) -> Bool {
+pub fn is_visible(part: Part) -> Bool {
   match part {
     :text(text) => not is_blank_text(text)
     :placeholder(_) => true

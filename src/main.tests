@@ -680,3 +680,51 @@ test "unclosed and stray tags are reported in each message" with scenarios {
     4 pairs of messages, 9 problems
     """)
 }
+
+test "empty tags are reported, before an empty case" with scenarios {
+  english = catalog_of([
+    ("help", "See <link>help</link>"),
+    ("write", "<link>Write</link> now"),
+    ("pay", "<b>Pay</b>"),
+    ("slot", "<icon></icon> Save"),
+    ("logo", "<link><logo/> Home</link>"),
+  ])
+
+  arabic = catalog_of([
+    ("help", `راجع <link> \u200f</link>المساعدة`),
+    ("write", `<link>{gender, select, female {} other {اكتب}}</link> الآن`),
+    ("pay", "<b></b>"),
+    ("slot", "<icon></icon> حفظ"),
+    ("logo", "<link><logo/></link>"),
+  ])
+
+  expect run(english, arabic, arguments: with_tags) == reported("""
+    "help"
+      empty tag: the Arabic shows nothing in <link>, and the English does
+        branch:  Arabic whole message
+        sample:  any values
+        English: "See <link>help</link>"
+        Arabic:  "\\u0631\\u0627\\u062c\\u0639 <link> \\N\{RLM}</link>\\u0627\\u0644\\u0645\\u0633\\u0627\\u0639\\u062f\\u0629"
+
+    "write"
+      empty tag: the Arabic shows nothing in <link>, and the English does
+        branch:  Arabic gender[female]
+        sample:  gender=female
+        English: "<link>Write</link> now"
+        Arabic:  "<link></link> \\u0627\\u0644\\u0622\\u0646"
+
+    "pay"
+      empty tag: the Arabic shows nothing in <b>, and the English does
+        branch:  Arabic whole message
+        sample:  any values
+        English: "<b>Pay</b>"
+        Arabic:  "<b></b>"
+      empty case: the Arabic shows nothing, and the English does
+        branch:  Arabic whole message
+        sample:  any values
+        English: "<b>Pay</b>"
+        Arabic:  "<b></b>"
+
+    5 pairs of messages, 4 problems
+    """)
+}

@@ -63,6 +63,7 @@ fn describe_tag_fault(fault: tags.Fault) -> Text {
     :unknown => "unknown tag: the English never uses {tag}"
     :unclosed => "unclosed tag: the {title} leaves {tag} open"
     :stray => "stray tag: the {title} has a {tag} that closes nothing"
+    :empty => "empty tag: the {title} shows nothing in {tag}, and the English does"
   }
 }
 

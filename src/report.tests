@@ -107,3 +107,12 @@ test "that holds too with tags anywhere in both messages" (seed: u64) {
   pair = random_pairs.with_tags(edit rng, plain)
   expect mistake(pair).map(why => "{why} in {random_pairs.describe(pair)}") == none
 }
+
+test "that holds too if many of those tags are blank" (seed: u64) {
+  var rng = random.new(seed)
+  var plain = random_pairs.random_pair(edit rng)
+  plain.english.nodes = random_pairs.mostly_blank(edit rng, plain.english.nodes)
+  plain.arabic.nodes = random_pairs.mostly_blank(edit rng, plain.arabic.nodes)
+  pair = random_pairs.with_tags(edit rng, plain)
+  expect mistake(pair).map(why => "{why} in {random_pairs.describe(pair)}") == none
+}

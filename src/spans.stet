@@ -1,36 +1,61 @@
 // Pairs up a wording's opening and closing tags, to look for one of a certain shape.
+import ./blanks
 import ./conditions { Condition, Diagram }
 import ./message { Message, Values }
 import ./syntax { Part }
 
-pub type Shape = unclosed | stray
+pub type Shape =
+  | unclosed
+  | stray
+  | blank  // It's closed, and shows nothing.
 
 // A tag with this name and shape.
 pub data Sought { name: Str, shape: Shape }
 
-// What matters of the wording so far. Once the tag is found nothing else does, so `open` is empty.
-data Progress { is_found: Bool = false, open: List<Text> = [] }
+// What a tag shows. It's left as `nothing` unless the search depends on it, so that wordings which
+// only differ in other ways make the same progress.
+type Contents = nothing | more
 
-fn Sought.is_among_unclosed(self, unclosed: [Text]) -> Bool {
-  @shape is :unclosed and unclosed.has(@name)
+data Open { name: Text, contents: Contents = :nothing }
+
+// What matters of the wording so far. Once the tag is found nothing else does, so `open` is empty.
+data Progress { is_found: Bool = false, open: List<Open> = [] }
+
+fn Sought.is_among_unclosed(self, unclosed: [Open]) -> Bool {
+  @shape is :unclosed and unclosed.any(tag => tag.name == @name)
+}
+
+fn Sought.is_closed_as(self, closed: Open) -> Bool {
+  closed.name == @name and match @shape {
+    :unclosed | :stray => false
+    :blank => closed.contents is :nothing
+  }
 }
 
 // Closes the nearest open tag of this name, and gives up on those opened since. Returns whether
 // that shows the tag that's sought.
-fn Sought.close(self, edit open: List<Text>, name: Str) -> Bool {
-  at = open.find_last_where(each => each == name) else return @shape is :stray and name == @name
-  is_found = @is_among_unclosed(open[at + 1..])
+fn Sought.close(self, edit open: List<Open>, name: Str) -> Bool {
+  at = open.find_last_where(tag => tag.name == name) else return @shape is :stray and name == @name
+  is_found = @is_closed_as(open[at]) or @is_among_unclosed(open[at + 1..])
   open.truncate(at)
   is_found
 }
 
+fn Sought.fill(self, edit open: List<Open>, part: Part) {
+  if @shape is :unclosed | :stray or open.is_empty() or not blanks.is_visible(part) { return }
+  for edit tag in open {
+    if tag.name == @name { tag.contents = :more }
+  }
+}
+
 fn Sought.advance(self, edit progress: Progress, part: Part) {
   if progress.is_found { return }
-  :tag(tag) = part else return
-  match tag.role {
-    :opening => progress.open.push(tag.name)
-    :closing => if @close(edit progress.open, tag.name) { progress = Progress { is_found: true } }
-    :stand_alone => {}
+  match part {
+    :tag(tag) if tag.role is :opening => progress.open.push(Open { name: tag.name })
+    :tag(tag) if tag.role is :closing => {
+      if @close(edit progress.open, tag.name) { progress = Progress { is_found: true } }
+    }
+    else => @fill(edit progress.open, part)
   }
 }
 

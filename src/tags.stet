@@ -8,7 +8,7 @@ import ./spans { Shape, Sought }
 import ./syntax { Tag }
 
 // These are reported in this order.
-pub type Mistake = lost | unknown | unclosed | stray
+pub type Mistake = lost | unknown | unclosed | stray | empty
 
 // `language` is that of the message at fault.
 pub data Fault { mistake: Mistake, tag: Tag, language: Language = :arabic }
@@ -39,6 +39,7 @@ pub fn suspects(cases: Cases) -> List<Fault> {
   in_english = used_in(cases.message(:english))
   for tag in in_english {
     if tag.role is not :closing { found.push(Fault { mistake: :lost, tag }) }
+    if tag.role is :opening { found.push(Fault { mistake: :empty, tag }) }
   }
 
   for tag in used_in(cases.message(:arabic)).difference(in_english) {
@@ -61,6 +62,12 @@ pub fn Fault.occurs(self, cases: Cases, values: Values) -> Bool {
     :unknown => has(message, values, @tag)
     :unclosed => @sought(:unclosed).is_in(message, values)
     :stray => @sought(:stray).is_in(message, values)
+    :empty => {
+      (english, blank) = (cases.message(:english), @sought(:blank))
+      blank.is_in(message, values)
+        and has(english, values, @tag)
+        and not blank.is_in(english, values)
+    }
   }
 }
 
@@ -76,6 +83,14 @@ fn Fault.condition(self, cases: Cases, edit diagram: Diagram) -> Condition {
     :unknown => diagram.has(message, :tag(@tag))
     :unclosed => @sought(:unclosed).condition(message, edit diagram)
     :stray => @sought(:stray).condition(message, edit diagram)
+    :empty => {
+      (english, blank) = (cases.message(:english), @sought(:blank))
+      is_emptied = blank.condition(message, edit diagram)
+      if is_emptied is :no { return :no }
+      is_wanted = diagram.has(english, :tag(@tag))
+      is_meant = blank.condition(english, edit diagram)
+      diagram.unless(diagram.both(is_emptied, is_wanted), is_meant)
+    }
   }
 }
 

@@ -58,3 +58,21 @@ test "two choices by one name may open and close a tag between them" {
   message = `{g, select, f {<b>} other {}}a{g, select, f {</b>} other {}}`
   expect found(message, message) == []
 }
+
+test "a tag is empty if it holds only white space, marks and other tags that show nothing" {
+  expect faults("<b>a<i>b</i></b>", "x<b> <i>\u{200F}</i></b>") == ["empty <b>", "empty <i>"]
+  expect faults("<b>a</b>", "<b>x<b></b></b>") == ["empty <b>"]
+  expect faults("<b>a<i>b</i></b>", "<b><i>x</i></b>") == []
+  expect faults(`<b>a</b>{who}`, `<b>{who}</b>`) == []
+}
+
+test "only a closed tag is empty, in either language" {
+  expect faults("<b>a</b>", "x<b>") == ["unclosed <b>"]
+  expect faults("a<b>", "x<b></b>") == ["unclosed <b>", "empty <b>"]
+}
+
+test "a tag may be empty where the English has an empty one, or none" {
+  expect faults("<b>a</b><b></b>", "x<b></b>") == []
+  expect found(`{g, select, f {<b>a</b>} other {a}}`, `{g, select, f {<b>x</b>} other {x<b></b>}}`)
+    == []
+}

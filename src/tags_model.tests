@@ -42,11 +42,21 @@ pub fn own_problems(language: Str, wording: [Node]) -> List<Text> {
   lines
 }
 
+// Returns what's seen inside each closed tag of this kind.
+fn insides(wording: [Node], opener: Str) -> List<List<Node>> {
+  pairs(wording)
+    .filter(pair => wording[pair.0] == :tag(opener))
+    .map(pair => wording[pair.0..pair.1].filter(node => node.is_seen()))
+}
+
 // `english` and `arabic` are the wordings, and `known` is all that the English message has.
 pub fn problems(english: [Node], arabic: [Node], known: [Node]) -> List<Text> {
   var lines = List<Text>()
   for tag in tags_in(english).filter(tag => not is_closer(tag)) {
     if not arabic.has(:tag(tag)) { lines.push("lost tag: the Arabic leaves out {tag}") }
+    if insides(arabic, tag).has([]) and not insides(english, tag).has([]) {
+      lines.push("empty tag: the Arabic shows nothing in {tag}, and the English does")
+    }
   }
 
   for tag in tags_in(arabic).filter(tag => not is_closer(tag)) {
