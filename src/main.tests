@@ -728,3 +728,61 @@ test "empty tags are reported, before an empty case" with scenarios {
     5 pairs of messages, 4 problems
     """)
 }
+
+test "a tag that wraps just a count is excused with it" with scenarios {
+  english = catalog_of([
+    ("spelled", `{count, plural, one {<b>#</b> photo} other {<b>#</b> photos}}`),
+    ("shown", `{count, plural, one {<b>#</b> photo} other {<b>#</b> photos}}`),
+    ("few", `{count, plural, one {<b>#</b> photo} other {<b>#</b> photos}}`),
+    ("more", `{count, plural, one {<b># photo</b>} other {<b># photos</b>}}`),
+  ])
+
+  arabic = catalog_of([
+    (
+      "spelled",
+      `{count, plural, zero {لا صور} one {<b></b>صورة} two {صورتان} few {<b>#</b> صور} many {<b>#</b> صورة} other {<b>#</b> صورة}}`,
+    ),
+    (
+      "shown",
+      `{count, plural, zero {لا صور} one {# صورة} two {صورتان} few {<b>#</b> صور} many {<b>#</b> صورة} other {<b>#</b> صورة}}`,
+    ),
+    (
+      "few",
+      `{count, plural, zero {لا صور} one {صورة} two {صورتان} few {صور} many {<b>#</b> صورة} other {<b>#</b> صورة}}`,
+    ),
+    (
+      "more",
+      `{count, plural, zero {<b>لا صور</b>} one {<b>صورة</b>} two {صورتان} few {<b># صور</b>} many {<b># صورة</b>} other {<b># صورة</b>}}`,
+    ),
+  ])
+
+  expect run(english, arabic, arguments: with_tags) == reported("""
+    "shown"
+      lost tag: the Arabic leaves out <b>
+        branch:  Arabic count[one]
+        sample:  count=1
+        English: "<b>1</b> photo"
+        Arabic:  "1 \\u0635\\u0648\\u0631\\u0629"
+
+    "few"
+      lost placeholder: the Arabic leaves out \{count}
+        branch:  Arabic count[few]
+        sample:  count=3
+        English: "<b>3</b> photos"
+        Arabic:  "\\u0635\\u0648\\u0631"
+      lost tag: the Arabic leaves out <b>
+        branch:  Arabic count[few]
+        sample:  count=3
+        English: "<b>3</b> photos"
+        Arabic:  "\\u0635\\u0648\\u0631"
+
+    "more"
+      lost tag: the Arabic leaves out <b>
+        branch:  Arabic count[two]
+        sample:  count=2
+        English: "<b>2 photos</b>"
+        Arabic:  "\\u0635\\u0648\\u0631\\u062a\\u0627\\u0646"
+
+    4 pairs of messages, 4 problems
+    """)
+}

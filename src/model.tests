@@ -280,7 +280,16 @@ pub fn Case.problems(self) -> List<Text> {
     }
   }
 
-  lines.append(tags_model.problems(english.said, arabic.said, all_nodes(@pair.english.nodes)))
+  spelled_out = english.said.filter(node => {
+    node is :show(shown)
+      and not shown.is_date
+      and not arabic.said.has(node)
+      and @is_one_number(shown.name)
+  })
+
+  known = all_nodes(@pair.english.nodes)
+  lines.append(tags_model.problems(english.said, arabic.said, known, spelled_out))
+
   if english.said.any(node => node.is_seen()) and not arabic.said.any(node => node.is_seen()) {
     lines.push("empty case: the Arabic shows nothing, and the English does")
   }

@@ -50,6 +50,12 @@ pub fn is_lost(cases: Cases, values: Values, placeholder: Placeholder) -> Bool {
     and cases.covers_one_number(:arabic, values, placeholder.name))
 }
 
+pub fn is_rightly_left_out(cases: Cases, values: Values, placeholder: Placeholder) -> Bool {
+  is_shown(cases.message(:english), values, placeholder)
+    and not is_shown(cases.message(:arabic), values, placeholder)
+    and not is_lost(cases, values, placeholder)
+}
+
 // Returns the names whose values can affect whether the message shows the placeholder.
 pub fn deciders(message: Message, placeholder: Placeholder) -> Set<Text> {
   reach.deciders(message, part => part == :placeholder(placeholder))

@@ -146,6 +146,26 @@ pub fn with_tags(edit rng: Rng, take pair: Pair) -> Pair {
   Pair { ..pair, reads_tags: true }
 }
 
+// Puts most placeholders in a tag of their own, and empties some of those tags.
+pub fn with_wrapped_counts(edit rng: Rng, nodes: [Node]) -> List<Node> {
+  var marked = List<Node>()
+  for node in nodes {
+    if node is :fork(fork) {
+      insides = fork.arms.map(arm => with_wrapped_counts(edit rng, arm.nodes))
+      marked.append(fork.filled(at => insides[at]))
+    } else if node is :show(_) and rng.chance(0.7) {
+      name = one_of(edit rng, tag_names)
+      marked.push(:tag("<{name}>"))
+      if rng.chance(0.8) { marked.push(node) }
+      marked.push(:tag("</{name}>"))
+    } else {
+      marked.push(node)
+    }
+  }
+
+  marked
+}
+
 pub fn source(nodes: [Node]) -> Text {
   nodes
     .map(node => match node {

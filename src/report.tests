@@ -116,3 +116,11 @@ test "that holds too if many of those tags are blank" (seed: u64) {
   pair = random_pairs.with_tags(edit rng, plain)
   expect mistake(pair).map(why => "{why} in {random_pairs.describe(pair)}") == none
 }
+
+test "that holds too if most counts have a tag of their own" (seed: u64) {
+  var rng = random.new(seed)
+  var pair = Pair { ..random_pairs.random_pair(edit rng), reads_tags: true }
+  pair.english.nodes = random_pairs.with_wrapped_counts(edit rng, pair.english.nodes)
+  pair.arabic.nodes = random_pairs.with_wrapped_counts(edit rng, pair.arabic.nodes)
+  expect mistake(pair).map(why => "{why} in {random_pairs.describe(pair)}") == none
+}

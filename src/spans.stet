@@ -2,19 +2,20 @@
 import ./blanks
 import ./conditions { Condition, Diagram }
 import ./message { Message, Values }
-import ./syntax { Part }
+import ./syntax { Part, Placeholder }
 
 pub type Shape =
   | unclosed
   | stray
-  | blank  // It's closed, and shows nothing.
+  | blank                         // It's closed, and shows nothing.
+  | not_just(count: Placeholder)  // It's unclosed, or doesn't show this once and nothing else.
 
 // A tag with this name and shape.
 pub data Sought { name: Str, shape: Shape }
 
 // What a tag shows. It's left as `nothing` unless the search depends on it, so that wordings which
 // only differ in other ways make the same progress.
-type Contents = nothing | more
+type Contents = nothing | the_count | more
 
 data Open { name: Text, contents: Contents = :nothing }
 
@@ -22,13 +23,14 @@ data Open { name: Text, contents: Contents = :nothing }
 data Progress { is_found: Bool = false, open: List<Open> = [] }
 
 fn Sought.is_among_unclosed(self, unclosed: [Open]) -> Bool {
-  @shape is :unclosed and unclosed.any(tag => tag.name == @name)
+  @shape is :unclosed | :not_just(_) and unclosed.any(tag => tag.name == @name)
 }
 
 fn Sought.is_closed_as(self, closed: Open) -> Bool {
   closed.name == @name and match @shape {
     :unclosed | :stray => false
     :blank => closed.contents is :nothing
+    :not_just(_) => closed.contents is not :the_count
   }
 }
 
@@ -43,8 +45,10 @@ fn Sought.close(self, edit open: List<Open>, name: Str) -> Bool {
 
 fn Sought.fill(self, edit open: List<Open>, part: Part) {
   if @shape is :unclosed | :stray or open.is_empty() or not blanks.is_visible(part) { return }
+  is_the_count = @shape is :not_just(count) and part == :placeholder(count)
   for edit tag in open {
-    if tag.name == @name { tag.contents = :more }
+    if tag.name != @name { continue }
+    tag.contents = if is_the_count and tag.contents is :nothing { :the_count } else { :more }
   }
 }
 

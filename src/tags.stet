@@ -2,6 +2,7 @@
 import ./cases { Cases, Scope }
 import ./conditions { Condition, Diagram }
 import ./message { Message, Values }
+import ./placeholders
 import ./plurals { Language }
 import ./reach { Family }
 import ./spans { Shape, Sought }
@@ -55,7 +56,8 @@ fn has(message: Message, values: Values, tag: Tag) -> Bool {
 
 fn Fault.sought(self, shape: Shape) -> Sought { Sought { name: @tag.name, shape } }
 
-pub fn Fault.occurs(self, cases: Cases, values: Values) -> Bool {
+// Whether the fault would occur if no tag were excused.
+fn Fault.appears(self, cases: Cases, values: Values) -> Bool {
   message = cases.message(@language)
   match @mistake {
     :lost => has(cases.message(:english), values, @tag) and not has(message, values, @tag)
@@ -71,7 +73,23 @@ pub fn Fault.occurs(self, cases: Cases, values: Values) -> Bool {
   }
 }
 
-// Returns when the fault occurs.
+fn Fault.can_be_excused(self) -> Bool { @mistake is :lost | :empty and @tag.role is :opening }
+
+// Whether each such tag in the English wraps just one count, which the Arabic rightly leaves out.
+fn Fault.is_excused(self, cases: Cases, values: Values) -> Bool {
+  english = cases.message(:english)
+  @can_be_excused() and english.pieces(values, english.parts).any(part => {
+    part is :placeholder(count)
+      and not @sought(:not_just(count)).is_in(english, values)
+      and placeholders.is_rightly_left_out(cases, values, count)
+  })
+}
+
+pub fn Fault.occurs(self, cases: Cases, values: Values) -> Bool {
+  @appears(cases, values) and not @is_excused(cases, values)
+}
+
+// Returns when the fault appears.
 fn Fault.condition(self, cases: Cases, edit diagram: Diagram) -> Condition {
   message = cases.message(@language)
   match @mistake {
@@ -94,12 +112,37 @@ fn Fault.condition(self, cases: Cases, edit diagram: Diagram) -> Condition {
   }
 }
 
+// Returns the names whose values can affect whether the fault is excused where it appears.
+fn Fault.excuse_deciders(
+  self,
+  cases: Cases,
+  appears: Condition,
+  edit diagram: Diagram,
+) -> Set<Text> {
+  var names = Set<Text>()
+  if appears is :no or not @can_be_excused() { return names }
+  (english, arabic) = (cases.message(:english), cases.message(:arabic))
+  for count in placeholders.used_in(english) {
+    is_shown = diagram.has(arabic, :placeholder(count))
+    wraps_more = @sought(:not_just(count)).condition(english, edit diagram)
+    may_be_excused = diagram.unless(appears, diagram.either(is_shown, wraps_more))
+    if may_be_excused is :no { continue }
+    names.add_all(diagram.deciders(may_be_excused))
+
+    // These decide whether the branch covers one number.
+    names.add_all(syntax.names_leading_to(arabic.parts, count.name))
+  }
+
+  names
+}
+
 // Varies the names whose values can affect whether the fault occurs.
 pub fn Fault.scope(self, cases: Cases) -> Scope {
   (values, open) = (cases.first(), Set.of(cases.samples.keys()))
   var diagram = Diagram.new(cases, Family { values, open })
-  condition = @condition(cases, edit diagram)
-  Scope { varied: diagram.deciders(condition) }
+  appears = @condition(cases, edit diagram)
+  for_excuse = @excuse_deciders(cases, appears, edit diagram)
+  Scope { varied: diagram.deciders(appears).union(for_excuse) }
 }
 
 // If this is true, then the fault occurs in none of the family's cases.

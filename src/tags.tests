@@ -76,3 +76,54 @@ test "a tag may be empty where the English has an empty one, or none" {
   expect found(`{g, select, f {<b>a</b>} other {a}}`, `{g, select, f {<b>x</b>} other {x<b></b>}}`)
     == []
 }
+
+// Returns the findings about `<b>` if the Arabic has these words for just the number 2.
+fn dual_faults(english: Str, dual: Str) -> List<Text> {
+  arabic = "\{n, plural, =2 \{{dual}} other \{{english}}}"
+  fixtures.found(english, arabic, fixtures.table_with("ar cardinal other"), reads_tags: true)
+    .filter_map(line => line.strip_suffix(" in n[=2] at n=2").map(what => "{what}"))
+}
+
+test "a tag that wraps just a count may go with that count" {
+  english = each(
+    `<b>{n}</b> a`,
+    "<b> \u{2068}\{n}\u{2069}</b>",
+    `<b>{n}</b> a <b>{n}</b> {n}`,
+    `<b><i>{n}</i></b>`,
+    `<b><b>{n}</b></b>`,
+  )
+  expect dual_faults(english, each("x", "x<b></b>")) == []
+}
+
+test "a tag that holds anything else may not, nor one that has such a namesake" {
+  english = each(
+    `<b>{n} a</b>`,
+    `<b>{n}{n}</b>`,
+    `<b>{n}<br/></b>`,
+    `<b>{n}</b><b>a</b>`,
+    `<b>{n}</b><b>`,
+    `<b>{n}`,
+  )
+  expect dual_faults(english, "x").has("lost <b>")
+  expect dual_faults(english, "x<b></b>").has("empty <b>")
+  expect dual_faults(`<b></b>{n}`, "x") == ["lost <b>"]
+  expect dual_faults(`<b>{n}</b><b/>`, "x") == ["lost <b/>"]
+}
+
+test "a tag isn't excused if the Arabic shows its count, or it wraps a word or a date" {
+  expect dual_faults(`<b>{n}</b>`, "#") == ["lost <b>"]
+  expect dual_faults(`<b>{n}</b>`, "<b></b>#") == ["empty <b>"]
+  expect dual_faults(`<b>{who}</b>`, "x") == [`lost {who}`, "lost <b>"]
+  expect dual_faults(`<b>{n, date}</b>`, "x") == [`lost {n, date}`, "lost <b>"]
+}
+
+test "an excused tag doesn't excuse an empty case" {
+  expect dual_faults(`<b>{n}</b>`, "<b></b>") == ["empty"]
+}
+
+test "a tag that wraps two counts in turn isn't excused" {
+  arabic = `{m, plural, =2 {x} other {<b>#</b>}} {n, plural, =2 {y} other {<b>#</b>}}`
+  rules = fixtures.table_with("ar cardinal other")
+  expect fixtures.found(`<b>{m}</b> <b>{n}</b>`, arabic, rules, reads_tags: true)
+    == ["lost <b> in m[=2] n[=2] at m=2, n=2"]
+}

@@ -49,10 +49,17 @@ fn insides(wording: [Node], opener: Str) -> List<List<Node>> {
     .map(pair => wording[pair.0..pair.1].filter(node => node.is_seen()))
 }
 
-// `english` and `arabic` are the wordings, and `known` is all that the English message has.
-pub fn problems(english: [Node], arabic: [Node], known: [Node]) -> List<Text> {
+fn wraps_just(wording: [Node], opener: Str, count: Node) -> Bool {
+  insides(wording, opener).count(inside => inside == [count])
+    == wording.count(node => node == :tag(opener))
+}
+
+// `english` and `arabic` are the wordings, and `known` is all that the English message has. The
+// Arabic rightly leaves out the counts that are `spelled_out`.
+pub fn problems(english: [Node], arabic: [Node], known: [Node], spelled_out: [Node]) -> List<Text> {
   var lines = List<Text>()
   for tag in tags_in(english).filter(tag => not is_closer(tag)) {
+    if is_opener(tag) and spelled_out.any(count => wraps_just(english, tag, count)) { continue }
     if not arabic.has(:tag(tag)) { lines.push("lost tag: the Arabic leaves out {tag}") }
     if insides(arabic, tag).has([]) and not insides(english, tag).has([]) {
       lines.push("empty tag: the Arabic shows nothing in {tag}, and the English does")
