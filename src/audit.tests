@@ -1,18 +1,23 @@
 // These tests nest generated messages in two ways, and compare what's reported.
 import random { Rng }
-import ./model { Arm, Fork, Node, Pair, Row, Side }
+import ./model { Arm, Fork, Node, Pair, Row, Side, Slot }
 import ./random_pairs { random_fork, random_nodes, reported, with_gender_outermost }
 
 const names: [Str; 3] = ["g", "k", "n"]
 
+fn filler(edit rng: Rng, count: Slot?, has_tags: Bool) -> List<Node> {
+  nodes = random_nodes(edit rng, names, 1, count)
+  if has_tags { random_pairs.tagged(edit rng, nodes) } else { nodes }
+}
+
 // Returns one message twice: with gender outside number, and with number outside gender. The two
 // choices lie `depth` others deep, and have more of them inside and on either side.
-fn both_nestings(edit rng: Rng, depth: Int) -> (List<Node>, List<Node>) {
-  before = random_nodes(edit rng, names, 1, none)
-  after = random_nodes(edit rng, names, 1, none)
+fn both_nestings(edit rng: Rng, depth: Int, has_tags: Bool) -> (List<Node>, List<Node>) {
+  before = filler(edit rng, none, has_tags)
+  after = filler(edit rng, none, has_tags)
   if depth > 0 {
     around = random_fork(edit rng, names[rng.below(names.size)])
-    insides = around.arms.map(_ => both_nestings(edit rng, depth - 1))
+    insides = around.arms.map(_ => both_nestings(edit rng, depth - 1, has_tags))
     return (
       before + around.filled(at => insides[at].0) + after,
       before + around.filled(at => insides[at].1) + after,
@@ -21,21 +26,18 @@ fn both_nestings(edit rng: Rng, depth: Int) -> (List<Node>, List<Node>) {
 
   gender = random_fork(edit rng, "g")
   number = random_fork(edit rng, "n")
-  cells =
-    gender.arms.map(_ => number.arms.map(_ => random_nodes(edit rng, names, 1, number.count())))
+  cells = gender.arms.map(_ => number.arms.map(_ => filler(edit rng, number.count(), has_tags)))
   (
     before + gender.filled(row => number.filled(column => cells[row][column])) + after,
     before + number.filled(column => gender.filled(row => cells[row][column])) + after,
   )
 }
 
-test "turning gender and number inside out, at any depth, changes no line of the report" (
-  seed: u64,
-) {
+fn expect_same_under_both_nestings(seed: u64, reads_tags: Bool) {
   var rng = random.new(seed)
   rows = random_pairs.random_rows(edit rng)
-  english = both_nestings(edit rng, rng.below(2))
-  arabic = both_nestings(edit rng, rng.below(2))
+  english = both_nestings(edit rng, rng.below(2), reads_tags)
+  arabic = both_nestings(edit rng, rng.below(2), reads_tags)
   reports = [
     (english.0, arabic.0),
     (english.0, arabic.1),
@@ -45,11 +47,46 @@ test "turning gender and number inside out, at any depth, changes no line of the
     rows,
     english: Side { language: "English", nodes: nodes.0 },
     arabic: Side { language: "Arabic", nodes: nodes.1 },
+    reads_tags,
   }))
 
   for other in reports[1..] {
     expect apart_from_hashes(other) == apart_from_hashes(reports[0])
   }
+}
+
+test "turning gender and number inside out, at any depth, changes no line of the report" (
+  seed: u64,
+) {
+  expect_same_under_both_nestings(seed, reads_tags: false)
+}
+
+test "nor does it with tags" (seed: u64) { expect_same_under_both_nestings(seed, reads_tags: true) }
+
+// Moves the tags that stand beside a choice into each of its branches, as deep as they'll go.
+fn with_tags_inside(nodes: [Node]) -> List<Node> {
+  at = nodes.find_where(node => node is :fork(_)) else return nodes
+  :fork(fork) = nodes[at] else panic("it was found as a fork")
+  var start = at, end = at + 1
+  while start > 0 and nodes[start - 1] is :tag(_) { start -= 1 }
+  while end < nodes.size and nodes[end] is :tag(_) { end += 1 }
+  moved = fork.filled(
+    arm => with_tags_inside(nodes[start..at] + fork.arms[arm].nodes + nodes[at + 1..end])
+  )
+  nodes[..start] + moved + with_tags_inside(nodes[end..])
+}
+
+test "moving tags from around a choice into its branches changes no line of the report" (
+  seed: u64,
+) {
+  var rng = random.new(seed)
+  plain = random_pairs.random_pair(edit rng)
+  pair = random_pairs.with_tags(edit rng, plain)
+  expected = reported(pair)
+  english = Side { ..pair.english, nodes: with_tags_inside(pair.english.nodes) }
+  arabic = Side { ..pair.arabic, nodes: with_tags_inside(pair.arabic.nodes) }
+  expect reported(Pair { ..pair, english }) == expected
+  expect reported(Pair { ..pair, arabic }) == expected
 }
 
 // A count with an offset can only be written as #, which ICU doesn't fill in under both nestings.

@@ -786,3 +786,75 @@ test "a tag that wraps just a count is excused with it" with scenarios {
     4 pairs of messages, 4 problems
     """)
 }
+
+// The Arabic has a link in each case, apart from the feminine dual if it `drops_one`.
+fn linked_photos(is_gender_outside: Bool, drops_one: Bool) -> Text {
+  forms = [
+    ("zero", "لا صور"),
+    ("one", "صورة"),
+    ("two", "صورتان"),
+    ("few", `{count} صور`),
+    ("many", `{count} صورة`),
+    ("other", `{count} صورة`),
+  ]
+
+  cells = forms.map(((form, photos)) => {
+    hers: Text = if drops_one and form == "two" { photos } else { "<link>{photos}</link>" }
+    ("لديها {hers}", "لديه <link>{photos}</link>")
+  })
+
+  if is_gender_outside {
+    hers = List.filled_by(forms.size, at => "{forms[at].0} \{{cells[at].0}}").join(" ")
+    his = List.filled_by(forms.size, at => "{forms[at].0} \{{cells[at].1}}").join(" ")
+    return "\{gender, select, female \{\{count, plural, {hers}}} other \{\{count, plural, {his}}}}"
+  }
+
+  branches = List.filled_by(forms.size, at => {
+    "{forms[at].0} \{\{gender, select, female \{{cells[at].0}} other \{{cells[at].1}}}}"
+  })
+
+  "\{count, plural, {branches.join(" ")}}"
+}
+
+fn twenty_plurals(branches: Str) -> Text {
+  List.filled_by(20, at => "\{n{at}, plural, {branches}}").join(" ")
+}
+
+test "a tag may stand around a choice or inside it, under either nesting or in a row"
+    with scenarios {
+  link = `<link>{count, plural, one {# photo} other {# photos}}</link>`
+  photos = "\{gender, select, female \{She has {link}} other \{He has {link}}}"
+  english = catalog_of([
+    ("good", photos),
+    ("count.first", photos),
+    ("gender.first", photos),
+    ("row", twenty_plurals(`one {<b># file</b>} other {<b># files</b>}`)),
+  ])
+
+  files = `zero {<b>لا ملفات</b>} one {<b>ملف</b>} two {<b>ملفان</b>} few {<b># ملفات</b>} `
+    + `many {<b># ملفا</b>} other {<b># ملف</b>}`
+  arabic = catalog_of([
+    ("good", linked_photos(is_gender_outside: false, drops_one: false)),
+    ("count.first", linked_photos(is_gender_outside: false, drops_one: true)),
+    ("gender.first", linked_photos(is_gender_outside: true, drops_one: true)),
+    ("row", twenty_plurals(files)),
+  ])
+
+  expect run(english, arabic, arguments: with_tags) == reported("""
+    "count.first"
+      lost tag: the Arabic leaves out <link>
+        branch:  Arabic count[two] gender[female]
+        sample:  count=2, gender=female
+        English: "She has <link>2 photos</link>"
+        Arabic:  "\\u0644\\u062f\\u064a\\u0647\\u0627 \\u0635\\u0648\\u0631\\u062a\\u0627\\u0646"
+
+    "gender.first"
+      lost tag: the Arabic leaves out <link>
+        branch:  Arabic count[two] gender[female]
+        sample:  count=2, gender=female
+        English: "She has <link>2 photos</link>"
+        Arabic:  "\\u0644\\u062f\\u064a\\u0647\\u0627 \\u0635\\u0648\\u0631\\u062a\\u0627\\u0646"
+
+    4 pairs of messages, 2 problems
+    """)
+}

@@ -83,3 +83,72 @@ test "a summary that wasn't translated is one empty case" (summary: Summary) {
 test "so is a row that's mostly blank" {
   expect empty_branches(badges("a"), "") == ["whole message"]
 }
+
+type Bold =
+  | around_each_count
+  | in_each_branch
+  | around_each_plural
+  | from_each_branch
+  | around_the_row
+
+// `zero` is what each plural says for 0, and `few` is what the eighth one says for that form.
+fn bold_row(bold: Bold, forms: Str, zero: Str, few: Str? = none) -> Text {
+  (opener, closer) = match bold {
+    :in_each_branch => ("<b>", "</b>")
+    :from_each_branch => ("<b>", "")
+    else => ("", "")
+  }
+
+  count = if bold is :around_each_count { "<b>#</b>" } else { "#" }
+  plurals = row(at => {
+    branches = forms.words().map(form => {
+      if at == 7 and form == "few" and few is some(body) { return "few \{{body}}" }
+      "{form} \{{opener}{count} things{closer}}"
+    })
+
+    plural = "\{n{at}, plural, =0 \{{opener}{zero}{closer}} {branches.join(" ")}}"
+    match bold {
+      :around_each_plural => "<b>{plural}</b>, "
+      :from_each_branch => "{plural}</b>, "
+      else => "{plural} "
+    }
+  })
+
+  if bold is :around_the_row { "<b>{plurals}</b>" } else { plurals }
+}
+
+const arabic_forms = "one two few many other"
+
+test "a row with tags matches its translation, wherever they stand" {
+  (bold, zero) = (each(Bold.all), each("none", ""))
+  arabic = bold_row(bold, arabic_forms, zero)
+  english = bold_row(bold, "one other", zero)
+  expect found(english, each(arabic, by_gender(_ => arabic)), reads_tags: true) == []
+}
+
+test "so does a row with tags that's mostly blank" {
+  row = each(badges("<b>a</b>"), "<b>{badges("a")}</b>", badges("<b></b>"))
+  expect found(row, row, reads_tags: true) == []
+}
+
+fn tag_faults(english: Str, arabic: Str) -> List<Text> {
+  found(english, arabic, reads_tags: true).map(line => line.cut_text(" at ").0)
+}
+
+test "one branch's mistake with a tag is found in a row" {
+  (few, expected) = each(
+    ("<b>#", "unclosed <b>"),
+    ("#</b>", "stray </b>"),
+    ("<b></b>#", "empty <b>"),
+    ("<i>#</i>", "unknown <i>"),
+  )
+  english = bold_row(:in_each_branch, "one other", "none")
+  expect tag_faults(english, bold_row(:in_each_branch, arabic_forms, "none", few))
+    == ["{expected} in n7[few]"]
+}
+
+test "a row that has lost all its tags is reported once" {
+  english = bold_row(each(Bold.all), "one other", "<b>none</b>")
+  arabic = bold_row(:around_the_row, arabic_forms, "none").replace("<b>", "").replace("</b>", "")
+  expect tag_faults(english, arabic) == ["lost <b> in whole message"]
+}

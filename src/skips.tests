@@ -8,6 +8,7 @@ import ./fixtures
 import ./marks_model { Symbol }
 import ./message { Message, Value, Values }
 import ./problem
+import ./reach { Family }
 import ./rewording
 import ./syntax
 
@@ -232,6 +233,30 @@ test "no name that decides whether a case is missing is skipped" (seed: u64) {
     if suspect is :missing_distinction(distinction) and distinction.subject() == "c" {
       answers = cases.map(values => suspect.occurs(pair, values))
       expect are_enough(suspect.scope(pair).varied, cases, answers)
+    }
+  }
+}
+
+// The Arabic may spell out n for 2, but only for some values of h.
+test "no name that decides a tag's fault is skipped, nor any case that has it" (seed: u64) {
+  var rng = random.new(seed)
+  leaves = ["<b>", "</b>", "<b></b>", `<b>{n}</b>`, `<b>{n}</b>`, "<i>", "</i>", "a", `{n}`]
+  names = ["j", "k"]
+  var sources = List.filled_by(3, _ => random_shape(edit rng, leaves, 2))
+  for edit source in sources {
+    while source.cut('?') is (before, some(after)) { source = before + names[rng.below(2)] + after }
+  }
+
+  spelled = filled(`{h, select, x {{n, plural, =2 {@} other {}}} other {}}@`, sources[1..])
+  pair = fixtures.cases_of(sources[0], each(spelled, sources[1]), reads_tags: true)
+  cases = every_case(pair.samples.map((name, samples) => (name, samples.typical)))
+  for suspect in problem.suspects(pair).filter(each => each is :tag_fault(_)) {
+    answers = cases.map(values => suspect.occurs(pair, values))
+    expect are_enough(suspect.scope(pair).varied, cases, answers)
+
+    open = Set.of(pair.samples.keys().filter(_ => rng.chance(0.5)))
+    for at, values in cases {
+      expect not (answers[at] and suspect.is_ruled_out(pair, Family { values, open }))
     }
   }
 }
