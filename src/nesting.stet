@@ -1,4 +1,5 @@
-// Proofs that nesting gender inside number, or number inside gender, makes no difference.
+// Proofs that nesting gender inside number, or number inside gender, makes no difference, and nor
+// does moving tags into a choice.
 part proofs/nesting
 
 import ./cases { Cases, choices_by }
@@ -89,6 +90,35 @@ pub proof fn cases_are_the_same(message: Message, values: Values, a: [Part], b: 
   }
 }
 
+// Whether `tagged` is `bare` with the same tags before and after what each branch holds.
+pub spec fn has_tags_inside(tagged: Choice, before: [Part], bare: Choice, after: [Part]) -> Bool {
+  (every part in before + after { part is :tag(_) })
+    and have_same_keys(bare, tagged)
+    and every at in 0..=bare.branches.size { body(tagged, at) == before + body(bare, at) + after }
+}
+
+// For any values, tags around a choice and the same tags inside each of its branches give the same
+// branches and the same wording.
+pub proof fn tags_can_move_inside(
+  message: Message,
+  values: Values,
+  before: [Part],
+  bare: Choice,
+  after: [Part],
+  tagged: Choice,
+) {
+  require has_tags_inside(tagged, before, bare, after)
+  claim message.says_from(values, tagged)
+    == message.says(values, before) + message.says_from(values, bare) + message.says(values, after)
+  claim message.route_from(values, tagged) == message.route_from(values, bare)
+
+  same_keys_same_turn(message, values, bare, tagged)
+  taken = turn(message, values, bare)
+  prove body(tagged, taken) == before + body(bare, taken) + after
+  prove message.route(values, before) == [] and message.route(values, after) == []
+  prove message.route(values, body(tagged, taken)) == message.route(values, body(bare, taken))
+}
+
 // Whether two pairs of messages differ only in how one or both of them are nested.
 pub spec fn are_renested(a: Cases, b: Cases) -> Bool {
   a.messages.size == b.messages.size and every at, message in a.messages {
@@ -120,9 +150,8 @@ pub proof fn problems_are_the_same(problem: Problem, values: Values, a: Cases, b
         gaps.ends_in_other(message, values, message.parts, needed)
           == gaps.ends_in_other(other, values, other.parts, needed)
       })
-      and if problem is :lost(placeholder) {
-        a.is_only_number(message, values, placeholder.name)
-          == b.is_only_number(other, values, placeholder.name)
+      and every name: Text {
+        a.is_only_number(message, values, name) == b.is_only_number(other, values, name)
       }
   } by {
     messages_read_alike(message, b.messages[at], values)
@@ -132,8 +161,10 @@ pub proof fn problems_are_the_same(problem: Problem, values: Values, a: Cases, b
       messages_read_alike(message, b.messages[at], each)
     }
 
-    if problem is :lost(placeholder) {
-      excuses_are_the_same(a, b, message, b.messages[at], values, placeholder.name)
+    prove every name: Text {
+      a.is_only_number(message, values, name) == b.is_only_number(b.messages[at], values, name)
+    } by {
+      excuses_are_the_same(a, b, message, b.messages[at], values, name)
     }
   }
 }

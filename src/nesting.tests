@@ -16,3 +16,11 @@ test "a message with other words or branches isn't a renesting" {
   changed = each(by_number.replace(`{c}`, `{x}`), by_number.replace("one", "two"))
   claim not is_renested(syntax.parse(by_gender).parts, syntax.parse(changed).parts)
 }
+
+test "a choice with a tag in each branch is the bare one with that tag moved inside" {
+  around = syntax.parse(`<b>{n, plural, one {a} other {#}}</b>`, reads_tags: true).parts
+  inside = syntax.parse(`{n, plural, one {<b>a</b>} other {<b>#</b>}}`, reads_tags: true).parts
+  claim around[1] is :choice(bare)
+    and inside is [:choice(tagged)]
+    and has_tags_inside(tagged, around[..1], bare, around[2..])
+}

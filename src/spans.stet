@@ -77,6 +77,19 @@ pub fn Sought.is_in(self, message: Message, values: Values) -> Bool {
   @is_among(message.pieces(values, message.parts))
 }
 
+// Returns the placeholder that each tag of this name wraps, with nothing else. The wording has to
+// have such a tag, so at most one can fit.
+pub fn wrapped_by(name: Str, pieces: [read Part]) -> Placeholder? {
+  claim if result is some(count) { pieces.has(:placeholder(count)) }
+
+  for piece in pieces {
+    :placeholder(count) = piece else continue
+    if not Sought { name, shape: :not_just(count) }.is_among(pieces) { return count }
+  }
+
+  none
+}
+
 // Returns when the message's wording has such a tag.
 pub fn Sought.condition(self, message: Message, edit diagram: Diagram) -> Condition {
   diagram.ends_in(

@@ -51,6 +51,8 @@ pub fn suspects(cases: Cases) -> List<Fault> {
 }
 
 fn has(message: Message, values: Values, tag: Tag) -> Bool {
+  claim result == message.says(values, message.parts).has(:tag(tag))
+
   message.pieces(values, message.parts).has(:tag(tag))
 }
 
@@ -78,14 +80,34 @@ fn Fault.can_be_excused(self) -> Bool { @mistake is :lost | :empty and @tag.role
 // Whether each such tag in the English wraps just one count, which the Arabic rightly leaves out.
 fn Fault.is_excused(self, cases: Cases, values: Values) -> Bool {
   english = cases.message(:english)
-  @can_be_excused() and english.pieces(values, english.parts).any(part => {
+  @can_be_excused()
+    and spans.wrapped_by(@tag.name, english.pieces(values, english.parts)) is some(count)
+    and placeholders.is_rightly_left_out(cases, values, count)
+}
+
+// Whether the English shows a count for these values, and the Arabic leaves it out of a branch that
+// covers just that number.
+pub spec fn spells_out_a_count(cases: Cases, values: Values) -> Bool {
+  english = cases.message(:english)
+  any part in english.says(values, english.parts) {
     part is :placeholder(count)
-      and not @sought(:not_just(count)).is_in(english, values)
-      and placeholders.is_rightly_left_out(cases, values, count)
-  })
+      and count.shown_as is :value
+      and placeholders.is_left_out(cases, values, count)
+      and cases.is_only_number(cases.message(:arabic), values, count.name)
+  }
 }
 
 pub fn Fault.occurs(self, cases: Cases, values: Values) -> Bool {
+  // A tag is only lost if it's left out. And unless a count is spelled out, the reader never goes
+  // without a link or an icon that the English has.
+  claim if @mistake is :lost and @language is :arabic {
+    (english, arabic) = (cases.message(:english), cases.message(:arabic))
+    is_left_out = english.says(values, english.parts).has(:tag(@tag))
+      and not arabic.says(values, arabic.parts).has(:tag(@tag))
+    result == is_left_out
+      or (is_left_out and @tag.role is :opening and spells_out_a_count(cases, values))
+  }
+
   @appears(cases, values) and not @is_excused(cases, values)
 }
 
