@@ -142,3 +142,27 @@ test "an exact branch that changes no English wording asks nothing more of the A
 fn demands(pair: Pair) -> Set<Text> {
   Set.of(reported(pair).filter(line => line.ends_with("the English does")))
 }
+
+fn own_tag_faults(lines: [Text]) -> Set<Text> {
+  Set.of(
+    lines.filter(line => line.starts_with("  unclosed tag") or line.starts_with("  stray tag"))
+  )
+}
+
+test "a message has the same unclosed and stray tags without its partner" (seed: u64) {
+  var rng = random.new(seed)
+  nodes = random_nodes(edit rng, names, 3, none)
+  source = random_pairs.source(random_pairs.tagged(edit rng, nodes))
+  rows = random_pairs.random_rows(edit rng)
+  (english, arabic) = each((source, "@"), ("@", source))
+  reports = ["", "\{"].map(partner => {
+    random_pairs.reported_for(
+      english.replace("@", partner),
+      arabic.replace("@", partner),
+      rows,
+      reads_tags: true,
+    )
+  })
+
+  expect own_tag_faults(reports[1]) == own_tag_faults(reports[0])
+}

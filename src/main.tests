@@ -858,3 +858,21 @@ test "a tag may stand around a choice or inside it, under either nesting or in a
     4 pairs of messages, 2 problems
     """)
 }
+
+test "tags are checked in a message whose partner is missing or malformed" with scenarios {
+  (english, arabic) = (`{"a": "<b c>", "b": "<b>"}`, `{"a": "</b>", "b": "<b/ >", "zzz": "<b>"}`)
+  outcome = run(english, arabic, arguments: with_tags)
+  expect outcome.exit_code == 1
+  expect outcome.stdout.lines().filter(line => not line.starts_with("    ") and line != "") == [
+    `"a"`,
+    "  not checked: the English is malformed: bad tag, at character 1",
+    "  stray tag: the Arabic has a </b> that closes nothing",
+    `"b"`,
+    "  not checked: the Arabic is malformed: bad tag, at character 1",
+    "  unclosed tag: the English leaves <b> open",
+    `"zzz"`,
+    "  no partner: this key isn't in the English catalog",
+    "  unclosed tag: the Arabic leaves <b> open",
+    "2 pairs of messages, 6 problems",
+  ]
+}

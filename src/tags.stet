@@ -79,9 +79,9 @@ fn Fault.can_be_excused(self) -> Bool { @mistake is :lost | :empty and @tag.role
 
 // Whether each such tag in the English wraps just one count, which the Arabic rightly leaves out.
 fn Fault.is_excused(self, cases: Cases, values: Values) -> Bool {
+  if not @can_be_excused() { return false }
   english = cases.message(:english)
-  @can_be_excused()
-    and spans.wrapped_by(@tag.name, english.pieces(values, english.parts)) is some(count)
+  spans.wrapped_by(@tag.name, english.pieces(values, english.parts)) is some(count)
     and placeholders.is_rightly_left_out(cases, values, count)
 }
 
