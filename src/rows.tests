@@ -152,3 +152,11 @@ test "a row that has lost all its tags is reported once" {
   arabic = bold_row(:around_the_row, arabic_forms, "none").replace("<b>", "").replace("</b>", "")
   expect tag_faults(english, arabic) == ["lost <b> in whole message"]
 }
+
+test "a tag that's lost only if the rest of its row is blank is found" {
+  english = bold_row(:around_each_count, "one other", "")
+  faults = tag_faults(english, bold_row(:around_each_count, arabic_forms, "", few: "#"))
+  expect faults is [fault]
+    and fault.starts_with("lost <b> in n0[=0] n1[=0]")
+    and fault.contains("n7[few]")
+}

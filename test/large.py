@@ -24,12 +24,12 @@ def gender(body):
     return choice("g", "select", ["female", "other"], body)
 
 
-def run(english, arabic):
+def run(english, arabic, *options):
     for name, text in [("en", json.dumps(english)), ("ar", json.dumps(arabic)), ("rules", RULES)]:
         with open(name, "w") as file:
             file.write(text)
     done = subprocess.run(
-        [os.environ["PROGRAM"], "en", "ar", "rules"], capture_output=True, timeout=120
+        [os.environ["PROGRAM"], "en", "ar", "rules", *options], capture_output=True, timeout=120
     )
     assert (done.returncode, done.stderr) == (1, b""), done
     return done.stdout.decode("ascii").splitlines()
@@ -49,6 +49,22 @@ def check_many_messages():
     assert ast.literal_eval(lines[5].removeprefix("    Arabic:  ")) == "\u2068😀\u2069 صورة"
 
 
+def check_many_tags():
+    english = choice("n", "plural", ["one", "other"], lambda _: "<b>#</b> <link>photos</link>")
+    count = {form: "" if form in FORMS[:3] else "<b>{n}</b>" for form in FORMS}
+    good = choice("n", "plural", FORMS, lambda f: gender(lambda _: count[f] + "<link>صور</link>"))
+    bad = good.replace("two {{g, select, female {<link>صور", "two {{g, select, female {< <link>")
+    lines = run(
+        {f"key{i}": english for i in range(20_000)},
+        {f"key{i}": bad if i % 100 == 0 else good for i in range(20_000)},
+        "--tags",
+    )
+    assert lines[-1] == "20,000 pairs of messages, 200 problems", lines[-1]
+    assert lines[1] == "  empty tag: the Arabic shows nothing in <link>, and the English does"
+    assert lines.count("    branch:  Arabic g[female] n[two]") == 200
+    assert ast.literal_eval(lines[5].removeprefix("    Arabic:  ")) == "< <link></link>"
+
+
 def check_many_renames():
     names = [chr(0x4E00 + i) + chr(0x8000 + i) for i in range(5_000)]
     lines = run(
@@ -60,4 +76,5 @@ def check_many_renames():
 
 
 check_many_messages()
+check_many_tags()
 check_many_renames()
