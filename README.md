@@ -2,7 +2,7 @@
 
 Pairs English and Arabic interface messages branch by branch, however each nests its choices. It
 reports missing and empty cases, lost placeholders and unclosed direction marks, and suggests partners
-for renamed keys.
+for renamed keys. With `--tags`, it checks tags too.
 
     stet build
     tmp/main example/en.json example/ar.json example/plurals.txt
@@ -24,11 +24,19 @@ To see all the cases of one message, with the branch that each language takes:
 
     tmp/main example/en.json example/ar.json example/plurals.txt --cases inbox.shared
 
+To check tags as well, as in `Accept the <link>Terms</link>`, with or without `--cases`:
+
+    tmp/main example/en.json example/ar.json example/plurals.txt --tags
+
 ## Input
 **A catalog** is a JSON object of messages in ICU MessageFormat, with `select`, `plural` and
 `selectordinal`. Nested objects give keys such as `inbox.unread`. A key that begins with `@` and
 holds text is a message like any other, unless it begins with `@@`. The other keys that begin with `@`
 are skipped, with all that they hold, so ARB files work.
+
+**Tags** are just text without `--tags`. With it, `<b>` opens, `</b>` closes, and `<br/>` stands alone.
+Attributes aren't read, so a message with `<a href="x">` is malformed, and isn't checked. An apostrophe
+quotes a `<` as it does a brace, as in `'<b>'`. A rendering shows a `<` that's text as `\u003c`.
 
 **The table of plural rules** has a row for each form: `en` or `ar`, `cardinal` or `ordinal`, the
 form, and its condition in CLDR's syntax. [example/plurals.txt](example/plurals.txt) has the standard
@@ -43,11 +51,19 @@ rules.
 | lost placeholder | The English shows it and the Arabic doesn't, for the same values. A branch that covers exactly one number, such as `two` or `=5`, may leave that number out. |
 | unknown placeholder | The Arabic shows a name that the English never uses. |
 | unclosed or stray direction mark | An embedding, override or isolate is left open, or a PDF or PDI closes nothing. |
+| lost tag | The English has an opening or stand-alone tag and the Arabic doesn't, for the same values. |
+| unknown tag | The Arabic has an opening or stand-alone tag that's nowhere in the English message. |
+| unclosed or stray tag | In either language, a tag is left open, or a closing tag closes nothing. |
+| empty tag | The Arabic has a closed tag that's blank inside. The English has that tag for the same values, and no blank one. |
 | empty case | For some values the whole Arabic wording is blank, and the English isn't. An empty branch beside other text is fine. |
 | plain # | The nearest choice around a `#` is a `select` inside a `plural` or `selectordinal`. ICU prints that `#` as it is, with no number. |
 | renamed key? | Two keys with no partner have similar spellings or placeholders. |
 | no partner | A key is in only one catalog. |
 | not checked | A message is malformed, or needs rules that the table lacks, or uses one name for both a word and a count. |
+
+Where the Arabic rightly leaves out a count, it may also lose or empty a tag that wraps just that
+count, as in `<b>#</b> photos`. Each `<b>` in that English wording has to wrap the same count, so give
+two counts two different tags.
 
 To cure a plain `#`, write the count by its name, as `{count}`, like the example's `inbox.shared`. If
 the plural has an offset, which `{count}` doesn't subtract, put the `select` outside the plural instead.
@@ -58,13 +74,15 @@ case has `female`.
 
 [NOTES.md](NOTES.md) has the finer points.
 
-20,000 pairs with gender and number take about a second. Choices that stand side by side only
-multiply the work when they all bear on one problem, so a correct row of twenty plurals takes no time.
-A mistake that runs through such a row can still be slow. If the English shows one placeholder in some
-branches of every plural and the Arabic never does, six plurals take half a second, and eight take half
-a minute. So can a mark that's open around the row, a gender that's wrong inside each plural, or
-unfilled branches in every plural of an Arabic row that has no other text.
-Nesting is slow too: 300 levels take a second or two.
+20,000 pairs with gender and number take about a second, or two with tags in each. Choices that stand
+side by side only multiply the work when they all bear on one problem, so a correct row of twenty
+plurals takes no time. A mistake that runs through such a row can still be slow. If the English shows
+one placeholder in some branches of every plural and the Arabic never does, six plurals take half a
+second, and eight take half a minute. So can a mark that's open around the row, a gender that's wrong
+inside each plural, or unfilled branches in every plural of an Arabic row that has no other text. So
+can a tag that's wrong in some branches of every plural, which takes over a second for seven. Nesting
+is slow too: 300 levels take a second or two. With `--tags`, so are choices that each may or may not
+open a tag, if all those tags can be open at once: fourteen take four seconds, even if correct.
 
 ## What's proved, and what's tested
 The numbers are those of the rules in [NOTES.md](NOTES.md). The proofs begin once the files are
@@ -79,7 +97,7 @@ parsed, and are about runs that finish. None of them rules out a crash or a long
 2. **Nesting is no difference.** Proved: take a `select` in which each branch holds just a plural,
    all with the same branches, and turn it into a plural of selects, or back, at any depth of either
    message. Then any values take the same branches and give the same wording. They also have the same
-   lost and unknown placeholders, faulty marks, empty cases, missing forms and missing `select`
+   lost and unknown placeholders, faulty marks and tags, empty cases, missing forms and missing `select`
    branches. Only tested: the same for a missing exact number or a missing plural, that the report is
    the same line for line, that moving gender to the outside of a message of any shape is no
    difference, and that one gender may have an exact number which another lacks. A plain `#` does
@@ -110,6 +128,16 @@ parsed, and are about runs that finish. None of them rules out a crash or a long
    with nothing found. Only tested: that a reason is true, which `#` is a plain one, that each line
    stands under its own key, when input is refused, and which keys are skipped as ARB's notes before
    any of this. ([audit.stet](src/audit.stet))
+7. **No problem with a tag is missed.** Proved, for one case: a tag is only lost if the English has it
+   and the Arabic doesn't. Then it is lost, unless it's an opening tag and the Arabic leaves out a count
+   there, from a branch for just that number. The samples are covered by rule 1. Only tested: that an
+   excused tag wraps just that count, which tags are unknown, unclosed, stray or empty, and that the
+   search finds every case. That's done against the model, which has its
+   [own way](src/tags_model.tests) to pair tags. ([tags.stet](src/tags.stet))
+8. **Where a tag stands is no difference.** Proved: tags around a choice, and the same tags inside each
+   of its branches, give that choice the same branches and the same wording for any values. Rule 2
+   covers gender and number. Only tested: that the report is the same line for line.
+   ([nesting.stet](src/nesting.stet))
 
-Also only tested: parsing the catalogs, the messages and the table, the suggestions for renamed keys,
-the cases that `--cases` lists, and large catalogs.
+Also only tested: parsing the catalogs, the messages, their tags and the table, the suggestions for
+renamed keys, the cases that `--cases` lists, and large catalogs.
