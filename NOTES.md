@@ -1,10 +1,11 @@
 # Notes
 
 ## Open questions about the spec
-- **May the Arabic lose a tag that wraps two different counts in turn?** The English has
-  `<b>{files}</b>` and `<b>{folders}</b>`, and the Arabic rightly spells out both. Taken as no, since
-  each `<b>` has to hold "that count". So it's a lost tag, once for each such pair of branches. Giving
-  each count a tag of its own cures it.
+- **Is the English still a copy once its choices are rearranged?** The ticket for `--copies` asks for
+  "the same text, placeholders and choices", and rules 2 and 8 say that some rearranging never changes
+  the report. Taken as yes just where those rules need it: for a tag that's moved into or out of a
+  choice, and for a message with both a `select` and a plural. So `You have {n, plural, …}`, which has
+  no `select`, isn't copied by `{n, plural, one {You have …} …}`, though that's all English.
 
 ## Rules that must always hold
 1. Every sample that I'm shown really selects the branch that's being criticized.
@@ -22,6 +23,8 @@
    a sample that selects the branch.
 8. The report is the same whether a tag stands around a choice or inside each of its branches, and
    however gender and number are nested.
+9. With `--copies`, I'm told of each checked pair whose Arabic is a copy with a letter in its text, and
+   no other pair gets that line. The option hides no other problem.
 
 ## Other rules
 - Counts are whole numbers from 0 up, and never fractions.
@@ -89,10 +92,24 @@ With `--tags`:
   for these two, even if it's the English one or has no partner.
 - Opening and closing tags are blank, and a stand-alone tag shows something. All tags count when
   deciding whether the English words two cases differently.
-- Where the Arabic rightly leaves out a count, it may also lose or empty a tag, if each tag of that
-  name in the English wording is closed, and holds that count once and nothing else that isn't blank.
-  No other tag is excused, nor is this one if the Arabic shows the count. As for a lost placeholder, a
-  different offset makes a different count.
+- The Arabic may lose or empty a tag if each tag of that name in the English wording is closed, and
+  holds one count, once, and nothing else that isn't blank. They may hold different counts, but the
+  Arabic has to rightly leave out every one of those. No other tag is excused. As for a lost
+  placeholder, a different offset makes a different count.
 - Problems with tags come after the direction marks and before an empty case: lost, unknown, unclosed,
   stray and then empty. Each kind goes by the tag as printed, in ASCII order, and the English first.
-- A correct row of twenty plurals, with each branch's text in a tag, takes well under a second.
+- A correct row of twenty plurals, with each branch's text or each count in a tag, takes well under a
+  second.
+
+With `--copies`:
+- Text is compared as it's shown, so `It''s` matches `It's`. Direction marks are text, even in a
+  pattern. A letter counts in any branch. So does a changed character, even if no value gets there.
+- A choice has the same name, kind and offset in a copy, and every branch that the English has. Only a
+  form such as `few` may be added, in a `plural` or a `selectordinal`. An added exact number or `select`
+  value makes it no copy, even if that repeats `other`.
+- A message with both a `select` and a plural may have its choices, and the text around them, arranged
+  in any way. Then the branches are counted over the whole message, and each combination of them has
+  to read the same. An exact number that a plural lacks takes its English form there.
+- With `--tags`, a copy has the same tags at the same places in each wording.
+- The line is one problem, with no branch or sample. It comes after the lines about keys and `plain #`,
+  and before the pair's other problems. A suggested rename can get it, but no pair that's `not checked`.
