@@ -2,7 +2,7 @@
 // kept as a reduced, ordered decision diagram, in which a row of choices adds up and doesn't
 // multiply, and a name only appears if it makes a difference.
 import ./cases { Cases, with_value }
-import ./message { Message }
+import ./message { Message, Value, Values }
 import ./reach { Family }
 import ./syntax { Choice, Part }
 
@@ -62,18 +62,38 @@ pub fn Diagram.both(edit self, a: Condition, b: Condition) -> Condition { @choos
 pub fn Diagram.either(edit self, a: Condition, b: Condition) -> Condition { @choose(a, :yes, b) }
 pub fn Diagram.unless(edit self, a: Condition, b: Condition) -> Condition { @choose(b, :no, a) }
 
-// Returns the contents of each branch that the family can take, and when it does.
-fn Diagram.branches(edit self, message: Message, choice: Choice) -> List<([Part], Condition)> {
-  if not @family.open.has(choice.name) { return [(message.pick(@family.values, choice).1, :yes)] }
+// Returns when the name has this value.
+fn Diagram.has_value(edit self, name: Str, value: Value) -> Condition {
+  if not @family.open.has(name) {
+    return if @family.values[name] == value { :yes } else { :no }
+  }
+
+  level = @levels.get_or_insert(name, @levels.size)
+  next = @cases.samples_of(name).typical
+    .map(each => if each == value { Condition.yes } else { Condition.no })
+  @condition_of(Node { level, next })
+}
+
+// Returns the key and the contents of each branch that the family can take, and when it does.
+fn Diagram.branches(
+  edit self,
+  message: Message,
+  choice: Choice,
+) -> List<(syntax.Key, [Part], Condition)> {
+  if not @family.open.has(choice.name) {
+    (key, body) = message.pick(@family.values, choice)
+    return [(key, body, :yes)]
+  }
+
   level = @levels.get_or_insert(choice.name, @levels.size)
   picks = @cases.samples_of(choice.name).typical
     .map(value => message.pick(with_value(Map(), choice.name, value), choice))
-  var keys = Set<syntax.Key>(), branches = List<([Part], Condition)>()
+  var keys = Set<syntax.Key>(), branches = List<(syntax.Key, [Part], Condition)>()
   for (key, body) in picks {
     if keys.has(key) { continue }
     keys.add(key)
     next = picks.map(pick => if pick.0 == key { Condition.yes } else { Condition.no })
-    branches.push((body, @condition_of(Node { level, next })))
+    branches.push((key, body, @condition_of(Node { level, next })))
   }
 
   branches
@@ -94,7 +114,7 @@ fn Diagram.follow<S: Key + Copy + Owned>(
     }
 
     var merged = Map<S, Condition>()
-    for (body, is_taken) in @branches(message, choice) {
+    for (_, body, is_taken) in @branches(message, choice) {
       for (state, condition) in @follow(message, body, copy states, advance) {
         leads_here = @both(is_taken, condition)
         if leads_here is not :no {
@@ -134,6 +154,46 @@ pub fn Diagram.has(edit self, message: Message, wanted: Part) -> Condition {
     (edit is_seen, part) => is_seen = is_seen or part == wanted,
     is_seen => is_seen,
   )
+}
+
+// Returns when the parts would still take the same branches with the `changed` values. Only the
+// choices by a `leading` name can have one of those at stake.
+fn Diagram.keeps_branches(
+  edit self,
+  message: Message,
+  parts: [Part],
+  changed: Values,
+  leading: Set<Text>,
+) -> Condition {
+  var are_all_kept = Condition.yes
+  for part in parts {
+    :choice(choice) = part else continue
+    if not leading.has(choice.name) { continue }
+    var is_kept = Condition.no
+    for (key, body, is_taken) in @branches(message, choice) {
+      if changed.has(choice.name) and message.pick(changed, choice).0 != key { continue }
+      is_kept_inside = @keeps_branches(message, body, changed, leading)
+      is_kept = @either(is_kept, @both(is_taken, is_kept_inside))
+    }
+
+    are_all_kept = @both(are_all_kept, is_kept)
+  }
+
+  are_all_kept
+}
+
+// Returns when `name` is a count, and no other number would take the same branches of the message.
+pub fn Diagram.covers_one_number(edit self, message: Message, name: Str) -> Condition {
+  some(:count(_)) = @family.values.get(name) else return :no
+  (samples, leading) = (@cases.samples_of(name), syntax.names_leading_to(message.parts, name))
+  var is_only = Condition.yes
+  for number in samples.typical + samples.spares {
+    is_alike = @keeps_branches(message, message.parts, with_value(Map(), name, number), leading)
+    is_itself = @has_value(name, number)
+    is_only = @unless(is_only, @unless(is_alike, is_itself))
+  }
+
+  is_only
 }
 
 // Returns the names whose values can affect whether the condition holds.

@@ -65,6 +65,26 @@ test "a condition holds in just the right cases, and names just what makes a dif
   expect conditions.map(condition => diagram.deciders(condition)) == deciders
 }
 
+test "a branch is found to cover one number in just the cases where it does" (seed: u64) {
+  var rng = random.new(seed)
+  pair = random_pairs.random_pair(edit rng)
+  cases = fixtures.cases_of(
+    random_pairs.source(pair.english.nodes),
+    random_pairs.source(pair.arabic.nodes),
+  )
+  start = rng.choice(cases.list()) else panic("there's always a case")
+  open = Set.of(cases.samples.keys().filter(_ => rng.chance(0.8)))
+  family = Family { values: start, open }
+
+  var diagram = Diagram.new(cases, family)
+  for name in ["g", "n", "m", "who"] {
+    condition = diagram.covers_one_number(cases.message(:arabic), name)
+    for values in cases_in(cases, family) {
+      expect diagram.holds(condition, values) == cases.covers_one_number(:arabic, values, name)
+    }
+  }
+}
+
 test "a row gives the same condition in either order, with no need to try its cases" {
   row = List.filled_by(60, at => "\{k{at}, select, x \{\{who}} y \{} other \{}}")
   cases = fixtures.cases_of(row.join(""), row.reversed().join(""))
