@@ -876,3 +876,50 @@ test "tags are checked in a message whose partner is missing or malformed" with 
     "2 pairs of messages, 6 problems",
   ]
 }
+
+test "the tags of one name are excused if each wraps a count that's spelled out" with scenarios {
+  english = catalog_of([
+    (
+      "spelled",
+      `{files, plural, one {<b>#</b> file} other {<b>#</b> files}} in {folders, plural, one {<b>#</b> folder} other {<b>#</b> folders}}`,
+    ),
+    (
+      "shown",
+      `{files, plural, one {<b>#</b> file} other {<b>#</b> files}} in {folders, plural, one {<b>#</b> folder} other {<b>#</b> folders}}`,
+    ),
+    ("name", `<b>{who}</b> has {files, plural, one {<b>#</b> file} other {<b>#</b> files}}`),
+  ])
+
+  arabic = catalog_of([
+    (
+      "spelled",
+      `{files, plural, zero {لا ملفات} one {ملف} two {ملفان} few {<b>#</b> ملفات} many {<b>#</b> ملفا} other {<b>#</b> ملف}} في {folders, plural, zero {لا مجلدات} one {مجلد} two {مجلدين} few {<b>#</b> مجلدات} many {<b>#</b> مجلدا} other {<b>#</b> مجلد}}`,
+    ),
+    (
+      "shown",
+      `{files, plural, zero {<b>لا</b> ملفات} one {<b>ملف</b>} two {ملفان} few {<b>#</b> ملفات} many {<b>#</b> ملفا} other {<b>#</b> ملف}} في {folders, plural, zero {لا مجلدات} one {# مجلد} two {مجلدين} few {<b>#</b> مجلدات} many {<b>#</b> مجلدا} other {<b>#</b> مجلد}}`,
+    ),
+    (
+      "name",
+      `لدى {who} {files, plural, zero {<b>لا</b> ملفات} one {<b>ملف</b>} two {ملفان} few {<b>#</b> ملفات} many {<b>#</b> ملفا} other {<b>#</b> ملف}}`,
+    ),
+  ])
+
+  expect run(english, arabic, arguments: with_tags) == reported("""
+    "shown"
+      lost tag: the Arabic leaves out <b>
+        branch:  Arabic files[two] folders[one]
+        sample:  files=2, folders=1
+        English: "<b>2</b> files in <b>1</b> folder"
+        Arabic:  "\\u0645\\u0644\\u0641\\u0627\\u0646 \\u0641\\u064a 1 \\u0645\\u062c\\u0644\\u062f"
+
+    "name"
+      lost tag: the Arabic leaves out <b>
+        branch:  Arabic files[two]
+        sample:  files=2
+        English: "<b>\{who}</b> has <b>2</b> files"
+        Arabic:  "\\u0644\\u062f\\u0649 \{who} \\u0645\\u0644\\u0641\\u0627\\u0646"
+
+    3 pairs of messages, 2 problems
+    """)
+}

@@ -166,6 +166,36 @@ pub fn with_wrapped_counts(edit rng: Rng, nodes: [Node]) -> List<Node> {
   marked
 }
 
+// Returns a plural whose arms mostly have its count in a tag, unless they spell it out.
+fn bold_plural(edit rng: Rng, name: Str, spelling_chance: F64) -> List<Node> {
+  var fork = Fork { ..random_fork(edit rng, name), offset: 0 }
+  (opener, count, closer) = (Node.tag("<b>"), Slot { name }, Node.tag("</b>"))
+  for edit arm in fork.arms {
+    arm.nodes = if rng.chance(0.15) {
+      random_nodes(edit rng, ["g", "n", "m"], 1, count)
+    } else if not rng.chance(spelling_chance) {
+      [opener, :show(count), closer]
+    } else if rng.chance(0.2) {
+      [opener, closer]
+    } else {
+      [:symbol(:a)]
+    }
+  }
+
+  [:fork(fork)]
+}
+
+pub fn with_two_wrapped_counts(edit rng: Rng) -> Pair {
+  english = bold_plural(edit rng, "n", 0.1) + bold_plural(edit rng, "m", 0.1)
+  arabic = bold_plural(edit rng, "m", 0.7) + bold_plural(edit rng, "n", 0.7)
+  Pair {
+    rows: random_rows(edit rng),
+    english: Side { language: "English", nodes: english },
+    arabic: Side { language: "Arabic", nodes: arabic },
+    reads_tags: true,
+  }
+}
+
 pub fn source(nodes: [Node]) -> Text {
   nodes
     .map(node => match node {

@@ -124,3 +124,10 @@ test "that holds too if most counts have a tag of their own" (seed: u64) {
   pair.arabic.nodes = random_pairs.with_wrapped_counts(edit rng, pair.arabic.nodes)
   expect mistake(pair).map(why => "{why} in {random_pairs.describe(pair)}") == none
 }
+
+// Two counts are seldom both wrapped and both spelled out by chance.
+test "that holds too if two counts have the same tag, and are often spelled out" (seed: u64) {
+  var rng = random.new(seed)
+  pair = random_pairs.with_two_wrapped_counts(edit rng)
+  expect mistake(pair).map(why => "{why} in {random_pairs.describe(pair)}") == none
+}

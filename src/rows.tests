@@ -126,6 +126,18 @@ test "a row with tags matches its translation, wherever they stand" {
   expect found(english, each(arabic, by_gender(_ => arabic)), reads_tags: true) == []
 }
 
+// Each plural spells out 0, 1 and 2, so the row has no tag at all for 3^20 of its cases.
+test "so does a row that spells out its small counts, and drops their tags" {
+  english = row(at => "\{n{at}, plural, one \{<b>#</b> thing} other \{<b>#</b> things}} ")
+  branches = `zero {x} one {y} two {z} few {<b>#</b>} many {<b>#</b>} other {<b>#</b>}`
+  arabic = each(
+    row(at => "\{n{at}, plural, {branches}} "),
+    row(at => "\{n{19 - at}, plural, {branches}} "),
+    row(at => by_gender(_ => "\{n{at}, plural, {branches}} ")),
+  )
+  expect found(english, arabic, reads_tags: true) == []
+}
+
 test "so does a row with tags that's mostly blank" {
   row = each(badges("<b>a</b>"), "<b>{badges("a")}</b>", badges("<b></b>"))
   expect found(row, row, reads_tags: true) == []

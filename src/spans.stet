@@ -7,15 +7,16 @@ import ./syntax { Part, Placeholder }
 pub type Shape =
   | unclosed
   | stray
-  | blank                         // It's closed, and shows nothing.
-  | not_just(count: Placeholder)  // It's unclosed, or doesn't show this once and nothing else.
+  | blank                     // It's closed, and shows nothing.
+  | not_just_a_placeholder    // It's unclosed, or doesn't show one placeholder and nothing else.
+  | just(count: Placeholder)  // It's closed, and shows this once and nothing else.
 
 // A tag with this name and shape.
 pub data Sought { name: Str, shape: Shape }
 
 // What a tag shows. It's left as `nothing` unless the search depends on it, so that wordings which
 // only differ in other ways make the same progress.
-type Contents = nothing | the_count | more
+type Contents = nothing | the_placeholder | more
 
 data Open { name: Text, contents: Contents = :nothing }
 
@@ -23,14 +24,15 @@ data Open { name: Text, contents: Contents = :nothing }
 data Progress { is_found: Bool = false, open: List<Open> = [] }
 
 fn Sought.is_among_unclosed(self, unclosed: [Open]) -> Bool {
-  @shape is :unclosed | :not_just(_) and unclosed.any(tag => tag.name == @name)
+  @shape is :unclosed | :not_just_a_placeholder and unclosed.any(tag => tag.name == @name)
 }
 
 fn Sought.is_closed_as(self, closed: Open) -> Bool {
   closed.name == @name and match @shape {
     :unclosed | :stray => false
     :blank => closed.contents is :nothing
-    :not_just(_) => closed.contents is not :the_count
+    :not_just_a_placeholder => closed.contents is not :the_placeholder
+    :just(_) => closed.contents is :the_placeholder
   }
 }
 
@@ -45,10 +47,15 @@ fn Sought.close(self, edit open: List<Open>, name: Str) -> Bool {
 
 fn Sought.fill(self, edit open: List<Open>, part: Part) {
   if @shape is :unclosed | :stray or open.is_empty() or not blanks.is_visible(part) { return }
-  is_the_count = @shape is :not_just(count) and part == :placeholder(count)
+  fits = match @shape {
+    :not_just_a_placeholder => part is :placeholder(_)
+    :just(count) => part == :placeholder(count)
+    :unclosed | :stray | :blank => false
+  }
+
   for edit tag in open {
     if tag.name != @name { continue }
-    tag.contents = if is_the_count and tag.contents is :nothing { :the_count } else { :more }
+    tag.contents = if fits and tag.contents is :nothing { :the_placeholder } else { :more }
   }
 }
 
@@ -77,17 +84,16 @@ pub fn Sought.is_in(self, message: Message, values: Values) -> Bool {
   @is_among(message.pieces(values, message.parts))
 }
 
-// Returns the placeholder that each tag of this name wraps, with nothing else. The wording has to
-// have such a tag, so at most one can fit.
-pub fn wrapped_by(name: Str, pieces: [read Part]) -> Placeholder? {
-  claim if result is some(count) { pieces.has(:placeholder(count)) }
+// Returns the placeholders that the tags of this name wrap. It's empty unless each of those tags
+// wraps one, with nothing else.
+pub fn wrapped_by(name: Str, pieces: [read Part]) -> List<Placeholder> {
+  claim every count in result { pieces.has(:placeholder(count)) }
 
-  for piece in pieces {
-    :placeholder(count) = piece else continue
-    if not Sought { name, shape: :not_just(count) }.is_among(pieces) { return count }
-  }
-
-  none
+  if Sought { name, shape: :not_just_a_placeholder }.is_among(pieces) { return [] }
+  pieces.filter_map(piece => {
+    :placeholder(count) = piece else return none
+    if Sought { name, shape: :just(count) }.is_among(pieces) { count } else { none }
+  })
 }
 
 // Returns when the message's wording has such a tag.

@@ -77,12 +77,13 @@ fn Fault.appears(self, cases: Cases, values: Values) -> Bool {
 
 fn Fault.can_be_excused(self) -> Bool { @mistake is :lost | :empty and @tag.role is :opening }
 
-// Whether each such tag in the English wraps just one count, which the Arabic rightly leaves out.
+// Whether each such tag in the English wraps just a count that the Arabic rightly leaves out.
 fn Fault.is_excused(self, cases: Cases, values: Values) -> Bool {
   if not @can_be_excused() { return false }
   english = cases.message(:english)
-  spans.wrapped_by(@tag.name, english.pieces(values, english.parts)) is some(count)
-    and placeholders.is_rightly_left_out(cases, values, count)
+  counts = spans.wrapped_by(@tag.name, english.pieces(values, english.parts))
+  not counts.is_empty()
+    and counts.all(count => placeholders.is_rightly_left_out(cases, values, count))
 }
 
 // Whether the English shows a count for these values, and the Arabic leaves it out of a branch that
@@ -112,7 +113,7 @@ pub fn Fault.occurs(self, cases: Cases, values: Values) -> Bool {
 }
 
 // Returns when the fault appears.
-fn Fault.condition(self, cases: Cases, edit diagram: Diagram) -> Condition {
+fn Fault.appearance(self, cases: Cases, edit diagram: Diagram) -> Condition {
   message = cases.message(@language)
   match @mistake {
     :lost => {
@@ -134,37 +135,38 @@ fn Fault.condition(self, cases: Cases, edit diagram: Diagram) -> Condition {
   }
 }
 
-// Returns the names whose values can affect whether the fault is excused where it appears.
-fn Fault.excuse_deciders(
-  self,
-  cases: Cases,
-  appears: Condition,
-  edit diagram: Diagram,
-) -> Set<Text> {
-  var names = Set<Text>()
-  if appears is :no or not @can_be_excused() { return names }
+// Returns when the fault occurs. The excuse has to be part of this, since in a row of plurals it
+// can cover far too many cases to try.
+fn Fault.condition(self, cases: Cases, edit diagram: Diagram) -> Condition {
+  appears = @appearance(cases, edit diagram)
+  if appears is :no or not @can_be_excused() { return appears }
   (english, arabic) = (cases.message(:english), cases.message(:arabic))
+  wraps_more = @sought(:not_just_a_placeholder).condition(english, edit diagram)
+  var is_excused = diagram.unless(appears, wraps_more)
   for count in placeholders.used_in(english) {
-    is_shown = diagram.has(arabic, :placeholder(count))
-    wraps_more = @sought(:not_just(count)).condition(english, edit diagram)
-    may_be_excused = diagram.unless(appears, diagram.either(is_shown, wraps_more))
-    if may_be_excused is :no { continue }
-    names.add_all(diagram.deciders(may_be_excused))
+    if is_excused is :no { break }
+    is_wrapped = @sought(:just(count)).condition(english, edit diagram)
+    if is_wrapped is :no { continue }
+    may_go = if count.shown_as is :value {
+      diagram.covers_one_number(arabic, count.name)
+    } else {
+      :no
+    }
 
-    // These decide whether the branch covers one number.
-    names.add_all(syntax.names_leading_to(arabic.parts, count.name))
+    is_shown = diagram.has(arabic, :placeholder(count))
+    is_spelled_out = diagram.unless(may_go, is_shown)
+    is_excused = diagram.unless(is_excused, diagram.unless(is_wrapped, is_spelled_out))
   }
 
-  names
+  diagram.unless(appears, is_excused)
 }
 
 // Varies the names whose values can affect whether the fault occurs.
 pub fn Fault.scope(self, cases: Cases) -> Scope {
   (values, open) = (cases.first(), Set.of(cases.samples.keys()))
   var diagram = Diagram.new(cases, Family { values, open })
-  appears = @condition(cases, edit diagram)
-  for_excuse = @excuse_deciders(cases, appears, edit diagram)
-  Scope { varied: diagram.deciders(appears).union(for_excuse) }
+  occurs = @condition(cases, edit diagram)
+  Scope { varied: diagram.deciders(occurs) }
 }
 
 // If this is true, then the fault occurs in none of the family's cases.

@@ -121,9 +121,26 @@ test "an excused tag doesn't excuse an empty case" {
   expect dual_faults(`<b>{n}</b>`, "<b></b>") == ["empty"]
 }
 
-test "a tag that wraps two counts in turn isn't excused" {
-  arabic = `{m, plural, =2 {x} other {<b>#</b>}} {n, plural, =2 {y} other {<b>#</b>}}`
-  rules = fixtures.table_with("ar cardinal other")
-  expect fixtures.found(`<b>{m}</b> <b>{n}</b>`, arabic, rules, reads_tags: true)
-    == ["lost <b> in m[=2] n[=2] at m=2, n=2"]
+// Returns the findings if the Arabic has these words for just m = 2, and for just n = 2.
+fn two_count_faults(english: Str, for_m: Str, for_n: Str) -> List<Text> {
+  arabic =
+    "\{m, plural, =2 \{{for_m}} other \{<b>#</b>}} \{n, plural, =2 \{{for_n}} other \{<b>#</b>}}"
+  fixtures.found(english, arabic, fixtures.table_with("ar cardinal other"), reads_tags: true)
+}
+
+test "the tags of one name may wrap different counts" {
+  expect two_count_faults(`<b>{m}</b> <b>{n}</b>`, "x", "y") == []
+  expect two_count_faults(`<b>{m}</b> <b>{n}</b> <b>{m}</b>`, "x", "y") == []
+}
+
+test "they may only be lost or emptied where every one of those counts is rightly left out" {
+  english = `<b>{m}</b> <b>{n}</b>`
+  expect two_count_faults(english, "x", "#") == ["lost <b> in m[=2] n[=2] at m=2, n=2"]
+  expect two_count_faults(english, "#", "y") == ["lost <b> in m[=2] n[=2] at m=2, n=2"]
+  expect two_count_faults(english, "x<b></b>", "y") == ["empty <b> in m[=2] n[other] at m=2, n=0"]
+}
+
+test "one tag may not hold both counts, and a count outside the tags needn't be left out" {
+  expect two_count_faults(`<b>{m} {n}</b>`, "x", "y") == ["lost <b> in m[=2] n[=2] at m=2, n=2"]
+  expect two_count_faults(`<b>{m}</b> {n}`, "x", "#") == []
 }

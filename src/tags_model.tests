@@ -49,8 +49,9 @@ fn insides(wording: [Node], opener: Str) -> List<List<Node>> {
     .map(pair => wording[pair.0..pair.1].filter(node => node.is_seen()))
 }
 
-fn wraps_just(wording: [Node], opener: Str, count: Node) -> Bool {
-  insides(wording, opener).count(inside => inside == [count])
+// Whether each such tag holds just one of these counts.
+fn wraps_just(wording: [Node], opener: Str, counts: [Node]) -> Bool {
+  insides(wording, opener).count(inside => inside is [only] and counts.has(only))
     == wording.count(node => node == :tag(opener))
 }
 
@@ -59,7 +60,7 @@ fn wraps_just(wording: [Node], opener: Str, count: Node) -> Bool {
 pub fn problems(english: [Node], arabic: [Node], known: [Node], spelled_out: [Node]) -> List<Text> {
   var lines = List<Text>()
   for tag in tags_in(english).filter(tag => not is_closer(tag)) {
-    if is_opener(tag) and spelled_out.any(count => wraps_just(english, tag, count)) { continue }
+    if is_opener(tag) and wraps_just(english, tag, spelled_out) { continue }
     if not arabic.has(:tag(tag)) { lines.push("lost tag: the Arabic leaves out {tag}") }
     if insides(arabic, tag).has([]) and not insides(english, tag).has([]) {
       lines.push("empty tag: the Arabic shows nothing in {tag}, and the English does")
