@@ -2,7 +2,7 @@
 // kept as a reduced, ordered decision diagram, in which a row of choices adds up and doesn't
 // multiply, and a name only appears if it makes a difference.
 import ./cases { Cases, with_value }
-import ./message { Message, Value, Values }
+import ./message { Message, Step, Value, Values }
 import ./reach { Family }
 import ./syntax { Choice, Part }
 
@@ -194,6 +194,61 @@ pub fn Diagram.covers_one_number(edit self, message: Message, name: Str) -> Cond
   }
 
   is_only
+}
+
+// Returns each branch that the parts can take, and when they do.
+pub fn Diagram.steps(edit self, message: Message, parts: [Part]) -> Map<Step, Condition> {
+  var steps = Map<Step, Condition>()
+  for part in parts {
+    :choice(choice) = part else continue
+    for (key, body, is_taken) in @branches(message, choice) {
+      var onward = @steps(message, body)
+      onward[Step { name: choice.name, chooser: choice.chooser, key }] = :yes
+      for step, condition in onward {
+        steps[step] = @either(steps.get(step) else :no, @both(is_taken, condition))
+      }
+    }
+  }
+
+  steps
+}
+
+// Whether the condition has this answer in all the cases of `narrower`, a part of the family.
+pub fn Diagram.is_always(self, condition: Condition, answer: Bool, narrower: Family) -> Bool {
+  var visited = Set<Size>(), waiting: List<Condition> = [condition]
+  while waiting.pop() is some(next) {
+    :depends(at) = next else {
+      if (next is :yes) != answer { return false }
+      continue
+    }
+
+    if visited.has(at) { continue }
+    visited.add(at)
+    name = @levels.key_at(@nodes[at].level)
+    for index, value in @cases.samples_of(name).typical {
+      if narrower.open.has(name) or narrower.values[name] == value {
+        waiting.push(@nodes[at].next[index])
+      }
+    }
+  }
+
+  true
+}
+
+// Returns the first case in which the condition holds, in the order that `Cases.select` has.
+pub fn Diagram.first_case(self, condition: Condition) -> Values? {
+  if condition is :no { return none }
+  var values = copy @family.values, open = copy @family.open
+  for name, samples in @cases.samples {
+    if not open.has(name) { continue }
+    _ = open.swap_remove(name)
+    for value in samples.typical {
+      values[name] = value
+      if not @is_always(condition, false, Family { values, open }) { break }
+    }
+  }
+
+  values
 }
 
 // Returns the names whose values can affect whether the condition holds.

@@ -85,6 +85,33 @@ test "a branch is found to cover one number in just the cases where it does" (se
   }
 }
 
+test "each step has the right condition, first case and answer in a narrower family" (seed: u64) {
+  var rng = random.new(seed)
+  pair = random_pairs.random_pair(edit rng)
+  cases = fixtures.cases_of(
+    random_pairs.source(pair.english.nodes),
+    random_pairs.source(pair.arabic.nodes),
+  )
+  (arabic, listed, names) = (cases.message(:arabic), cases.list(), cases.samples.keys())
+  (first, all_open) = (cases.first(), Set.of(names))
+  var diagram = Diagram.new(cases, Family { values: first, open: all_open })
+  steps = diagram.steps(arabic, arabic.parts)
+  expect listed.all(values => arabic.trail(values).all(step => steps.has(step)))
+
+  start = rng.choice(listed) else panic("there's always a case")
+  open = Set.of(names.filter(_ => rng.chance(0.5)))
+  narrower = Family { values: start, open }
+  for step, condition in steps {
+    expect listed.all(values => diagram.holds(condition, values) == arabic.trail(values).has(step))
+    expect diagram.first_case(condition)
+      == listed.first_where(values => arabic.trail(values).has(step))
+    answers = cases_in(cases, narrower).map(values => arabic.trail(values).has(step))
+    for answer in [false, true] {
+      expect diagram.is_always(condition, answer, narrower) == not answers.has(not answer)
+    }
+  }
+}
+
 test "a row gives the same condition in either order, with no need to try its cases" {
   row = List.filled_by(60, at => "\{k{at}, select, x \{\{who}} y \{} other \{}}")
   cases = fixtures.cases_of(row.join(""), row.reversed().join(""))

@@ -126,16 +126,19 @@ test "a row with tags matches its translation, wherever they stand" {
   expect found(english, each(arabic, by_gender(_ => arabic)), reads_tags: true) == []
 }
 
+fn bold_counts() -> Text {
+  row(at => "\{n{at}, plural, one \{<b>#</b> thing} other \{<b>#</b> things}} ")
+}
+
 // Each plural spells out 0, 1 and 2, so the row has no tag at all for 3^20 of its cases.
 test "so does a row that spells out its small counts, and drops their tags" {
-  english = row(at => "\{n{at}, plural, one \{<b>#</b> thing} other \{<b>#</b> things}} ")
   branches = `zero {x} one {y} two {z} few {<b>#</b>} many {<b>#</b>} other {<b>#</b>}`
   arabic = each(
     row(at => "\{n{at}, plural, {branches}} "),
     row(at => "\{n{19 - at}, plural, {branches}} "),
     row(at => by_gender(_ => "\{n{at}, plural, {branches}} ")),
   )
-  expect found(english, arabic, reads_tags: true) == []
+  expect found(bold_counts(), arabic, reads_tags: true) == []
 }
 
 test "so does a row with tags that's mostly blank" {
@@ -163,6 +166,16 @@ test "a row that has lost all its tags is reported once" {
   english = bold_row(each(Bold.all), "one other", "<b>none</b>")
   arabic = bold_row(:around_the_row, arabic_forms, "none").replace("<b>", "").replace("</b>", "")
   expect tag_faults(english, arabic) == ["lost <b> in whole message"]
+}
+
+test "but if it spells out its small counts, it's reported for each branch that shows one" {
+  branches = `zero {x} one {y} two {z} few {#} many {#} other {#}`
+  faults = tag_faults(bold_counts(), row(at => "\{n{at}, plural, {branches}} "))
+  expected = List.filled_by(20, at => at).flat_map(at => {
+    "few many other".words().map(form => "lost <b> in n{at}[{form}]")
+  })
+
+  expect faults.sorted() == expected.sorted()
 }
 
 test "a tag that's lost only if the rest of its row is blank is found" {

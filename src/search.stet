@@ -1,9 +1,12 @@
 // Finds the branches that have each problem.
 import ./cases { Cases, Scope }
+import ./conditions { Condition, Diagram }
 import ./finding { Finding }
 import ./message { Message, Step, Values }
 import ./problem { Problem }
+import ./reach { Family }
 import ./syntax
+import ./tags
 
 // Adds the choices that the varied ones lie inside, since those are part of naming a branch.
 fn with_enclosing_names(take scope: Scope, message: Message) -> Scope {
@@ -24,13 +27,15 @@ fn steps_by(names: Set<Text>, message: Message, values: Values) -> Set<Step> {
 
 // Returns the names that are left if the sample's branch can be widened to just the `wanted` ones.
 // A choice that only some branches of the others lead to can't be named without them, so it goes
-// too.
+// too. `is_settled` may vouch that a whole family has the problem, and takes just those steps by
+// those names.
 fn widen_to(
   take wanted: Set<Text>,
   sample: Values,
   problem: Problem,
   cases: Cases,
   scope: Scope,
+  is_settled: fn(Family, Set<Text>, Set<Step>) -> Bool,
 ) -> Set<Text>? {
   message = cases.message(problem.language())
   var widened = copy scope
@@ -41,7 +46,7 @@ fn widen_to(
     is_faulty_throughout = cases.all(
       sample,
       widened,
-      _ => false,
+      family => is_settled(family, wanted, branch),
       values => {
         if not problem.occurs(cases, values) { return false }
         steps = steps_by(wanted, message, values)
@@ -58,17 +63,49 @@ fn widen_to(
 
 // Widens a faulty case a name at a time, so that a form that's missing for every gender is reported
 // once. The names are tried in their own order, and so the nesting has no effect on the result.
-fn widest_finding(sample: Values, problem: Problem, cases: Frozen<Cases>, scope: Scope) -> Finding {
+fn widest_finding(
+  sample: Values,
+  problem: Problem,
+  cases: Frozen<Cases>,
+  scope: Scope,
+  is_settled: fn(Family, Set<Text>, Set<Step>) -> Bool,
+) -> Finding {
   proved require problem.occurs(cases, sample)
 
   var relevant = copy scope.varied
   for name in scope.varied.keys().sorted() {
     if not relevant.has(name) { continue }
     others = relevant.difference(Set.of([name]))
-    if widen_to(others, sample, problem, cases, scope) is some(left) { relevant = left }
+    if widen_to(others, sample, problem, cases, scope, is_settled) is some(left) { relevant = left }
   }
 
   Finding.new(problem, cases, sample, relevant)
+}
+
+// Returns what trying each faulty case in turn would. In a row that has lost its tags, those are
+// nearly all the cases, but not the excused ones. So this takes each finding's cases away at once.
+fn tag_findings(fault: tags.Fault, cases: Frozen<Cases>, scope: Scope) -> List<Finding> {
+  (problem, message) = (Problem.tag_fault(fault), cases.message(fault.language))
+  (values, open) = (cases.first(), Set.of(cases.samples.keys()))
+  var diagram = Diagram.new(cases, Family { values, open })
+  occurs = fault.condition(cases, edit diagram)
+  steps = diagram.steps(message, message.parts)
+  var found = List<Finding>(), untold = occurs
+  while diagram.first_case(untold) is some(sample) {
+    if not problem.occurs(cases, sample) { panic("a fault occurs wherever its condition holds") }
+    finding = widest_finding(sample, problem, cases, scope, (family, names, branch) => {
+      diagram.is_always(occurs, true, family) and steps.all((step, is_taken) => {
+        not names.has(step.name) or diagram.is_always(is_taken, branch.has(step), family)
+      })
+    })
+
+    var is_told = Condition.yes
+    for step in finding.branch { is_told = diagram.both(is_told, steps[step]) }
+    untold = diagram.unless(untold, is_told)
+    found.push(finding)
+  }
+
+  found
 }
 
 fn findings_of(problem: Problem, cases: Frozen<Cases>) -> List<Finding> {
@@ -84,6 +121,8 @@ fn findings_of(problem: Problem, cases: Frozen<Cases>) -> List<Finding> {
 
   message = cases.message(problem.language())
   scope = with_enclosing_names(deciding, message)
+  if problem is :tag_fault(fault) { return tag_findings(fault, cases, scope) }
+
   var found = List<Finding>()
   samples = cases.select(
     scope,
@@ -93,7 +132,7 @@ fn findings_of(problem: Problem, cases: Frozen<Cases>) -> List<Finding> {
   for sample in samples {
     trail = message.trail(sample)
     if found.any(finding => finding.branch.all(step => trail.has(step))) { continue }
-    found.push(widest_finding(sample, problem, cases, scope))
+    found.push(widest_finding(sample, problem, cases, scope, (_, _, _) => false))
   }
 
   found

@@ -137,7 +137,7 @@ fn Fault.appearance(self, cases: Cases, edit diagram: Diagram) -> Condition {
 
 // Returns when the fault occurs. The excuse has to be part of this, since in a row of plurals it
 // can cover far too many cases to try.
-fn Fault.condition(self, cases: Cases, edit diagram: Diagram) -> Condition {
+pub fn Fault.condition(self, cases: Cases, edit diagram: Diagram) -> Condition {
   appears = @appearance(cases, edit diagram)
   if appears is :no or not @can_be_excused() { return appears }
   (english, arabic) = (cases.message(:english), cases.message(:arabic))
