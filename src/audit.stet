@@ -1,6 +1,7 @@
 // Checks two whole catalogs against each other.
 import ./cases { Cases }
 import ./catalog { Catalog }
+import ./copies
 import ./finding { Finding }
 import ./message { Message }
 import ./pairing { Pairing }
@@ -13,11 +14,13 @@ import ./syntax
 pub type Obstacle = malformed(Language, reason: Text) | no_rules(Language, Kind) | clash(name: Text)
 
 // `plain_hashes` names the messages with a # that ICU prints as it is. That depends on the nesting
-// and not on any values, so it isn't a finding. `cases` has the messages that could be read.
+// and not on any values, so it isn't a finding. Nor is `is_copy`, which is only set if copies were
+// looked for. `cases` has the messages that could be read.
 pub data Entry {
   keys: Pairing,
   obstacles: List<Obstacle> = [],
   plain_hashes: List<Language> = [],
+  is_copy: Bool = false,
   cases: Frozen<Cases>? = none,
   findings: List<Finding> = [],
 }
@@ -28,7 +31,17 @@ pub spec fn Entry.is_match(self) -> Bool {
     and @keys.arabic == key
     and @obstacles.is_empty()
     and @plain_hashes.is_empty()
+    and not @is_copy
     and @findings.is_empty()
+}
+
+// Whether it's a pair that was checked, and whose Arabic is untranslated.
+pub spec fn Entry.has_copy(self) -> Bool {
+  @keys.english is not none
+    and @keys.arabic is not none
+    and @obstacles.is_empty()
+    and @cases is some(cases)
+    and copies.is_untranslated(cases)
 }
 
 fn missing_rules(parts: [syntax.Part], plurals: Table) -> Obstacle? {
@@ -112,9 +125,11 @@ fn audit_one(
   english: Catalog,
   arabic: Catalog,
   reads_tags: Bool,
+  finds_copies: Bool,
   edit sampler: Sampler,
 ) -> Entry {
   claim result.keys == keys and result.is_accounted_for(english, arabic, reads_tags)
+  claim result.is_copy == (finds_copies and result.has_copy())
 
   var entry = Entry { keys }, messages = List<Frozen<Message>>()
   if keys.english is some(key) {
@@ -138,6 +153,7 @@ fn audit_one(
     return entry
   }
 
+  entry.is_copy = finds_copies and cases.is_pair() and copies.is_untranslated(cases)
   entry.findings = search.findings(cases)
   entry.cases = cases
   entry
@@ -148,15 +164,17 @@ pub fn audit(
   english: Catalog,
   arabic: Catalog,
   reads_tags: Bool,
+  finds_copies: Bool,
   plurals: Frozen<Table>,
 ) -> List<Entry> {
   // No pairing is passed over in silence.
   claim result.map(entry => entry.keys) == pairings
   claim every entry in result { entry.is_accounted_for(english, arabic, reads_tags) }
+  claim every entry in result { entry.is_copy == (finds_copies and entry.has_copy()) }
 
   var sampler = Sampler.new(plurals), entries = List<Entry>()
   for keys in pairings {
-    entries.push(audit_one(keys, english, arabic, reads_tags, edit sampler))
+    entries.push(audit_one(keys, english, arabic, reads_tags, finds_copies, edit sampler))
   }
 
   entries

@@ -15,6 +15,7 @@ data Options {
   plurals: cli.File,  // the table of plural rules
   cases: Text?,       // check just this message, and list all of its cases
   tags: Bool,         // check tags too, such as <b> and <br/>
+  copies: Bool,       // report Arabic messages that are just a copy of the English
 }
 
 Options is cli.Cli {
@@ -33,11 +34,13 @@ fn compare(
   english: Catalog,
   arabic: Catalog,
   reads_tags: Bool,
+  finds_copies: Bool,
   rules: Frozen<plurals.Table>,
   only: Text?,
 ) -> List<Entry> {
   // No message is passed over in silence.
   claim every entry in result { entry.is_accounted_for(english, arabic, reads_tags) }
+  claim every entry in result { entry.is_copy == (finds_copies and entry.has_copy()) }
   claim every key, _ in english {
     if only is none or only == key {
       any entry in result { entry.keys.english == key }
@@ -55,7 +58,7 @@ fn compare(
     pairings.retain(keys => keys.english == key or keys.arabic == key)
   }
 
-  audit.audit(pairings, english, arabic, reads_tags, rules)
+  audit.audit(pairings, english, arabic, reads_tags, finds_copies, rules)
 }
 
 fn check(options: Options) -> List<Entry> {
@@ -65,7 +68,7 @@ fn check(options: Options) -> List<Entry> {
   arabic = load(options.arabic, catalog.parse)
   rules = Frozen.of(load(options.plurals, plurals.parse))
 
-  entries = compare(english, arabic, options.tags, rules, options.cases)
+  entries = compare(english, arabic, options.tags, options.copies, rules, options.cases)
   if options.cases is some(key) and entries.is_empty() {
     fail BadInput { message: "neither catalog has {escape.quoted(key)}" }
   }

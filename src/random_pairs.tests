@@ -228,10 +228,11 @@ fn table_source(rows: [Row]) -> Text {
   text
 }
 
-// Returns the lines that report the pair's problems, before they're escaped. A plain # has one
-// line, and any other problem has five.
-pub fn reported(pair: Pair) -> List<Text> {
-  reported_for(source(pair.english.nodes), source(pair.arabic.nodes), pair.rows, pair.reads_tags)
+// Returns the lines that report the pair's problems, before they're escaped. A plain # or a
+// copy has one line, and any other problem has five.
+pub fn reported(pair: Pair, finds_copies: Bool = false) -> List<Text> {
+  (english, arabic) = (source(pair.english.nodes), source(pair.arabic.nodes))
+  reported_for(english, arabic, pair.rows, pair.reads_tags, finds_copies)
 }
 
 pub fn reported_for(
@@ -239,11 +240,13 @@ pub fn reported_for(
   arabic_source: Text,
   rows: [Row] = [],
   reads_tags: Bool = false,
+  finds_copies: Bool = false,
 ) -> List<Text> {
   english: Map<Text, Text> = Map.of_pairs([("key", english_source)])
   arabic: Map<Text, Text> = Map.of_pairs([("key", arabic_source)])
   rules = Frozen.of(plurals.parse(table_source(rows)))
-  entries = audit.audit(pairing.pair_keys(english, arabic), english, arabic, reads_tags, rules)
+  pairings = pairing.pair_keys(english, arabic)
+  entries = audit.audit(pairings, english, arabic, reads_tags, finds_copies, rules)
   report.of(entries, lists_cases: false).lines.filter(line => line.starts_with(" "))
 }
 

@@ -12,6 +12,8 @@ import ./tags
 // `problems` counts what the lines report.
 pub data Report { lines: List<Text> = [], problems: Int = 0 }
 
+const copy_summary = "untranslated: the Arabic is a copy of the English"
+
 fn problem_line(summary: Str) -> Text { "  {summary}" }
 
 // Whether the lines name the entry's key, and each thing that's wrong with it.
@@ -21,6 +23,7 @@ spec fn tells_of(lines: [Text], entry: Entry) -> Bool {
     and (if describe_keys(entry.keys) is some(summary) { lines.has(problem_line(summary)) })
     and (every obstacle in entry.obstacles { lines.has(problem_line(describe_obstacle(obstacle))) })
     and (every language in entry.plain_hashes { lines.has(problem_line(describe_hash(language))) })
+    and (if entry.is_copy { lines.has(problem_line(copy_summary)) })
     and every finding in entry.findings { lines.has(problem_line(describe_problem(finding))) }
 }
 
@@ -198,6 +201,7 @@ fn Report.add_entry(edit self, entry: Entry, lists_cases: Bool) {
   is_clean = key_problem is none
     and entry.obstacles.is_empty()
     and entry.plain_hashes.is_empty()
+    and not entry.is_copy
     and entry.findings.is_empty()
   if is_clean and not lists_cases { return }
 
@@ -207,6 +211,7 @@ fn Report.add_entry(edit self, entry: Entry, lists_cases: Bool) {
   if key_problem is some(summary) { @add_problem(summary) }
   @add_obstacles(entry.obstacles)
   @add_plain_hashes(entry.plain_hashes)
+  if entry.is_copy { @add_problem(copy_summary) }
   @add_findings(entry.findings)
 
   @lines.push("")

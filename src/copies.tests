@@ -1,0 +1,78 @@
+import ./fixtures
+
+fn is_reported(english: Str, arabic: Str, reads_tags: Bool = false) -> Bool {
+  is_untranslated(fixtures.cases_of(english, arabic, reads_tags: reads_tags))
+}
+
+test "one changed character makes it no copy" {
+  expect is_reported("Pay now", "Pay now")
+  arabic = each("pay now", "Pay  now", "Pay now.", "Pay no", "Pay\u{A0}now", "\u{200F}Pay now", "")
+  expect not is_reported("Pay now", arabic)
+}
+
+test "text is compared as it's shown" {
+  expect is_reported(`It''s '{'x'}'`, `It's '{x}'`)
+  expect not is_reported(`a {n, number}`, "a \{n, number, \u{2066}#\u{2069}}")
+}
+
+test "placeholders are compared as they are for a lost one" {
+  expect is_reported(`a {n} {d, date, short}`, `a {n, number, integer} {d, date, long}`)
+  expect not is_reported(`a {d, date}`, each(`a {d, time}`, `a {d}`, `a {e, date}`, "a "))
+  expect not is_reported(`a {x}{y}`, `a {y}{x}`)
+  expect not is_reported(`{n, plural, offset:1 other {a #}}`, `{n, plural, offset:1 other {a {n}}}`)
+}
+
+test "a choice has to have the same name, kind and offset" {
+  arabic = each(
+    `{m, plural, one {a} other {b}}`,
+    `{n, selectordinal, one {a} other {b}}`,
+    `{n, plural, offset:1 one {a} other {b}}`,
+  )
+  expect not is_reported(`{n, plural, one {a} other {b}}`, arabic)
+}
+
+test "only a form may be added, and it has to repeat other" {
+  english = `{n, plural, =1 {a} other {b}}`
+  expect is_reported(english, `{n, plural, one {b} other {b} =1 {a} few {b}}`)
+  expect is_reported(`{n, selectordinal, other {b}}`, `{n, selectordinal, two {b} other {b}}`)
+  expect not is_reported(english, `{n, plural, =1 {a} one {a} other {b}}`)
+  expect not is_reported(english, `{n, plural, =1 {a} =0 {b} other {b}}`)
+  expect not is_reported(`{n, select, other {b}}`, `{n, select, few {b} other {b}}`)
+}
+
+test "no branch or choice may be dropped or added, even if it reads the same" {
+  expect not is_reported(`{n, plural, one {a} other {a}}`, each(`{n, plural, other {a}}`, "a"))
+  expect not is_reported(`{g, select, f {a} other {a}}`, each(`{g, select, other {a}}`, "a"))
+  expect not is_reported("a", each(`{n, plural, other {a}}`, `a{g, select, other {}}`))
+}
+
+test "a change counts even in a branch that no value gets to" {
+  template = each(
+    `{n, plural, =1 {a} one {@} other {a}}`,
+    `{n, selectordinal, many {@} other {a}}`,
+    `{g, select, f {{g, select, f {a} other {@}}} other {a}}`,
+  )
+  expect is_reported(template, template)
+  expect not is_reported(template, template.replace("@", "!"))
+}
+
+test "a copy needs an ASCII letter in its text, in any branch" {
+  plain =
+    each("", "12 + 3", "é ß ع", `{who}`, `{d, date, yyyy}`, `{g, select, female {!} other {}}`)
+  expect not is_reported(plain, plain)
+  lettered =
+    each("A", "z", "Z", `'{'a'}'`, `{g, select, f {{n, plural, =9 {a} other {}}} other {}}`)
+  expect is_reported(lettered, lettered)
+}
+
+test "a tag's name is only text without --tags" {
+  expect is_reported(`<b>{who}</b>`, `<b>{who}</b>`)
+  expect not is_reported(`<b>{who}</b>`, `<b>{who}</b>`, reads_tags: true)
+  expect is_reported(`'<b>'`, `'<b>'`, reads_tags: true)
+  expect not is_reported("a<br/>", "a<br />")
+}
+
+test "a copy has the same tags in the same places" {
+  arabic = each("ab", "<i>a</i>b", "<b>ab</b>", "a<b>b</b>", `'<b>'a'</b>'b`)
+  expect not is_reported("<b>a</b>b", arabic, reads_tags: true)
+}
