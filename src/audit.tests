@@ -5,6 +5,8 @@ import ./random_pairs { random_fork, random_nodes, reported, with_gender_outermo
 
 const names: [Str; 3] = ["g", "k", "n"]
 
+const untranslated = "  untranslated: the Arabic is a copy of the English"
+
 fn filler(edit rng: Rng, count: Slot?, has_tags: Bool) -> List<Node> {
   nodes = random_nodes(edit rng, names, 1, count)
   if has_tags { random_pairs.tagged(edit rng, nodes) } else { nodes }
@@ -63,6 +65,20 @@ test "turning gender and number inside out, at any depth, changes no line of the
 
 test "nor does it with tags" (seed: u64) { expect_same_under_both_nestings(seed, reads_tags: true) }
 
+test "a copy is reported the same under both nestings" (seed: u64, reads_tags: Bool) {
+  var rng = random.new(seed)
+  rows = random_pairs.random_rows(edit rng)
+  nestings = both_nestings(edit rng, rng.below(2), reads_tags)
+  (one, other) = (nestings.0 + [:symbol(:a)], nestings.1 + [:symbol(:a)])
+  reports = [(one, one), (one, other), (other, one), (other, other)].map(nodes => {
+    english = Side { language: "English", nodes: nodes.0 }
+    arabic = Side { language: "Arabic", nodes: nodes.1 }
+    apart_from_hashes(reported(Pair { rows, english, arabic, reads_tags }, finds_copies: true))
+  })
+
+  expect reports.all(lines => lines.first() == untranslated and lines == reports[0])
+}
+
 // Moves the tags that stand beside a choice into each of its branches, as deep as they'll go.
 fn with_tags_inside(nodes: [Node]) -> List<Node> {
   at = nodes.find_where(node => node is :fork(_)) else return nodes
@@ -87,6 +103,20 @@ test "moving tags from around a choice into its branches changes no line of the 
   arabic = Side { ..pair.arabic, nodes: with_tags_inside(pair.arabic.nodes) }
   expect reported(Pair { ..pair, english }) == expected
   expect reported(Pair { ..pair, arabic }) == expected
+}
+
+test "nor does it for a copy" (seed: u64) {
+  var rng = random.new(seed)
+  plain = random_pairs.random_pair(edit rng)
+  var pair = random_pairs.with_tags(edit rng, plain)
+  pair.english.nodes.push(:symbol(:a))
+  pair.arabic.nodes = pair.english.nodes
+  expected = reported(pair, finds_copies: true)
+  expect expected.has(untranslated)
+  english = Side { ..pair.english, nodes: with_tags_inside(pair.english.nodes) }
+  arabic = Side { ..pair.arabic, nodes: with_tags_inside(pair.arabic.nodes) }
+  expect reported(Pair { ..pair, english }, finds_copies: true) == expected
+  expect reported(Pair { ..pair, arabic }, finds_copies: true) == expected
 }
 
 // A count with an offset can only be written as #, which ICU doesn't fill in under both nestings.

@@ -76,3 +76,59 @@ test "a copy has the same tags in the same places" {
   arabic = each("ab", "<i>a</i>b", "<b>ab</b>", "a<b>b</b>", `'<b>'a'</b>'b`)
   expect not is_reported("<b>a</b>b", arabic, reads_tags: true)
 }
+
+test "a tag may stand around a choice or inside each of its branches" {
+  around = `<b>{n, plural, one {a} other {b}}</b>`
+  inside = `{n, plural, one {<b>a</b>} other {<b>b</b>}}`
+  expect is_reported(each(around, inside), each(around, inside), reads_tags: true)
+  expect not is_reported(around, `{n, plural, one {<b>a</b>} other {<b></b>b}}`, reads_tags: true)
+  expect not is_reported(around, inside)
+}
+
+test "text may not move into a choice, unless the message has both gender and number" {
+  expect not is_reported(`a {n, plural, one {b} other {c}}`, `{n, plural, one {a b} other {a c}}`)
+  expect not is_reported(
+    `{g, select, f {{k, select, x {a} other {b}}} other {{k, select, x {c} other {d}}}}`,
+    `{k, select, x {{g, select, f {a} other {c}}} other {{g, select, f {b} other {d}}}}`,
+  )
+}
+
+const arrangements: [Str; 3] = [
+  `{g, select, f {She has {n, plural, one {# cat} other {# cats}}.} other {He has {n, plural, one {# cat} other {# cats}}.}}`,
+  `{n, plural, one {{g, select, f {She has {n} cat.} other {He has {n} cat.}}} other {{g, select, f {She has {n} cats.} other {He has {n} cats.}}}}`,
+  `{g, select, f {She} other {He}} has {n, plural, one {# cat} other {# cats}}.`,
+]
+
+test "gender and number may be arranged in any way, but no character may change" {
+  (english, arabic) = (each(arrangements), each(arrangements))
+  expect is_reported(english, arabic)
+  for at, c in arabic.bytes {
+    if c is 'S' | 'H' | '.' {
+      expect not is_reported(english, "{arabic[..at]}x{arabic[at + 1..]}")
+    }
+  }
+}
+
+test "they still need the same branches" {
+  english = `{g, select, f {a} other {a}}{n, plural, one {b} other {b}}`
+  expect is_reported(
+    english,
+    `{n, plural, few {{g, select, f {ab} other {ab}}} one {ab} other {ab}}`,
+  )
+  arabic = each(
+    english.replace(`f {a}`, ""),
+    english.replace(`one {b}`, ""),
+    english.replace(`f {a}`, `f {a} m {a}`),
+    english.replace(`one {b}`, `one {b} =0 {b}`),
+    english + `{m, plural, other {}}`,
+  )
+  expect not is_reported(english, arabic)
+}
+
+test "one gender may have an exact number where the other has its form" {
+  by_gender =
+    `{g, select, f {{n, plural, =1 {a} other {b}}} other {{n, plural, one {c} other {d}}}}`
+  by_number = `{n, plural, =1 {{g, select, f {a} other {c}}} one {{g, select, f {b} other {c}}} other {{g, select, f {b} other {d}}}}`
+  expect is_reported(by_gender, by_number) and is_reported(by_number, by_gender)
+  expect not is_reported(by_gender, by_number.replace(`{a} other {c}`, `{a} other {d}`))
+}

@@ -1,5 +1,6 @@
 // A summary has a row of plurals, one for each thing that it counts. Trying every combination of
 // twenty counts would never end, so these tests pass only if the search takes them one at a time.
+import ./copies
 import ./fixtures { found }
 
 type Gender = absent | around_the_row | around_each_plural | inside_each_plural
@@ -56,6 +57,18 @@ test "a summary that lacks gender is reported once" (summary: Summary) {
   english = Summary { ..arabic, gender: each(nestings) }
   expect found(english.english(), arabic.arabic()).map(line => line.cut(',').0)
     == ["no branch f in whole message at g=f"]
+}
+
+test "a copy of a summary is found however each is nested, unless its end differs" (
+  summary: Summary,
+) {
+  (english, arabic) = (
+    Summary { ..summary, gender: each(nestings) }.english(),
+    Summary { ..summary, gender: :inside_each_plural }.arabic(),
+  )
+  expect copies.is_untranslated(fixtures.cases_of(english, arabic))
+  (before, some(after)) = arabic.cut_last('i') else panic("the row has text")
+  expect not copies.is_untranslated(fixtures.cases_of(english, "{before}I{after}"))
 }
 
 // This row has no text outside its choices, so it's blank in a great many cases.
