@@ -96,7 +96,7 @@ fn without_arm(nodes: [Node], name: Str, label: Str) -> List<Node> {
   })
 }
 
-fn forks(nodes: [Node]) -> List<Fork> {
+pub fn forks(nodes: [Node]) -> List<Fork> {
   all_nodes(nodes).filter_map(node => if node is :fork(fork) { fork } else { none })
 }
 
