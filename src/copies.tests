@@ -132,3 +132,10 @@ test "one gender may have an exact number where the other has its form" {
   expect is_reported(by_gender, by_number) and is_reported(by_number, by_gender)
   expect not is_reported(by_gender, by_number.replace(`{a} other {c}`, `{a} other {d}`))
 }
+
+test "an exact number that a plural lacks takes its English form" {
+  by_gender = `{g, select, f {{n, plural, =0 {a} other {b}}} other {{n, plural, other {c}}}}`
+  filled = `{g, select, f {{n, plural, =0 {a} other {b}}} other {{n, plural, =0 {c} other {c}}}}`
+  with_zero = [by_gender, filled].map(source => source.replace(`other {c}`, `zero {z} other {c}`))
+  expect is_reported(with_zero[0], with_zero[1])
+}

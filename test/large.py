@@ -65,6 +65,20 @@ def check_many_tags():
     assert ast.literal_eval(lines[5].removeprefix("    Arabic:  ")) == "< <link></link>"
 
 
+def check_many_copies():
+    english = gender(lambda g: choice("n", "plural", ["one", "other"], lambda _: g + " #"))
+    copy = choice("n", "plural", FORMS, lambda _: gender(lambda g: g + " {n}"))
+    begun = copy.replace("many {{g, select, female {female", "many {{g, select, female {لها")
+    lines = run(
+        {f"key{i}": english for i in range(20_000)},
+        {f"key{i}": copy if i % 100 == 0 else begun for i in range(20_000)},
+        "--copies",
+    )
+    assert lines[-1] == "20,000 pairs of messages, 200 problems", lines[-1]
+    assert lines[0:-1:3] == [f'"key{i}"' for i in range(0, 20_000, 100)]
+    assert set(lines[1::3]) == {"  untranslated: the Arabic is a copy of the English"}
+
+
 def check_many_renames():
     names = [chr(0x4E00 + i) + chr(0x8000 + i) for i in range(5_000)]
     lines = run(
@@ -77,4 +91,5 @@ def check_many_renames():
 
 check_many_messages()
 check_many_tags()
+check_many_copies()
 check_many_renames()
