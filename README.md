@@ -2,7 +2,7 @@
 
 Pairs English and Arabic interface messages branch by branch, however each nests its choices. It
 reports missing and empty cases, lost placeholders and unclosed direction marks, and suggests partners
-for renamed keys. With `--tags`, it checks tags too.
+for renamed keys. With `--tags`, it checks tags too, and with `--copies`, it finds untranslated messages.
 
     stet build
     tmp/main example/en.json example/ar.json example/plurals.txt
@@ -27,6 +27,10 @@ To see all the cases of one message, with the branch that each language takes:
 To check tags as well, as in `Accept the <link>Terms</link>`, with or without `--cases`:
 
     tmp/main example/en.json example/ar.json example/plurals.txt --tags
+
+To also report each Arabic message that's just a copy of the English, with or without those options:
+
+    tmp/main example/en.json example/ar.json example/plurals.txt --copies
 
 ## Input
 **A catalog** is a JSON object of messages in ICU MessageFormat, with `select`, `plural` and
@@ -57,13 +61,20 @@ rules.
 | empty tag | The Arabic has a closed tag that's blank inside. The English has that tag for the same values, and no blank one. |
 | empty case | For some values the whole Arabic wording is blank, and the English isn't. An empty branch beside other text is fine. |
 | plain # | The nearest choice around a `#` is a `select` inside a `plural` or `selectordinal`. ICU prints that `#` as it is, with no number. |
+| untranslated | With `--copies`, the Arabic is a copy of the English, and its text has an ASCII letter. |
 | renamed key? | Two keys with no partner have similar spellings or placeholders. |
 | no partner | A key is in only one catalog. |
 | not checked | A message is malformed, or needs rules that the table lacks, or uses one name for both a word and a count. |
 
 Where the Arabic rightly leaves out a count, it may also lose or empty a tag that wraps just that
-count, as in `<b>#</b> photos`. Each `<b>` in that English wording has to wrap the same count, so give
-two counts two different tags.
+count, as in `<b>#</b> photos`. The `<b>`s of that English wording may wrap different counts, but each
+has to wrap just one that the Arabic rightly leaves out.
+
+A copy has exactly the English's text, placeholders and choices. The syntax's spacing and the order of
+branches don't matter, nor do added plural forms that repeat `other`. As for every other problem, nor
+does the nesting of gender and number, or whether a tag stands around a choice or inside it.
+Placeholders aren't text, so `{done} / {total}` passes, and with `--tags`, neither are tags.
+**"PDF" is reported even if it's meant,** and so is a brand's name.
 
 To cure a plain `#`, write the count by its name, as `{count}`, like the example's `inbox.shared`. If
 the plural has an offset, which `{count}` doesn't subtract, put the `select` outside the plural instead.
@@ -79,10 +90,13 @@ side by side only multiply the work when they all bear on one problem, so a corr
 plurals takes no time. A mistake that runs through such a row can still be slow. If the English shows
 one placeholder in some branches of every plural and the Arabic never does, six plurals take half a
 second, and eight take half a minute. So can a mark that's open around the row, a gender that's wrong
-inside each plural, or unfilled branches in every plural of an Arabic row that has no other text. So
-can a tag that's wrong in some branches of every plural, which takes over a second for seven. Nesting
+inside each plural, or unfilled branches in every plural of an Arabic row that has no other text. A tag
+that's lost only when every plural takes one of a few branches is reported for each combination of
+those, which makes 2,187 problems for seven plurals, and too many to finish for twenty. Nesting
 is slow too: 300 levels take a second or two. With `--tags`, so are choices that each may or may not
-open a tag, if all those tags can be open at once: fourteen take four seconds, even if correct.
+open a tag, if all those tags can be open at once: fourteen take four seconds, even if correct. With
+`--copies`, so is a rearranged copy that chooses by many names and then by them all again: sixteen take
+four seconds.
 
 ## What's proved, and what's tested
 The numbers are those of the rules in [NOTES.md](NOTES.md). The proofs begin once the files are
@@ -92,7 +106,7 @@ parsed, and are about runs that finish. None of them rules out a crash or a long
    branch is in the message that the problem blames, and the sample selects it, by ICU's rule and the
    table's first row that fits. A choice that the sample reaches is only left out of the branch if
    the problem stays for each sample value of that name. "Occurs" is the program's own test of one
-   case. That this test is right about missing cases, empty cases and direction marks is only tested,
+   case, which for a tag is checked on every sample, with a panic if it fails. That this test is right about missing cases, empty cases and direction marks is only tested,
    and so is putting a finding into words. ([finding.stet](src/finding.stet))
 2. **Nesting is no difference.** Proved: take a `select` in which each branch holds just a plural,
    all with the same branches, and turn it into a plural of selects, or back, at any depth of either
@@ -124,20 +138,27 @@ parsed, and are about runs that finish. None of them rules out a crash or a long
    searched together with its partner, if it has one, or else has a reason why not. A key that both
    catalogs have is its own partner. The printed report has the key and a line for each reason and
    finding, and for each message in which the parser saw a plain `#`. Unless the input is refused, the
-   exit code is 0 just when each of those keys is in both catalogs, has no such `#`, and was searched
-   with nothing found. Only tested: that a reason is true, which `#` is a plain one, that each line
+   exit code is 0 just when each of those keys is in both catalogs, has no such `#`, wasn't marked as a
+   copy, and was searched with nothing found. Only tested: that a reason is true, which `#` is a plain one, that each line
    stands under its own key, when input is refused, and which keys are skipped as ARB's notes before
    any of this. ([audit.stet](src/audit.stet))
 7. **No problem with a tag is missed.** Proved, for one case: a tag is only lost if the English has it
    and the Arabic doesn't. Then it is lost, unless it's an opening tag and the Arabic leaves out a count
-   there, from a branch for just that number. The samples are covered by rule 1. Only tested: that an
-   excused tag wraps just that count, which tags are unknown, unclosed, stray or empty, and that the
+   there, from a branch for just that number. The samples are covered by rule 1. Only tested: that each
+   excused tag wraps just such a count, which tags are unknown, unclosed, stray or empty, and that the
    search finds every case. That's done against the model, which has its
    [own way](src/tags_model.tests) to pair tags. ([tags.stet](src/tags.stet))
 8. **Where a tag stands is no difference.** Proved: tags around a choice, and the same tags inside each
    of its branches, give that choice the same branches and the same wording for any values. Rule 2
    covers gender and number. Only tested: that the report is the same line for line.
    ([nesting.stet](src/nesting.stet))
+9. **Copies are reported.** Proved: a pair is marked as a copy just if copies are looked for, the pair
+   was checked, and the program's own test takes it for one. The report then has the line, and the exit
+   code is 1. The pair's other findings are the same either way. Only tested: that this test is right,
+   also under rules 2 and 8, that `--copies` turns it on, where the line stands, and that no other pair
+   gets it. That's done on edited copies of generated messages, against a
+   [model](src/copies_model.tests) that tries every combination of branches.
+   ([copies.stet](src/copies.stet))
 
 Also only tested: parsing the catalogs, the messages, their tags and the table, the suggestions for
 renamed keys, the cases that `--cases` lists, and large catalogs.
