@@ -92,9 +92,9 @@ one placeholder in some branches of every plural and the Arabic never does, six 
 second, and eight take half a minute. So can a mark that's open around the row, a gender that's wrong
 inside each plural, or unfilled branches in every plural of an Arabic row that has no other text. A tag
 that's lost only when every plural takes one of a few branches is reported for each combination of
-those, which makes 2,187 problems for seven plurals, and too many to finish for twenty. Nesting
-is slow too: 300 levels take a second or two. With `--tags`, so are choices that each may or may not
-open a tag, if all those tags can be open at once: fourteen take four seconds, even if correct. With
+those, which makes 2,187 problems for seven plurals, and too many to finish for twenty. Nesting is slow
+too: 300 levels take a second or two. With `--tags`, so are choices that each may or may not open a
+tag, if all those tags can be open at once: fourteen take four seconds, even if correct. With
 `--copies`, so is a rearranged copy that chooses by many names and then by them all again: sixteen take
 four seconds.
 
@@ -104,10 +104,11 @@ parsed, and are about runs that finish. None of them rules out a crash or a long
 
 1. **A sample selects the branch that's criticized.** Proved: the problem occurs at the sample, the
    branch is in the message that the problem blames, and the sample selects it, by ICU's rule and the
-   table's first row that fits. A choice that the sample reaches is only left out of the branch if
-   the problem stays for each sample value of that name. "Occurs" is the program's own test of one
-   case, which for a tag is checked on every sample, with a panic if it fails. That this test is right about missing cases, empty cases and direction marks is only tested,
-   and so is putting a finding into words. ([finding.stet](src/finding.stet))
+   table's first row that fits. A choice that the sample reaches is only left out of the branch if the
+   problem stays for each sample value of that name. "Occurs" is the program's own test of one case,
+   which for a tag is checked on every sample, with a panic if it fails. That this test is right about
+   missing cases, empty cases and direction marks is only tested, and so is putting a finding into
+   words. ([finding.stet](src/finding.stet))
 2. **Nesting is no difference.** Proved: take a `select` in which each branch holds just a plural,
    all with the same branches, and turn it into a plural of selects, or back, at any depth of either
    message. Then any values take the same branches and give the same wording. They also have the same
@@ -139,9 +140,9 @@ parsed, and are about runs that finish. None of them rules out a crash or a long
    catalogs have is its own partner. The printed report has the key and a line for each reason and
    finding, and for each message in which the parser saw a plain `#`. Unless the input is refused, the
    exit code is 0 just when each of those keys is in both catalogs, has no such `#`, wasn't marked as a
-   copy, and was searched with nothing found. Only tested: that a reason is true, which `#` is a plain one, that each line
-   stands under its own key, when input is refused, and which keys are skipped as ARB's notes before
-   any of this. ([audit.stet](src/audit.stet))
+   copy, and was searched with nothing found. Only tested: that a reason is true, which `#` is a plain
+   one, that each line stands under its own key, when input is refused, and which keys are skipped as
+   ARB's notes before any of this. ([audit.stet](src/audit.stet))
 7. **No problem with a tag is missed.** Proved, for one case: a tag is only lost if the English has it
    and the Arabic doesn't. Then it is lost, unless it's an opening tag and the Arabic leaves out a count
    there, from a branch for just that number. The samples are covered by rule 1. Only tested: that each
