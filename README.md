@@ -99,39 +99,43 @@ tag, if all those tags can be open at once: fourteen take four seconds, even if 
 four seconds.
 
 ## What's proved, and what's tested
-The numbers are those of the rules in [NOTES.md](NOTES.md). The proofs begin once the files are
-parsed, and are about runs that finish. None of them rules out a crash or a long wait.
+The numbers are those of the rules in [NOTES.md](NOTES.md). The proofs begin once the options and the
+files have been read and handed to the checker, and are about runs that finish. None of them rules out
+a crash or a long wait.
 
-1. **A sample selects the branch that's criticized.** Proved: the problem occurs at the sample, the
-   branch is in the message that the problem blames, and the sample selects it, by ICU's rule and the
-   table's first row that fits. A choice that the sample reaches is only left out of the branch if the
-   problem stays for each sample value of that name. "Occurs" is the program's own test of one case,
-   which for a tag is checked on every sample, with a panic if it fails. That this test is right about
-   missing cases, empty cases and direction marks is only tested, and so is putting a finding into
-   words. ([finding.stet](src/finding.stet))
+Rules 1, 2, 3 and 7 are proved of the program's test for one problem in one case, which is one set of
+values. Which problems it looks for, and in which cases, is only tested (rule 4). That includes which
+placeholders and tags count as unknown.
+
+1. **A sample selects the branch that's criticized.** Proved: the branch is in the message that the
+   problem blames, and the sample selects it, by ICU's rule and the table's first row that fits. The
+   program's test finds the problem at that sample. For a tag, that's checked on every sample, with a
+   panic if it fails. A choice that the sample reaches is only left out of `branch:` if the problem
+   stays for each sample value of that name. Only tested: that the test is right about missing cases,
+   empty cases and direction marks, and that the printed lines say what was found.
+   ([finding.stet](src/finding.stet))
 2. **Nesting is no difference.** Proved: take a `select` in which each branch holds just a plural,
    all with the same branches, and turn it into a plural of selects, or back, at any depth of either
-   message. Then any values take the same branches and give the same wording. They also have the same
-   lost and unknown placeholders, faulty marks and tags, empty cases, missing forms and missing `select`
-   branches. Only tested: the same for a missing exact number or a missing plural, that the report is
-   the same line for line, that moving gender to the outside of a message of any shape is no
-   difference, and that one gender may have an exact number which another lacks. A plain `#` does
-   depend on the nesting, so all this leaves that line out. ([nesting.stet](src/nesting.stet))
+   message. Then any values take the same branches and give the same wording. The test for each problem
+   gives the same answer too, though for a missing exact number or a missing plural that's only tested.
+   Also only tested: that the report is the same line for line, that a message of any shape matches
+   itself with gender moved to the outside, and that one gender may have an exact number which another
+   lacks. Two things do depend on the nesting. One is a plain `#`. The other is an Arabic form with no
+   gender, such as `zero`, where the English has one. That's a missing case, but with gender outside,
+   the same words under each gender pass. ([nesting.stet](src/nesting.stet))
 3. **Only a branch for one number may leave it out.** Proved, for any values and any table: a
    placeholder that the English shows and the Arabic doesn't is lost, unless it's a count and no other
-   number would take the same Arabic branches. A word, a date or a time is never excused. This is
-   about all the numbers that a message can be given, since the few that are tried are proved to
-   stand for them. It leaves out those below the offset, as NOTES.md says. That the search then
-   reports each loss is rule 4. ([placeholders.stet](src/placeholders.stet))
-4. **Nothing is missed.** Only tested, apart from the sample numbers above, and that every word with a
-   branch is a sample. The search skips names and cases that can't matter, and no proof covers that.
-   The report is compared with a
-   [model](src/model.tests) that shares no code with the program and tries every value. Its messages
-   have any shape, with offsets, ordinals and up to three names, under generated tables. A second
-   model tries the standard table up to 219, and a third pairs direction marks by Unicode's
-   definitions. The names that are varied for a mark, or to compare two wordings, are also
-   [tested](src/skips.tests) against trying every case, on all small messages of a few kinds and on
-   generated larger ones.
+   number would take the same Arabic branches. A word, a date or a time is never excused. The few
+   numbers that are tried are proved to stand for all that a message can be given, apart from those
+   below the offset, as NOTES.md says. ([placeholders.stet](src/placeholders.stet))
+4. **Nothing is missed.** Proved: only that the sample numbers stand for the rest, and that every word
+   with a branch is a sample. The search skips names and cases that can't matter, and that's only
+   tested. The report is compared with a [model](src/model.tests) that shares no code with the program
+   and tries every value. Its messages have any shape, with offsets, ordinals and up to three names,
+   under generated tables. A second model tries the standard table up to 219, and a third pairs
+   direction marks by Unicode's definitions. The names that are varied for a mark, or to compare two
+   wordings, are also [tested](src/skips.tests) against trying every case, on all small messages of a
+   few kinds and on generated larger ones.
 5. **The output is plain ASCII.** Proved: each line of the report and each error line is printable
    ASCII, and the program prints nothing else but `--help`. Only tested: that `--help` is ASCII, and
    that the escapes say exactly what the text was. ([main.stet](src/main.stet))
@@ -143,23 +147,22 @@ parsed, and are about runs that finish. None of them rules out a crash or a long
    copy, and was searched with nothing found. Only tested: that a reason is true, which `#` is a plain
    one, that each line stands under its own key, when input is refused, and which keys are skipped as
    ARB's notes before any of this. ([audit.stet](src/audit.stet))
-7. **No problem with a tag is missed.** Proved, for one case: a tag is only lost if the English has it
-   and the Arabic doesn't. Then it is lost, unless it's an opening tag and the Arabic leaves out a count
-   there, from a branch for just that number. The samples are covered by rule 1. Only tested: that each
-   excused tag wraps just such a count, which tags are unknown, unclosed, stray or empty, and that the
-   search finds every case. That's done against the model, which has its
+7. **No problem with a tag is missed.** Proved: a tag is only lost if the English has it and the Arabic
+   doesn't. Such a tag can only be excused if it's an opening tag, and that Arabic wording rightly
+   leaves out some count. Only tested: that it's excused just when it wraps such counts and nothing
+   else, and which tags are unclosed, stray or empty. That's done against the model, which has its
    [own way](src/tags_model.tests) to pair tags. ([tags.stet](src/tags.stet))
 8. **Where a tag stands is no difference.** Proved: tags around a choice, and the same tags inside each
    of its branches, give that choice the same branches and the same wording for any values. Rule 2
    covers gender and number. Only tested: that the report is the same line for line.
    ([nesting.stet](src/nesting.stet))
-9. **Copies are reported.** Proved: a pair is marked as a copy just if copies are looked for, the pair
-   was checked, and the program's own test takes it for one. The report then has the line, and the exit
-   code is 1. The pair's other findings are the same either way. Only tested: that this test is right,
-   also under rules 2 and 8, that `--copies` turns it on, where the line stands, and that no other pair
-   gets it. That's done on edited copies of generated messages, against a
-   [model](src/copies_model.tests) that tries every combination of branches.
+9. **Copies are reported.** Proved: when copies are looked for, a pair is marked as one just if it was
+   checked and the program's test for a copy accepts it. Otherwise no pair is marked. A marked pair gets
+   the line, makes the exit code 1, and is still searched for its other problems. Only tested: that the
+   test for a copy is right, also under rules 2 and 8, where the line stands, that no other pair gets
+   it, and that `--copies` changes no other line. That's done on edited copies of generated messages,
+   against a [model](src/copies_model.tests) that tries every combination of branches.
    ([copies.stet](src/copies.stet))
 
-Also only tested: parsing the catalogs, the messages, their tags and the table, the suggestions for
-renamed keys, the cases that `--cases` lists, and large catalogs.
+Also only tested: that each option takes effect, parsing the catalogs, the messages, their tags and the
+table, the suggestions for renamed keys, the cases that `--cases` lists, and large catalogs.
