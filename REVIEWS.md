@@ -69,3 +69,86 @@ README.md or NOTES.md allows each of these, but each could hurt a user. I saw th
    a `<b>` that's lost from each takes 39 s. One such select takes 0.4 s for both mistakes. README.md's
    other slow mistakes are as it says: 30 s for a placeholder that eight plurals lose, and 2,187 lines
    for a tag in seven.
+
+## 2027-01-09, at 16463e6
+I found two more bugs, both of time or memory, and no wrong answer or panic. The code is as it was for
+the review above, so that bug is still open too. The rules were example/plurals.txt unless I say so.
+
+### What I tried
+- 8,000 generated pairs with offsets, ordinals, exact numbers, missing forms and two genders, against a
+  checker of my own that tries counts up to 399. All 66,359 lines about a missing case or a lost
+  placeholder were true, with a sample that selects the branch, and none was missed. `--cases` listed
+  every combination of branches, with the right renderings.
+- 5,000 more with tags as well. The order of branches changed no line, nor did the nesting of a full
+  grid of gender and number. Each filled-in copy was reported, and none with one changed character.
+- Renames: 5,000 small catalogs, in which the order of keys changed no suggestion. Then 20,000 keys
+  that were renumbered, padded, prefixed, hashed, unrelated or whole sentences, which took 5 to 26 s.
+- By hand: tables that are cut short, doubled or oddly spaced, keys for `--cases` that are empty or look
+  like options, control characters in arguments, and unusual blanks.
+- Time: over 40 kinds of row, correct or with mistakes, and selects of up to 2,000 values.
+
+### Bug 1: a correct row takes minutes if its choices each hold a plural by one shared count
+**Input.** No options, and one message in each catalog. It's this plural eight times, joined by `, `,
+with `n1` to `n8` for `nK`. The English, and then the Arabic:
+
+    {nK, plural, one {# file on PAGES} other {# files on PAGES}}
+    {nK, plural, zero {لا ملفات في PAGES} one {ملف في PAGES} two {ملفان في PAGES} few {# ملفات في PAGES} many {# ملفا في PAGES} other {# ملف في PAGES}}
+
+In those, each `PAGES` stands for:
+
+    {total, plural, one {# page} other {# pages}}
+    {total, plural, zero {لا صفحات} one {صفحة} two {صفحتين} few {# صفحات} many {# صفحة} other {# صفحة}}
+
+**The right answer** is `1 pair of messages, 0 problems`, at once. README.md says that "a correct row of
+twenty plurals takes no time". Twenty take 0.01 s with `PAGES` after each plural and not inside it, or
+with a bare `{total}` for it. Unlike in the bug above, the shared part is in every branch.
+
+**What it did.** It gave that answer in 6 s for six plurals, 42 s for seven and 265 s for eight. I
+stopped nine and ten after 200 s. A correct row of optional clauses, `{sK, select, true {…} other {}}`,
+stalls too if each holds the same plural: 19 s for 16, 83 s for 18, and I stopped 20 after 200 s.
+
+### Bug 2: one missing `select` around a correct row can use up the machine's memory
+**Input.** No options, and one message in each catalog. The English, and then the Arabic:
+
+    {urgent, select, true {Urgent: } other {}}ROW{urgent, select, true {!} other {.}}
+    ROW.
+
+`ROW` is this plural ten times, joined by `, `, with `n1` to `n10` for `nK`:
+
+    {nK, plural, one {# file} other {# files}}
+    {nK, plural, zero {لا ملفات} one {ملف} two {ملفان} few {# ملفات} many {# ملفا} other {# ملف}}
+
+**The right answer** is one problem, at once: `missing case: the Arabic has no urgent[true] branch, and
+the English does`. README.md says that choices side by side "only multiply the work when they all bear
+on one problem". Here the row is correct, and none of its plurals bears on the mistake. With either
+`select` alone in the English, twenty plurals get their one problem in 0.01 s.
+
+**What it did.** On a machine with 24 GB, and beside other runs, ten plurals ended after 85 s with
+nothing printed, and so did twenty after 62 s. I take it that they were killed for their memory. Alone:
+
+| Plurals | Time | Memory |
+|-|-|-|
+| 6 | 1 s | 59 MB |
+| 7 | 6 s | 381 MB |
+| 8 | 42 s | 3.4 GB |
+| 9, 10 or 20 | stopped after about 30 s | over 4 GB by then |
+
+### For the owner to decide
+The documents allow each of these, or say nothing of it, but each could hurt a user. I saw them all.
+
+1. **The Arabic can show a wrong number and pass.** With `offset:1`, the English `one {You and # other}`
+   passes against `one {أنت و{n} آخر}`. For n=2, they say "1 other" and "2 other". `{n}` in `two` passes
+   too. A branch for one number may leave its count out, and nothing asks what it shows in its place.
+2. **A misspelled name of a choice can pass.** `{gender, select, female {Welcome} other {Welcome}}`
+   passes against an Arabic that chooses by `gendr`, which the app never supplies.
+3. **One gender can lose its whole plural.** `{n, plural, one {# selected} other {# selected}}` passes
+   against an Arabic with six forms for `female`, and one wording with a bare `{n}` for everyone else.
+4. **A table that's cut short at a line's end hides missing forms.** Cut example/plurals.txt after
+   Arabic's `two`, and a message with no `few` or `many` gets 0 problems. The `other` row may be left
+   out, so nothing shows that the table ended early.
+5. **`--cases a --cases b` checks just `b`,** with no warning, and exits with 0 though `a` has a mistake.
+6. **A name can be formatted as a number.** `Hi {name}` passes against `{name, number}`, since those are
+   one placeholder.
+7. **Three slow things aren't in README.md's list.** In a row of eight plurals, closing each count's FSI
+   with a PDF takes 91 s, and an unknown `{count}` for each `#` takes 38 s. `--cases` on a correct row of
+   eight prints 930 MB, and takes 29 s and 2.2 GB.
