@@ -189,6 +189,20 @@ fn Case.is_one_number(self, name: Str) -> Bool {
     and @other_runs(@pair.arabic, name).count(run => run.turns == turns) == 1
 }
 
+// Whether the Arabic may do without this placeholder of the English.
+fn Case.may_spell_out(self, slot: Slot) -> Bool {
+  english = @run(@pair.english).said
+  has_wrong_number = @run(@pair.arabic).said.any(node => {
+    node is :show(other)
+      and other.name == slot.name
+      and other.offset != slot.offset
+      and not other.is_date
+      and not english.has(node)
+  })
+
+  not slot.is_date and @is_one_number(slot.name) and not has_wrong_number
+}
+
 // Whether the turn is by a plural that the Arabic has forms for, and doesn't reach.
 fn Case.skips_plural(self, turn: Turn) -> Bool {
   @pair.rows.any(row => row.language == "Arabic" and row.kind == turn.kind)
@@ -262,7 +276,7 @@ pub fn Case.problems(self) -> List<Text> {
 
   for node in english.said {
     :show(shown) = node else continue
-    if not arabic.said.has(node) and (shown.is_date or not @is_one_number(shown.name)) {
+    if not arabic.said.has(node) and not @may_spell_out(shown) {
       lines.push("lost placeholder: the Arabic leaves out {shown.text()}")
     }
   }
@@ -281,10 +295,7 @@ pub fn Case.problems(self) -> List<Text> {
   }
 
   spelled_out = english.said.filter(node => {
-    node is :show(shown)
-      and not shown.is_date
-      and not arabic.said.has(node)
-      and @is_one_number(shown.name)
+    node is :show(shown) and not arabic.said.has(node) and @may_spell_out(shown)
   })
 
   known = all_nodes(@pair.english.nodes)

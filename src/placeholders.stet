@@ -1,6 +1,7 @@
 // The rules about placeholders.
 import ./cases { Cases }
 import ./message { Message, Values }
+import ./plurals { Number }
 import ./reach
 import ./syntax { Placeholder }
 
@@ -30,12 +31,34 @@ pub spec fn is_left_out(cases: Cases, values: Values, placeholder: Placeholder) 
     and not cases.message(:arabic).shows(values, placeholder)
 }
 
+// A branch that covers exactly one number may leave that number out, unless it shows the name with
+// an offset that the English doesn't. Nothing else is excused.
+pub spec fn is_excused(cases: Cases, values: Values, placeholder: Placeholder) -> Bool {
+  (english, arabic) = (cases.message(:english), cases.message(:arabic))
+  placeholder.shown_as is :value
+    and cases.is_only_number(arabic, values, placeholder.name)
+    and every part in arabic.says(values, arabic.parts) {
+      if part is :placeholder(shown)
+          and shown.name == placeholder.name
+          and shown.shown_as is :value {
+        shown.offset == placeholder.offset or english.shows(values, shown)
+      }
+    }
+}
+
 pub fn is_lost(cases: Cases, values: Values, placeholder: Placeholder) -> Bool {
-  // A branch that covers exactly one number may leave that number out, and nothing else is excused.
   claim result
-    == (is_left_out(cases, values, placeholder)
-      and not (placeholder.shown_as is :value
-        and cases.is_only_number(cases.message(:arabic), values, placeholder.name)))
+    == (is_left_out(cases, values, placeholder) and not is_excused(cases, values, placeholder))
+
+  // Whoever goes without a count never reads a number for it that the English reader doesn't.
+  claim if is_left_out(cases, values, placeholder) and not result {
+    every offset: Number {
+      number = Placeholder { name: placeholder.name, offset }
+      if cases.message(:arabic).shows(values, number) {
+        cases.message(:english).shows(values, number)
+      }
+    }
+  }
 
   // However few numbers a branch covers, its reader never loses a name, a date or a time.
   claim if is_left_out(cases, values, placeholder) and not result {

@@ -196,6 +196,33 @@ pub fn with_two_wrapped_counts(edit rng: Rng) -> Pair {
   }
 }
 
+// Returns a few ways to show n, of which some depend on a gender. `count` is what `#` stands for.
+fn ways_to_show(edit rng: Rng, count: Slot, depth: Int) -> List<Node> {
+  if depth > 0 and rng.chance(0.3) {
+    gender = random_fork(edit rng, "g")
+    insides = gender.arms.map(_ => ways_to_show(edit rng, count, depth - 1))
+    return gender.filled(at => insides[at])
+  }
+
+  slots = [count, Slot { name: "n" }, Slot { name: "n", is_date: true }, Slot { name: "m" }]
+  [Node.symbol(:a)] + rng.sample(slots, rng.below(3)).map(slot => Node.show(slot))
+}
+
+fn offset_plural(edit rng: Rng) -> List<Node> {
+  fork = Fork { ..random_fork(edit rng, "n"), offset: rng.below(3) }
+  insides = fork.arms.map(_ => ways_to_show(edit rng, fork.count(), 1))
+  with_wrapped_counts(edit rng, fork.filled(at => insides[at]))
+}
+
+pub fn with_mixed_offsets(edit rng: Rng) -> Pair {
+  Pair {
+    rows: random_rows(edit rng),
+    english: Side { language: "English", nodes: offset_plural(edit rng) },
+    arabic: Side { language: "Arabic", nodes: offset_plural(edit rng) },
+    reads_tags: true,
+  }
+}
+
 pub fn source(nodes: [Node]) -> Text {
   nodes
     .map(node => match node {

@@ -131,3 +131,9 @@ test "that holds too if two counts have the same tag, and are often spelled out"
   pair = random_pairs.with_two_wrapped_counts(edit rng)
   expect mistake(pair).map(why => "{why} in {random_pairs.describe(pair)}") == none
 }
+
+test "that holds too if one count is shown with several offsets" (seed: u64) {
+  var rng = random.new(seed)
+  pair = random_pairs.with_mixed_offsets(edit rng)
+  expect mistake(pair).map(why => "{why} in {random_pairs.describe(pair)}") == none
+}

@@ -86,15 +86,13 @@ fn Fault.is_excused(self, cases: Cases, values: Values) -> Bool {
     and counts.all(count => placeholders.is_rightly_left_out(cases, values, count))
 }
 
-// Whether the English shows a count for these values, and the Arabic leaves it out of a branch that
-// covers just that number.
+// Whether the English shows a count for these values, and the Arabic rightly leaves it out.
 pub spec fn spells_out_a_count(cases: Cases, values: Values) -> Bool {
   english = cases.message(:english)
   any part in english.says(values, english.parts) {
     part is :placeholder(count)
-      and count.shown_as is :value
       and placeholders.is_left_out(cases, values, count)
-      and cases.is_only_number(cases.message(:arabic), values, count.name)
+      and placeholders.is_excused(cases, values, count)
   }
 }
 
