@@ -11,8 +11,9 @@
 1. Every sample that I'm shown really selects the branch that's being criticized.
 2. Nesting gender inside number, or number inside gender, never counts as a difference. With
    the count written as `{count}`, both nestings give the same report.
-3. A branch that covers exactly one number may leave that number out. A branch that covers two or
-   more may not, and no other placeholder is excused.
+3. A branch that covers exactly one number may leave that number out. But if it shows the count with
+   the wrong offset in its place, I'm told, however gender and number are nested. A branch that covers
+   two or more may not, and no other placeholder is excused.
 4. If some values lead to a missing case, a lost placeholder or an unclosed direction mark, or leave
    the Arabic blank where the English shows something, I'm told.
 5. Whatever the catalogs hold, the report is plain ASCII that can't disturb my terminal. So is an

@@ -52,7 +52,7 @@ rules.
 | Report | When |
 |-|-|
 | missing case | A plural falls back to `other` for a form that its language has. Or the English words something differently for a `select` value, an exact number or a count, and the Arabic has no branch for that. |
-| lost placeholder | The English shows it and the Arabic doesn't, for the same values. A branch that covers exactly one number, such as `two` or `=5`, may leave that number out. |
+| lost placeholder | The English shows it and the Arabic doesn't, for the same values. A branch that covers exactly one number, such as `two` or `=5`, may leave that number out, unless it shows a wrong one. |
 | unknown placeholder | The Arabic shows a name that the English never uses. |
 | unclosed or stray direction mark | An embedding, override or isolate is left open, or a PDF or PDI closes nothing. |
 | lost tag | The English has an opening or stand-alone tag and the Arabic doesn't, for the same values. |
@@ -65,6 +65,11 @@ rules.
 | renamed key? | Two keys with no partner have similar spellings or placeholders. |
 | no partner | A key is in only one catalog. |
 | not checked | A message is malformed, or needs rules that the table lacks, or uses one name for both a word and a count. |
+
+A number is wrong if the Arabic shows the count's name with another offset, and the English, for the
+same values, doesn't show it with that one. With `offset:1`, `{n}` in place of `#` is reported as a lost
+`{n - 1}`. **That line appears even if the Arabic also spells out the right number.** A date or a time
+isn't a wrong number.
 
 Where the Arabic rightly leaves out a count, it may also lose or empty a tag that wraps just that
 count, as in `<b>#</b> photos`. The `<b>`s of that English wording may wrap different counts, but each
@@ -124,10 +129,11 @@ placeholders and tags count as unknown.
    gender, such as `zero`, where the English has one. That's a missing case, but with gender outside,
    the same words under each gender pass. ([nesting.stet](src/nesting.stet))
 3. **Only a branch for one number may leave it out.** Proved, for any values and any table: a
-   placeholder that the English shows and the Arabic doesn't is lost, unless it's a count and no other
-   number would take the same Arabic branches. A word, a date or a time is never excused. The few
-   numbers that are tried are proved to stand for all that a message can be given, apart from those
-   below the offset, as NOTES.md says. ([placeholders.stet](src/placeholders.stet))
+   placeholder that the English shows and the Arabic doesn't is lost, unless it's a count, no other
+   number would take the same Arabic branches, and the Arabic shows that name with no offset that the
+   English doesn't. A word, a date or a time is never excused. The few numbers that are tried are
+   proved to stand for all that a message can be given, apart from those below the offset, as NOTES.md
+   says. ([placeholders.stet](src/placeholders.stet))
 4. **Nothing is missed.** Proved: only that the sample numbers stand for the rest, and that every word
    with a branch is a sample. The search skips names and cases that can't matter, and that's only
    tested. The report is compared with a [model](src/model.tests) that shares no code with the program

@@ -5,6 +5,7 @@ part proofs/nesting
 import ./cases { Cases, choices_by }
 import ./gaps { NeededForm }
 import ./message { Message, Step, Values, offers, position }
+import ./placeholders
 import ./plurals { Count, Language }
 import ./problem { Problem }
 import ./samples { is_possible }
@@ -165,6 +166,12 @@ pub proof fn problems_are_the_same(problem: Problem, values: Values, a: Cases, b
       a.is_only_number(message, values, name) == b.is_only_number(b.messages[at], values, name)
     } by {
       excuses_are_the_same(a, b, message, b.messages[at], values, name)
+    }
+  }
+
+  prove every placeholder: Placeholder {
+    if placeholders.is_lost(a, values, placeholder) returns in_a {
+      if placeholders.is_lost(b, values, placeholder) returns in_b { in_a == in_b }
     }
   }
 }

@@ -1,5 +1,6 @@
 // The rules about placeholders.
 import ./cases { Cases }
+import ./conditions { Condition, Diagram }
 import ./message { Message, Values }
 import ./plurals { Number }
 import ./reach
@@ -69,8 +70,36 @@ pub fn is_lost(cases: Cases, values: Values, placeholder: Placeholder) -> Bool {
   if is_shown(arabic, values, placeholder) { return false }
   if not is_shown(english, values, placeholder) { return false }
 
-  not (placeholder.shown_as is :value
-    and cases.covers_one_number(:arabic, values, placeholder.name))
+  placeholder.shown_as is not :value
+    or not cases.covers_one_number(:arabic, values, placeholder.name)
+    or arabic.pieces(values, arabic.parts).any(part => {
+      part is :placeholder(shown)
+        and has_other_offset(shown, placeholder)
+        and not is_shown(english, values, shown)
+    })
+}
+
+fn has_other_offset(shown: Placeholder, count: Placeholder) -> Bool {
+  shown.name == count.name and shown.shown_as is :value and shown.offset != count.offset
+}
+
+// Returns what the Arabic has that could be a wrong number in this count's place.
+fn rivals(cases: Cases, count: Placeholder) -> List<Placeholder> {
+  used_in(cases.message(:arabic)).keys().filter(shown => has_other_offset(shown, count))
+}
+
+// Returns when the Arabic needn't show the placeholder.
+pub fn excuse(cases: Cases, placeholder: Placeholder, edit diagram: Diagram) -> Condition {
+  if placeholder.shown_as is not :value { return :no }
+  (english, arabic) = (cases.message(:english), cases.message(:arabic))
+  var may_go = diagram.covers_one_number(arabic, placeholder.name)
+  for rival in rivals(cases, placeholder) {
+    in_arabic = diagram.has(arabic, :placeholder(rival))
+    in_english = diagram.has(english, :placeholder(rival))
+    may_go = diagram.unless(may_go, diagram.unless(in_arabic, in_english))
+  }
+
+  may_go
 }
 
 pub fn is_rightly_left_out(cases: Cases, values: Values, placeholder: Placeholder) -> Bool {
@@ -82,4 +111,14 @@ pub fn is_rightly_left_out(cases: Cases, values: Values, placeholder: Placeholde
 // Returns the names whose values can affect whether the message shows the placeholder.
 pub fn deciders(message: Message, placeholder: Placeholder) -> Set<Text> {
   reach.deciders(message, part => part == :placeholder(placeholder))
+}
+
+// Returns the names whose values can affect whether the placeholder is lost.
+pub fn loss_deciders(cases: Cases, placeholder: Placeholder) -> Set<Text> {
+  var names = syntax.names_leading_to(cases.message(:arabic).parts, placeholder.name)
+  for shown in [placeholder] + rivals(cases, placeholder) {
+    for message in cases.messages { names.add_all(deciders(message, shown)) }
+  }
+
+  names
 }

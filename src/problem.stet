@@ -85,12 +85,7 @@ pub fn Problem.scope(self, cases: Cases) -> Scope {
       varied: syntax.names_leading_to(message.parts, needed.name),
     }
     :missing_distinction(distinction) => distinction.scope(cases)
-    :lost(placeholder) => {
-      var varied = placeholders.deciders(message, placeholder)
-      varied.add_all(placeholders.deciders(cases.message(:english), placeholder))
-      varied.add_all(syntax.names_leading_to(message.parts, placeholder.name))
-      Scope { varied }
-    }
+    :lost(placeholder) => Scope { varied: placeholders.loss_deciders(cases, placeholder) }
     :unknown(placeholder) => Scope { varied: placeholders.deciders(message, placeholder) }
     :bad_mark(_, _) => Scope { varied: direction.deciders(message) }
     :tag_fault(fault) => fault.scope(cases)

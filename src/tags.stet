@@ -145,12 +145,7 @@ pub fn Fault.condition(self, cases: Cases, edit diagram: Diagram) -> Condition {
     if is_excused is :no { break }
     is_wrapped = @sought(:just(count)).condition(english, edit diagram)
     if is_wrapped is :no { continue }
-    may_go = if count.shown_as is :value {
-      diagram.covers_one_number(arabic, count.name)
-    } else {
-      :no
-    }
-
+    may_go = placeholders.excuse(cases, count, edit diagram)
     is_shown = diagram.has(arabic, :placeholder(count))
     is_spelled_out = diagram.unless(may_go, is_shown)
     is_excused = diagram.unless(is_excused, diagram.unless(is_wrapped, is_spelled_out))
