@@ -1252,3 +1252,30 @@ test "nor is its tag excused then, however gender and number are nested" with sc
     4 pairs of messages, 6 problems
     """)
 }
+
+const english_files = `{"files": "{n, plural, one {# file} other {# files}}"}`
+
+const cut_table = "en cardinal one i = 1 and v = 0\nen cardinal other\n"
+  + "ar cardinal zero n = 0\nar cardinal one n = 1\nar cardinal two n = 2\n"
+
+test "a table that's cut short is refused" with scenarios {
+  arabic = `{"files": "{n, plural, zero {لا ملفات} one {ملف} two {ملفان} other {# ملف}}"}`
+  expect run(english_files, arabic, cut_table) == refused("rules: ar cardinal has no other row")
+}
+
+test "the other row may stand anywhere, and a kind with no rows needs none" with scenarios {
+  arabic =
+    `{"files": "{n, plural, zero {لا ملفات} one {ملف} two {ملفان} many {# ملفا} other {# ملف}}"}`
+  rules = "ar cardinal other\n{cut_table}"
+    + "ar cardinal few n % 100 = 3..10\nar cardinal many n % 100 = 11..99\n"
+  expect run(english_files, arabic, rules) == reported("""
+    "files"
+      missing case: the Arabic has no n[few] branch
+        branch:  Arabic n[other]
+        sample:  n=3
+        English: "3 files"
+        Arabic:  "3 \\u0645\\u0644\\u0641"
+
+    1 pair of messages, 1 problem
+    """)
+}
