@@ -242,6 +242,16 @@ fn Table.add(edit self, take rule: Rule) {
 }
 
 pub fn parse(text: Str) -> Table {
+  // Each kind that has rows has its `other` row, which a table that's cut short would have lost.
+  // Nothing else can make a Table.
+  claim if succeeds {
+    every rule in result.rules {
+      any last in result.rules {
+        last.language == rule.language and last.kind == rule.kind and last.form is :other
+      }
+    }
+  }
+
   var plurals = Table { rules: [], period: 1 }
   for index, line in text.trim_prefix("\u{FEFF}").lines() {
     row = line.cut('#').0.cut('@').0  // CLDR ends a rule with examples, as in `@integer 3~10`.

@@ -50,3 +50,44 @@ test "a mistake in the table is named, with its line" {
   expect refusal("ar cardinal few n % 1001 = 0 or n % 1000 = 0")
     == "line 2: the rules have to repeat within 1000000 numbers"
 }
+
+test "wherever the standard table is cut, it's refused or each kind has all its forms or none" {
+  whole = cldr()
+  plurals = parse(fixtures.cldr_text[..each(0..=fixtures.cldr_text.size)]) catch _ { return }
+  for language in Language.all {
+    for kind in Kind.all {
+      forms = plurals.forms(language, kind)
+      expect forms.is_empty() or forms == whole.forms(language, kind)
+    }
+  }
+}
+
+fn verdict(rows: [(Language, Kind, Form)]) -> Text {
+  lines = rows.map(((language, kind, form)) => {
+    "{language.code} {kind} {form} {if form is :other { "" } else { "n = 1" }}"
+  })
+
+  _ = parse(lines.join("\n")) catch e { return e.reason }
+  "accepted"
+}
+
+test "a table is refused for the first kind that has no other row, after any other mistake" (
+  drawn: List<(Language, Kind, Bool)>,
+) {
+  rows = Set.of(drawn.map(row => (row.0, row.1, if row.2 { Form.other } else { Form.one }))).keys()
+  absent =
+    Language.all.filter(language => not rows.any(row => row.0 == language and row.1 is :cardinal))
+  unfinished = rows.filter(row => not rows.has((row.0, row.1, Form.other)))
+  expect verdict(rows)
+    == if absent is [language, ..] {
+      "there are no cardinal rules for {language.code}"
+    } else if unfinished is [(language, kind, _), ..] {
+      "{language.code} {kind} has no other row"
+    } else {
+      "accepted"
+    }
+
+  if rows is [first, ..] {
+    expect verdict(rows + [first]) == "line {rows.size + 1}: this form already has a rule"
+  }
+}
