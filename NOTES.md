@@ -26,6 +26,7 @@
    however gender and number are nested.
 9. With `--copies`, I'm told of each checked pair whose Arabic is a copy with a letter in its text, and
    no other pair gets that line. The option hides no other problem.
+10. I never get a report from a table in which a kind has rows and no `other`.
 
 ## Other rules
 - Counts are whole numbers from 0 up, and never fractions.
@@ -74,8 +75,8 @@
   aren't messages for rule 6.
 - A catalog is refused if it repeats a key, or has a value that's neither text nor an object. The keys
   that are skipped don't count.
-- If two rows of the table fit a number, the first wins. The `other` row may be left out, unless it's
-  the only one of its kind.
+- If two rows of the table fit a number, the first wins. If several kinds lack their `other` row, the
+  error names the one whose first row comes first. Any other error about the table comes before that.
 - Numbers in messages and rules are whole, with at most 15 digits. The table's moduli have to repeat
   within 1,000,000, which is CLDR's longest period. Choices nest up to 999 deep, and groups up to 100.
 

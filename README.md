@@ -48,6 +48,10 @@ rules.
 
     ar  cardinal  few  n % 100 = 3..10
 
+Each language and kind that has any row needs its `other` row, anywhere in the table. Otherwise the
+table is refused, since it may have been cut short. **A row that's lost from the middle goes
+unnoticed,** and then no message is asked for that form.
+
 ## What it reports
 | Report | When |
 |-|-|
@@ -169,6 +173,9 @@ placeholders and tags count as unknown.
    it, and that `--copies` changes no other line. That's done on edited copies of generated messages,
    against a [model](src/copies_model.tests) that tries every combination of branches.
    ([copies.stet](src/copies.stet))
+10. **A table has its `other` rows.** Proved: in any table that's accepted, each language and kind that
+    has a row has an `other` row. Only tested: that a whole table is accepted, and what the error says.
+    ([plurals.stet](src/plurals.stet))
 
 Also only tested: that each option takes effect, parsing the catalogs, the messages, their tags and the
 table, the suggestions for renamed keys, the cases that `--cases` lists, and large catalogs.

@@ -13,7 +13,7 @@ pub fn cldr() -> plurals.Table { plurals.parse(cldr_text) }
 
 // Returns a table with English's usual rule, and these rows for Arabic.
 pub fn table_with(arabic_rows: Str) -> plurals.Table {
-  plurals.parse("en cardinal one n = 1\n{arabic_rows}")
+  plurals.parse("en cardinal one n = 1\n{arabic_rows}\nen cardinal other")
 }
 
 // Arabic's forms as a grammar gives them, with no table.

@@ -18,7 +18,7 @@ test "each language needs the forms that the table gives it" {
     "no Arabic many in n[other] at n=11",
   ]
   expect found(`{n, plural, other {items}}`, six) == ["no English one in n[other] at n=1"]
-  expect found(items, items, table_with("ar cardinal one n = 1")) == []
+  expect found(items, items, table_with("ar cardinal one n = 1\nar cardinal other")) == []
 }
 
 test "exact numbers stand in for a form only if they cover all of it" {

@@ -121,7 +121,7 @@ test "--cases finds a key that only the Arabic has" with scenarios {
 test "--cases lists one message's cases" with scenarios {
   english = `{"a": "{who} {n, plural, offset:1 one {+1} other {+#}}", "b": ""}`
   arabic = `{"a": "{who} '{}' {n, plural, offset:1 other {و#}}"}`
-  rules = "en cardinal one n = 1\nar cardinal other"
+  rules = "en cardinal one n = 1\nen cardinal other\nar cardinal other"
   expect run(english, arabic, rules, "en ar rules --cases a").stdout == """
     "a"
       case: n=1

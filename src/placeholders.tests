@@ -22,12 +22,15 @@ test "an exact branch may spell its number out, and what it leaves of a form may
 
 test "the table says how many numbers a form covers" {
   arabic = `{n, plural, one {} other {#}}`
-  expect found(items, arabic, table_with("ar cardinal one n % 1000 = 1"))
+  expect found(items, arabic, table_with("ar cardinal one n % 1000 = 1\nar cardinal other"))
     == [`lost {n} in n[one] at n=1`]
-  expect found(items, arabic, table_with("ar cardinal one n = 0..1"))
+  expect found(items, arabic, table_with("ar cardinal one n = 0..1\nar cardinal other"))
     == [`lost {n} in n[one] at n=0`]
-  expect found(items, `{n, plural, =0 {} one {} other {#}}`, table_with("ar cardinal one n = 0..1"))
-    == []
+  expect found(
+    items,
+    `{n, plural, =0 {} one {} other {#}}`,
+    table_with("ar cardinal one n = 0..1\nar cardinal other"),
+  ) == []
 }
 
 test "only the number is excused" {

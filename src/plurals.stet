@@ -272,5 +272,11 @@ pub fn parse(text: Str) -> Table {
     }
   }
 
+  for rule in plurals.rules {
+    if not plurals.forms(rule.language, rule.kind).has(:other) {
+      fail BadTable { reason: "{rule.language.code} {rule.kind} has no other row" }
+    }
+  }
+
   plurals
 }

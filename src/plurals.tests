@@ -14,7 +14,8 @@ test "ordinals have rules of their own" {
 }
 
 test "`and` binds tighter than `or`, and examples are skipped" {
-  plurals = table_with("ar cardinal few n = 1,5..6 or n%4=0 and i != 8 @integer 1, 4")
+  plurals =
+    table_with("ar cardinal few n = 1,5..6 or n%4=0 and i != 8 @integer 1, 4\nar cardinal other")
   expect List.filled_by(13, n => n).filter(n => plurals.form_of(:arabic, :cardinal, n) is :few)
     == [0, 1, 4, 5, 6, 12]
 }
@@ -24,7 +25,9 @@ test "a negative number has the form of its size" {
 }
 
 test "the period and the boundaries come from the rules" {
-  plurals = table_with("ar cardinal few n % 4 = 1\nar cardinal many n % 6 = 0 or n = 70..80")
+  plurals = table_with(
+    "ar cardinal few n % 4 = 1\nar cardinal many n % 6 = 0 or n = 70..80\nar cardinal other"
+  )
   expect plurals.period == 12
   expect plurals.boundaries() == [1, 1, 70, 80]
 }

@@ -27,7 +27,8 @@ test "a count below the offset is only tried if a branch names it" {
 }
 
 test "a form is found however far away it starts" {
-  plurals = table_with("ar cardinal many n = 5000000000..5000000100 and n % 100 = 7")
+  plurals =
+    table_with("ar cardinal many n = 5000000000..5000000100 and n % 100 = 7\nar cardinal other")
   expect listed(`{n, plural, other {}}`, plurals) == "[0, 1, 5000000007] [2]"
 }
 
@@ -42,7 +43,7 @@ test "the samples are the first two numbers of each class" (
   exact: Small,
 ) {
   plurals = table_with(
-    "ar cardinal few n % {modulus} = 1 and n != {low}..{low + width}\nar cardinal many n % 4 = 2"
+    "ar cardinal few n % {modulus} = 1 and n != {low}..{low + width}\nar cardinal many n % 4 = 2\nar cardinal other"
   )
   source = "\{n, plural, offset:{offsets.0} ={exact} \{} other \{}}"
     + "\{n, plural, offset:{offsets.1} other \{}}"

@@ -7,11 +7,13 @@ import subprocess
 
 RULES = """
 en cardinal one i = 1 and v = 0
+en cardinal other
 ar cardinal zero n = 0
 ar cardinal one n = 1
 ar cardinal two n = 2
 ar cardinal few n % 100 = 3..10
 ar cardinal many n % 100 = 11..99
+ar cardinal other
 """
 FORMS = ["zero", "one", "two", "few", "many", "other"]
 
