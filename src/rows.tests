@@ -1,5 +1,6 @@
 // A summary has a row of plurals, one for each thing that it counts. Trying every combination of
 // twenty counts would never end, so these tests pass only if the search takes them one at a time.
+import random { Rng }
 import ./copies
 import ./fixtures { found }
 
@@ -197,4 +198,59 @@ test "a tag that's lost only if the rest of its row is blank is found" {
   expect faults is [fault]
     and fault.starts_with("lost <b> in n0[=0] n1[=0]")
     and fault.contains("n7[few]")
+}
+
+// The English and a correct Arabic for it. `@` in a name stands for its place in the row.
+data Translation { english: Text, arabic: Text }
+
+const leaves: [Str; 6] = ["", "a", "b", `{who}`, `<b>{who}</b>`, `{who@}`]
+
+// Returns words, or a choice by one of the names with more inside. All the items of a row share g
+// and total, and each has its own n@ and s@.
+fn random_item(edit rng: Rng, names: [Str], choice_chance: F64) -> Translation {
+  if names.is_empty() or not rng.chance(choice_chance) {
+    leaf = leaves[rng.below(leaves.size)]
+    return Translation { english: leaf, arabic: leaf }
+  }
+
+  name = names[rng.below(names.size)]
+  inner = if names.size > 3 { names.filter(other => other != name) } else { [] }
+  var bodies = List.filled_by(3, _ => random_item(edit rng, inner, 0.5))
+  if rng.chance(0.25) { bodies = List.filled(3, bodies[0]) }
+  if name is "g" | "s@" {
+    return Translation {
+      english: "\{{name}, select, f \{{bodies[0].english}} other \{{bodies[1].english}}}",
+      arabic: "\{{name}, select, other \{{bodies[1].arabic}} f \{{bodies[0].arabic}}}",
+    }
+  }
+
+  (one, other, has_zero) = (bodies[0], bodies[1], rng.chance(0.5))
+  zero = if has_zero { bodies[2] } else { other }
+  count = if rng.chance(0.5) { "#" } else { "<b>#</b>" }
+  small = if rng.chance(0.5) { count } else { "x" }
+  exact = if has_zero { "=0 \{{zero.english}}" } else { "" }
+  large = "few many other".words().map(form => "{form} \{{count}{other.arabic}}").join(" ")
+  Translation {
+    english: "\{{name}, plural, {exact} one \{{count}{one.english}} "
+      + "other \{{count}{other.english}}}",
+    arabic: "\{{name}, plural, zero \{{small}{zero.arabic}} one \{{small}{one.arabic}} "
+      + "two \{{small}{other.arabic}} {large}}",
+  }
+}
+
+fn random_row(edit rng: Rng) -> Translation {
+  item = random_item(edit rng, ["n@", "s@", "g", "total"], 1.0)
+  separator = if rng.chance(0.75) { ", " } else { "" }
+  Translation {
+    english: row(at => item.english.replace("@", "{at}") + separator),
+    arabic: row(at => item.arabic.replace("@", "{at}") + separator),
+  }
+}
+
+test "any correct row matches, whatever its items share" (seed: u64, reads_tags: Bool) {
+  var rng = random.new(seed)
+  for _ in 0..5 {
+    correct = random_row(edit rng)
+    expect found(correct.english, correct.arabic, reads_tags: reads_tags) == []
+  }
 }
