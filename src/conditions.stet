@@ -1,7 +1,7 @@
 // Works out which cases have some kind of wording, without trying them one by one. The answers are
 // kept as a reduced, ordered decision diagram, in which a row of choices adds up and doesn't
 // multiply, and a name only appears if it makes a difference.
-import ./cases { Cases, with_value }
+import ./cases { Cases, Scope, with_value }
 import ./message { Message, Step, Value, Values }
 import ./reach { Family }
 import ./syntax { Choice, Part }
@@ -62,20 +62,20 @@ pub fn Diagram.both(edit self, a: Condition, b: Condition) -> Condition { @choos
 pub fn Diagram.either(edit self, a: Condition, b: Condition) -> Condition { @choose(a, :yes, b) }
 pub fn Diagram.unless(edit self, a: Condition, b: Condition) -> Condition { @choose(b, :no, a) }
 
-// Returns when the name has this value.
-fn Diagram.has_value(edit self, name: Str, value: Value) -> Condition {
+// Returns when the name has such a value.
+pub fn Diagram.has_value(edit self, name: Str, is_wanted: fn(Value) -> Bool) -> Condition {
   if not @family.open.has(name) {
-    return if @family.values[name] == value { :yes } else { :no }
+    return if is_wanted(@family.values[name]) { :yes } else { :no }
   }
 
   level = @levels.get_or_insert(name, @levels.size)
   next = @cases.samples_of(name).typical
-    .map(each => if each == value { Condition.yes } else { Condition.no })
+    .map(each => if is_wanted(each) { Condition.yes } else { Condition.no })
   @condition_of(Node { level, next })
 }
 
 // Returns the key and the contents of each branch that the family can take, and when it does.
-fn Diagram.branches(
+pub fn Diagram.branches(
   edit self,
   message: Message,
   choice: Choice,
@@ -156,6 +156,26 @@ pub fn Diagram.has(edit self, message: Message, wanted: Part) -> Condition {
   )
 }
 
+// Returns when the parts take such a branch.
+pub fn Diagram.takes(
+  edit self,
+  message: Message,
+  parts: [Part],
+  is_wanted: fn(Step) -> Bool,
+) -> Condition {
+  var wanted = Condition.no
+  for part in parts {
+    :choice(choice) = part else continue
+    for (key, body, is_taken) in @branches(message, choice) {
+      step = Step { name: choice.name, chooser: choice.chooser, key }
+      onward = if is_wanted(step) { Condition.yes } else { @takes(message, body, is_wanted) }
+      wanted = @either(wanted, @both(is_taken, onward))
+    }
+  }
+
+  wanted
+}
+
 // Returns when the parts would still take the same branches with the `changed` values. Only the
 // choices by a `leading` name can have one of those at stake.
 fn Diagram.keeps_branches(
@@ -189,7 +209,7 @@ pub fn Diagram.covers_one_number(edit self, message: Message, name: Str) -> Cond
   var is_only = Condition.yes
   for number in samples.typical + samples.spares {
     is_alike = @keeps_branches(message, message.parts, with_value(Map(), name, number), leading)
-    is_itself = @has_value(name, number)
+    is_itself = @has_value(name, value => value == number)
     is_only = @unless(is_only, @unless(is_alike, is_itself))
   }
 
@@ -264,4 +284,37 @@ pub fn Diagram.deciders(self, condition: Condition) -> Set<Text> {
   }
 
   names
+}
+
+// Whether it's quicker to work out a condition than to try each combination of these names' values.
+// A diagram's work for a choice grows with the square of its values, and starts out dearer.
+pub fn are_worth_a_diagram(cases: Cases, names: Set<Text>) -> Bool {
+  break_even = 4 * names.map(name => cases.samples_of(name).typical.size.pow(2)).sum()
+  var combinations = 1
+  for name in names {
+    combinations *= cases.samples_of(name).typical.size
+    if combinations > break_even { return true }
+  }
+
+  false
+}
+
+// Whether something occurs in none of the scope's cases. The three functions all tell of that: one
+// may rule it out for a family, one tries a case, and one works out when it occurs, if it can.
+pub fn never_occurs(
+  cases: Cases,
+  scope: Scope,
+  is_ruled_out: fn(Family) -> Bool,
+  occurs: fn(Values) -> Bool,
+  condition: fn(edit Diagram) -> Condition?,
+) -> Bool {
+  first = cases.first()
+  if are_worth_a_diagram(cases, scope.varied) {
+    family = Family { values: first, open: scope.varied }
+    if is_ruled_out(family) { return true }
+    var diagram = Diagram.new(cases, family)
+    if condition(edit diagram) is some(when) { return when is :no }
+  }
+
+  cases.all(first, scope, is_ruled_out, values => not occurs(values))
 }

@@ -2,6 +2,7 @@
 import random
 import ./fixtures
 import ./message { Values }
+import ./problem
 import ./random_pairs
 import ./syntax { Placeholder }
 
@@ -120,4 +121,19 @@ test "a row gives the same condition in either order, with no need to try its ca
   in_english = diagram.has(cases.message(:english), who)
   expect diagram.has(cases.message(:arabic), who) == in_english
   expect diagram.deciders(in_english) == open
+}
+
+test "each problem's condition holds in just the cases where it occurs" (seed: u64) {
+  var rng = random.new(seed)
+  cases = random_pairs.cases_of(random_pairs.any_pair(edit rng))
+  start = rng.choice(cases.list()) else panic("there's always a case")
+  open = Set.of(cases.samples.keys().filter(_ => rng.chance(0.8)))
+  family = Family { values: start, open }
+  for suspect in problem.suspects(cases) {
+    var diagram = Diagram.new(cases, family)
+    condition = suspect.condition(cases, edit diagram) else continue
+    for values in cases_in(cases, family) {
+      expect diagram.holds(condition, values) == suspect.occurs(cases, values)
+    }
+  }
 }

@@ -1,5 +1,6 @@
 // The rules about missing cases.
 import ./cases { Cases, Scope, with_value }
+import ./conditions { Condition, Diagram }
 import ./message { Message, Step, Value, Values, position }
 import ./plurals { Count, Form, Kind, Number }
 import ./reach { Family }
@@ -96,6 +97,44 @@ pub fn lacks_form(message: Message, values: Values, needed: NeededForm) -> Bool 
     and falls_back(message, values, message.parts, needed)
 }
 
+// Returns when the parts fall back.
+fn fallback(
+  message: Message,
+  parts: [Part],
+  needed: NeededForm,
+  edit diagram: Diagram,
+) -> Condition {
+  var falls = Condition.no
+  for part in parts {
+    :choice(choice) = part else continue
+    is_by_name = choice.name == needed.name
+    is_same_plural = is_by_name and choice.chooser == :plural(needed.kind, needed.offset)
+    for (key, inside, is_taken) in diagram.branches(message, choice) {
+      if (is_by_name and key is :exactly(_)) or (is_same_plural and key is :form(_)) { continue }
+      falls_inside = fallback(message, inside, needed, edit diagram)
+      falls = diagram.either(falls, diagram.both(is_taken, falls_inside))
+      if is_same_plural {
+        goes_on = diagram.takes(message, inside, step => takes_over(step, needed))
+        falls = diagram.either(falls, diagram.unless(is_taken, goes_on))
+      }
+    }
+  }
+
+  falls
+}
+
+// Returns when the message lacks the form.
+pub fn lack_of_form(message: Message, needed: NeededForm, edit diagram: Diagram) -> Condition {
+  falls = fallback(message, message.parts, needed, edit diagram)
+  has_form = diagram.has_value(needed.name, value => {
+    value is :count(count)
+      and message.plurals.form_of(message.language, needed.kind, count, needed.offset)
+        == needed.form
+  })
+
+  diagram.both(has_form, falls)
+}
+
 // Something that the English tells apart, and so the Arabic has to as well.
 pub type Distinction =
   | word(name: Text, word: Text)
@@ -108,8 +147,7 @@ pub fn Distinction.subject(self) -> Str {
   }
 }
 
-// Returns the distinctions that the Arabic fails to make in at least one case.
-pub fn unmatched_distinctions(cases: Cases) -> List<Distinction> {
+fn english_distinctions(cases: Cases) -> List<Distinction> {
   english = cases.message(:english)
   var made = Set<Distinction>()
   for choice in syntax.all_choices(english.parts) {
@@ -123,12 +161,18 @@ pub fn unmatched_distinctions(cases: Cases) -> List<Distinction> {
     }
   }
 
-  made.keys().filter(distinction => {
-    not cases.all(
-      cases.first(),
+  made.keys()
+}
+
+// Returns the distinctions that the Arabic fails to make in at least one case.
+pub fn unmatched_distinctions(cases: Cases) -> List<Distinction> {
+  english_distinctions(cases).filter(distinction => {
+    not conditions.never_occurs(
+      cases,
       Scope { varied: distinction.match_deciders(cases) },
       family => distinction.is_surely_matched(cases, family),
-      values => not distinction.is_unmatched(cases, values),
+      values => distinction.is_unmatched(cases, values),
+      (edit diagram) => distinction.mismatch(cases, edit diagram),
     )
   })
 }
@@ -238,6 +282,51 @@ fn has_wider_gap(cases: Cases, values: Values, name: Str) -> Bool {
     or Kind.all.any(kind => {
       needs_forms(arabic, kind) and Distinction.plural(name, kind).is_unmatched(cases, values)
     })
+}
+
+// Returns when the message takes a branch that makes the distinction.
+fn Distinction.made_in(self, message: Message, edit diagram: Diagram) -> Condition {
+  diagram.takes(message, message.parts, step => {
+    step.name == @subject() and match self {
+      :word(_, word) => step.key is :word(own) and own == word
+      :number(_, number) => step.key == :exactly(number)
+      :plural(_, kind) => is_plural(step.chooser, kind)
+    }
+  })
+}
+
+// Returns when the distinction is unmatched.
+fn Distinction.mismatch(self, cases: Cases, edit diagram: Diagram) -> Condition {
+  (english, arabic) = (cases.message(:english), cases.message(:arabic))
+  is_matched = if self is :number(name, _) {
+    is_singled_out = diagram.covers_one_number(arabic, name)
+    is_in_gap = wider_gap(cases, name, edit diagram)
+    diagram.either(is_singled_out, is_in_gap)
+  } else {
+    @made_in(arabic, edit diagram)
+  }
+
+  is_made = @made_in(english, edit diagram)
+  diagram.unless(is_made, is_matched)
+}
+
+// Returns when the Arabic has a wider gap.
+fn wider_gap(cases: Cases, name: Str, edit diagram: Diagram) -> Condition {
+  arabic = cases.message(:arabic)
+  var gaps = List<Condition>()
+  for needed in needed_forms(arabic) {
+    if needed.name == name { gaps.push(lack_of_form(arabic, needed, edit diagram)) }
+  }
+
+  for kind in Kind.all {
+    if needs_forms(arabic, kind) {
+      gaps.push(Distinction.plural(name, kind).mismatch(cases, edit diagram))
+    }
+  }
+
+  var has_gap = Condition.no
+  for gap in gaps { has_gap = diagram.either(has_gap, gap) }
+  has_gap
 }
 
 // An outer choice forces a branch on every case inside it, even on those that read the same for all

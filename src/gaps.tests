@@ -1,5 +1,7 @@
+import random
 import ./fixtures { cldr, table_with }
 import ./plurals { Table }
+import ./random_pairs
 
 // Ends the Arabic with a full stop, so that these tests can leave its branches empty.
 fn found(english: Str, arabic: Str, rules: Table = cldr()) -> List<Text> {
@@ -157,4 +159,18 @@ fn row_of(plural: Str) -> Text {
 fn twenty_of(plural: Str) -> Text {
   row = row_of(plural)
   "\{g, select, f \{She {row}} other \{He {row}}}"
+}
+
+test "a distinction's mismatch holds in just the cases where it's unmatched" (seed: u64) {
+  var rng = random.new(seed)
+  cases = random_pairs.cases_of(random_pairs.any_pair(edit rng))
+  (first, open, closed) = (cases.first(), Set.of(cases.samples.keys()), Set<Text>())
+  for distinction in english_distinctions(cases) {
+    var diagram = Diagram.new(cases, Family { values: first, open })
+    mismatch = distinction.mismatch(cases, edit diagram)
+    for values in cases.list() {
+      is_unmatched = distinction.is_unmatched(cases, values)
+      expect diagram.is_always(mismatch, is_unmatched, Family { values, open: closed })
+    }
+  }
 }

@@ -102,6 +102,16 @@ pub fn excuse(cases: Cases, placeholder: Placeholder, edit diagram: Diagram) -> 
   may_go
 }
 
+// Returns when the placeholder is lost.
+pub fn loss(cases: Cases, placeholder: Placeholder, edit diagram: Diagram) -> Condition {
+  is_kept = diagram.has(cases.message(:arabic), :placeholder(placeholder))
+  is_wanted = diagram.has(cases.message(:english), :placeholder(placeholder))
+  is_missed = diagram.unless(is_wanted, is_kept)
+  if is_missed is :no { return :no }
+  may_go = excuse(cases, placeholder, edit diagram)
+  diagram.unless(is_missed, may_go)
+}
+
 pub fn is_rightly_left_out(cases: Cases, values: Values, placeholder: Placeholder) -> Bool {
   is_shown(cases.message(:english), values, placeholder)
     and not is_shown(cases.message(:arabic), values, placeholder)

@@ -1,6 +1,7 @@
 // What can be wrong in a case, and which names have to be varied to find out.
 import ./blanks
 import ./cases { Cases, Scope }
+import ./conditions { Condition, Diagram }
 import ./direction
 import ./gaps { Distinction, NeededForm }
 import ./message { Values }
@@ -74,6 +75,18 @@ pub fn Problem.occurs(self, cases: Cases, values: Values) -> Bool {
     :bad_mark(_, fault) => direction.has_fault(message, values, fault)
     :tag_fault(fault) => fault.occurs(cases, values)
     :empty_case => blanks.is_empty_case(cases, values)
+  }
+}
+
+// Returns when the problem occurs, if that can be worked out without trying each case.
+pub fn Problem.condition(self, cases: Cases, edit diagram: Diagram) -> Condition? {
+  message = cases.message(@language())
+  match self {
+    :missing_form(_, needed) => gaps.lack_of_form(message, needed, edit diagram)
+    :lost(placeholder) => placeholders.loss(cases, placeholder, edit diagram)
+    :unknown(placeholder) => diagram.has(message, :placeholder(placeholder))
+    :tag_fault(fault) => fault.condition(cases, edit diagram)
+    :missing_distinction(_) | :bad_mark(_, _) | :empty_case => none
   }
 }
 

@@ -1,6 +1,8 @@
 // Makes up tables and messages for the model, and runs the real check on their text.
 import random { Rng }
 import ./audit
+import ./cases { Cases }
+import ./fixtures
 import ./marks_model { Symbol }
 import ./model { Arm, Fork, Node, Pair, Row, Slot, Side }
 import ./pairing
@@ -223,6 +225,23 @@ pub fn with_mixed_offsets(edit rng: Rng) -> Pair {
   }
 }
 
+// Returns a pair of any of the kinds above.
+pub fn any_pair(edit rng: Rng) -> Pair {
+  var pair = random_pair(edit rng)
+  match rng.below(6) {
+    0 => return with_tags(edit rng, pair)
+    1 => return with_mixed_offsets(edit rng)
+    2 => pair.english.nodes = with_gender_outermost(pair.english.nodes)
+    3 => {
+      pair.english.nodes = mostly_blank(edit rng, pair.english.nodes)
+      pair.arabic.nodes = mostly_blank(edit rng, pair.arabic.nodes)
+    }
+    else => {}
+  }
+
+  pair
+}
+
 pub fn source(nodes: [Node]) -> Text {
   nodes
     .map(node => match node {
@@ -253,6 +272,11 @@ fn table_source(rows: [Row]) -> Text {
   }
 
   text
+}
+
+pub fn cases_of(pair: Pair) -> Frozen<Cases> {
+  (english, arabic) = (source(pair.english.nodes), source(pair.arabic.nodes))
+  fixtures.cases_of(english, arabic, plurals.parse(table_source(pair.rows)), pair.reads_tags)
 }
 
 // Returns the lines that report the pair's problems, before they're escaped. A plain # or a

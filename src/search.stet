@@ -6,7 +6,6 @@ import ./message { Message, Step, Values }
 import ./problem { Problem }
 import ./reach { Family }
 import ./syntax
-import ./tags
 
 // Adds the choices that the varied ones lie inside, since those are part of naming a branch.
 fn with_enclosing_names(take scope: Scope, message: Message) -> Scope {
@@ -27,37 +26,13 @@ fn steps_by(names: Set<Text>, message: Message, values: Values) -> Set<Step> {
 
 // Returns the names that are left if the sample's branch can be widened to just the `wanted` ones.
 // A choice that only some branches of the others lead to can't be named without them, so it goes
-// too. `is_settled` may vouch that a whole family has the problem, and takes just those steps by
-// those names.
-fn widen_to(
-  take wanted: Set<Text>,
-  sample: Values,
-  problem: Problem,
-  cases: Cases,
-  scope: Scope,
-  is_settled: fn(Family, Set<Text>, Set<Step>) -> Bool,
-) -> Set<Text>? {
-  message = cases.message(problem.language())
-  var widened = copy scope
+// too. `unsteady` varies the others, and returns the wanted names whose steps then change, or some
+// of them. It's none if the problem goes away.
+fn widen_to(take wanted: Set<Text>, unsteady: fn(Set<Text>) -> List<Text>?) -> Set<Text>? {
   loop {
-    branch = steps_by(wanted, message, sample)
-    var changed = Set<Step>()
-    widened.varied = scope.varied.difference(wanted)
-    is_faulty_throughout = cases.all(
-      sample,
-      widened,
-      family => is_settled(family, wanted, branch),
-      values => {
-        if not problem.occurs(cases, values) { return false }
-        steps = steps_by(wanted, message, values)
-        changed = steps.difference(branch).union(branch.difference(steps))
-        changed.is_empty()
-      },
-    )
-
-    if is_faulty_throughout { return wanted }
-    if changed.is_empty() { return none }
-    for step in changed { _ = wanted.swap_remove(step.name) }
+    names = try unsteady(wanted)
+    if names.is_empty() { return wanted }
+    for name in names { _ = wanted.swap_remove(name) }
   }
 }
 
@@ -68,7 +43,7 @@ fn widest_finding(
   problem: Problem,
   cases: Frozen<Cases>,
   scope: Scope,
-  is_settled: fn(Family, Set<Text>, Set<Step>) -> Bool,
+  unsteady: fn(Set<Text>) -> List<Text>?,
 ) -> Finding {
   proved require problem.occurs(cases, sample)
 
@@ -76,26 +51,76 @@ fn widest_finding(
   for name in scope.varied.keys().sorted() {
     if not relevant.has(name) { continue }
     others = relevant.difference(Set.of([name]))
-    if widen_to(others, sample, problem, cases, scope, is_settled) is some(left) { relevant = left }
+    if widen_to(others, unsteady) is some(left) { relevant = left }
   }
 
   Finding.new(problem, cases, sample, relevant)
 }
 
-// Returns what trying each faulty case in turn would. In a row that has lost its tags, those are
-// nearly all the cases, but not the excused ones. So this takes each finding's cases away at once.
-fn tag_findings(fault: tags.Fault, cases: Frozen<Cases>, scope: Scope) -> List<Finding> {
-  (problem, message) = (Problem.tag_fault(fault), cases.message(fault.language))
-  (values, open) = (cases.first(), Set.of(cases.samples.keys()))
-  var diagram = Diagram.new(cases, Family { values, open })
-  occurs = fault.condition(cases, edit diagram)
+fn unsteady_by_trial(
+  wanted: Set<Text>,
+  sample: Values,
+  problem: Problem,
+  cases: Cases,
+  scope: Scope,
+) -> List<Text>? {
+  message = cases.message(problem.language())
+  branch = steps_by(wanted, message, sample)
+  var changed = Set<Step>()
+  widened = Scope { ..scope, varied: scope.varied.difference(wanted) }
+  is_faulty_throughout = cases.all(
+    sample,
+    widened,
+    _ => false,
+    values => {
+      if not problem.occurs(cases, values) { return false }
+      steps = steps_by(wanted, message, values)
+      changed = steps.difference(branch).union(branch.difference(steps))
+      changed.is_empty()
+    },
+  )
+
+  if not is_faulty_throughout and changed.is_empty() { return none }
+  changed.map(step => step.name)
+}
+
+fn findings_by_trial(problem: Problem, cases: Frozen<Cases>, scope: Scope) -> List<Finding> {
+  message = cases.message(problem.language())
+  var found = List<Finding>()
+  samples = cases.select(
+    scope,
+    family => problem.is_ruled_out(cases, family),
+    values => problem.occurs(cases, values),
+  )
+  for sample in samples {
+    trail = message.trail(sample)
+    if found.any(finding => finding.branch.all(step => trail.has(step))) { continue }
+    found.push(widest_finding(sample, problem, cases, scope, wanted => {
+      unsteady_by_trial(wanted, sample, problem, cases, scope)
+    }))
+  }
+
+  found
+}
+
+// Returns what trying each faulty case in turn would. A row has far too many of those, so this
+// takes each finding's cases away at once.
+fn findings_by_diagram(problem: Problem, cases: Frozen<Cases>, scope: Scope) -> List<Finding>? {
+  (message, first) = (cases.message(problem.language()), cases.first())
+  var diagram = Diagram.new(cases, Family { values: first, open: scope.varied })
+  occurs = try problem.condition(cases, edit diagram)
   steps = diagram.steps(message, message.parts)
   var found = List<Finding>(), untold = occurs
   while diagram.first_case(untold) is some(sample) {
-    if not problem.occurs(cases, sample) { panic("a fault occurs wherever its condition holds") }
-    finding = widest_finding(sample, problem, cases, scope, (family, names, branch) => {
-      diagram.is_always(occurs, true, family) and steps.all((step, is_taken) => {
-        not names.has(step.name) or diagram.is_always(is_taken, branch.has(step), family)
+    if not problem.occurs(cases, sample) { panic("a problem occurs wherever its condition holds") }
+    taken = Set.of(message.trail(sample))
+    finding = widest_finding(sample, problem, cases, scope, wanted => {
+      open = scope.varied.difference(wanted)
+      family = Family { values: sample, open }
+      if not diagram.is_always(occurs, true, family) { return none }
+      steps.filter_map((step, is_taken) => {
+        if not wanted.has(step.name) { return none }
+        if diagram.is_always(is_taken, taken.has(step), family) { none } else { step.name }
       })
     })
 
@@ -111,31 +136,22 @@ fn tag_findings(fault: tags.Fault, cases: Frozen<Cases>, scope: Scope) -> List<F
 fn findings_of(problem: Problem, cases: Frozen<Cases>) -> List<Finding> {
   // Naming a branch takes more names than finding out whether there's one to name.
   deciding = problem.scope(cases)
-  is_absent = cases.all(
-    cases.first(),
+  is_absent = conditions.never_occurs(
+    cases,
     deciding,
     family => problem.is_ruled_out(cases, family),
-    values => not problem.occurs(cases, values),
+    values => problem.occurs(cases, values),
+    (edit diagram) => problem.condition(cases, edit diagram),
   )
   if is_absent { return [] }
 
-  message = cases.message(problem.language())
-  scope = with_enclosing_names(deciding, message)
-  if problem is :tag_fault(fault) { return tag_findings(fault, cases, scope) }
-
-  var found = List<Finding>()
-  samples = cases.select(
-    scope,
-    family => problem.is_ruled_out(cases, family),
-    values => problem.occurs(cases, values),
-  )
-  for sample in samples {
-    trail = message.trail(sample)
-    if found.any(finding => finding.branch.all(step => trail.has(step))) { continue }
-    found.push(widest_finding(sample, problem, cases, scope, (_, _, _) => false))
+  // It takes a diagram to rule out a tag's fault, so trying its cases would save nothing.
+  scope = with_enclosing_names(deciding, cases.message(problem.language()))
+  if problem is :tag_fault(_) or conditions.are_worth_a_diagram(cases, scope.varied) {
+    if findings_by_diagram(problem, cases, scope) is some(found) { return found }
   }
 
-  found
+  findings_by_trial(problem, cases, scope)
 }
 
 pub fn findings(cases: Frozen<Cases>) -> List<Finding> {
