@@ -26,6 +26,28 @@ pub type Diagram {
 
 pub fn Diagram.new(cases: Cases, family: Family) -> Diagram { Diagram { cases, family } }
 
+// Gives out the levels at once, for a condition that reads only some branches or both messages. The
+// names of one item in a row have to stay together, or else the items multiply.
+pub fn Diagram.in_reading_order(cases: Cases, family: Family) -> Diagram {
+  var names = List<Text>()
+  for message in reverse cases.messages {
+    var next = 0
+    for choice in syntax.all_choices(message.parts) {
+      if not family.open.has(choice.name) { continue }
+      if names.find(choice.name) is some(at) {
+        next = max(next, at + 1)
+      } else {
+        names.insert(next, choice.name)
+        next += 1
+      }
+    }
+  }
+
+  var diagram = Diagram { cases, family }
+  for level, name in names { diagram.levels[name] = level }
+  diagram
+}
+
 fn Diagram.condition_of(edit self, node: Node) -> Condition {
   if node.next.all(each => each == node.next[0]) { return node.next[0] }
   at = @positions.get_or_insert(node, @nodes.size)
@@ -312,7 +334,7 @@ pub fn never_occurs(
   if are_worth_a_diagram(cases, scope.varied) {
     family = Family { values: first, open: scope.varied }
     if is_ruled_out(family) { return true }
-    var diagram = Diagram.new(cases, family)
+    var diagram = Diagram.in_reading_order(cases, family)
     if condition(edit diagram) is some(when) { return when is :no }
   }
 

@@ -254,3 +254,15 @@ test "any correct row matches, whatever its items share" (seed: u64, reads_tags:
     expect found(correct.english, correct.arabic, reads_tags: reads_tags) == []
   }
 }
+
+// The Arabic has total outside each item's own select, and the English has it in one branch of
+// that.
+test "so does a row whose items nest their own choices and a shared one differently" {
+  pages = `{total, plural, one {a page} other {pages}}`
+  english = "\{n@, plural, one \{\{s@, select, f \{{pages}} other \{}}} other \{}}, "
+  by_total = "zero {arabic_forms}".words().map(form => "{form} \{\{s@, select, f \{x} other \{}}}")
+  arabic = "\{n@, plural, zero \{} one \{\{total, plural, {by_total.join(" ")}}} two \{} few \{} "
+    + "many \{} other \{}}, "
+  rows = [english, arabic].map(item => List.filled_by(40, at => item.replace("@", "{at}")).join(""))
+  expect found(rows[0], rows[1]) == []
+}

@@ -107,7 +107,7 @@ fn findings_by_trial(problem: Problem, cases: Frozen<Cases>, scope: Scope) -> Li
 // takes each finding's cases away at once.
 fn findings_by_diagram(problem: Problem, cases: Frozen<Cases>, scope: Scope) -> List<Finding>? {
   (message, first) = (cases.message(problem.language()), cases.first())
-  var diagram = Diagram.new(cases, Family { values: first, open: scope.varied })
+  var diagram = Diagram.in_reading_order(cases, Family { values: first, open: scope.varied })
   occurs = try problem.condition(cases, edit diagram)
   steps = diagram.steps(message, message.parts)
   var found = List<Finding>(), untold = occurs
