@@ -10,12 +10,13 @@ import ./syntax { Choice, Chooser, Key, Part }
 // A form that the table gives the message's own language, and that a plural by `name` has to cover.
 pub data NeededForm { name: Text, kind: Kind, offset: Number, form: Form }
 
+// Returns the forms that some plural of the message has no branch for. No other can be missing.
 pub fn needed_forms(message: Message) -> Set<NeededForm> {
   var needed = Set<NeededForm>()
   for choice in syntax.all_choices(message.parts) {
     :plural(kind, offset) = choice.chooser else continue
     for form in message.plurals.forms(message.language, kind) {
-      if form is not :other {
+      if form is not :other and not choice.branches.any(branch => branch.key == :form(form)) {
         needed.add(NeededForm { name: choice.name, kind, offset, form })
       }
     }
