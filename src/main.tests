@@ -1372,3 +1372,20 @@ test "one count that's lost from such a row is found" with scenarios {
       2 pairs of messages, 2 problems
       """)
 }
+
+test "a select that's missing from both ends of a correct row is one problem" with scenarios {
+  english = `{urgent, select, true {Urgent: } other {}}`
+    + row_of(files_in_english)
+    + `{urgent, select, true {!} other {.}}`
+  expect run_rows([("urgent", english)], [("urgent", row_of(files_in_arabic) + ".")])
+    == reported("""
+      "urgent"
+        missing case: the Arabic has no urgent[true] branch, and the English does
+          branch:  Arabic whole message
+          sample:  {zero_counts}, urgent=true
+          English: "Urgent: {row_of("0 files")}!"
+          Arabic:  "{row_of(no_files)}."
+
+      1 pair of messages, 1 problem
+      """)
+}
