@@ -266,3 +266,26 @@ test "so does a row whose items nest their own choices and a shared one differen
   rows = [english, arabic].map(item => List.filled_by(40, at => item.replace("@", "{at}")).join(""))
   expect found(rows[0], rows[1]) == []
 }
+
+// The Arabic lacks one branch of u, for which the English has its own words at each end of the row.
+test "a branch that's missing around any correct row is reported once, if it reads differently" (
+  seed: u64,
+) {
+  var rng = random.new(seed)
+  six = "\{u, plural, {"zero {arabic_forms}".words().map(form => "{form} \{.}").join(" ")}}"
+  gaps = [
+    (`{u, select, true {OWN} other {REST}}`, ".", "no branch true in whole message"),
+    (`{u, plural, =5 {OWN} one {REST} other {REST}}`, `SIX`, "no branch =5 in u[few]"),
+    (`{u, plural, one {OWN} other {REST}}`, `{h, select, x {.} other {SIX}}`, "no plural in h[x]"),
+  ]
+
+  for (choice, in_arabic, expected) in gaps {
+    correct = random_row(edit rng)
+    words = List.filled_by(2, _ => ("!".repeat(rng.below(3)), "!".repeat(rng.below(3))))
+    ends = words.map(((own, rest)) => choice.replace("OWN", own).replace("REST", rest))
+    lines =
+      found("{ends[0]}{correct.english}.{ends[1]}", correct.arabic + in_arabic.replace("SIX", six))
+    is_reworded = words.any(((own, rest)) => own != rest)
+    expect lines.map(line => line.cut_text(" at ").0) == if is_reworded { [expected] } else { [] }
+  }
+}
