@@ -224,8 +224,8 @@ fn Distinction.match_deciders(self, cases: Cases) -> Set<Text> {
   names
 }
 
-// Adds the names whose values can affect whether the distinction matters.
-pub fn Distinction.scope(self, cases: Cases) -> Scope {
+// Returns the English as it reads with the distinction, and each way that it could read without.
+fn Distinction.readings(self, cases: Cases) -> (List<Part>, List<List<Part>>) {
   (english, name) = (cases.message(:english), @subject())
   typical = cases.samples_of(name).typical
   own = rewording.given(english, name, @value() else typical[0])
@@ -237,9 +237,15 @@ pub fn Distinction.scope(self, cases: Cases) -> Scope {
     :plural(_, _) => typical.map(value => rewording.given(english, name, value))
   }
 
+  (own, alternatives)
+}
+
+// Adds the names whose values can affect whether the distinction matters.
+pub fn Distinction.scope(self, cases: Cases) -> Scope {
+  (own, alternatives) = @readings(cases)
   var varied = @match_deciders(cases)
   for other in alternatives { varied.add_all(rewording.deciders(own, other)) }
-  Scope { varied, compared: name }
+  Scope { varied, compared: @subject() }
 }
 
 fn drop_branches(edit parts: List<Part>, name: Str, key: Key) {
@@ -339,14 +345,33 @@ fn Distinction.matters(self, cases: Cases, values: Values) -> Bool {
   match self {
     :word(_, _) => english.wording(with_value(values, name, :word("other"))) != wording
     :number(_, number) => without_exact(english, name, number).wording(values) != wording
-    // English has "1 sheep" and "3 sheep", but an Arabic message with no plural at all is wrong.
-    :plural(_, kind) => cases.samples_of(name).typical
+    :plural(_, _) => cases.samples_of(name).typical
         .any(value => english.wording(with_value(values, name, value)) != wording)
-      or not syntax.all_choices(cases.message(:arabic).parts)
-        .any(choice => choice.name == name and is_plural(choice.chooser, kind))
+      or @always_matters(cases)
   }
+}
+
+// English has "1 sheep" and "3 sheep", but an Arabic message with no plural at all is wrong.
+fn Distinction.always_matters(self, cases: Cases) -> Bool {
+  self is :plural(name, kind)
+    and not syntax.all_choices(cases.message(:arabic).parts)
+      .any(choice => choice.name == name and is_plural(choice.chooser, kind))
 }
 
 pub fn Distinction.is_missing(self, cases: Cases, values: Values) -> Bool {
   @is_unmatched(cases, values) and @matters(cases, values)
+}
+
+// Returns when the distinction is missing.
+pub fn Distinction.absence(self, cases: Cases, edit diagram: Diagram) -> Condition {
+  is_unmatched = @mismatch(cases, edit diagram)
+  if @always_matters(cases) { return is_unmatched }
+  (own, alternatives) = @readings(cases)
+  var matters = Condition.no
+  for other in alternatives {
+    differs = rewording.difference(cases.message(:english), own, other, edit diagram)
+    matters = diagram.either(matters, differs)
+  }
+
+  diagram.both(is_unmatched, matters)
 }

@@ -83,10 +83,11 @@ pub fn Problem.condition(self, cases: Cases, edit diagram: Diagram) -> Condition
   message = cases.message(@language())
   match self {
     :missing_form(_, needed) => gaps.lack_of_form(message, needed, edit diagram)
+    :missing_distinction(distinction) => distinction.absence(cases, edit diagram)
     :lost(placeholder) => placeholders.loss(cases, placeholder, edit diagram)
     :unknown(placeholder) => diagram.has(message, :placeholder(placeholder))
     :tag_fault(fault) => fault.condition(cases, edit diagram)
-    :missing_distinction(_) | :bad_mark(_, _) | :empty_case => none
+    :bad_mark(_, _) | :empty_case => none
   }
 }
 

@@ -3,6 +3,7 @@
 // have the same answer. A wrong skip needs just the right shape, so they try every small message
 // too.
 import random { Rng }
+import ./conditions { Diagram }
 import ./direction
 import ./fixtures
 import ./marks_model { Symbol }
@@ -213,6 +214,25 @@ test "nor for nested choices, or a row of them" (seed: u64) {
     sources = random_likes(edit rng, 2)
     (a, b) = (Reading.new(sources.0, like, cases), Reading.new(sources.1, like, cases))
     expect decides_sameness(a, b, cases) and decides_sameness(b, a, cases)
+  }
+}
+
+test "two wordings are worked out to differ in just the cases where they do" (seed: u64) {
+  var rng = random.new(seed)
+  for _ in 0..5 {
+    sources = random_likes(edit rng, 2)
+    pair = fixtures.cases_of(sources.0 + sources.1, "")
+    cases = every_case(pair.samples.map((name, samples) => (name, samples.typical)))
+    (like, open, closed) = (pair.message(:english), Set.of(pair.samples.keys()), Set<Text>())
+    (a, b) = (Reading.new(sources.0, like, cases), Reading.new(sources.1, like, cases))
+    var diagram = Diagram.new(pair, Family { values: cases[0], open })
+    differ = rewording.difference(like, a.parts, b.parts, edit diagram)
+    for at, values in cases {
+      expect diagram.is_always(differ, a.wordings[at] != b.wordings[at], Family {
+        values,
+        open: closed,
+      })
+    }
   }
 }
 
