@@ -289,3 +289,23 @@ test "a branch that's missing around any correct row is reported once, if it rea
     expect lines.map(line => line.cut_text(" at ").0) == if is_reworded { [expected] } else { [] }
   }
 }
+
+test "a correct row may open a mark in each branch, and close it after the choice" {
+  branches = "zero {arabic_forms}".words().map(form => "{form} \{\u{2068}#}").join(" ")
+  expect found(bold_counts(), row(at => "\{n{at}, plural, {branches}}\u{2069} ")) == []
+}
+
+// Every plural of the row leads to a choice by g, and so takes part in naming its branch.
+test "one mistake in a choice that the whole row shares is reported once" {
+  (mistake, expected) = each(
+    ("\u{2068}a", "unclosed Arabic FSI in g[f]"),
+    (`{whom}`, `unknown {whom} in g[f]`),
+    ("", "empty in g[f]"),
+  )
+
+  gender = "\{g, select, f \{{mistake}} other \{a}}"
+  branches = "zero {arabic_forms}".words().map(form => "{form} \{{gender}}").join(" ")
+  english = row(at => "\{n{at}, plural, one \{a} other \{b}}")
+  lines = found(english, row(at => "\{n{at}, plural, {branches}} "))
+  expect lines.map(line => line.cut_text(" at ").0) == [expected]
+}
