@@ -1,5 +1,6 @@
 // The rule about cases in which the Arabic shows nothing.
 import ./cases { Cases, Scope, with_value }
+import ./conditions { Condition, Diagram }
 import ./direction
 import ./message { Message, Value, Values }
 import ./reach { Family }
@@ -27,6 +28,13 @@ fn shows_something(message: Message, values: Values) -> Bool {
 pub fn is_empty_case(cases: Cases, values: Values) -> Bool {
   not shows_something(cases.message(:arabic), values)
     and shows_something(cases.message(:english), values)
+}
+
+// Returns when the case is an empty one.
+pub fn emptiness(cases: Cases, edit diagram: Diagram) -> Condition {
+  is_filled = diagram.has_any(cases.message(:arabic), is_visible)
+  is_wanted = diagram.has_any(cases.message(:english), is_visible)
+  diagram.unless(is_wanted, is_filled)
 }
 
 // Returns the typical values of a name that only the English chooses by. Those that lead to nothing

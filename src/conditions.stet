@@ -168,14 +168,19 @@ pub fn Diagram.ends_in<S: Key + Copy + Owned>(
   wanted
 }
 
-// Returns when the wording has this tag or placeholder.
-pub fn Diagram.has(edit self, message: Message, wanted: Part) -> Condition {
+// Returns when the wording has such a part.
+pub fn Diagram.has_any(edit self, message: Message, is_wanted: fn(Part) -> Bool) -> Condition {
   @ends_in(
     message,
     false,
-    (edit is_seen, part) => is_seen = is_seen or part == wanted,
+    (edit is_seen, part) => is_seen = is_seen or is_wanted(part),
     is_seen => is_seen,
   )
+}
+
+// Returns when the wording has this tag or placeholder.
+pub fn Diagram.has(edit self, message: Message, wanted: Part) -> Condition {
+  @has_any(message, part => part == wanted)
 }
 
 // Returns when the parts take such a branch.
@@ -322,20 +327,20 @@ pub fn are_worth_a_diagram(cases: Cases, names: Set<Text>) -> Bool {
 }
 
 // Whether something occurs in none of the scope's cases. The three functions all tell of that: one
-// may rule it out for a family, one tries a case, and one works out when it occurs, if it can.
+// may rule it out for a family, one tries a case, and one works out when it occurs.
 pub fn never_occurs(
   cases: Cases,
   scope: Scope,
   is_ruled_out: fn(Family) -> Bool,
   occurs: fn(Values) -> Bool,
-  condition: fn(edit Diagram) -> Condition?,
+  condition: fn(edit Diagram) -> Condition,
 ) -> Bool {
   first = cases.first()
   if are_worth_a_diagram(cases, scope.varied) {
     family = Family { values: first, open: scope.varied }
     if is_ruled_out(family) { return true }
     var diagram = Diagram.in_reading_order(cases, family)
-    if condition(edit diagram) is some(when) { return when is :no }
+    return condition(edit diagram) is :no
   }
 
   cases.all(first, scope, is_ruled_out, values => not occurs(values))

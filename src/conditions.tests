@@ -131,7 +131,7 @@ test "each problem's condition holds in just the cases where it occurs" (seed: u
   family = Family { values: start, open }
   for suspect in problem.suspects(cases) {
     var diagram = Diagram.new(cases, family)
-    condition = suspect.condition(cases, edit diagram) else continue
+    condition = suspect.condition(cases, edit diagram)
     for values in cases_in(cases, family) {
       expect diagram.holds(condition, values) == suspect.occurs(cases, values)
     }

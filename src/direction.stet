@@ -1,4 +1,5 @@
 // Unicode's invisible marks for the direction of text (UAX #9), and the rule for closing them.
+import ./conditions { Condition, Diagram }
 import ./message { Message, Values }
 import ./syntax { Part }
 
@@ -44,31 +45,44 @@ pub fn opens_or_closes(c: Char) -> Bool {
   ends_paragraph(c) or (mark_of(c) is some(mark) and mark.possible_fault() is not none)
 }
 
-// Follows rules X1 to X8 of UAX #9. A PDI also closes the embeddings inside its isolate, a PDF
-// can't reach out of an isolate, and no mark can be closed in a later paragraph.
-fn faults(text: Str) -> List<Fault> {
-  var found = List<Fault>(), open = List<Mark>()
-  var isolates = List<Size>()  // Where the isolates are in `open`.
+// The marks that are open at some point of a text, and where the isolates are among them.
+data Open { marks: List<Mark> = [], isolates: List<Size> = [] }
+
+fn Open.unclosed(self) -> List<Fault> { @marks.map(mark => Fault.unclosed(mark)) }
+
+// Returns the faults that the text brings to light, by rules X1 to X8 of UAX #9. A PDI also closes
+// the embeddings inside its isolate, a PDF can't reach out of an isolate, and no mark can be closed
+// in a later paragraph.
+fn Open.follow(edit self, text: Str) -> List<Fault> {
+  var found = List<Fault>()
   for c in text.chars {
     if ends_paragraph(c) {
-      for mark in open { found.push(:unclosed(mark)) }
-      open.clear()
-      isolates.clear()
+      found.append(@unclosed())
+      self = Open {}
     }
 
     mark = mark_of(c) else continue
-    if mark.is_isolate() { isolates.push(open.size) }
+    if mark.is_isolate() { @isolates.push(@marks.size) }
     match mark {
-      :lre | :rle | :lro | :rlo | :lri | :rli | :fsi => open.push(mark)
-      :pdf if open.last() is some(last) and last.is_embedding() => _ = open.pop()
+      :lre | :rle | :lro | :rlo | :lri | :rli | :fsi => @marks.push(mark)
+      :pdf if @marks.last() is some(last) and last.is_embedding() => _ = @marks.pop()
       :pdf => found.push(:stray(mark))
-      :pdi => if isolates.pop() is some(at) { open.truncate(at) } else { found.push(:stray(mark)) }
+      :pdi => if @isolates.pop() is some(at) {
+        @marks.truncate(at)
+      } else {
+        found.push(:stray(mark))
+      }
       :lrm | :rlm | :alm => {}
     }
   }
 
-  for mark in open { found.push(:unclosed(mark)) }
   found
+}
+
+fn faults(text: Str) -> List<Fault> {
+  var open = Open {}
+  found = open.follow(text)
+  found + open.unclosed()
 }
 
 fn own_text(parts: [Part]) -> Text {
@@ -93,6 +107,23 @@ pub fn possible_faults(message: Message) -> Set<Fault> {
 
 pub fn has_fault(message: Message, values: Values, fault: Fault) -> Bool {
   faults(own_text(message.wording(values))).has(fault)
+}
+
+// Once the fault is found nothing else matters, so no mark is kept open.
+data Progress { is_found: Bool = false, open: Open = Open {} }
+
+// Returns when the message has the fault.
+pub fn Fault.condition(self, message: Message, edit diagram: Diagram) -> Condition {
+  diagram.ends_in(
+    message,
+    Progress {},
+    (edit progress, part) => {
+      if not progress.is_found and part is :text(text) and progress.open.follow(text).has(self) {
+        progress = Progress { is_found: true }
+      }
+    },
+    progress => progress.is_found or progress.open.unclosed().has(self),
+  )
 }
 
 fn leaves_mark_open(text: Str) -> Bool { faults(text).any(fault => fault is :unclosed(_)) }

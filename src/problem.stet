@@ -78,16 +78,17 @@ pub fn Problem.occurs(self, cases: Cases, values: Values) -> Bool {
   }
 }
 
-// Returns when the problem occurs, if that can be worked out without trying each case.
-pub fn Problem.condition(self, cases: Cases, edit diagram: Diagram) -> Condition? {
+// Returns when the problem occurs, without trying each case.
+pub fn Problem.condition(self, cases: Cases, edit diagram: Diagram) -> Condition {
   message = cases.message(@language())
   match self {
     :missing_form(_, needed) => gaps.lack_of_form(message, needed, edit diagram)
     :missing_distinction(distinction) => distinction.absence(cases, edit diagram)
     :lost(placeholder) => placeholders.loss(cases, placeholder, edit diagram)
     :unknown(placeholder) => diagram.has(message, :placeholder(placeholder))
+    :bad_mark(_, fault) => fault.condition(message, edit diagram)
     :tag_fault(fault) => fault.condition(cases, edit diagram)
-    :bad_mark(_, _) | :empty_case => none
+    :empty_case => blanks.emptiness(cases, edit diagram)
   }
 }
 

@@ -105,10 +105,10 @@ fn findings_by_trial(problem: Problem, cases: Frozen<Cases>, scope: Scope) -> Li
 
 // Returns what trying each faulty case in turn would. A row has far too many of those, so this
 // takes each finding's cases away at once.
-fn findings_by_diagram(problem: Problem, cases: Frozen<Cases>, scope: Scope) -> List<Finding>? {
+fn findings_by_diagram(problem: Problem, cases: Frozen<Cases>, scope: Scope) -> List<Finding> {
   (message, first) = (cases.message(problem.language()), cases.first())
   var diagram = Diagram.in_reading_order(cases, Family { values: first, open: scope.varied })
-  occurs = try problem.condition(cases, edit diagram)
+  occurs = problem.condition(cases, edit diagram)
   steps = diagram.steps(message, message.parts)
   var found = List<Finding>(), untold = occurs
   while diagram.first_case(untold) is some(sample) {
@@ -148,7 +148,7 @@ fn findings_of(problem: Problem, cases: Frozen<Cases>) -> List<Finding> {
   // It takes a diagram to rule out a tag's fault, so trying its cases would save nothing.
   scope = with_enclosing_names(deciding, cases.message(problem.language()))
   if problem is :tag_fault(_) or conditions.are_worth_a_diagram(cases, scope.varied) {
-    if findings_by_diagram(problem, cases, scope) is some(found) { return found }
+    return findings_by_diagram(problem, cases, scope)
   }
 
   findings_by_trial(problem, cases, scope)

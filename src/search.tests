@@ -196,7 +196,7 @@ test "a diagram gives the same findings as trying each case, in the same order" 
     cases = random_pairs.cases_of(random_pairs.any_pair(edit rng))
     for suspect in problem.suspects(cases) {
       scope = with_enclosing_names(suspect.scope(cases), cases.message(suspect.language()))
-      by_diagram = findings_by_diagram(suspect, cases, scope) else continue
+      by_diagram = findings_by_diagram(suspect, cases, scope)
       expect by_diagram.map(finding => (finding.branch, finding.sample))
         == findings_by_trial(suspect, cases, scope).map(finding => (finding.branch, finding.sample))
     }
