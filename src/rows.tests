@@ -309,3 +309,14 @@ test "one mistake in a choice that the whole row shares is reported once" {
   lines = found(english, row(at => "\{n{at}, plural, {branches}} "))
   expect lines.map(line => line.cut_text(" at ").0) == [expected]
 }
+
+// These add up even when they're tried one by one, so a diagram mustn't make them slower.
+test "a long select with a choice in each branch may have a mistake in each" {
+  messages = [`{who}`, "x"].map(words => {
+    branches = List.filled_by(100, at => "v{at} \{\{r{at}, select, a \{{words}} other \{y}}}")
+    "\{c, select, {branches.join(" ")} other \{z}}"
+  })
+
+  expect found(messages[0], messages[1]).map(line => "{line.cut_text(" at ").0}").sorted()
+    == List.filled_by(100, at => "lost \{who} in c[v{at}] r{at}[a]").sorted()
+}

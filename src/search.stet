@@ -113,14 +113,13 @@ fn findings_by_diagram(problem: Problem, cases: Frozen<Cases>, scope: Scope) -> 
   var found = List<Finding>(), untold = occurs
   while diagram.first_case(untold) is some(sample) {
     if not problem.occurs(cases, sample) { panic("a problem occurs wherever its condition holds") }
-    taken = Set.of(message.trail(sample))
     finding = widest_finding(sample, problem, cases, scope, wanted => {
       open = scope.varied.difference(wanted)
       family = Family { values: sample, open }
       if not diagram.is_always(occurs, true, family) { return none }
-      steps.filter_map((step, is_taken) => {
-        if not wanted.has(step.name) { return none }
-        if diagram.is_always(is_taken, taken.has(step), family) { none } else { step.name }
+      var narrower = Diagram.new(cases, family)
+      narrower.steps(message, message.parts).filter_map((step, is_taken) => {
+        if wanted.has(step.name) and is_taken is :depends(_) { step.name } else { none }
       })
     })
 
