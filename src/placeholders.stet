@@ -85,6 +85,7 @@ fn has_other_offset(shown: Placeholder, count: Placeholder) -> Bool {
 
 // Returns what the Arabic has that could be a wrong number in this count's place.
 fn rivals(cases: Cases, count: Placeholder) -> List<Placeholder> {
+  if not cases.samples.has(count.name) { return [] }  // Only a plural has an offset.
   used_in(cases.message(:arabic)).keys().filter(shown => has_other_offset(shown, count))
 }
 
