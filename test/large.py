@@ -3,6 +3,7 @@
 import ast
 import json
 import os
+import resource
 import subprocess
 
 RULES = """
@@ -26,14 +27,14 @@ def gender(body):
     return choice("g", "select", ["female", "other"], body)
 
 
-def run(english, arabic, *options):
+def run(english, arabic, *options, exit_code=1):
     for name, text in [("en", json.dumps(english)), ("ar", json.dumps(arabic)), ("rules", RULES)]:
         with open(name, "w") as file:
             file.write(text)
     done = subprocess.run(
         [os.environ["PROGRAM"], "en", "ar", "rules", *options], capture_output=True, timeout=120
     )
-    assert (done.returncode, done.stderr) == (1, b""), done
+    assert (done.returncode, done.stderr) == (exit_code, b""), done
     return done.stdout.decode("ascii").splitlines()
 
 
@@ -91,7 +92,49 @@ def check_many_renames():
         assert f'"app.{key[1:]},' in suggestion, (key, suggestion)
 
 
+def cpu_seconds():
+    usage = resource.getrusage(resource.RUSAGE_CHILDREN)
+    return usage.ru_utime + usage.ru_stime
+
+
+def row(item):
+    return ", ".join(item(f"n{i}") for i in range(1, 21))
+
+
+def rows(forms):
+    """Returns the rows of twenty that README.md promises speed for, in a language with these forms."""
+
+    def plural(name, words="", only=None):
+        return choice(name, "plural", forms, lambda f: "# x" + (words if only in (None, f) else ""))
+
+    def clause(name):
+        return choice(name, "select", ["true", "other"], lambda key: plural("total") * (key == "true"))
+
+    return {
+        "plain": row(plural),
+        "pages": row(lambda name: plural(name, plural("total"))),
+        "clauses": row(clause),
+        "who": row(lambda name: plural(name, "{who}", "one")),
+        "gender": row(lambda name: plural(name, gender(str), "one")),
+        "who at zero": row(lambda name: plural(name, "{who}", forms[0])),
+    }
+
+
+def check_rows():
+    english = rows(["=0", "one", "other"])
+    arabic = {key: source.replace("x", "ملف") for key, source in rows(FORMS).items()}
+    ends = "{urgent, select, true {Urgent: } other {}}%s{urgent, select, true {!} other {.}}"
+    for options in [[], ["--tags"], ["--copies"], ["--tags", "--copies"]]:
+        for key in english:
+            for source, problems in [(english[key], 0), (ends % english[key], 1)]:
+                start = cpu_seconds()
+                lines = run({key: source}, {key: arabic[key]}, *options, exit_code=problems)
+                assert cpu_seconds() - start < 1, (key, problems, options)
+                assert lines[-1].startswith(f"1 pair of messages, {problems} problem"), lines
+
+
 check_many_messages()
 check_many_tags()
 check_many_copies()
 check_many_renames()
+check_rows()
