@@ -32,8 +32,9 @@ pub fn is_empty_case(cases: Cases, values: Values) -> Bool {
 
 // Returns when the case is an empty one.
 pub fn emptiness(cases: Cases, edit diagram: Diagram) -> Condition {
-  is_filled = diagram.has_any(cases.message(:arabic), is_visible)
-  is_wanted = diagram.has_any(cases.message(:english), is_visible)
+  (english, arabic) = (cases.message(:english), cases.message(:arabic))
+  is_filled = diagram.has_any(arabic, arabic.parts, is_visible)
+  is_wanted = diagram.has_any(english, english.parts, is_visible)
   diagram.unless(is_wanted, is_filled)
 }
 

@@ -168,19 +168,28 @@ pub fn Diagram.ends_in<S: Key + Copy + Owned>(
   wanted
 }
 
-// Returns when the wording has such a part.
-pub fn Diagram.has_any(edit self, message: Message, is_wanted: fn(Part) -> Bool) -> Condition {
-  @ends_in(
-    message,
-    false,
-    (edit is_seen, part) => is_seen = is_seen or is_wanted(part),
-    is_seen => is_seen,
-  )
+// Returns when the wording of the parts has such a piece.
+pub fn Diagram.has_any(
+  edit self,
+  message: Message,
+  parts: [Part],
+  is_wanted: fn(Part) -> Bool,
+) -> Condition {
+  var is_seen = Condition.no
+  for part in parts {
+    if is_wanted(part) { is_seen = :yes }
+    :choice(choice) = part else continue
+    for (_, body, is_taken) in @branches(message, choice) {
+      is_seen = @either(is_seen, @both(is_taken, @has_any(message, body, is_wanted)))
+    }
+  }
+
+  is_seen
 }
 
 // Returns when the wording has this tag or placeholder.
 pub fn Diagram.has(edit self, message: Message, wanted: Part) -> Condition {
-  @has_any(message, part => part == wanted)
+  @has_any(message, message.parts, part => part == wanted)
 }
 
 // Returns when the parts take such a branch.
