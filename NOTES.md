@@ -1,11 +1,7 @@
 # Notes
 
 ## Open questions about the spec
-- **Is the English still a copy once its choices are rearranged?** The ticket for `--copies` asks for
-  "the same text, placeholders and choices", and rules 2 and 8 say that some rearranging never changes
-  the report. Taken as yes just where those rules need it: for a tag that's moved into or out of a
-  choice, and for a message with both a `select` and a plural. So `You have {n, plural, …}`, which has
-  no `select`, isn't copied by `{n, plural, one {You have …} …}`, though that's all English.
+None.
 
 ## Rules that must always hold
 1. Every sample that I'm shown really selects the branch that's being criticized.
@@ -30,7 +26,7 @@
 
 ## Other rules
 - Counts are whole numbers from 0 up, and never fractions.
-- There's no limit on work, so no message is given up on. One of the slow mistakes that README.md
+- There's no limit on work, so no message is given up on. One of the slow things that README.md
   lists can hold up the whole report.
 - Each message is checked for its own plural forms and direction marks, even if it's the English one
   or has no partner.
@@ -112,6 +108,8 @@ With `--copies`:
 - A message with both a `select` and a plural may have its choices, and the text around them, arranged
   in any way. Then the branches are counted over the whole message, and each combination of them has
   to read the same. An exact number that a plural lacks takes its English form there.
+- In any other message, only tags may move. So `You have {n, plural, …}`, which has no `select`, isn't
+  copied by `{n, plural, one {You have …} …}`, though that's all English.
 - With `--tags`, a copy has the same tags at the same places in each wording.
 - The line is one problem, with no branch or sample. It comes after the lines about keys and `plain #`,
   and before the pair's other problems. A suggested rename can get it, but no pair that's `not checked`.

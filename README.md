@@ -94,18 +94,36 @@ case has `female`.
 
 [NOTES.md](NOTES.md) has the finer points.
 
-20,000 pairs with gender and number take about a second, or two with tags in each. Choices that stand
-side by side only multiply the work when they all bear on one problem, so a correct row of twenty
-plurals takes no time. A mistake that runs through such a row can still be slow. If the English shows
-one placeholder in some branches of every plural and the Arabic never does, six plurals take half a
-second, and eight take half a minute. So can a mark that's open around the row, a gender that's wrong
-inside each plural, or unfilled branches in every plural of an Arabic row that has no other text. A tag
-that's lost only when every plural takes one of a few branches is reported for each combination of
-those, which makes 2,187 problems for seven plurals, and too many to finish for twenty. Nesting is slow
-too: 300 levels take a second or two. With `--tags`, so are choices that each may or may not open a
-tag, if all those tags can be open at once: fourteen take four seconds, even if correct. With
-`--copies`, so is a rearranged copy that chooses by many names and then by them all again: sixteen take
-four seconds.
+## Speed
+20,000 pairs with gender and number take about half a second, or a second and a half with tags in each.
+
+A row of twenty choices, joined by commas, takes under a second and little memory, with or without
+`--tags` and `--copies`, if it's correct and one of these:
+- plain plurals
+- plurals or optional clauses that each hold a plural by one shared count
+- plurals with a name or a gender in just one branch
+
+So does such a row with a `select` missing from both of its ends.
+
+There's no limit on work, and nothing is printed until every message is done. These are known to be slow:
+- **A problem that depends on the whole row** is reported for each combination of branches that has it.
+  That's so if a tag or a name is only lost when no other plural shows it, or if the Arabic is only blank
+  when every plural is. A name that's lost from one of eight plurals can make 78,125 problems, and twenty
+  plurals make too many to finish.
+- **A mistake in each branch of two long selects.** With 250 values in each, an open FSI or a lost `<b>`
+  takes half a minute.
+- **Choosing by many names, and then by them all again,** even if correct. If each is inside a choice of
+  its own the second time, and a placeholder depends on both, sixteen take three seconds and 1 GB. With
+  `--copies`, a rearranged copy of sixteen takes four seconds.
+- **Choices that each may or may not open a tag or a direction mark,** if all of those can be open at
+  once. Fourteen tags take five seconds, even if correct.
+- **A missing case around a row of nested choices with no text between them,** if their branches repeat
+  that case's own words. Twenty can take many seconds.
+- **Deep nesting.** 300 levels take half a second, and 990 take seven seconds. Mistakes at many levels
+  take longer.
+- **`--cases` on a row,** since it lists every combination. Eight plurals print 930 MB, and take half a
+  minute and 2.2 GB.
+- **Renaming every key.** 20,000 take up to half a minute.
 
 ## What's proved, and what's tested
 The numbers are those of the rules in [NOTES.md](NOTES.md). The proofs begin once the options and the
@@ -118,11 +136,11 @@ placeholders and tags count as unknown.
 
 1. **A sample selects the branch that's criticized.** Proved: the branch is in the message that the
    problem blames, and the sample selects it, by ICU's rule and the table's first row that fits. The
-   program's test finds the problem at that sample. For a tag, that's checked on every sample, with a
-   panic if it fails. A choice that the sample reaches is only left out of `branch:` if the problem
-   stays for each sample value of that name. Only tested: that the test is right about missing cases,
-   empty cases and direction marks, and that the printed lines say what was found.
-   ([finding.stet](src/finding.stet))
+   program's test finds the problem at that sample. For a tag, or a problem that many choices bear on,
+   that's checked on every sample, with a panic if it fails. A choice that the sample reaches is only
+   left out of `branch:` if the problem stays for each sample value of that name. Only tested: that the
+   test is right about missing cases, empty cases and direction marks, and that the printed lines say
+   what was found. ([finding.stet](src/finding.stet))
 2. **Nesting is no difference.** Proved: take a `select` in which each branch holds just a plural,
    all with the same branches, and turn it into a plural of selects, or back, at any depth of either
    message. Then any values take the same branches and give the same wording. The test for each problem
@@ -145,7 +163,9 @@ placeholders and tags count as unknown.
    under generated tables. A second model tries the standard table up to 219, and a third pairs
    direction marks by Unicode's definitions. The names that are varied for a mark, or to compare two
    wordings, are also [tested](src/skips.tests) against trying every case, on all small messages of a
-   few kinds and on generated larger ones.
+   few kinds and on generated larger ones. Where many choices bear on a problem, its cases are
+   [worked out](src/conditions.stet) and not tried. That's [tested](src/search.tests) to give the same
+   findings as trying them.
 5. **The output is plain ASCII.** Proved: each line of the report and each error line is printable
    ASCII, and the program prints nothing else but `--help`. Only tested: that `--help` is ASCII, and
    that the escapes say exactly what the text was. ([main.stet](src/main.stet))
@@ -178,4 +198,5 @@ placeholders and tags count as unknown.
     ([plurals.stet](src/plurals.stet))
 
 Also only tested: that each option takes effect, parsing the catalogs, the messages, their tags and the
-table, the suggestions for renamed keys, the cases that `--cases` lists, and large catalogs.
+table, the suggestions for renamed keys, the cases that `--cases` lists, large catalogs, and the
+speed of rows.
