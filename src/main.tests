@@ -115,3 +115,66 @@ test "--cases finds a key that only the Arabic has" with scenarios {
   outcome = run(`{}`, `{"a": ""}`, arguments: "en ar rules --cases a")
   expect outcome.exit_code == 1 and outcome.stdout.contains("isn't in the English catalog")
 }
+
+test "--cases lists each form of a count with an offset, and checks no other key" with scenarios {
+  english = catalog_of([
+    ("likes", `{n, plural, offset:1 =1 {You} one {You and # other} other {You and # others}}`),
+    ("other", `Hi {who}`),
+  ])
+
+  arabic = catalog_of([
+    (
+      "likes",
+      `{n, plural, offset:1 =1 {أنت} one {أنت وآخر} two {أنت وآخران} few {أنت و# آخرين} many {أنت و# آخر} other {أنت و# آخر}}`,
+    ),
+    ("other", `أهلا`),
+  ])
+
+  listing = """
+    "likes"
+      case: n=1
+        English: n[=1] "You"
+        Arabic:  n[=1] "\\u0623\\u0646\\u062a"
+      case: n=2
+        English: n[one] "You and 1 other"
+        Arabic:  n[one] "\\u0623\\u0646\\u062a \\u0648\\u0622\\u062e\\u0631"
+      case: n=3
+        English: n[other] "You and 2 others"
+        Arabic:  n[two] "\\u0623\\u0646\\u062a \\u0648\\u0622\\u062e\\u0631\\u0627\\u0646"
+      case: n=4
+        English: n[other] "You and 3 others"
+        Arabic:  n[few] "\\u0623\\u0646\\u062a \\u06483 \\u0622\\u062e\\u0631\\u064a\\u0646"
+      case: n=12
+        English: n[other] "You and 11 others"
+        Arabic:  n[many] "\\u0623\\u0646\\u062a \\u064811 \\u0622\\u062e\\u0631"
+      case: n=101
+        English: n[other] "You and 100 others"
+        Arabic:  n[other] "\\u0623\\u0646\\u062a \\u0648100 \\u0622\\u062e\\u0631"
+
+    1 pair of messages, 0 problems
+    """
+  expect run(english, arabic, arguments: "en ar rules --cases likes")
+    == CommandResult { stdout: "{listing}\n" }
+}
+
+test "a key and a rendering escape controls, quotes, braces and marks" with scenarios {
+  english = `{"say\u001b": "Say \"'{'hi'}'\" \\ 😀 {who}", "day": "On {d, date, short}"}`
+  arabic = `{"say\u001b": "قل\u200f\n", "day": "في {d, date, \u2066dd/MM}"}`
+  expect run(english, arabic) == reported("""
+    "say\\u001b"
+      lost placeholder: the Arabic leaves out \{who}
+        branch:  Arabic whole message
+        sample:  any values
+        English: "Say \\"\\u007bhi\\u007d\\" \\\\ \\U0001f600 \{who}"
+        Arabic:  "\\u0642\\u0644\\N\{RLM}\\n"
+
+    "day"
+      unclosed direction mark: the Arabic leaves LRI open
+        branch:  Arabic whole message
+        sample:  any values
+        English: "On \{d, date}"
+        Arabic:  "\\u0641\\u064a \\N\{LRI}\{d, date}"
+
+    2 pairs of messages, 2 problems
+    """)
+}

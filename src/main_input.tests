@@ -1,6 +1,7 @@
 // Runs the command on input that it has to refuse, or can only check in part.
 import server/scenarios
-import ./main { refused, reported, run }
+import ./fixtures { cldr_text }
+import ./main { catalog_of, refused, reported, run }
 
 const english_files = `{"files": "{n, plural, one {# file} other {# files}}"}`
 
@@ -68,4 +69,40 @@ test "rules that only the Arabic lacks are missed too" with scenarios {
 
     1 pair of messages, 1 problem
     """)
+}
+
+test "rules that both messages lack are named once, and two malformed messages twice"
+    with scenarios {
+  english = catalog_of([
+    ("place", `{n, selectordinal, other {#th}}`),
+    ("both", `{n, plural, one {x}}`),
+    ("clash", `{n, plural, one {a} other {b}}`),
+  ])
+
+  arabic = catalog_of([
+    ("place", `{n, selectordinal, other {#}}`),
+    ("both", `{n, money}`),
+    ("clash", `{n, select, other {ب}}`),
+  ])
+
+  cardinals = cldr_text.cut_text("en          ordinal").0
+  expect run(english, arabic, cardinals) == reported("""
+    "place"
+      not checked: the table has no ordinal rules for en
+
+    "both"
+      not checked: the English is malformed: n has no branch for other, at character 21
+      not checked: the Arabic is malformed: money isn't a known format, at character 5
+
+    "clash"
+      not checked: n is used both in a select and in a plural
+
+    3 pairs of messages, 4 problems
+    """)
+}
+
+test "a key that's both in a group and written out is refused" with scenarios {
+  english = `{"inbox": {"title": "Inbox"}, "inbox.title": "Mail"}`
+  arabic = `{"inbox.title": "الوارد"}`
+  expect run(english, arabic) == refused(`en: "inbox.title" appears twice`)
 }

@@ -67,3 +67,26 @@ test "a message whose key begins with @ is checked, and ARB's notes aren't" with
     """)
   expect run(english, arabic, arguments: "en ar rules --cases @mention").exit_code == 1
 }
+
+test "a rename is suggested by spelling or by placeholders, but not in a tie" with scenarios {
+  english = `{"home": {"sign_in": "Sign in"}, "x1": "{city}, {street} {house}", "tab.a": "Tab"}`
+  arabic = `{"homeSignIn": "دخول", "address": "{house} {street}، {city}", "tab.b": "تبويب", "tab.c": "تبويب"}`
+  expect run(english, arabic) == reported("""
+    "home.sign_in"
+      renamed key? its Arabic partner may be "homeSignIn", so it's compared with that
+
+    "x1"
+      renamed key? its Arabic partner may be "address", so it's compared with that
+
+    "tab.a"
+      no partner: this key isn't in the Arabic catalog
+
+    "tab.b"
+      no partner: this key isn't in the English catalog
+
+    "tab.c"
+      no partner: this key isn't in the English catalog
+
+    2 pairs of messages, 5 problems
+    """)
+}

@@ -113,3 +113,43 @@ test "a select that's missing from both ends of a correct row is one problem" wi
       1 pair of messages, 1 problem
       """)
 }
+
+// Returns a select by each of the names a to l.
+fn twelve_selects(yes: Str, other: Str, separator: Str) -> Text {
+  "abcdefghijkl".char_list()
+    .map(name => "\{{name}, select, yes \{{yes}} other \{{other}}}")
+    .join(separator)
+}
+
+test "an empty case or an open mark for one gender is one problem, around a row or inside it"
+    with scenarios {
+  english = catalog_of([
+    ("badges", "Badges: " + twelve_selects("x", "", "")),
+    ("items", twelve_selects("x", "x", " ")),
+  ])
+
+  (hers, his) = (twelve_selects(" ", "", ""), "شارات: " + twelve_selects("س", "", ""))
+  item = `{sex, select, female {\u2068س} other {س}}`
+  arabic = catalog_of([
+    ("badges", "\{sex, select, female \{{hers}} other \{{his}}}"),
+    ("items", twelve_selects(item, item, " ")),
+  ])
+
+  expect run(english, arabic) == reported("""
+    "badges"
+      empty case: the Arabic shows nothing, and the English does
+        branch:  Arabic sex[female]
+        sample:  a=yes, b=yes, c=yes, d=yes, e=yes, f=yes, g=yes, h=yes, i=yes, j=yes, k=yes, l=yes, sex=female
+        English: "Badges: xxxxxxxxxxxx"
+        Arabic:  "            "
+
+    "items"
+      unclosed direction mark: the Arabic leaves FSI open
+        branch:  Arabic sex[female]
+        sample:  a=yes, b=yes, c=yes, d=yes, e=yes, f=yes, g=yes, h=yes, i=yes, j=yes, k=yes, l=yes, sex=female
+        English: "x x x x x x x x x x x x"
+        Arabic:  "\\N\{FSI}\\u0633 \\N\{FSI}\\u0633 \\N\{FSI}\\u0633 \\N\{FSI}\\u0633 \\N\{FSI}\\u0633 \\N\{FSI}\\u0633 \\N\{FSI}\\u0633 \\N\{FSI}\\u0633 \\N\{FSI}\\u0633 \\N\{FSI}\\u0633 \\N\{FSI}\\u0633 \\N\{FSI}\\u0633"
+
+    2 pairs of messages, 2 problems
+    """)
+}
