@@ -57,6 +57,14 @@ None.
   pattern, or one outside every plural isn't reported.
 - A count below a plural's offset is only tried if an exact branch names it, or if another plural by
   that count has a lower offset.
+- A message's problems with a sample come in this order. Spellings go by code point, and so do numbers,
+  so `=12` comes before `=6`.
+  1. Missing forms: by name, from `zero` to `many`, the Arabic first, cardinals first, and by offset.
+  2. Other missing cases: by name, with exact numbers before a whole plural, and by number or value.
+  3. Lost and then unknown placeholders: by name, by offset, and as a date, a time and then a value.
+  4. Unclosed and then stray direction marks: the Arabic first, and by the mark's abbreviation.
+  5. Lost, unknown, unclosed, stray and then empty tags: by the tag as printed, and the English first.
+  6. An empty case.
 - A problem that's in all the branches of a choice is reported once, and `branch:` leaves that choice
   out. With none left, it says "whole message".
 - In a rendering, a placeholder that no choice depends on stays in its braces, and literal braces
@@ -94,8 +102,6 @@ With `--tags`:
   holds one count, once, and nothing else that isn't blank. They may hold different counts, but the
   Arabic has to rightly leave out every one of those. No other tag is excused. As for a lost
   placeholder, a different offset makes a different count.
-- Problems with tags come after the direction marks and before an empty case: lost, unknown, unclosed,
-  stray and then empty. Each kind goes by the tag as printed, in ASCII order, and the English first.
 - A correct row of twenty plurals, with each branch's text or each count in a tag, takes well under a
   second.
 

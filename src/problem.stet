@@ -20,20 +20,7 @@ pub type Problem =
   | tag_fault(tags.Fault)
   | empty_case
 
-// Goes by the kind of problem, then its name, and then by all that it holds.
-fn Problem.sort_key(self) -> (Int, Text, Int, Text) {
-  match self {
-    :missing_form(_, needed) => (0, needed.name, Int(needed.form), "{self}")
-    :missing_distinction(distinction) => (1, distinction.subject(), 0, "{self}")
-    :lost(placeholder) => (2, placeholder.name, 0, "{self}")
-    :unknown(placeholder) => (3, placeholder.name, 0, "{self}")
-    :bad_mark(_, fault) => (4, "", if fault is :unclosed(_) { 0 } else { 1 }, "{self}")
-    :tag_fault(fault) => (5 + Int(fault.mistake), "{fault.tag}", Int(fault.language), "")
-    :empty_case => (5 + tags.Mistake.all.size, "", 0, "{self}")
-  }
-}
-
-// Returns the problems that are worth searching for, in an order that the nesting has no effect on.
+// Returns the problems that are worth searching for.
 pub fn suspects(cases: Cases) -> List<Problem> {
   var found = List<Problem>()
   for message in cases.messages {
@@ -53,7 +40,7 @@ pub fn suspects(cases: Cases) -> List<Problem> {
 
   for each in tags.suspects(cases) { found.push(:tag_fault(each)) }
 
-  found.sorted_by(each => each.sort_key())
+  found
 }
 
 // Returns the language of the message that's at fault.

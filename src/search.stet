@@ -3,6 +3,7 @@ import ./cases { Cases, Scope }
 import ./conditions { Condition, Diagram }
 import ./finding { Finding }
 import ./message { Message, Step, Values }
+import ./order
 import ./problem { Problem }
 import ./reach { Family }
 import ./syntax
@@ -154,5 +155,11 @@ fn findings_of(problem: Problem, cases: Frozen<Cases>) -> List<Finding> {
 }
 
 pub fn findings(cases: Frozen<Cases>) -> List<Finding> {
-  problem.suspects(cases).flat_map(suspect => findings_of(suspect, cases))
+  var by_problem = problem.suspects(cases).map(suspect => findings_of(suspect, cases))
+  by_problem.retain(found => not found.is_empty())
+  by_problem.sort_by(found => order.ranks(found[0].problem))
+
+  var all = List<Finding>()
+  for found in take by_problem { all.append(found) }
+  all
 }

@@ -8,7 +8,6 @@ import ./reach { Family }
 import ./spans { Shape, Sought }
 import ./syntax { Tag }
 
-// These are reported in this order.
 pub type Mistake = lost | unknown | unclosed | stray | empty
 
 // `language` is that of the message at fault.
