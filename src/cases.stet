@@ -193,10 +193,13 @@ fn Cases.next_name(self, values: Values, scope: Scope) -> Text? {
   none
 }
 
+// Returns where the value is among the name's typical ones.
+pub fn Cases.position_of(self, name: Str, value: Value) -> Int {
+  @samples_of(name).typical.find(value) else panic("a case is made of typical values")
+}
+
 fn Cases.rank(self, values: Values) -> List<Int> {
-  values.map((name, value) => {
-    Int(@samples_of(name).typical.find(value) else panic("a case is made of typical values"))
-  })
+  values.map((name, value) => @position_of(name, value))
 }
 
 // Returns the wanted cases, in an order that doesn't depend on how the messages are nested.

@@ -121,6 +121,38 @@ pub fn Diagram.branches(
   branches
 }
 
+// Returns when the branch that's taken meets its own condition. Branches with the same condition
+// are handled together, which for a long select is far quicker than a loop over `branches`.
+fn Diagram.in_taken_branch(
+  edit self,
+  message: Message,
+  choice: Choice,
+  inside: fn(edit Diagram, syntax.Key, [Part]) -> Condition,
+) -> Condition {
+  if not @family.open.has(choice.name) {
+    (key, body) = message.pick(@family.values, choice)
+    return inside(edit self, key, body)
+  }
+
+  level = @levels.get_or_insert(choice.name, @levels.size)
+  var values: Values = Map(), by_key = Map<syntax.Key, Condition>(), by_value = List<Condition>()
+  for value in @cases.samples_of(choice.name).typical {
+    values[choice.name] = value
+    (key, body) = message.pick(values, choice)
+    by_value.push(by_key.get_or_insert_by(key, () => inside(edit self, key, body)))
+  }
+
+  var is_met = Condition.no
+  for condition in Set.of(by_value) {
+    if condition is :no { continue }
+    next = by_value.map(each => if each == condition { Condition.yes } else { Condition.no })
+    is_taken = @condition_of(Node { level, next })
+    is_met = @either(is_met, @both(is_taken, condition))
+  }
+
+  is_met
+}
+
 // Returns each state that reading the parts can lead to, and when it does.
 fn Diagram.follow<S: Key + Copy + Owned>(
   edit self,
@@ -179,9 +211,11 @@ pub fn Diagram.has_any(
   for part in parts {
     if is_wanted(part) { is_seen = :yes }
     :choice(choice) = part else continue
-    for (_, body, is_taken) in @branches(message, choice) {
-      is_seen = @either(is_seen, @both(is_taken, @has_any(message, body, is_wanted)))
-    }
+    is_inside = @in_taken_branch(message, choice, (edit diagram, _, body) => {
+      diagram.has_any(message, body, is_wanted)
+    })
+
+    is_seen = @either(is_seen, is_inside)
   }
 
   is_seen
@@ -202,11 +236,12 @@ pub fn Diagram.takes(
   var wanted = Condition.no
   for part in parts {
     :choice(choice) = part else continue
-    for (key, body, is_taken) in @branches(message, choice) {
+    is_taken = @in_taken_branch(message, choice, (edit diagram, key, body) => {
       step = Step { name: choice.name, chooser: choice.chooser, key }
-      onward = if is_wanted(step) { Condition.yes } else { @takes(message, body, is_wanted) }
-      wanted = @either(wanted, @both(is_taken, onward))
-    }
+      if is_wanted(step) { :yes } else { diagram.takes(message, body, is_wanted) }
+    })
+
+    wanted = @either(wanted, is_taken)
   }
 
   wanted
@@ -281,10 +316,10 @@ pub fn Diagram.is_always(self, condition: Condition, answer: Bool, narrower: Fam
     if visited.has(at) { continue }
     visited.add(at)
     name = @levels.key_at(@nodes[at].level)
-    for index, value in @cases.samples_of(name).typical {
-      if narrower.open.has(name) or narrower.values[name] == value {
-        waiting.push(@nodes[at].next[index])
-      }
+    if narrower.open.has(name) {
+      waiting.extend(@nodes[at].next)
+    } else {
+      waiting.push(@nodes[at].next[@cases.position_of(name, narrower.values[name])])
     }
   }
 

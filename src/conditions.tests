@@ -104,6 +104,7 @@ test "each step has the right condition, first case and answer in a narrower fam
   narrower = Family { values: start, open }
   for step, condition in steps {
     expect listed.all(values => diagram.holds(condition, values) == arabic.trail(values).has(step))
+    expect diagram.takes(arabic, arabic.parts, each => each == step) == condition
     expect diagram.first_case(condition)
       == listed.first_where(values => arabic.trail(values).has(step))
     answers = cases_in(cases, narrower).map(values => arabic.trail(values).has(step))

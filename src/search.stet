@@ -110,8 +110,7 @@ fn findings_by_diagram(problem: Problem, cases: Frozen<Cases>, scope: Scope) -> 
   (message, first) = (cases.message(problem.language()), cases.first())
   var diagram = Diagram.in_reading_order(cases, Family { values: first, open: scope.varied })
   occurs = problem.condition(cases, edit diagram)
-  steps = diagram.steps(message, message.parts)
-  var found = List<Finding>(), untold = occurs
+  var found = List<Finding>(), untold = occurs, steps = Map<Step, Condition>()
   while diagram.first_case(untold) is some(sample) {
     if not problem.occurs(cases, sample) { panic("a problem occurs wherever its condition holds") }
     finding = widest_finding(sample, problem, cases, scope, wanted => {
@@ -125,7 +124,14 @@ fn findings_by_diagram(problem: Problem, cases: Frozen<Cases>, scope: Scope) -> 
     })
 
     var is_told = Condition.yes
-    for step in finding.branch { is_told = diagram.both(is_told, steps[step]) }
+    for step in finding.branch {
+      is_taken = steps.get_or_insert_by(step, () => {
+        diagram.takes(message, message.parts, each => each == step)
+      })
+
+      is_told = diagram.both(is_told, is_taken)
+    }
+
     untold = diagram.unless(untold, is_told)
     found.push(finding)
   }
