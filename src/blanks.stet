@@ -1,8 +1,8 @@
 // The rule about cases in which the Arabic shows nothing.
-import ./cases { Cases, Scope, with_value }
+import ./cases { Cases, with_value }
 import ./conditions { Condition, Diagram }
 import ./direction
-import ./message { Message, Value, Values }
+import ./message { Message, Values }
 import ./reach { Family }
 import ./syntax { Part }
 
@@ -38,31 +38,11 @@ pub fn emptiness(cases: Cases, edit diagram: Diagram) -> Condition {
   diagram.unless(is_wanted, is_filled)
 }
 
-// Returns the typical values of a name that only the English chooses by. Those that lead to nothing
-// visible are all alike, so only the first of them is kept.
-fn distinct_values(cases: Cases, name: Str) -> List<Value> {
-  english = cases.message(:english)
-  choices = syntax.all_choices(english.parts).filter(choice => choice.name == name)
-  typical = cases.samples_of(name).typical
-  idle = typical.filter(value => {
-    values = with_value(Map(), name, value)
-    choices.all(choice => {
-      not syntax.all_parts(english.pick(values, choice).1).any(part => is_visible(part))
-    })
-  })
-
-  typical.filter(value => not idle.has(value) or value == idle[0])
-}
-
-// Varies the names whose values can affect whether either message is blank.
-pub fn scope(cases: Cases) -> Scope {
-  var varied = Set<Text>()
-  for message in cases.messages { varied.add_all(reach.deciders(message, is_visible)) }
-
-  in_arabic = syntax.all_choices(cases.message(:arabic).parts)
-  english_only = varied.filter(name => not in_arabic.any(choice => choice.name == name))
-  narrowed = Map.of(english_only.keys(), name => (name, distinct_values(cases, name)))
-  Scope { varied, goal: is_visible, narrowed }
+// Returns the names whose values can affect whether either message is blank.
+pub fn deciders(cases: Cases) -> Set<Text> {
+  var names = Set<Text>()
+  for message in cases.messages { names.add_all(reach.deciders(message, is_visible)) }
+  names
 }
 
 // Whether the Arabic is sure to show something wherever these parts of the English do. It takes

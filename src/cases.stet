@@ -122,11 +122,6 @@ pub data Scope {
   varied: Set<Text>,
   // The test of a case will try other values of this name, so all of its branches count as reached.
   compared: Text? = none,
-  // The test only asks whether each message reaches such a part. So once a message is sure to, the
-  // rest of its choices can't matter.
-  goal: (fn(Part) -> Bool)? = none,
-  // For some names, a few of the typical values that stand for them all in this test.
-  narrowed: Map<Text, List<Value>> = Map(),
 }
 
 // Returns the name of the first choice that the values reach and that's still to be varied.
@@ -165,7 +160,7 @@ pub fn Cases.all(
     if not surely_pass(Family { values, open: rest.varied }) {
       if @next_name(values, rest) is some(name) {
         _ = rest.varied.swap_remove(name)
-        untried.push((name, scope.narrowed.get(name) else @samples_of(name).typical))
+        untried.push((name, @samples_of(name).typical))
       } else if not passes(values) {
         return false
       }
@@ -184,9 +179,7 @@ pub fn Cases.all(
 }
 
 fn Cases.next_name(self, values: Values, scope: Scope) -> Text? {
-  family = Family { values, open: scope.varied }
   for message in @messages {
-    if scope.goal is some(is_goal) and family.surely_reaches(message, is_goal) { continue }
     if scope.next_name(message, values, message.parts) is some(name) { return name }
   }
 

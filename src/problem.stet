@@ -91,7 +91,7 @@ pub fn Problem.scope(self, cases: Cases) -> Scope {
     :unknown(placeholder) => Scope { varied: placeholders.deciders(message, placeholder) }
     :bad_mark(_, _) => Scope { varied: direction.deciders(message) }
     :tag_fault(fault) => fault.scope(cases)
-    :empty_case => blanks.scope(cases)
+    :empty_case => Scope { varied: blanks.deciders(cases) }
   }
 }
 

@@ -151,9 +151,11 @@ fn findings_of(problem: Problem, cases: Frozen<Cases>) -> List<Finding> {
   )
   if is_absent { return [] }
 
-  // It takes a diagram to rule out a tag's fault, so trying its cases would save nothing.
+  // It takes a diagram to rule out a tag's fault, so trying its cases would save nothing. And a
+  // blank Arabic is at fault in nearly every case, so none could be skipped.
   scope = with_enclosing_names(deciding, cases.message(problem.language()))
-  if problem is :tag_fault(_) or conditions.are_worth_a_diagram(cases, scope.varied) {
+  is_slow_to_try = problem is :tag_fault(_) or (problem is :empty_case and scope.varied.size > 1)
+  if is_slow_to_try or conditions.are_worth_a_diagram(cases, scope.varied) {
     return findings_by_diagram(problem, cases, scope)
   }
 
