@@ -1,9 +1,9 @@
 // The rule about cases in which the Arabic shows nothing.
-import ./cases { Cases, with_value }
+import ./cases { Cases }
 import ./conditions { Condition, Diagram }
 import ./direction
 import ./message { Message, Values }
-import ./reach { Family }
+import ./reach
 import ./syntax { Part }
 
 // Str.is_blank would also take a zero-width space or a joiner for blank.
@@ -43,27 +43,4 @@ pub fn deciders(cases: Cases) -> Set<Text> {
   var names = Set<Text>()
   for message in cases.messages { names.add_all(reach.deciders(message, is_visible)) }
   names
-}
-
-// Whether the Arabic is sure to show something wherever these parts of the English do. It takes
-// their choices one at a time, so that a row of them doesn't multiply.
-fn is_filled_for(parts: [Part], cases: Cases, family: Family) -> Bool {
-  english = cases.message(:english)
-  family.surely_reaches(cases.message(:arabic), is_visible) or parts.all(part => {
-    :choice(choice) = part else return not is_visible(part)
-    if not family.open.has(choice.name) {
-      return is_filled_for(english.pick(family.values, choice).1, cases, family)
-    }
-
-    open = family.open.difference(Set.of([choice.name]))
-    cases.samples_of(choice.name).typical.all(value => {
-      values = with_value(family.values, choice.name, value)
-      is_filled_for(english.pick(values, choice).1, cases, Family { values, open })
-    })
-  })
-}
-
-// If this is true, then none of the family's cases is an empty one.
-pub fn is_surely_filled(cases: Cases, family: Family) -> Bool {
-  is_filled_for(cases.message(:english).parts, cases, family)
 }

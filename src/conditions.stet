@@ -1,7 +1,7 @@
 // Works out which cases have some kind of wording, without trying them one by one. The answers are
 // kept as a reduced, ordered decision diagram, in which a row of choices adds up and doesn't
 // multiply, and a name only appears if it makes a difference.
-import ./cases { Cases, Scope, with_value }
+import ./cases { Cases, with_value }
 import ./message { Message, Step, Value, Values }
 import ./reach { Family }
 import ./syntax { Choice, Part }
@@ -355,37 +355,4 @@ pub fn Diagram.deciders(self, condition: Condition) -> Set<Text> {
   }
 
   names
-}
-
-// Whether it's quicker to work out a condition than to try each combination of these names' values.
-// A diagram's work for a choice grows with the square of its values, and starts out dearer.
-pub fn are_worth_a_diagram(cases: Cases, names: Set<Text>) -> Bool {
-  break_even = 4 * names.map(name => cases.samples_of(name).typical.size.pow(2)).sum()
-  var combinations = 1
-  for name in names {
-    combinations *= cases.samples_of(name).typical.size
-    if combinations > break_even { return true }
-  }
-
-  false
-}
-
-// Whether something occurs in none of the scope's cases. The three functions all tell of that: one
-// may rule it out for a family, one tries a case, and one works out when it occurs.
-pub fn never_occurs(
-  cases: Cases,
-  scope: Scope,
-  is_ruled_out: fn(Family) -> Bool,
-  occurs: fn(Values) -> Bool,
-  condition: fn(edit Diagram) -> Condition,
-) -> Bool {
-  first = cases.first()
-  if are_worth_a_diagram(cases, scope.varied) {
-    family = Family { values: first, open: scope.varied }
-    if is_ruled_out(family) { return true }
-    var diagram = Diagram.in_reading_order(cases, family)
-    return condition(edit diagram) is :no
-  }
-
-  cases.all(first, scope, is_ruled_out, values => not occurs(values))
 }

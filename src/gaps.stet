@@ -148,7 +148,7 @@ pub fn Distinction.subject(self) -> Str {
   }
 }
 
-fn english_distinctions(cases: Cases) -> List<Distinction> {
+pub fn english_distinctions(cases: Cases) -> List<Distinction> {
   english = cases.message(:english)
   var made = Set<Distinction>()
   for choice in syntax.all_choices(english.parts) {
@@ -163,19 +163,6 @@ fn english_distinctions(cases: Cases) -> List<Distinction> {
   }
 
   made.keys()
-}
-
-// Returns the distinctions that the Arabic fails to make in at least one case.
-pub fn unmatched_distinctions(cases: Cases) -> List<Distinction> {
-  english_distinctions(cases).filter(distinction => {
-    not conditions.never_occurs(
-      cases,
-      Scope { varied: distinction.match_deciders(cases) },
-      family => distinction.is_surely_matched(cases, family),
-      values => distinction.is_unmatched(cases, values),
-      (edit diagram) => distinction.mismatch(cases, edit diagram),
-    )
-  })
 }
 
 fn needs_forms(message: Message, kind: Kind) -> Bool {
@@ -208,7 +195,7 @@ pub fn Distinction.is_surely_matched(self, cases: Cases, family: Family) -> Bool
 }
 
 // Returns the names whose values can affect whether the distinction is unmatched.
-fn Distinction.match_deciders(self, cases: Cases) -> Set<Text> {
+pub fn Distinction.match_deciders(self, cases: Cases) -> Set<Text> {
   var names = Set.of(["{@subject()}"])
   for message in cases.messages {
     names.add_all(
@@ -266,7 +253,7 @@ fn without_exact(message: Message, name: Str, number: Count) -> Message {
 }
 
 // Whether the English makes the distinction in this case, and the Arabic has no branch for it.
-fn Distinction.is_unmatched(self, cases: Cases, values: Values) -> Bool {
+pub fn Distinction.is_unmatched(self, cases: Cases, values: Values) -> Bool {
   (english, arabic) = (cases.message(:english), cases.message(:arabic))
   match self {
     :word(name, word) => {
@@ -303,7 +290,7 @@ fn Distinction.made_in(self, message: Message, edit diagram: Diagram) -> Conditi
 }
 
 // Returns when the distinction is unmatched.
-fn Distinction.mismatch(self, cases: Cases, edit diagram: Diagram) -> Condition {
+pub fn Distinction.mismatch(self, cases: Cases, edit diagram: Diagram) -> Condition {
   (english, arabic) = (cases.message(:english), cases.message(:arabic))
   is_matched = if self is :number(name, _) {
     is_singled_out = diagram.covers_one_number(arabic, name)

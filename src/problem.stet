@@ -28,7 +28,7 @@ pub fn suspects(cases: Cases) -> List<Problem> {
   }
 
   if cases.is_pair() {
-    for each in gaps.unmatched_distinctions(cases) { found.push(:missing_distinction(each)) }
+    for each in gaps.english_distinctions(cases) { found.push(:missing_distinction(each)) }
     for each in placeholders.used_in(cases.message(:english)) { found.push(:lost(each)) }
     for each in placeholders.unknown(cases) { found.push(:unknown(each)) }
     found.push(:empty_case)
@@ -79,7 +79,8 @@ pub fn Problem.condition(self, cases: Cases, edit diagram: Diagram) -> Condition
   }
 }
 
-// Leaving out the names that can't matter keeps choices that stand side by side from multiplying.
+// Varies each name that may affect whether the problem occurs. A tag can be opened, filled and
+// closed by different choices, so it takes a diagram to tell which of those don't matter.
 pub fn Problem.scope(self, cases: Cases) -> Scope {
   message = cases.message(@language())
   match self {
@@ -90,7 +91,7 @@ pub fn Problem.scope(self, cases: Cases) -> Scope {
     :lost(placeholder) => Scope { varied: placeholders.loss_deciders(cases, placeholder) }
     :unknown(placeholder) => Scope { varied: placeholders.deciders(message, placeholder) }
     :bad_mark(_, _) => Scope { varied: direction.deciders(message) }
-    :tag_fault(fault) => fault.scope(cases)
+    :tag_fault(_) => Scope { varied: Set.of(cases.samples.keys()) }
     :empty_case => Scope { varied: blanks.deciders(cases) }
   }
 }
@@ -101,8 +102,7 @@ pub fn Problem.is_ruled_out(self, cases: Cases, family: Family) -> Bool {
     :missing_distinction(distinction) => distinction.is_surely_matched(cases, family)
     :lost(placeholder) =>
       family.surely_reaches(cases.message(:arabic), part => part == :placeholder(placeholder))
-    :tag_fault(fault) => fault.is_ruled_out(cases, family)
-    :empty_case => blanks.is_surely_filled(cases, family)
-    :missing_form(_, _) | :unknown(_) | :bad_mark(_, _) => false
+    :empty_case => family.surely_reaches(cases.message(:arabic), blanks.is_visible)
+    :missing_form(_, _) | :unknown(_) | :bad_mark(_, _) | :tag_fault(_) => false
   }
 }

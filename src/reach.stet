@@ -36,7 +36,9 @@ fn Family.reaches_in(self, message: Message, parts: [Part], is_wanted: fn(Part) 
     if is_wanted(part) { return true }
     :choice(choice) = part else return false
     if @open.has(choice.name) {
-      return choice.bodies().all(body => @reaches_in(message, body, is_wanted))
+      // `other` goes first, since it's the branch that an optional clause leaves empty.
+      return @reaches_in(message, choice.other, is_wanted)
+        and choice.branches.all(branch => @reaches_in(message, branch.parts, is_wanted))
     }
 
     @reaches_in(message, message.pick(@values, choice).1, is_wanted)

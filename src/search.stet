@@ -1,24 +1,55 @@
-// Finds the branches that have each problem.
+// Finds the branches that have each problem. Each one that `problem.suspects` lists is searched for
+// in three steps:
+//
+// 1. Stop if it's surely absent, as most are.
+// 2. Take the names in its scope, and those of the choices around them. No others are varied.
+// 3. Find its cases by trial or by diagram, as `is_worth_a_diagram` says, and widen each of them
+//    to a branch.
+//
+// The two ways give the same findings, and are written apart so that the tests can compare them. A
+// diagram keeps a row of choices from multiplying. Trial is quicker for an ordinary message, and
+// for a long select.
+//
+// No shortcut changes a finding. Each stays because some messages are slower without it:
+// - `Problem.is_ruled_out` settles most correct messages in one pass. In a trial it also skips
+//   whole families of cases, so that two long selects don't multiply.
+// - `is_always_matched` spares a correct message the comparing of its English wordings, which can
+//   take many times as long as all the rest.
+// - `Problem.scope` leaves so few names that most problems need no diagram.
+// - `Cases.all` only varies a name where a choice by it is reached, so separate branches add up.
 import ./cases { Cases, Scope }
 import ./conditions { Condition, Diagram }
 import ./finding { Finding }
+import ./gaps { Distinction }
 import ./message { Message, Step, Values }
 import ./order
 import ./problem { Problem }
 import ./reach { Family }
-import ./syntax
+import ./syntax { Part }
 
-// Adds the choices that the varied ones lie inside, since those are part of naming a branch.
-fn with_enclosing_names(take scope: Scope, message: Message) -> Scope {
-  var waiting = scope.varied.keys()
-  while waiting.pop() is some(name) {
-    for enclosing in syntax.names_leading_to(message.parts, name) {
-      if not scope.varied.has(enclosing) { waiting.push(enclosing) }
-      scope.varied.add(enclosing)
-    }
+// Returns whether the parts have a choice by one of the names.
+fn add_enclosing_names(parts: [Part], edit names: Set<Text>) -> Bool {
+  var is_found = false
+  for part in parts {
+    :choice(choice) = part else continue
+    inside = choice.bodies().map(body => add_enclosing_names(body, edit names))
+    if inside.has(true) { names.add(choice.name) }
+    if names.has(choice.name) { is_found = true }
   }
 
-  scope
+  is_found
+}
+
+// Adds the choices that those by these names lie inside, since they're part of naming a branch. A
+// name that's added may be chosen by elsewhere too, inside yet others.
+fn with_enclosing_names(take names: Set<Text>, message: Message) -> Set<Text> {
+  var known = 0
+  while names.size > known {
+    known = names.size
+    _ = add_enclosing_names(message.parts, edit names)
+  }
+
+  names
 }
 
 fn steps_by(names: Set<Text>, message: Message, values: Values) -> Set<Step> {
@@ -43,13 +74,13 @@ fn widest_finding(
   sample: Values,
   problem: Problem,
   cases: Frozen<Cases>,
-  scope: Scope,
+  varied: Set<Text>,
   unsteady: fn(Set<Text>) -> List<Text>?,
 ) -> Finding {
   proved require problem.occurs(cases, sample)
 
-  var relevant = copy scope.varied
-  for name in scope.varied.keys().sorted() {
+  var relevant = copy varied
+  for name in varied.keys().sorted() {
     if not relevant.has(name) { continue }
     others = relevant.difference(Set.of([name]))
     if widen_to(others, unsteady) is some(left) { relevant = left }
@@ -96,7 +127,7 @@ fn findings_by_trial(problem: Problem, cases: Frozen<Cases>, scope: Scope) -> Li
   for sample in samples {
     trail = message.trail(sample)
     if found.any(finding => finding.branch.all(step => trail.has(step))) { continue }
-    found.push(widest_finding(sample, problem, cases, scope, wanted => {
+    found.push(widest_finding(sample, problem, cases, scope.varied, wanted => {
       unsteady_by_trial(wanted, sample, problem, cases, scope)
     }))
   }
@@ -110,11 +141,12 @@ fn findings_by_diagram(problem: Problem, cases: Frozen<Cases>, scope: Scope) -> 
   (message, first) = (cases.message(problem.language()), cases.first())
   var diagram = Diagram.in_reading_order(cases, Family { values: first, open: scope.varied })
   occurs = problem.condition(cases, edit diagram)
+  varied = with_enclosing_names(diagram.deciders(occurs), message)
   var found = List<Finding>(), untold = occurs, steps = Map<Step, Condition>()
   while diagram.first_case(untold) is some(sample) {
     if not problem.occurs(cases, sample) { panic("a problem occurs wherever its condition holds") }
-    finding = widest_finding(sample, problem, cases, scope, wanted => {
-      open = scope.varied.difference(wanted)
+    finding = widest_finding(sample, problem, cases, varied, wanted => {
+      open = varied.difference(wanted)
       family = Family { values: sample, open }
       if not diagram.is_always(occurs, true, family) { return none }
       var narrower = Diagram.new(cases, family)
@@ -139,31 +171,74 @@ fn findings_by_diagram(problem: Problem, cases: Frozen<Cases>, scope: Scope) -> 
   found
 }
 
-fn findings_of(problem: Problem, cases: Frozen<Cases>) -> List<Finding> {
-  // Naming a branch takes more names than finding out whether there's one to name.
-  deciding = problem.scope(cases)
-  is_absent = conditions.never_occurs(
-    cases,
-    deciding,
-    family => problem.is_ruled_out(cases, family),
-    values => problem.occurs(cases, values),
-    (edit diagram) => problem.condition(cases, edit diagram),
-  )
-  if is_absent { return [] }
+// Whether it's quicker to work out a condition than to try each combination of these names' values.
+// A diagram's work for a choice can grow with the square of its values, and starts out dearer. The
+// factors come from timing both ways.
+fn is_worth_a_diagram(problem: Problem, cases: Cases, names: Set<Text>) -> Bool {
+  if names.size <= 1 { return false }
 
-  // It takes a diagram to rule out a tag's fault, so trying its cases would save nothing. And a
-  // blank Arabic is at fault in nearly every case, so none could be skipped.
-  scope = with_enclosing_names(deciding, cases.message(problem.language()))
-  is_slow_to_try = problem is :tag_fault(_) or (problem is :empty_case and scope.varied.size > 1)
-  if is_slow_to_try or conditions.are_worth_a_diagram(cases, scope.varied) {
-    return findings_by_diagram(problem, cases, scope)
+  squares = names.map(name => cases.samples_of(name).typical.size.pow(2)).sum()
+  break_even = match problem {
+    :missing_form(_, _) | :missing_distinction(_) | :lost(_) | :unknown(_) | :bad_mark(_, _) =>
+      4 * squares
+    // A blank Arabic is at fault in nearly every case, and a trial has to keep and widen them all.
+    :empty_case => squares / 32
+    // A trial could skip nothing, since the scope has every name and no family is ruled out.
+    :tag_fault(_) => 0
   }
 
-  findings_by_trial(problem, cases, scope)
+  var combinations = 1
+  for name in names {
+    combinations *= cases.samples_of(name).typical.size
+    if combinations > break_even { return true }
+  }
+
+  false
+}
+
+// Whether the Arabic makes the distinction in every case where the English does.
+fn is_always_matched(distinction: Distinction, cases: Cases, first: Values) -> Bool {
+  varied = distinction.match_deciders(cases)
+  if is_worth_a_diagram(:missing_distinction(distinction), cases, varied) {
+    var diagram = Diagram.in_reading_order(cases, Family { values: first, open: varied })
+    return distinction.mismatch(cases, edit diagram) is :no
+  }
+
+  cases.all(
+    first,
+    Scope { varied },
+    family => distinction.is_surely_matched(cases, family),
+    values => not distinction.is_unmatched(cases, values),
+  )
+}
+
+fn is_surely_absent(problem: Problem, cases: Cases, every_case: Family) -> Bool {
+  if problem.is_ruled_out(cases, every_case) { return true }
+  problem is :missing_distinction(distinction)
+    and is_always_matched(distinction, cases, every_case.values)
+}
+
+fn scope_of(problem: Problem, cases: Cases) -> Scope {
+  var scope = problem.scope(cases)
+  scope.varied = with_enclosing_names(take scope.varied, cases.message(problem.language()))
+  scope
+}
+
+fn findings_of(problem: Problem, cases: Frozen<Cases>, every_case: Family) -> List<Finding> {
+  if is_surely_absent(problem, cases, every_case) { return [] }
+
+  scope = scope_of(problem, cases)
+  if is_worth_a_diagram(problem, cases, scope.varied) {
+    findings_by_diagram(problem, cases, scope)
+  } else {
+    findings_by_trial(problem, cases, scope)
+  }
 }
 
 pub fn findings(cases: Frozen<Cases>) -> List<Finding> {
-  var by_problem = problem.suspects(cases).map(suspect => findings_of(suspect, cases))
+  (first, names) = (cases.first(), Set.of(cases.samples.keys()))
+  every_case = Family { values: first, open: names }
+  var by_problem = problem.suspects(cases).map(suspect => findings_of(suspect, cases, every_case))
   by_problem.retain(found => not found.is_empty())
   by_problem.sort_by(found => order.ranks(found[0].problem))
 

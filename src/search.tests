@@ -189,13 +189,13 @@ test "the findings' order doesn't follow the message's" {
   expect found(`{b}{a}`, "") == found(`{a}{b}`, "")
 }
 
-// The model's messages are too small to be searched with a diagram, so this ties that search to it.
+// Most of the model's messages are too small for a diagram, so this ties that search to it.
 test "a diagram gives the same findings as trying each case, in the same order" (seed: u64) {
   var rng = random.new(seed)
   for _ in 0..5 {
     cases = random_pairs.cases_of(random_pairs.any_pair(edit rng))
     for suspect in problem.suspects(cases) {
-      scope = with_enclosing_names(suspect.scope(cases), cases.message(suspect.language()))
+      scope = scope_of(suspect, cases)
       by_diagram = findings_by_diagram(suspect, cases, scope)
       expect by_diagram.map(finding => (finding.branch, finding.sample))
         == findings_by_trial(suspect, cases, scope).map(finding => (finding.branch, finding.sample))

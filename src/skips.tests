@@ -272,11 +272,16 @@ test "no name that decides a tag's fault is skipped, nor any case that has it" (
   cases = every_case(pair.samples.map((name, samples) => (name, samples.typical)))
   for suspect in problem.suspects(pair).filter(each => each is :tag_fault(_)) {
     answers = cases.map(values => suspect.occurs(pair, values))
-    expect are_enough(suspect.scope(pair).varied, cases, answers)
+    varied = suspect.scope(pair).varied
+    var diagram = Diagram.in_reading_order(pair, Family { values: cases[0], open: varied })
+    occurs = suspect.condition(pair, edit diagram)
+    expect are_enough(diagram.deciders(occurs), cases, answers)
 
     open = Set.of(pair.samples.keys().filter(_ => rng.chance(0.5)))
     for at, values in cases {
-      expect not (answers[at] and suspect.is_ruled_out(pair, Family { values, open }))
+      if not answers[at] { continue }
+      var narrower = Diagram.new(pair, Family { values, open })
+      expect suspect.condition(pair, edit narrower) is not :no
     }
   }
 }

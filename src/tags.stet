@@ -1,10 +1,9 @@
 // The rules about tags.
-import ./cases { Cases, Scope }
+import ./cases { Cases }
 import ./conditions { Condition, Diagram }
 import ./message { Message, Values }
 import ./placeholders
 import ./plurals { Language }
-import ./reach { Family }
 import ./spans { Shape, Sought }
 import ./syntax { Tag }
 
@@ -151,19 +150,4 @@ pub fn Fault.condition(self, cases: Cases, edit diagram: Diagram) -> Condition {
   }
 
   diagram.unless(appears, is_excused)
-}
-
-// Varies the names whose values can affect whether the fault occurs.
-pub fn Fault.scope(self, cases: Cases) -> Scope {
-  (values, open) = (cases.first(), Set.of(cases.samples.keys()))
-  var diagram = Diagram.new(cases, Family { values, open })
-  occurs = @condition(cases, edit diagram)
-  Scope { varied: diagram.deciders(occurs) }
-}
-
-// If this is true, then the fault occurs in none of the family's cases.
-pub fn Fault.is_ruled_out(self, cases: Cases, family: Family) -> Bool {
-  if family.open.is_empty() { return false }  // It's quicker to try the one case.
-  var diagram = Diagram.new(cases, family)
-  @condition(cases, edit diagram) is :no
 }
