@@ -3,7 +3,7 @@
 part proofs/nesting
 
 import ./cases { Cases, choices_by }
-import ./gaps { NeededForm }
+import ./forms { NeededForm }
 import ./message { Message, Step, Values, offers, position }
 import ./placeholders
 import ./plurals { Count, Language }
@@ -148,8 +148,8 @@ pub proof fn problems_are_the_same(problem: Problem, values: Values, a: Cases, b
         message.route(values, message.parts).has(step) == other.route(values, other.parts).has(step)
       })
       and (every needed: NeededForm {
-        gaps.ends_in_other(message, values, message.parts, needed)
-          == gaps.ends_in_other(other, values, other.parts, needed)
+        forms.ends_in_other(message, values, message.parts, needed)
+          == forms.ends_in_other(other, values, other.parts, needed)
       })
       and every name: Text {
         a.is_only_number(message, values, name) == b.is_only_number(other, values, name)

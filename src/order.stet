@@ -1,7 +1,7 @@
 // The order of one message's problems in the report. Neither the nesting nor a name in this
 // program's source has any effect on it.
 import ./direction
-import ./gaps { Distinction }
+import ./distinctions { Distinction }
 import ./plurals { Form, Kind, Language }
 import ./problem { Problem }
 import ./syntax { Placeholder, ShownAs }

@@ -1,4 +1,4 @@
-import ./gaps { NeededForm }
+import ./forms { NeededForm }
 import ./plurals { Number }
 import ./syntax { Role, Tag }
 

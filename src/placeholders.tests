@@ -1,10 +1,5 @@
-import ./fixtures { cldr, table_with }
-import ./plurals { Table }
-
-// Ends the Arabic with a full stop, so that these tests can leave its branches empty.
-fn found(english: Str, arabic: Str, rules: Table = cldr()) -> List<Text> {
-  fixtures.found(english, "{arabic}.", rules)
-}
+import ./fixtures { table_with }
+import ./skeletons { found }
 
 const items = `{n, plural, one {# item} other {# items}}`
 

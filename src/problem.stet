@@ -3,7 +3,8 @@ import ./blanks
 import ./cases { Cases, Scope }
 import ./conditions { Condition, Diagram }
 import ./direction
-import ./gaps { Distinction, NeededForm }
+import ./distinctions { Distinction }
+import ./forms { NeededForm }
 import ./message { Values }
 import ./placeholders
 import ./plurals { Language }
@@ -24,11 +25,11 @@ pub type Problem =
 pub fn suspects(cases: Cases) -> List<Problem> {
   var found = List<Problem>()
   for message in cases.messages {
-    for each in gaps.needed_forms(message) { found.push(:missing_form(message.language, each)) }
+    for each in forms.needed_forms(message) { found.push(:missing_form(message.language, each)) }
   }
 
   if cases.is_pair() {
-    for each in gaps.english_distinctions(cases) { found.push(:missing_distinction(each)) }
+    for each in distinctions.english_distinctions(cases) { found.push(:missing_distinction(each)) }
     for each in placeholders.used_in(cases.message(:english)) { found.push(:lost(each)) }
     for each in placeholders.unknown(cases) { found.push(:unknown(each)) }
     found.push(:empty_case)
@@ -55,7 +56,7 @@ pub fn Problem.language(self) -> Language {
 pub fn Problem.occurs(self, cases: Cases, values: Values) -> Bool {
   message = cases.message(@language())
   match self {
-    :missing_form(_, needed) => gaps.lacks_form(message, values, needed)
+    :missing_form(_, needed) => forms.lacks_form(message, values, needed)
     :missing_distinction(distinction) => distinction.is_missing(cases, values)
     :lost(placeholder) => placeholders.is_lost(cases, values, placeholder)
     :unknown(placeholder) => placeholders.is_shown(message, values, placeholder)
@@ -69,7 +70,7 @@ pub fn Problem.occurs(self, cases: Cases, values: Values) -> Bool {
 pub fn Problem.condition(self, cases: Cases, edit diagram: Diagram) -> Condition {
   message = cases.message(@language())
   match self {
-    :missing_form(_, needed) => gaps.lack_of_form(message, needed, edit diagram)
+    :missing_form(_, needed) => forms.lack_of_form(message, needed, edit diagram)
     :missing_distinction(distinction) => distinction.absence(cases, edit diagram)
     :lost(placeholder) => placeholders.loss(cases, placeholder, edit diagram)
     :unknown(placeholder) => diagram.has(message, :placeholder(placeholder))

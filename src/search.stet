@@ -19,8 +19,8 @@
 // - `Cases.all` only varies a name where a choice by it is reached, so separate branches add up.
 import ./cases { Cases, Scope }
 import ./conditions { Condition, Diagram }
+import ./distinctions { Distinction }
 import ./finding { Finding }
-import ./gaps { Distinction }
 import ./message { Message, Step, Values }
 import ./order
 import ./problem { Problem }

@@ -1,6 +1,6 @@
 import random
 import ./fixtures { arabic_form, cases_of, found }
-import ./gaps
+import ./forms
 import ./message { Value }
 import ./plurals
 import ./random_pairs
@@ -91,7 +91,7 @@ fn model_problems(english: Grid, arabic: Grid, is_female: Bool, n: Int) -> List<
 }
 
 fn missing(language: plurals.Language, form: plurals.Form) -> Problem {
-  :missing_form(language, gaps.NeededForm { name: "n", kind: :cardinal, offset: 0, form })
+  :missing_form(language, forms.NeededForm { name: "n", kind: :cardinal, offset: 0, form })
 }
 
 fn Finding.is_selected_by(self, english: Grid, arabic: Grid, is_female: Bool, n: Int) -> Bool {

@@ -287,6 +287,10 @@ pub fn parse(source: Str, reads_tags: Bool = false) -> Parsed {
   Parsed { parts, has_plain_hash }
 }
 
+pub fn Chooser.is_plural(self, kind: Kind) -> Bool {
+  self is :plural(own_kind, _) and own_kind == kind
+}
+
 // Returns the contents of every branch, with `other` last.
 pub fn Choice.bodies(self) -> List<[Part]> {
   @branches.map(branch => branch.parts[..]) + [@other[..]]

@@ -52,7 +52,7 @@ proof fn same_rules_same_case(a: Message, b: Message, values: Values, parts: [Pa
   claim a.route(values, parts) == b.route(values, parts)
     and a.says(values, parts) == b.says(values, parts)
   claim every needed: NeededForm {
-    gaps.ends_in_other(a, values, parts, needed) == gaps.ends_in_other(b, values, parts, needed)
+    forms.ends_in_other(a, values, parts, needed) == forms.ends_in_other(b, values, parts, needed)
   }
 
   prove every part in parts {
@@ -60,8 +60,8 @@ proof fn same_rules_same_case(a: Message, b: Message, values: Values, parts: [Pa
       a.route_from(values, choice) == b.route_from(values, choice)
         and a.says_from(values, choice) == b.says_from(values, choice)
         and every needed: NeededForm {
-          gaps.choice_ends_in_other(a, values, choice, needed)
-            == gaps.choice_ends_in_other(b, values, choice, needed)
+          forms.choice_ends_in_other(a, values, choice, needed)
+            == forms.choice_ends_in_other(b, values, choice, needed)
         }
     }
   } by {
@@ -83,13 +83,13 @@ proof fn fallbacks_are_the_same(
   needed: NeededForm,
 ) {
   require is_renested(a, b)
-  claim gaps.ends_in_other(message, values, a, needed)
-    == gaps.ends_in_other(message, values, b, needed)
+  claim forms.ends_in_other(message, values, a, needed)
+    == forms.ends_in_other(message, values, b, needed)
 
   prove every at, part in a {
     if part is :choice(from) and b[at] is :choice(to) {
-      gaps.choice_ends_in_other(message, values, from, needed)
-        == gaps.choice_ends_in_other(message, values, to, needed)
+      forms.choice_ends_in_other(message, values, from, needed)
+        == forms.choice_ends_in_other(message, values, to, needed)
     }
   } by {
     if part is :choice(from) and b[at] is :choice(to) and from != to {
@@ -121,18 +121,18 @@ proof fn inside_out_falls_back_alike(
   needed: NeededForm,
 ) {
   require is_inside_out(a, b)
-  claim gaps.choice_ends_in_other(message, values, a, needed)
-    == gaps.choice_ends_in_other(message, values, b, needed)
+  claim forms.choice_ends_in_other(message, values, a, needed)
+    == forms.choice_ends_in_other(message, values, b, needed)
 
   (row, column) = (turn(message, values, a), turn(message, values, b))
   prove share_cell(a, b, row, column)
   if body(a, row) is [:choice(like_b)] and body(b, column) is [:choice(like_a)] {
     same_keys_same_turn(message, values, like_a, a)
     same_keys_same_turn(message, values, like_b, b)
-    prove gaps.ends_in_other(message, values, body(a, row), needed)
-      == gaps.choice_ends_in_other(message, values, like_b, needed)
-    prove gaps.ends_in_other(message, values, body(b, column), needed)
-      == gaps.choice_ends_in_other(message, values, like_a, needed)
+    prove forms.ends_in_other(message, values, body(a, row), needed)
+      == forms.choice_ends_in_other(message, values, like_b, needed)
+    prove forms.ends_in_other(message, values, body(b, column), needed)
+      == forms.choice_ends_in_other(message, values, like_a, needed)
     prove message.route(values, body(a, row)) == message.route_from(values, like_b)
     prove message.route(values, body(b, column)) == message.route_from(values, like_a)
   }
@@ -437,13 +437,15 @@ proof fn messages_read_alike(a: Message, b: Message, values: Values) {
   }
 
   claim every needed: NeededForm {
-    gaps.ends_in_other(a, values, a.parts, needed) == gaps.ends_in_other(b, values, b.parts, needed)
+    forms.ends_in_other(a, values, a.parts, needed)
+      == forms.ends_in_other(b, values, b.parts, needed)
   }
 
   cases_are_the_same(a, values, a.parts, b.parts)
   same_rules_same_case(a, b, values, b.parts)
   prove every needed: NeededForm {
-    gaps.ends_in_other(a, values, a.parts, needed) == gaps.ends_in_other(a, values, b.parts, needed)
+    forms.ends_in_other(a, values, a.parts, needed)
+      == forms.ends_in_other(a, values, b.parts, needed)
   } by {
     fallbacks_are_the_same(a, values, a.parts, b.parts, needed)
   }

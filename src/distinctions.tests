@@ -1,52 +1,6 @@
 import random
-import ./fixtures { cldr, table_with }
-import ./plurals { Table }
 import ./random_pairs
-
-// Ends the Arabic with a full stop, so that these tests can leave its branches empty.
-fn found(english: Str, arabic: Str, rules: Table = cldr()) -> List<Text> {
-  fixtures.found(english, "{arabic}.", rules)
-}
-
-const items = `{n, plural, one {an item} other {items}}`
-const six = `{n, plural, zero {0} one {1} two {2} few {3} many {11} other {100}}`
-
-test "each language needs the forms that the table gives it" {
-  expect found(items, six) == []
-  expect found(items, items) == [
-    "no Arabic zero in n[other] at n=0",
-    "no Arabic two in n[other] at n=2",
-    "no Arabic few in n[other] at n=3",
-    "no Arabic many in n[other] at n=11",
-  ]
-  expect found(`{n, plural, other {items}}`, six) == ["no English one in n[other] at n=1"]
-  expect found(items, items, table_with("ar cardinal one n = 1\nar cardinal other")) == []
-}
-
-test "exact numbers stand in for a form only if they cover all of it" {
-  expect found(items, `{n, plural, =0 {} =1 {} =2 {} few {} many {} other {}}`) == []
-  three_to_ten = List.filled_by(8, i => "={i + 3} \{}").join(" ")
-  expect found(items, six.replace("few \{3}", three_to_ten))
-    == ["no Arabic few in n[other] at n=103"]
-}
-
-test "a plural may be split over two levels" {
-  expect found(items, `{n, plural, =0 {} other {` + six + `}}`) == []
-  expect found(items, six.replace("\{3}", `{{n, plural, =3 {} other {}}}`)) == []
-}
-
-test "each of two plurals by one count needs every form" {
-  expect found(items, six + six.replace("two \{2}", ""))
-    == ["no Arabic two in n[two] n[other] at n=2"]
-}
-
-test "a form is reported for the genders that lack it" {
-  five = six.replace("few \{3}", "")
-  expect found(items, "\{g, select, f \{{five}} other \{{six}}}")
-    == ["no Arabic few in g[f] n[other] at g=f, n=3"]
-  expect found(items, "\{g, select, f \{{five}} other \{{five}}}")
-    == ["no Arabic few in n[other] at g=f, n=3"]
-}
+import ./skeletons { found, items, six }
 
 test "a word that the English tells apart needs a branch" {
   english = `{g, select, female {She} male {He} other {They}}`
@@ -81,12 +35,6 @@ test "a difference is found even if it's only a word's place around another choi
     `{g, select, f {{who}} other {}}{k, select, x {} other {: }}{g, select, f {} other {{who}}}`
   expect found(english, `{who}{k, select, x {} other {}}`)
     == ["no branch f in k[other] at g=f, k=other"]
-}
-
-test "twenty plurals between two selects don't multiply when the Arabic lacks the select" {
-  english = `{g, select, f {She} other {He}}` + row_of(items) + `{g, select, f {her} other {them}}`
-  expect found(english, row_of(six)).map(line => line.cut(',').0)
-    == ["no branch f in whole message at g=f"]
 }
 
 test "an exact number needs a branch that covers just that number" {
@@ -126,13 +74,6 @@ test "an ordinal doesn't stand in for a plural" {
   expect found(items, `{n, selectordinal, other {}}`) == ["no plural in whole message at n=0"]
 }
 
-test "an ordinal inside `other` doesn't stand in for a plural's forms, nor the reverse" {
-  expect found(items, six.replace("two \{2}", "").replace("100", `{n, selectordinal, other {}}`))
-    == ["no Arabic two in n[other] at n=2"]
-  expect found(`{n, selectordinal, one {st} two {nd} other {th of ` + items + `}}`, six)
-    == ["no English few in n[other] at n=3"]
-}
-
 test "a plural in one branch doesn't make an ordinal in another need a choice" {
   place = `{n, selectordinal, one {st} two {nd} few {rd} other {th}}`
   english = "\{g, select, f \{{items}} other \{{place}}}"
@@ -140,6 +81,21 @@ test "a plural in one branch doesn't make an ordinal in another need a choice" {
   expect found(english, arabic) == []
   expect found(english.replace("two \{nd}", "=9 \{last} two \{nd}"), arabic)
     == ["no branch =9 in g[other] at g=other, n=9"]
+}
+
+fn row_of(plural: Str) -> Text {
+  List.filled_by(20, i => plural.replace("\{n,", "\{n{i},")).join(" ")
+}
+
+fn twenty_of(plural: Str) -> Text {
+  row = row_of(plural)
+  "\{g, select, f \{She {row}} other \{He {row}}}"
+}
+
+test "twenty plurals between two selects don't multiply when the Arabic lacks the select" {
+  english = `{g, select, f {She} other {He}}` + row_of(items) + `{g, select, f {her} other {them}}`
+  expect found(english, row_of(six)).map(line => line.cut(',').0)
+    == ["no branch f in whole message at g=f"]
 }
 
 test "twenty plurals inside a select don't multiply when they match" {
@@ -150,15 +106,6 @@ test "twenty plurals inside a select don't multiply when they match" {
 test "twenty plurals inside a select don't multiply when the Arabic lacks the select" {
   expect found(twenty_of(items), row_of(six)).map(line => line.cut(',').0)
     == ["no branch f in whole message at g=f"]
-}
-
-fn row_of(plural: Str) -> Text {
-  List.filled_by(20, i => plural.replace("\{n,", "\{n{i},")).join(" ")
-}
-
-fn twenty_of(plural: Str) -> Text {
-  row = row_of(plural)
-  "\{g, select, f \{She {row}} other \{He {row}}}"
 }
 
 test "a distinction's mismatch holds in just the cases where it's unmatched" (seed: u64) {
