@@ -30,8 +30,7 @@ pub fn is_empty_case(cases: Cases, values: Values) -> Bool {
     and shows_something(cases.message(:english), values)
 }
 
-// Returns when the case is an empty one.
-pub fn emptiness(cases: Cases, edit diagram: Diagram) -> Condition {
+pub fn when_is_empty_case(cases: Cases, edit diagram: Diagram) -> Condition {
   (english, arabic) = (cases.message(:english), cases.message(:arabic))
   is_filled = diagram.has_any(arabic, arabic.parts, is_visible)
   is_wanted = diagram.has_any(english, english.parts, is_visible)

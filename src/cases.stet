@@ -90,6 +90,7 @@ pub spec fn Cases.is_only_number(self, message: Message, values: Values, name: S
     }
 }
 
+// This has to change together with `Diagram.when_covers_one_number`.
 pub fn Cases.covers_one_number(self, language: Language, values: Values, name: Str) -> Bool {
   claim result == @is_only_number(@message(language), values, name)
 

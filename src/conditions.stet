@@ -274,7 +274,8 @@ fn Diagram.keeps_branches(
 }
 
 // Returns when `name` is a count, and no other number would take the same branches of the message.
-pub fn Diagram.covers_one_number(edit self, message: Message, name: Str) -> Condition {
+// This has to change together with `Cases.covers_one_number`.
+pub fn Diagram.when_covers_one_number(edit self, message: Message, name: Str) -> Condition {
   some(:count(_)) = @family.values.get(name) else return :no
   (samples, leading) = (@cases.samples_of(name), syntax.names_leading_to(message.parts, name))
   var is_only = Condition.yes

@@ -79,7 +79,7 @@ test "a branch is found to cover one number in just the cases where it does" (se
 
   var diagram = Diagram.new(cases, family)
   for name in ["g", "n", "m", "who"] {
-    condition = diagram.covers_one_number(cases.message(:arabic), name)
+    condition = diagram.when_covers_one_number(cases.message(:arabic), name)
     for values in cases_in(cases, family) {
       expect diagram.holds(condition, values) == cases.covers_one_number(:arabic, values, name)
     }
@@ -132,7 +132,7 @@ test "each problem's condition holds in just the cases where it occurs" (seed: u
   family = Family { values: start, open }
   for suspect in problem.suspects(cases) {
     var diagram = Diagram.new(cases, family)
-    condition = suspect.condition(cases, edit diagram)
+    condition = suspect.when_occurs(cases, edit diagram)
     for values in cases_in(cases, family) {
       expect diagram.holds(condition, values) == suspect.occurs(cases, values)
     }

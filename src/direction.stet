@@ -105,24 +105,23 @@ pub fn possible_faults(message: Message) -> Set<Fault> {
   possible
 }
 
+// Once the fault is found nothing else matters, so no mark is kept open.
+data Progress { is_found: Bool = false, open: Open = Open {} }
+
 pub fn has_fault(message: Message, values: Values, fault: Fault) -> Bool {
   faults(own_text(message.wording(values))).has(fault)
 }
 
-// Once the fault is found nothing else matters, so no mark is kept open.
-data Progress { is_found: Bool = false, open: Open = Open {} }
-
-// Returns when the message has the fault.
-pub fn Fault.condition(self, message: Message, edit diagram: Diagram) -> Condition {
+pub fn when_has_fault(message: Message, fault: Fault, edit diagram: Diagram) -> Condition {
   diagram.ends_in(
     message,
     Progress {},
     (edit progress, part) => {
-      if not progress.is_found and part is :text(text) and progress.open.follow(text).has(self) {
+      if not progress.is_found and part is :text(text) and progress.open.follow(text).has(fault) {
         progress = Progress { is_found: true }
       }
     },
-    progress => progress.is_found or progress.open.unclosed().has(self),
+    progress => progress.is_found or progress.open.unclosed().has(fault),
   )
 }
 

@@ -55,7 +55,7 @@ fn reaches_plural(message: Message, values: Values, name: Str, kind: Kind) -> Bo
 }
 
 // Returns when the message takes a branch that makes the distinction.
-fn Distinction.made_in(self, message: Message, edit diagram: Diagram) -> Condition {
+fn Distinction.when_is_made_in(self, message: Message, edit diagram: Diagram) -> Condition {
   diagram.takes(message, message.parts, step => {
     step.name == @subject() and match self {
       :word(_, word) => step.key is :word(own) and own == word
@@ -82,18 +82,17 @@ pub fn Distinction.is_unmatched(self, cases: Cases, values: Values) -> Bool {
   }
 }
 
-// Returns when the distinction is unmatched.
-pub fn Distinction.mismatch(self, cases: Cases, edit diagram: Diagram) -> Condition {
+pub fn Distinction.when_is_unmatched(self, cases: Cases, edit diagram: Diagram) -> Condition {
   (english, arabic) = (cases.message(:english), cases.message(:arabic))
   is_matched = if self is :number(name, _) {
-    is_singled_out = diagram.covers_one_number(arabic, name)
-    is_in_gap = wider_gap(cases, name, edit diagram)
+    is_singled_out = diagram.when_covers_one_number(arabic, name)
+    is_in_gap = when_has_wider_gap(cases, name, edit diagram)
     diagram.either(is_singled_out, is_in_gap)
   } else {
-    @made_in(arabic, edit diagram)
+    @when_is_made_in(arabic, edit diagram)
   }
 
-  is_made = @made_in(english, edit diagram)
+  is_made = @when_is_made_in(english, edit diagram)
   diagram.unless(is_made, is_matched)
 }
 
@@ -107,17 +106,18 @@ fn has_wider_gap(cases: Cases, values: Values, name: Str) -> Bool {
     })
 }
 
-// Returns when the Arabic has a wider gap.
-fn wider_gap(cases: Cases, name: Str, edit diagram: Diagram) -> Condition {
+fn when_has_wider_gap(cases: Cases, name: Str, edit diagram: Diagram) -> Condition {
   arabic = cases.message(:arabic)
   var gaps = List<Condition>()
   for needed in forms.needed_forms(arabic) {
-    if needed.name == name { gaps.push(forms.lack_of_form(arabic, needed, edit diagram)) }
+    if needed.name == name {
+      gaps.push(forms.when_lacks_form(arabic, needed, edit diagram))
+    }
   }
 
   for kind in Kind.all {
     if needs_forms(arabic, kind) {
-      gaps.push(Distinction.plural(name, kind).mismatch(cases, edit diagram))
+      gaps.push(Distinction.plural(name, kind).when_is_unmatched(cases, edit diagram))
     }
   }
 
@@ -181,21 +181,25 @@ fn Distinction.matters(self, cases: Cases, values: Values) -> Bool {
   }
 }
 
+fn Distinction.when_matters(self, cases: Cases, edit diagram: Diagram) -> Condition {
+  if @always_matters(cases) { return :yes }
+  (own, alternatives) = @readings(cases)
+  var matters = Condition.no
+  for other in alternatives {
+    differs = rewording.when_differs(cases.message(:english), own, other, edit diagram)
+    matters = diagram.either(matters, differs)
+  }
+
+  matters
+}
+
 pub fn Distinction.is_missing(self, cases: Cases, values: Values) -> Bool {
   @is_unmatched(cases, values) and @matters(cases, values)
 }
 
-// Returns when the distinction is missing.
-pub fn Distinction.absence(self, cases: Cases, edit diagram: Diagram) -> Condition {
-  is_unmatched = @mismatch(cases, edit diagram)
-  if @always_matters(cases) { return is_unmatched }
-  (own, alternatives) = @readings(cases)
-  var matters = Condition.no
-  for other in alternatives {
-    differs = rewording.difference(cases.message(:english), own, other, edit diagram)
-    matters = diagram.either(matters, differs)
-  }
-
+pub fn Distinction.when_is_missing(self, cases: Cases, edit diagram: Diagram) -> Condition {
+  is_unmatched = @when_is_unmatched(cases, edit diagram)
+  matters = @when_matters(cases, edit diagram)
   diagram.both(is_unmatched, matters)
 }
 

@@ -108,16 +108,16 @@ test "twenty plurals inside a select don't multiply when the Arabic lacks the se
     == ["no branch f in whole message at g=f"]
 }
 
-test "a distinction's mismatch holds in just the cases where it's unmatched" (seed: u64) {
+test "when_is_unmatched holds in just the cases where a distinction is unmatched" (seed: u64) {
   var rng = random.new(seed)
   cases = random_pairs.cases_of(random_pairs.any_pair(edit rng))
   (first, open, closed) = (cases.first(), Set.of(cases.samples.keys()), Set<Text>())
   for distinction in english_distinctions(cases) {
     var diagram = Diagram.new(cases, Family { values: first, open })
-    mismatch = distinction.mismatch(cases, edit diagram)
+    condition = distinction.when_is_unmatched(cases, edit diagram)
     for values in cases.list() {
       is_unmatched = distinction.is_unmatched(cases, values)
-      expect diagram.is_always(mismatch, is_unmatched, Family { values, open: closed })
+      expect diagram.is_always(condition, is_unmatched, Family { values, open: closed })
     }
   }
 }

@@ -81,8 +81,7 @@ fn falls_back(message: Message, values: Values, parts: [Part], needed: NeededFor
   false
 }
 
-// Returns when the parts fall back.
-fn fallback(
+fn when_falls_back(
   message: Message,
   parts: [Part],
   needed: NeededForm,
@@ -95,7 +94,7 @@ fn fallback(
     is_same_plural = is_by_name and choice.chooser == :plural(needed.kind, needed.offset)
     for (key, inside, is_taken) in diagram.branches(message, choice) {
       if (is_by_name and key is :exactly(_)) or (is_same_plural and key is :form(_)) { continue }
-      falls_inside = fallback(message, inside, needed, edit diagram)
+      falls_inside = when_falls_back(message, inside, needed, edit diagram)
       falls = diagram.either(falls, diagram.both(is_taken, falls_inside))
       if is_same_plural {
         goes_on = diagram.takes(message, inside, step => takes_over(step, needed))
@@ -113,9 +112,8 @@ pub fn lacks_form(message: Message, values: Values, needed: NeededForm) -> Bool 
     and falls_back(message, values, message.parts, needed)
 }
 
-// Returns when the message lacks the form.
-pub fn lack_of_form(message: Message, needed: NeededForm, edit diagram: Diagram) -> Condition {
-  falls = fallback(message, message.parts, needed, edit diagram)
+pub fn when_lacks_form(message: Message, needed: NeededForm, edit diagram: Diagram) -> Condition {
+  falls = when_falls_back(message, message.parts, needed, edit diagram)
   has_form = diagram.has_value(needed.name, value => {
     value is :count(count)
       and message.plurals.form_of(message.language, needed.kind, count, needed.offset)

@@ -26,10 +26,28 @@ pub fn is_shown(message: Message, values: Values, placeholder: Placeholder) -> B
   message.pieces(values, message.parts).has(:placeholder(placeholder))
 }
 
+pub fn when_is_shown(
+  message: Message,
+  placeholder: Placeholder,
+  edit diagram: Diagram,
+) -> Condition {
+  diagram.has(message, :placeholder(placeholder))
+}
+
 // Whether the English shows the placeholder for these values, and the Arabic doesn't.
 pub spec fn is_left_out(cases: Cases, values: Values, placeholder: Placeholder) -> Bool {
   cases.message(:english).shows(values, placeholder)
     and not cases.message(:arabic).shows(values, placeholder)
+}
+
+fn has_other_offset(shown: Placeholder, count: Placeholder) -> Bool {
+  shown.name == count.name and shown.shown_as is :value and shown.offset != count.offset
+}
+
+// Returns what the Arabic has that could be a wrong number in this count's place.
+fn rivals(cases: Cases, count: Placeholder) -> List<Placeholder> {
+  if not cases.samples.has(count.name) { return [] }  // Only a plural has an offset.
+  used_in(cases.message(:arabic)).keys().filter(shown => has_other_offset(shown, count))
 }
 
 // A branch that covers exactly one number may leave that number out, unless it shows the name with
@@ -45,6 +63,19 @@ pub spec fn is_excused(cases: Cases, values: Values, placeholder: Placeholder) -
         shown.offset == placeholder.offset or english.shows(values, shown)
       }
     }
+}
+
+pub fn when_is_excused(cases: Cases, placeholder: Placeholder, edit diagram: Diagram) -> Condition {
+  if placeholder.shown_as is not :value { return :no }
+  (english, arabic) = (cases.message(:english), cases.message(:arabic))
+  var may_go = diagram.when_covers_one_number(arabic, placeholder.name)
+  for rival in rivals(cases, placeholder) {
+    in_arabic = when_is_shown(arabic, rival, edit diagram)
+    in_english = when_is_shown(english, rival, edit diagram)
+    may_go = diagram.unless(may_go, diagram.unless(in_arabic, in_english))
+  }
+
+  may_go
 }
 
 pub fn is_lost(cases: Cases, values: Values, placeholder: Placeholder) -> Bool {
@@ -79,37 +110,12 @@ pub fn is_lost(cases: Cases, values: Values, placeholder: Placeholder) -> Bool {
     })
 }
 
-fn has_other_offset(shown: Placeholder, count: Placeholder) -> Bool {
-  shown.name == count.name and shown.shown_as is :value and shown.offset != count.offset
-}
-
-// Returns what the Arabic has that could be a wrong number in this count's place.
-fn rivals(cases: Cases, count: Placeholder) -> List<Placeholder> {
-  if not cases.samples.has(count.name) { return [] }  // Only a plural has an offset.
-  used_in(cases.message(:arabic)).keys().filter(shown => has_other_offset(shown, count))
-}
-
-// Returns when the Arabic needn't show the placeholder.
-pub fn excuse(cases: Cases, placeholder: Placeholder, edit diagram: Diagram) -> Condition {
-  if placeholder.shown_as is not :value { return :no }
-  (english, arabic) = (cases.message(:english), cases.message(:arabic))
-  var may_go = diagram.covers_one_number(arabic, placeholder.name)
-  for rival in rivals(cases, placeholder) {
-    in_arabic = diagram.has(arabic, :placeholder(rival))
-    in_english = diagram.has(english, :placeholder(rival))
-    may_go = diagram.unless(may_go, diagram.unless(in_arabic, in_english))
-  }
-
-  may_go
-}
-
-// Returns when the placeholder is lost.
-pub fn loss(cases: Cases, placeholder: Placeholder, edit diagram: Diagram) -> Condition {
-  is_kept = diagram.has(cases.message(:arabic), :placeholder(placeholder))
-  is_wanted = diagram.has(cases.message(:english), :placeholder(placeholder))
+pub fn when_is_lost(cases: Cases, placeholder: Placeholder, edit diagram: Diagram) -> Condition {
+  is_kept = when_is_shown(cases.message(:arabic), placeholder, edit diagram)
+  is_wanted = when_is_shown(cases.message(:english), placeholder, edit diagram)
   is_missed = diagram.unless(is_wanted, is_kept)
   if is_missed is :no { return :no }
-  may_go = excuse(cases, placeholder, edit diagram)
+  may_go = when_is_excused(cases, placeholder, edit diagram)
   diagram.unless(is_missed, may_go)
 }
 

@@ -1,4 +1,9 @@
 // What can be wrong in a case, and which names have to be varied to find out.
+//
+// Each rule is written in two forms, here and in the rules' own files. A function such as `is_lost`
+// tests one case. Right below it, one with `when_` before the same name, such as `when_is_lost`,
+// returns the condition under which that test passes. Change the two together, but don't merge
+// them, since the tests hold each against the other.
 import ./blanks
 import ./cases { Cases, Scope }
 import ./conditions { Condition, Diagram }
@@ -66,17 +71,16 @@ pub fn Problem.occurs(self, cases: Cases, values: Values) -> Bool {
   }
 }
 
-// Returns when the problem occurs, without trying each case.
-pub fn Problem.condition(self, cases: Cases, edit diagram: Diagram) -> Condition {
+pub fn Problem.when_occurs(self, cases: Cases, edit diagram: Diagram) -> Condition {
   message = cases.message(@language())
   match self {
-    :missing_form(_, needed) => forms.lack_of_form(message, needed, edit diagram)
-    :missing_distinction(distinction) => distinction.absence(cases, edit diagram)
-    :lost(placeholder) => placeholders.loss(cases, placeholder, edit diagram)
-    :unknown(placeholder) => diagram.has(message, :placeholder(placeholder))
-    :bad_mark(_, fault) => fault.condition(message, edit diagram)
-    :tag_fault(fault) => fault.condition(cases, edit diagram)
-    :empty_case => blanks.emptiness(cases, edit diagram)
+    :missing_form(_, needed) => forms.when_lacks_form(message, needed, edit diagram)
+    :missing_distinction(distinction) => distinction.when_is_missing(cases, edit diagram)
+    :lost(placeholder) => placeholders.when_is_lost(cases, placeholder, edit diagram)
+    :unknown(placeholder) => placeholders.when_is_shown(message, placeholder, edit diagram)
+    :bad_mark(_, fault) => direction.when_has_fault(message, fault, edit diagram)
+    :tag_fault(fault) => fault.when_occurs(cases, edit diagram)
+    :empty_case => blanks.when_is_empty_case(cases, edit diagram)
   }
 }
 

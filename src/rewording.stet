@@ -93,7 +93,7 @@ fn entered(parts: [Part], like: Choice, key: Key) -> List<Part> {
 
 // The branches of a choice mostly leave the same rests to compare. Those that are `known` aren't
 // compared again, so a row of choices doesn't multiply.
-fn sameness(
+fn when_reads_same(
   message: Message,
   a: [Part],
   b: [Part],
@@ -110,7 +110,7 @@ fn sameness(
 
   var is_same = Condition.no
   for (key, _, is_taken) in diagram.branches(message, choice) {
-    onward = sameness(
+    onward = when_reads_same(
       message,
       entered(left, choice, key),
       entered(right, choice, key),
@@ -125,8 +125,8 @@ fn sameness(
 }
 
 // Returns when two results of `given` for this message read differently.
-pub fn difference(message: Message, a: [Part], b: [Part], edit diagram: Diagram) -> Condition {
+pub fn when_differs(message: Message, a: [Part], b: [Part], edit diagram: Diagram) -> Condition {
   var known = Map<(List<Part>, List<Part>), Condition>()
-  is_same = sameness(message, a, b, edit known, edit diagram)
+  is_same = when_reads_same(message, a, b, edit known, edit diagram)
   diagram.unless(:yes, is_same)
 }

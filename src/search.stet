@@ -140,7 +140,7 @@ fn findings_by_trial(problem: Problem, cases: Frozen<Cases>, scope: Scope) -> Li
 fn findings_by_diagram(problem: Problem, cases: Frozen<Cases>, scope: Scope) -> List<Finding> {
   (message, first) = (cases.message(problem.language()), cases.first())
   var diagram = Diagram.in_reading_order(cases, Family { values: first, open: scope.varied })
-  occurs = problem.condition(cases, edit diagram)
+  occurs = problem.when_occurs(cases, edit diagram)
   varied = with_enclosing_names(diagram.deciders(occurs), message)
   var found = List<Finding>(), untold = occurs, steps = Map<Step, Condition>()
   while diagram.first_case(untold) is some(sample) {
@@ -201,7 +201,7 @@ fn is_always_matched(distinction: Distinction, cases: Cases, first: Values) -> B
   varied = distinction.match_deciders(cases)
   if is_worth_a_diagram(:missing_distinction(distinction), cases, varied) {
     var diagram = Diagram.in_reading_order(cases, Family { values: first, open: varied })
-    return distinction.mismatch(cases, edit diagram) is :no
+    return distinction.when_is_unmatched(cases, edit diagram) is :no
   }
 
   cases.all(

@@ -226,7 +226,7 @@ test "two wordings are worked out to differ in just the cases where they do" (se
     (like, open, closed) = (pair.message(:english), Set.of(pair.samples.keys()), Set<Text>())
     (a, b) = (Reading.new(sources.0, like, cases), Reading.new(sources.1, like, cases))
     var diagram = Diagram.new(pair, Family { values: cases[0], open })
-    differ = rewording.difference(like, a.parts, b.parts, edit diagram)
+    differ = rewording.when_differs(like, a.parts, b.parts, edit diagram)
     for at, values in cases {
       expect diagram.is_always(differ, a.wordings[at] != b.wordings[at], Family {
         values,
@@ -274,14 +274,14 @@ test "no name that decides a tag's fault is skipped, nor any case that has it" (
     answers = cases.map(values => suspect.occurs(pair, values))
     varied = suspect.scope(pair).varied
     var diagram = Diagram.in_reading_order(pair, Family { values: cases[0], open: varied })
-    occurs = suspect.condition(pair, edit diagram)
+    occurs = suspect.when_occurs(pair, edit diagram)
     expect are_enough(diagram.deciders(occurs), cases, answers)
 
     open = Set.of(pair.samples.keys().filter(_ => rng.chance(0.5)))
     for at, values in cases {
       if not answers[at] { continue }
       var narrower = Diagram.new(pair, Family { values, open })
-      expect suspect.condition(pair, edit narrower) is not :no
+      expect suspect.when_occurs(pair, edit narrower) is not :no
     }
   }
 }

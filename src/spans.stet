@@ -84,6 +84,15 @@ pub fn Sought.is_in(self, message: Message, values: Values) -> Bool {
   @is_among(message.pieces(values, message.parts))
 }
 
+pub fn Sought.when_is_in(self, message: Message, edit diagram: Diagram) -> Condition {
+  diagram.ends_in(
+    message,
+    Progress {},
+    (edit progress, part) => @advance(edit progress, part),
+    progress => @is_found_at_end(progress),
+  )
+}
+
 // Returns the placeholders that the tags of this name wrap. It's empty unless each of those tags
 // wraps one, with nothing else.
 pub fn wrapped_by(name: Str, pieces: [read Part]) -> List<Placeholder> {
@@ -94,14 +103,4 @@ pub fn wrapped_by(name: Str, pieces: [read Part]) -> List<Placeholder> {
     :placeholder(count) = piece else return none
     if Sought { name, shape: :just(count) }.is_among(pieces) { count } else { none }
   })
-}
-
-// Returns when the message's wording has such a tag.
-pub fn Sought.condition(self, message: Message, edit diagram: Diagram) -> Condition {
-  diagram.ends_in(
-    message,
-    Progress {},
-    (edit progress, part) => @advance(edit progress, part),
-    progress => @is_found_at_end(progress),
-  )
 }

@@ -73,6 +73,28 @@ fn Fault.appears(self, cases: Cases, values: Values) -> Bool {
   }
 }
 
+fn Fault.when_appears(self, cases: Cases, edit diagram: Diagram) -> Condition {
+  message = cases.message(@language)
+  match @mistake {
+    :lost => {
+      is_kept = diagram.has(message, :tag(@tag))
+      is_wanted = diagram.has(cases.message(:english), :tag(@tag))
+      diagram.unless(is_wanted, is_kept)
+    }
+    :unknown => diagram.has(message, :tag(@tag))
+    :unclosed => @sought(:unclosed).when_is_in(message, edit diagram)
+    :stray => @sought(:stray).when_is_in(message, edit diagram)
+    :empty => {
+      (english, blank) = (cases.message(:english), @sought(:blank))
+      is_emptied = blank.when_is_in(message, edit diagram)
+      if is_emptied is :no { return :no }
+      is_wanted = diagram.has(english, :tag(@tag))
+      is_meant = blank.when_is_in(english, edit diagram)
+      diagram.unless(diagram.both(is_emptied, is_wanted), is_meant)
+    }
+  }
+}
+
 fn Fault.can_be_excused(self) -> Bool { @mistake is :lost | :empty and @tag.role is :opening }
 
 // Whether each such tag in the English wraps just a count that the Arabic rightly leaves out.
@@ -82,6 +104,30 @@ fn Fault.is_excused(self, cases: Cases, values: Values) -> Bool {
   counts = spans.wrapped_by(@tag.name, english.pieces(values, english.parts))
   not counts.is_empty()
     and counts.all(count => placeholders.is_rightly_left_out(cases, values, count))
+}
+
+// This only looks at the cases in which the fault `appears`, since most often there are none.
+fn Fault.when_is_excused(
+  self,
+  cases: Cases,
+  appears: Condition,
+  edit diagram: Diagram,
+) -> Condition {
+  if appears is :no or not @can_be_excused() { return :no }
+  (english, arabic) = (cases.message(:english), cases.message(:arabic))
+  wraps_more = @sought(:not_just_a_placeholder).when_is_in(english, edit diagram)
+  var is_excused = diagram.unless(appears, wraps_more)
+  for count in placeholders.used_in(english) {
+    if is_excused is :no { break }
+    is_wrapped = @sought(:just(count)).when_is_in(english, edit diagram)
+    if is_wrapped is :no { continue }
+    may_go = placeholders.when_is_excused(cases, count, edit diagram)
+    is_shown = placeholders.when_is_shown(arabic, count, edit diagram)
+    is_spelled_out = diagram.unless(may_go, is_shown)
+    is_excused = diagram.unless(is_excused, diagram.unless(is_wrapped, is_spelled_out))
+  }
+
+  is_excused
 }
 
 // Whether the English shows a count for these values, and the Arabic rightly leaves it out.
@@ -108,46 +154,9 @@ pub fn Fault.occurs(self, cases: Cases, values: Values) -> Bool {
   @appears(cases, values) and not @is_excused(cases, values)
 }
 
-// Returns when the fault appears.
-fn Fault.appearance(self, cases: Cases, edit diagram: Diagram) -> Condition {
-  message = cases.message(@language)
-  match @mistake {
-    :lost => {
-      is_kept = diagram.has(message, :tag(@tag))
-      is_wanted = diagram.has(cases.message(:english), :tag(@tag))
-      diagram.unless(is_wanted, is_kept)
-    }
-    :unknown => diagram.has(message, :tag(@tag))
-    :unclosed => @sought(:unclosed).condition(message, edit diagram)
-    :stray => @sought(:stray).condition(message, edit diagram)
-    :empty => {
-      (english, blank) = (cases.message(:english), @sought(:blank))
-      is_emptied = blank.condition(message, edit diagram)
-      if is_emptied is :no { return :no }
-      is_wanted = diagram.has(english, :tag(@tag))
-      is_meant = blank.condition(english, edit diagram)
-      diagram.unless(diagram.both(is_emptied, is_wanted), is_meant)
-    }
-  }
-}
-
-// Returns when the fault occurs. The excuse has to be part of this, since in a row of plurals it
-// can cover far too many cases to try.
-pub fn Fault.condition(self, cases: Cases, edit diagram: Diagram) -> Condition {
-  appears = @appearance(cases, edit diagram)
-  if appears is :no or not @can_be_excused() { return appears }
-  (english, arabic) = (cases.message(:english), cases.message(:arabic))
-  wraps_more = @sought(:not_just_a_placeholder).condition(english, edit diagram)
-  var is_excused = diagram.unless(appears, wraps_more)
-  for count in placeholders.used_in(english) {
-    if is_excused is :no { break }
-    is_wrapped = @sought(:just(count)).condition(english, edit diagram)
-    if is_wrapped is :no { continue }
-    may_go = placeholders.excuse(cases, count, edit diagram)
-    is_shown = diagram.has(arabic, :placeholder(count))
-    is_spelled_out = diagram.unless(may_go, is_shown)
-    is_excused = diagram.unless(is_excused, diagram.unless(is_wrapped, is_spelled_out))
-  }
-
+// The excuse is part of this, since in a row of plurals it can cover far too many cases to try.
+pub fn Fault.when_occurs(self, cases: Cases, edit diagram: Diagram) -> Condition {
+  appears = @when_appears(cases, edit diagram)
+  is_excused = @when_is_excused(cases, appears, edit diagram)
   diagram.unless(appears, is_excused)
 }
