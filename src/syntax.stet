@@ -47,6 +47,13 @@ Tag is Shown {
   }
 }
 
+// A message that's being read, and what's been noticed in it so far.
+type Parser { input: scan.Scanner, reads_tags: Bool, has_plain_hash: Bool = false }
+
+// Where some parts stand. `nearest` is the choice that they're a branch of, and `count` is what a
+// `#` stands for there. The whole message has neither.
+data Place { nearest: Chooser? = none, count: Placeholder? = none }
+
 const digits = ascii_set("0123456789")
 const in_tag_name = ascii_set_where(c => c is 'a'..='z' | 'A'..='Z' | '0'..='9' | '-' | '_' | '.')
 
@@ -100,33 +107,27 @@ fn parse_key(edit input: scan.Scanner, chooser: Chooser) -> Key {
   :form(Form.from_name(word) else fail input.error_at(start, "{word} isn't a plural form"))
 }
 
-// `count` is what `#` stands for outside this choice.
-fn parse_choice(
-  edit input: scan.Scanner,
-  name: Str,
-  chooser: Chooser,
-  count: Placeholder?,
-  reads_tags: Bool,
-  edit has_plain_hash: Bool,
-) -> Choice {
-  inner_count = if chooser is :plural(_, offset) { Placeholder { name, offset } } else { count }
+// `outer` is where the choice itself stands.
+fn Parser.choice(edit self, name: Str, chooser: Chooser, outer: Place) -> Choice {
+  count = if chooser is :plural(_, offset) { Placeholder { name, offset } } else { outer.count }
+  inner = Place { nearest: chooser, count }
   var branches = List<Branch>(), keys = Set<Key>(), other = List<Part>()
-  while not eat_symbol(edit input, "}") {
-    start = input.offset()
-    key = parse_key(edit input, chooser)
+  while not eat_symbol(edit @input, "}") {
+    start = @input.offset()
+    key = parse_key(edit @input, chooser)
     if keys.has(key) {
-      fail input.error_at(start, "{name} has two branches for {key}")
+      fail @input.error_at(start, "{name} has two branches for {key}")
     }
 
     keys.add(key)
 
-    expect_symbol(edit input, "\{")
-    parts = parse_parts(edit input, inner_count, chooser, reads_tags, edit has_plain_hash)
-    expect_symbol(edit input, "}")
+    expect_symbol(edit @input, "\{")
+    parts = @parts(inner)
+    expect_symbol(edit @input, "}")
     if key is :other { other = parts } else { branches.push(Branch { key, parts }) }
   }
 
-  if not keys.has(:other) { fail input.error("{name} has no branch for other") }
+  if not keys.has(:other) { fail @input.error("{name} has no branch for other") }
   Choice { name, chooser, branches, other }
 }
 
@@ -163,40 +164,33 @@ fn add_styled(edit parts: List<Part>, placeholder: Placeholder, style: Str) {
 }
 
 // Parses what follows an opening brace.
-fn parse_argument(
-  edit input: scan.Scanner,
-  count: Placeholder?,
-  reads_tags: Bool,
-  edit parts: List<Part>,
-  edit has_plain_hash: Bool,
-) {
-  name = parse_name(edit input, "a name")
-  if eat_symbol(edit input, "}") { return parts.push(:placeholder(Placeholder { name })) }
-  if not input.eat(",") { fail input.error("expected } or a comma") }
+fn Parser.add_argument(edit self, edit parts: List<Part>, place: Place) {
+  name = parse_name(edit @input, "a name")
+  if eat_symbol(edit @input, "}") { return parts.push(:placeholder(Placeholder { name })) }
+  if not @input.eat(",") { fail @input.error("expected } or a comma") }
 
-  skip_space(edit input)
-  start = input.offset()
-  format = parse_name(edit input, "a format")
+  skip_space(edit @input)
+  start = @input.offset()
+  format = parse_name(edit @input, "a format")
   if format is "select" | "plural" | "selectordinal" {
-    expect_symbol(edit input, ",")
+    expect_symbol(edit @input, ",")
     var chooser = Chooser.select
     if format != "select" {
-      offset = if eat_symbol(edit input, "offset:") { parse_number(edit input) } else { 0 }
+      offset = if eat_symbol(edit @input, "offset:") { parse_number(edit @input) } else { 0 }
       chooser = :plural(if format == "plural" { :cardinal } else { :ordinal }, offset)
     }
 
-    choice = parse_choice(edit input, name, chooser, count, reads_tags, edit has_plain_hash)
-    return parts.push(:choice(choice))
+    return parts.push(:choice(@choice(name, chooser, place)))
   }
 
   shown_as: ShownAs = match format {
     "number" | "spellout" | "ordinal" | "duration" => :value
     "date" => :date
     "time" => :time
-    else => fail input.error_at(start, "{format} isn't a known format")
+    else => fail @input.error_at(start, "{format} isn't a known format")
   }
 
-  add_styled(edit parts, Placeholder { name, shown_as }, parse_style(edit input))
+  add_styled(edit parts, Placeholder { name, shown_as }, parse_style(edit @input))
 }
 
 // Parses what follows a `<`. Returns none, and reads nothing, if that `<` is just text.
@@ -214,15 +208,15 @@ fn parse_tag(edit input: scan.Scanner) -> Tag? {
 }
 
 // Returns the text that an apostrophe stands for or quotes. It only quotes if syntax comes next.
-fn parse_quoted(edit input: scan.Scanner, is_in_plural: Bool, reads_tags: Bool) -> Text {
-  if input.eat("'") { return "'" }
-  is_quote = input.peek() is some(c)
-    and (c is '{' | '}' or (c == '#' and is_in_plural) or (c == '<' and reads_tags))
+fn Parser.quoted(edit self, place: Place) -> Text {
+  if @input.eat("'") { return "'" }
+  is_quote = @input.peek() is some(c)
+    and (c is '{' | '}' or (c == '#' and place.count is not none) or (c == '<' and @reads_tags))
   if not is_quote { return "'" }
 
-  var text: Text = input.eat_until('\'')
-  while input.eat("''") { text.add("'{input.eat_until('\'')}") }
-  _ = input.eat("'")  // A quote may also run to the end of the message.
+  var text: Text = @input.eat_until('\'')
+  while @input.eat("''") { text.add("'{@input.eat_until('\'')}") }
+  _ = @input.eat("'")  // A quote may also run to the end of the message.
   text
 }
 
@@ -235,31 +229,24 @@ pub fn add_text(edit parts: List<Part>, text: Str) {
 const syntax = ascii_set("\{}#'")
 const syntax_with_tags = ascii_set("\{}#'<")
 
-// `nearest` is the choice that the parts are a branch of, or none for the whole message.
-fn parse_parts(
-  edit input: scan.Scanner,
-  count: Placeholder?,
-  nearest: Chooser?,
-  reads_tags: Bool,
-  edit has_plain_hash: Bool,
-) -> List<Part> {
+fn Parser.parts(edit self, place: Place) -> List<Part> {
   max_depth 1000
 
   var parts = List<Part>()
   loop {
-    add_text(edit parts, input.eat_until_one_of(if reads_tags { syntax_with_tags } else { syntax }))
-    if nearest is not none and input.rest.starts_with("}") { return parts }
-    match input.next() else return parts {
-      '{' => parse_argument(edit input, count, reads_tags, edit parts, edit has_plain_hash)
-      '\'' =>
-        add_text(edit parts, parse_quoted(edit input, is_in_plural: count is not none, reads_tags))
-      '<' if reads_tags => match parse_tag(edit input) {
+    stops = if @reads_tags { syntax_with_tags } else { syntax }
+    add_text(edit parts, @input.eat_until_one_of(stops))
+    if place.nearest is not none and @input.rest.starts_with("}") { return parts }
+    match @input.next() else return parts {
+      '{' => @add_argument(edit parts, place)
+      '\'' => add_text(edit parts, @quoted(place))
+      '<' if @reads_tags => match parse_tag(edit @input) {
         some(tag) => parts.push(:tag(tag))
         none => add_text(edit parts, "<")
       }
-      '#' if count is some(placeholder) => {
+      '#' if place.count is some(placeholder) => {
         parts.push(:placeholder(placeholder))
-        if nearest is some(:select) { has_plain_hash = true }
+        if place.nearest is some(:select) { @has_plain_hash = true }
       }
       literal => add_text(edit parts, "{literal}")
     }
@@ -267,14 +254,8 @@ fn parse_parts(
 }
 
 pub fn parse(source: Str, reads_tags: Bool = false) -> Parsed {
-  var input = scan.new(source), has_plain_hash = false
-  parts = parse_parts(
-    edit input,
-    count: none,
-    nearest: none,
-    reads_tags,
-    edit has_plain_hash,
-  ) catch e {
+  var parser = Parser { input: scan.new(source), reads_tags }
+  parts = parser.parts(Place {}) catch e {
     reason = match e {
       scan.ParseError(error) =>
         "{error.message}, at character {source.first_bytes(error.offset).char_count() + 1}"
@@ -284,7 +265,7 @@ pub fn parse(source: Str, reads_tags: Bool = false) -> Parsed {
     fail Malformed { reason }
   }
 
-  Parsed { parts, has_plain_hash }
+  Parsed { parts, has_plain_hash: parser.has_plain_hash }
 }
 
 pub fn Chooser.is_plural(self, kind: Kind) -> Bool {
