@@ -10,6 +10,9 @@ import ./samples { Sampler }
 import ./search
 import ./syntax
 
+// The checks that are only made if they're asked for.
+pub data Checks { reads_tags: Bool = false, finds_copies: Bool = false }
+
 // Why a message, or a pair of them, couldn't be checked.
 pub type Obstacle = malformed(Language, reason: Text) | no_rules(Language, Kind) | clash(name: Text)
 
@@ -124,26 +127,20 @@ fn audit_one(
   keys: Pairing,
   english: Catalog,
   arabic: Catalog,
-  reads_tags: Bool,
-  finds_copies: Bool,
+  checks: Checks,
   edit sampler: Sampler,
 ) -> Entry {
-  claim result.keys == keys and result.is_accounted_for(english, arabic, reads_tags)
-  claim result.is_copy == (finds_copies and result.has_copy())
+  claim result.keys == keys and result.is_accounted_for(english, arabic, checks.reads_tags)
+  claim result.is_copy == (checks.finds_copies and result.has_copy())
 
   var entry = Entry { keys }, messages = List<Frozen<Message>>()
-  if keys.english is some(key) {
+  for language in [Language.english, :arabic] {
+    key = (if language is :english { keys.english } else { keys.arabic }) else continue
+    catalog = if language is :english { english } else { arabic }
     messages.push(
-      load(:english, key, english, reads_tags, sampler.plurals, edit entry.plain_hashes)
+      load(language, key, catalog, checks.reads_tags, sampler.plurals, edit entry.plain_hashes)
     ) catch e {
-      entry.obstacles.push(e)
-    }
-  }
-
-  if keys.arabic is some(key) {
-    messages.push(
-      load(:arabic, key, arabic, reads_tags, sampler.plurals, edit entry.plain_hashes)
-    ) catch e {
+      // Both messages may need the same rules that the table lacks, which is just one problem.
       entry.obstacles.push_unique(e)
     }
   }
@@ -153,7 +150,7 @@ fn audit_one(
     return entry
   }
 
-  entry.is_copy = finds_copies and cases.is_pair() and copies.is_untranslated(cases)
+  entry.is_copy = checks.finds_copies and cases.is_pair() and copies.is_untranslated(cases)
   entry.findings = search.findings(cases)
   entry.cases = cases
   entry
@@ -163,18 +160,17 @@ pub fn audit(
   pairings: [Pairing],
   english: Catalog,
   arabic: Catalog,
-  reads_tags: Bool,
-  finds_copies: Bool,
+  checks: Checks,
   plurals: Frozen<Table>,
 ) -> List<Entry> {
   // No pairing is passed over in silence.
   claim result.map(entry => entry.keys) == pairings
-  claim every entry in result { entry.is_accounted_for(english, arabic, reads_tags) }
-  claim every entry in result { entry.is_copy == (finds_copies and entry.has_copy()) }
+  claim every entry in result { entry.is_accounted_for(english, arabic, checks.reads_tags) }
+  claim every entry in result { entry.is_copy == (checks.finds_copies and entry.has_copy()) }
 
   var sampler = Sampler.new(plurals), entries = List<Entry>()
   for keys in pairings {
-    entries.push(audit_one(keys, english, arabic, reads_tags, finds_copies, edit sampler))
+    entries.push(audit_one(keys, english, arabic, checks, edit sampler))
   }
 
   entries

@@ -190,7 +190,7 @@ test "a message has the same unclosed and stray tags without its partner" (seed:
       english.replace("@", partner),
       arabic.replace("@", partner),
       rows,
-      reads_tags: true,
+      Checks { reads_tags: true },
     )
   })
 

@@ -1,3 +1,4 @@
+import ./audit { Checks }
 import ./fixtures { found }
 import ./marks_model { Symbol }
 import ./random_pairs { reported_for }
@@ -7,7 +8,7 @@ const white_space = "\t\n\u{B}\u{C}\r \u{85}\u{A0}\u{1680}\u{2000}\u{2001}\u{200
   + "\u{2005}\u{2006}\u{2007}\u{2008}\u{2009}\u{200A}\u{2028}\u{2029}\u{202F}\u{205F}\u{3000}"
 
 fn is_reported(english: Str, arabic: Str, reads_tags: Bool = false) -> Bool {
-  reported_for(english, arabic, reads_tags: reads_tags)
+  reported_for(english, arabic, checks: Checks { reads_tags })
     .any(line => line.starts_with("  empty case"))
 }
 

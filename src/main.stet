@@ -1,6 +1,6 @@
 import cli
 import io
-import ./audit { Entry }
+import ./audit { Checks, Entry }
 import ./catalog { Catalog }
 import ./escape
 import ./pairing
@@ -33,14 +33,13 @@ fn load<T: Owned, E: Shown>(file: cli.File, parse: fn(Str) -> T fails E) -> T {
 fn compare(
   english: Catalog,
   arabic: Catalog,
-  reads_tags: Bool,
-  finds_copies: Bool,
+  checks: Checks,
   rules: Frozen<plurals.Table>,
   only: Text?,
 ) -> List<Entry> {
   // No message is passed over in silence.
-  claim every entry in result { entry.is_accounted_for(english, arabic, reads_tags) }
-  claim every entry in result { entry.is_copy == (finds_copies and entry.has_copy()) }
+  claim every entry in result { entry.is_accounted_for(english, arabic, checks.reads_tags) }
+  claim every entry in result { entry.is_copy == (checks.finds_copies and entry.has_copy()) }
   claim every key, _ in english {
     if only is none or only == key {
       any entry in result { entry.keys.english == key }
@@ -53,12 +52,12 @@ fn compare(
     }
   }
 
-  var pairings = pairing.pair_keys(english, arabic, reads_tags)
+  var pairings = pairing.pair_keys(english, arabic, checks.reads_tags)
   if only is some(key) {
     pairings.retain(keys => keys.english == key or keys.arabic == key)
   }
 
-  audit.audit(pairings, english, arabic, reads_tags, finds_copies, rules)
+  audit.audit(pairings, english, arabic, checks, rules)
 }
 
 fn check(options: Options) -> List<Entry> {
@@ -68,7 +67,8 @@ fn check(options: Options) -> List<Entry> {
   arabic = load(options.arabic, catalog.parse)
   rules = Frozen.of(load(options.plurals, plurals.parse))
 
-  entries = compare(english, arabic, options.tags, options.copies, rules, options.cases)
+  checks = Checks { reads_tags: options.tags, finds_copies: options.copies }
+  entries = compare(english, arabic, checks, rules, options.cases)
   if options.cases is some(key) and entries.is_empty() {
     fail BadInput { message: "neither catalog has {escape.quoted(key)}" }
   }

@@ -1,6 +1,6 @@
 // Makes up tables and messages for the model, and runs the real check on their text.
 import random { Rng }
-import ./audit
+import ./audit { Checks }
 import ./cases { Cases }
 import ./fixtures
 import ./marks_model { Symbol }
@@ -283,21 +283,20 @@ pub fn cases_of(pair: Pair) -> Frozen<Cases> {
 // copy has one line, and any other problem has five.
 pub fn reported(pair: Pair, finds_copies: Bool = false) -> List<Text> {
   (english, arabic) = (source(pair.english.nodes), source(pair.arabic.nodes))
-  reported_for(english, arabic, pair.rows, pair.reads_tags, finds_copies)
+  reported_for(english, arabic, pair.rows, Checks { reads_tags: pair.reads_tags, finds_copies })
 }
 
 pub fn reported_for(
   english_source: Text,
   arabic_source: Text,
   rows: [Row] = [],
-  reads_tags: Bool = false,
-  finds_copies: Bool = false,
+  checks: Checks = Checks {},
 ) -> List<Text> {
   english: Map<Text, Text> = Map.of_pairs([("key", english_source)])
   arabic: Map<Text, Text> = Map.of_pairs([("key", arabic_source)])
   rules = Frozen.of(plurals.parse(table_source(rows)))
   pairings = pairing.pair_keys(english, arabic)
-  entries = audit.audit(pairings, english, arabic, reads_tags, finds_copies, rules)
+  entries = audit.audit(pairings, english, arabic, checks, rules)
   report.of(entries, lists_cases: false).lines.filter(line => line.starts_with(" "))
 }
 
