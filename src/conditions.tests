@@ -1,6 +1,6 @@
 // These tests hold a diagram's conditions against the wording of every case.
 import random
-import ./fixtures
+import ./fixtures { every_case, numbered, ranges_of }
 import ./message { Values }
 import ./problem
 import ./random_pairs
@@ -13,17 +13,6 @@ fn Diagram.holds(self, condition: Condition, values: Values) -> Bool {
   name = @levels.keys()[@nodes[at].level]
   taken = @cases.samples_of(name).typical.find(values[name]) else panic("a value is typical")
   @holds(@nodes[at].next[taken], values)
-}
-
-// Returns each case that has the typical values of the open names.
-fn cases_in(cases: Cases, family: Family) -> List<Values> {
-  var all: List<Values> = [family.values]
-  for name in family.open {
-    typical = cases.samples_of(name).typical
-    all = all.flat_map(values => typical.map(value => with_value(values, name, value)))
-  }
-
-  all
 }
 
 test "a condition holds in just the right cases, and names just what makes a difference" (
@@ -51,7 +40,7 @@ test "a condition holds in just the right cases, and names just what makes a dif
   conditions = [a, b, diagram.both(a, b), diagram.either(a, b), diagram.unless(a, b)]
 
   var deciders = List.filled(conditions.size, Set<Text>())
-  for values in cases_in(cases, family) {
+  for values in every_case(ranges_of(cases, open.keys()), start) {
     in_a = english.wording(values).has(who)
     in_b = arabic.wording(values).count(part => part is :placeholder(_)) % 2 == 1
     answers = [in_a, in_b, in_a and in_b, in_a or in_b, in_a and not in_b]
@@ -80,7 +69,7 @@ test "a branch is found to cover one number in just the cases where it does" (se
   var diagram = Diagram.new(cases, family)
   for name in ["g", "n", "m", "who"] {
     condition = diagram.when_covers_one_number(cases.message(:arabic), name)
-    for values in cases_in(cases, family) {
+    for values in every_case(ranges_of(cases, open.keys()), start) {
       expect diagram.holds(condition, values) == cases.covers_one_number(:arabic, values, name)
     }
   }
@@ -107,7 +96,8 @@ test "each step has the right condition, first case and answer in a narrower fam
     expect diagram.takes(arabic, arabic.parts, each => each == step) == condition
     expect diagram.first_case(condition)
       == listed.first_where(values => arabic.trail(values).has(step))
-    answers = cases_in(cases, narrower).map(values => arabic.trail(values).has(step))
+    answers =
+      every_case(ranges_of(cases, open.keys()), start).map(values => arabic.trail(values).has(step))
     for answer in [false, true] {
       expect diagram.is_always(condition, answer, narrower) == not answers.has(not answer)
     }
@@ -115,7 +105,7 @@ test "each step has the right condition, first case and answer in a narrower fam
 }
 
 test "a row gives the same condition in either order, with no need to try its cases" {
-  row = List.filled_by(60, at => "\{k{at}, select, x \{\{who}} y \{} other \{}}")
+  row = numbered(`{k@, select, x {{who}} y {} other {}}`, 60)
   cases = fixtures.cases_of(row.join(""), row.reversed().join(""))
   (start, open) = (cases.first(), Set.of(cases.samples.keys()))
   var diagram = Diagram.new(cases, Family { values: start, open })
@@ -133,7 +123,7 @@ test "each problem's condition holds in just the cases where it occurs" (seed: u
   for suspect in problem.suspects(cases) {
     var diagram = Diagram.new(cases, family)
     condition = suspect.when_occurs(cases, edit diagram)
-    for values in cases_in(cases, family) {
+    for values in every_case(ranges_of(cases, open.keys()), start) {
       expect diagram.holds(condition, values) == suspect.occurs(cases, values)
     }
   }

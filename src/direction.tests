@@ -1,4 +1,4 @@
-import ./fixtures { found }
+import ./fixtures { found, numbered }
 import ./marks_model { Symbol }
 
 // Replaces names such as <RLI> with their marks.
@@ -100,7 +100,7 @@ test "the English is checked too" {
 }
 
 test "forty choices that close their own marks don't multiply" {
-  source = List.filled_by(40, i => "\{g{i}, select, f \{<FSI>a<PDI>} other \{}}").join(" ")
+  source = numbered(`{g@, select, f {<FSI>a<PDI>} other {}}`, 40).join(" ")
   expect found("", marked(source)) == []
 }
 

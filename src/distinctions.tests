@@ -1,4 +1,5 @@
 import random
+import ./fixtures { row_of }
 import ./random_pairs
 import ./skeletons { found, items, six }
 
@@ -83,28 +84,24 @@ test "a plural in one branch doesn't make an ordinal in another need a choice" {
     == ["no branch =9 in g[other] at g=other, n=9"]
 }
 
-fn row_of(plural: Str) -> Text {
-  List.filled_by(20, i => plural.replace("\{n,", "\{n{i},")).join(" ")
-}
+const english_row = row_of(items.replace(`{n,`, `{n@,`), " ")
+const arabic_row = row_of(six.replace(`{n,`, `{n@,`), " ")
 
-fn twenty_of(plural: Str) -> Text {
-  row = row_of(plural)
-  "\{g, select, f \{She {row}} other \{He {row}}}"
-}
+fn by_gender(row: Str) -> Text { "\{g, select, f \{She {row}} other \{He {row}}}" }
 
 test "twenty plurals between two selects don't multiply when the Arabic lacks the select" {
-  english = `{g, select, f {She} other {He}}` + row_of(items) + `{g, select, f {her} other {them}}`
-  expect found(english, row_of(six)).map(line => line.cut(',').0)
+  english = `{g, select, f {She} other {He}}` + english_row + `{g, select, f {her} other {them}}`
+  expect found(english, arabic_row).map(line => line.cut(',').0)
     == ["no branch f in whole message at g=f"]
 }
 
 test "twenty plurals inside a select don't multiply when they match" {
-  (english, arabic) = (twenty_of(items), twenty_of(six))
+  (english, arabic) = (by_gender(english_row), by_gender(arabic_row))
   expect found(english, arabic) == []
 }
 
 test "twenty plurals inside a select don't multiply when the Arabic lacks the select" {
-  expect found(twenty_of(items), row_of(six)).map(line => line.cut(',').0)
+  expect found(by_gender(english_row), arabic_row).map(line => line.cut(',').0)
     == ["no branch f in whole message at g=f"]
 }
 

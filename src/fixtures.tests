@@ -1,6 +1,6 @@
 // What several modules' tests share.
-import ./cases { Cases }
-import ./message { Message }
+import ./cases { Cases, with_value }
+import ./message { Message, Value, Values }
 import ./plurals
 import ./report { describe_branch, describe_placeholder, describe_values }
 import ./samples { Sampler }
@@ -49,6 +49,33 @@ pub fn cases_of(
   })
 
   Frozen.of(Cases.new(messages, edit sampler))
+}
+
+// Returns each way to give the names one of their values. Any others keep those in `start`.
+pub fn every_case(ranges: [(Text, List<Value>)], start: Values = Map()) -> List<Values> {
+  var all: List<Values> = [start]
+  for (name, range) in ranges {
+    all = all.flat_map(values => range.map(value => with_value(values, name, value)))
+  }
+
+  all
+}
+
+// Returns the names with their typical values, for `every_case`.
+pub fn ranges_of(cases: Cases, names: [Text]) -> List<(Text, List<Value>)> {
+  names.map(name => (name, cases.samples_of(name).typical))
+}
+
+// Repeats the item, with its place for each `@` in it. The first place is 1.
+pub fn numbered(item: Str, size: Size = 20) -> List<Text> {
+  List.filled_by(size, at => item.replace("@", "{at + 1}"))
+}
+
+// Returns a row of twenty numbered items, in which the third may be another one.
+pub fn row_of(item: Str, separator: Str = ", ", third: Str? = none) -> Text {
+  var items = numbered(item)
+  if third is some(other) { items[2] = numbered(other)[2] }
+  items.join(separator)
 }
 
 // Returns a short line for each finding.

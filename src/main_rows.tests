@@ -1,12 +1,7 @@
 // Runs the command on rows of twenty choices, which have too many cases to try.
 import server/scenarios { CommandResult }
+import ./fixtures { row_of }
 import ./main { catalog_of, reported, run, with_copies, with_tags }
-
-// Returns the choice twenty times, with n1 to n20 for `nK`. The third may be another one.
-fn row_of(choice: Str, third: Str? = none) -> Text {
-  choices = List.filled_by(20, at => if at == 2 { third else choice } else { choice })
-  List.filled_by(20, at => choices[at].replace("nK", "n{at + 1}")).join(", ")
-}
 
 // Runs with and without --tags and --copies.
 fn run_rows(english: [(Str, Str)], arabic: [(Str, Str)]) -> CommandResult {
@@ -14,10 +9,10 @@ fn run_rows(english: [(Str, Str)], arabic: [(Str, Str)]) -> CommandResult {
   run(catalog_of(english), catalog_of(arabic), arguments: arguments)
 }
 
-const files_in_english = `{nK, plural, one {# file} other {# files}}`
+const files_in_english = `{n@, plural, one {# file} other {# files}}`
 
 const files_in_arabic =
-  `{nK, plural, zero {لا ملفات} one {ملف} two {ملفان} few {# ملفات} many {# ملفا} other {# ملف}}`
+  `{n@, plural, zero {لا ملفات} one {ملف} two {ملفان} few {# ملفات} many {# ملفا} other {# ملف}}`
 
 const pages_in_english = `{total, plural, one {# page} other {# pages}}`
 
@@ -37,7 +32,7 @@ fn english_one(words: Str) -> Text { files_in_english.replace(`one {# file}`, "o
 
 fn arabic_one(words: Str) -> Text { files_in_arabic.replace(`one {ملف}`, "one \{{words}}") }
 
-fn clause(words: Str) -> Text { "\{nK, select, true \{{words}} other \{}}" }
+fn clause(words: Str) -> Text { "\{n@, select, true \{{words}} other \{}}" }
 
 const zero_counts = "n1=0, n10=0, n11=0, n12=0, n13=0, n14=0, n15=0, n16=0, n17=0, n18=0, n19=0, "
   + "n2=0, n20=0, n3=0, n4=0, n5=0, n6=0, n7=0, n8=0, n9=0"

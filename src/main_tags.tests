@@ -1,5 +1,6 @@
 // Runs the command on messages with tags.
 import server/scenarios { CommandResult }
+import ./fixtures { row_of }
 import ./main { catalog_of, reported, run, with_tags }
 
 // The Arabic has a link in each case, apart from the feminine dual if it `drops_one`.
@@ -29,10 +30,6 @@ fn linked_photos(is_gender_outside: Bool, drops_one: Bool) -> Text {
   })
 
   "\{count, plural, {branches.join(" ")}}"
-}
-
-fn twenty_plurals(branches: Str) -> Text {
-  List.filled_by(20, at => "\{n{at}, plural, {branches}}").join(" ")
 }
 
 test "without --tags, they're just text" with scenarios {
@@ -440,7 +437,7 @@ test "a tag may stand around a choice or inside it, under either nesting or in a
     ("good", photos),
     ("count.first", photos),
     ("gender.first", photos),
-    ("row", twenty_plurals(`one {<b># file</b>} other {<b># files</b>}`)),
+    ("row", row_of(`{n@, plural, one {<b># file</b>} other {<b># files</b>}}`, " ")),
   ])
 
   files = `zero {<b>لا ملفات</b>} one {<b>ملف</b>} two {<b>ملفان</b>} few {<b># ملفات</b>} `
@@ -449,7 +446,7 @@ test "a tag may stand around a choice or inside it, under either nesting or in a
     ("good", linked_photos(is_gender_outside: false, drops_one: false)),
     ("count.first", linked_photos(is_gender_outside: false, drops_one: true)),
     ("gender.first", linked_photos(is_gender_outside: true, drops_one: true)),
-    ("row", twenty_plurals(files)),
+    ("row", row_of("\{n@, plural, {files}}", " ")),
   ])
 
   expect run(english, arabic, arguments: with_tags) == reported("""

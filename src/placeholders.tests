@@ -1,4 +1,4 @@
-import ./fixtures { table_with }
+import ./fixtures { numbered, table_with }
 import ./skeletons { found }
 
 const items = `{n, plural, one {# item} other {# items}}`
@@ -77,6 +77,6 @@ test "the Arabic may show a number that the English only chooses by" {
 }
 
 test "forty choices side by side don't multiply" {
-  source = List.filled_by(40, i => "\{g{i}, select, f \{\{who}} other \{\{who}}}").join(" ")
+  source = numbered(`{g@, select, f {{who}} other {{who}}}`, 40).join(" ")
   expect found(source, source) == []
 }

@@ -1,8 +1,9 @@
 // A summary has a row of plurals, one for each thing that it counts. Trying every combination of
-// twenty counts would never end, so these tests pass only if the search takes them one at a time.
+// twenty counts would never end. So these tests pass only if the search rules a problem out, leaves
+// the counts out of its scope, or works out its cases with a diagram.
 import random { Rng }
 import ./copies
-import ./fixtures { found }
+import ./fixtures { found, numbered, row_of }
 
 type Gender = absent | around_the_row | around_each_plural | inside_each_plural
 
@@ -23,25 +24,23 @@ fn by_gender(body: fn(Str) -> Text) -> Text {
   "\{g, select, f \{{body("her")}} other \{{body("his")}}}"
 }
 
-fn Summary.plural(self, at: Int, forms: Str, owner: fn() -> Text) -> Text {
+fn Summary.plural(self, forms: Str, owner: fn() -> Text) -> Text {
   unit = if @shows_one_unit { `{unit}` } else { "things" }
   ending = if @has_line_breaks and not @isolates_each_plural { "\n" } else { ", " }
   body = "{isolated("#", @isolates_each_count)} of {owner()} {unit}{ending}"
   branches = forms.words().map(form => "{form} \{{body}}").join(" ")
   zero = if @leaves_out_zeros { "" } else { body }
-  isolated("\{n{at}, plural, =0 \{{zero}} {branches}}", @isolates_each_plural)
+  isolated("\{n@, plural, =0 \{{zero}} {branches}}", @isolates_each_plural)
 }
 
 fn Summary.source(self, forms: Str) -> Text {
   match @gender {
-    :absent => row(at => @plural(at, forms, () => "the"))
-    :around_the_row => by_gender(owner => row(at => @plural(at, forms, () => owner)))
-    :around_each_plural => row(at => by_gender(owner => @plural(at, forms, () => owner)))
-    :inside_each_plural => row(at => @plural(at, forms, () => by_gender(owner => owner)))
+    :absent => row_of(@plural(forms, () => "the"), "")
+    :around_the_row => by_gender(owner => row_of(@plural(forms, () => owner), ""))
+    :around_each_plural => row_of(by_gender(owner => @plural(forms, () => owner)), "")
+    :inside_each_plural => row_of(@plural(forms, () => by_gender(owner => owner)), "")
   }
 }
-
-fn row(item: fn(Int) -> Text) -> Text { List.filled_by(20, item).join("") }
 
 fn Summary.english(self) -> Text { @source("one other") }
 fn Summary.arabic(self) -> Text { @source("one two few many other") }
@@ -74,7 +73,7 @@ test "a copy of a summary is found however each is nested, unless its end differ
 
 // This row has no text outside its choices, so it's blank in a great many cases.
 fn badges(text: Str) -> Text {
-  row(at => "\{k{at}, select, yes \{{text}} no \{} unsure \{ } other \{}}")
+  row_of("\{k@, select, yes \{{text}} no \{} unsure \{ } other \{}}", "")
 }
 
 test "a row that's mostly blank matches its translation" {
@@ -105,7 +104,7 @@ type Bold =
   | from_each_branch
   | around_the_row
 
-// `zero` is what each plural says for 0, and `few` is what the eighth one says for that form.
+// `zero` is what each plural says for 0, and `few` is what the third one says for that form.
 fn bold_row(bold: Bold, forms: Str, zero: Str, few: Str? = none) -> Text {
   (opener, closer) = match bold {
     :in_each_branch => ("<b>", "</b>")
@@ -114,13 +113,13 @@ fn bold_row(bold: Bold, forms: Str, zero: Str, few: Str? = none) -> Text {
   }
 
   count = if bold is :around_each_count { "<b>#</b>" } else { "#" }
-  plurals = row(at => {
+  items = [none, few].map(own_few => {
     branches = forms.words().map(form => {
-      if at == 7 and form == "few" and few is some(body) { return "few \{{body}}" }
+      if form == "few" and own_few is some(body) { return "few \{{body}}" }
       "{form} \{{opener}{count} things{closer}}"
     })
 
-    plural = "\{n{at}, plural, =0 \{{opener}{zero}{closer}} {branches.join(" ")}}"
+    plural = "\{n@, plural, =0 \{{opener}{zero}{closer}} {branches.join(" ")}}"
     match bold {
       :around_each_plural => "<b>{plural}</b>, "
       :from_each_branch => "{plural}</b>, "
@@ -128,6 +127,7 @@ fn bold_row(bold: Bold, forms: Str, zero: Str, few: Str? = none) -> Text {
     }
   })
 
+  plurals = row_of(items[0], "", third: items[1])
   if bold is :around_the_row { "<b>{plurals}</b>" } else { plurals }
 }
 
@@ -141,16 +141,16 @@ test "a row with tags matches its translation, wherever they stand" {
 }
 
 fn bold_counts() -> Text {
-  row(at => "\{n{at}, plural, one \{<b>#</b> thing} other \{<b>#</b> things}} ")
+  row_of("\{n@, plural, one \{<b>#</b> thing} other \{<b>#</b> things}} ", "")
 }
 
 // Each plural spells out 0, 1 and 2, so the row has no tag at all for 3^20 of its cases.
 test "so does a row that spells out its small counts, and drops their tags" {
   branches = `zero {x} one {y} two {z} few {<b>#</b>} many {<b>#</b>} other {<b>#</b>}`
   arabic = each(
-    row(at => "\{n{at}, plural, {branches}} "),
-    row(at => "\{n{19 - at}, plural, {branches}} "),
-    row(at => by_gender(_ => "\{n{at}, plural, {branches}} ")),
+    row_of("\{n@, plural, {branches}} ", ""),
+    numbered("\{n@, plural, {branches}} ").reversed().join(""),
+    row_of(by_gender(_ => "\{n@, plural, {branches}} "), ""),
   )
   expect found(bold_counts(), arabic, reads_tags: true) == []
 }
@@ -173,7 +173,7 @@ test "one branch's mistake with a tag is found in a row" {
   )
   english = bold_row(:in_each_branch, "one other", "none")
   expect tag_faults(english, bold_row(:in_each_branch, arabic_forms, "none", few))
-    == ["{expected} in n7[few]"]
+    == ["{expected} in n3[few]"]
 }
 
 test "a row that has lost all its tags is reported once" {
@@ -184,11 +184,8 @@ test "a row that has lost all its tags is reported once" {
 
 test "but if it spells out its small counts, it's reported for each branch that shows one" {
   branches = `zero {x} one {y} two {z} few {#} many {#} other {#}`
-  faults = tag_faults(bold_counts(), row(at => "\{n{at}, plural, {branches}} "))
-  expected = List.filled_by(20, at => at).flat_map(at => {
-    "few many other".words().map(form => "lost <b> in n{at}[{form}]")
-  })
-
+  faults = tag_faults(bold_counts(), row_of("\{n@, plural, {branches}} ", ""))
+  expected = "few many other".words().list().flat_map(form => numbered("lost <b> in n@[{form}]"))
   expect faults.sorted() == expected.sorted()
 }
 
@@ -196,8 +193,8 @@ test "a tag that's lost only if the rest of its row is blank is found" {
   english = bold_row(:around_each_count, "one other", "")
   faults = tag_faults(english, bold_row(:around_each_count, arabic_forms, "", few: "#"))
   expect faults is [fault]
-    and fault.starts_with("lost <b> in n0[=0] n1[=0]")
-    and fault.contains("n7[few]")
+    and fault.starts_with("lost <b> in n1[=0] n10[=0]")
+    and fault.contains("n3[few]")
 }
 
 // The English and a correct Arabic for it. `@` in a name stands for its place in the row.
@@ -242,8 +239,8 @@ fn random_row(edit rng: Rng) -> Translation {
   item = random_item(edit rng, ["n@", "s@", "g", "total"], 1.0)
   separator = if rng.chance(0.75) { ", " } else { "" }
   Translation {
-    english: row(at => item.english.replace("@", "{at}") + separator),
-    arabic: row(at => item.arabic.replace("@", "{at}") + separator),
+    english: row_of(item.english + separator, ""),
+    arabic: row_of(item.arabic + separator, ""),
   }
 }
 
@@ -263,7 +260,7 @@ test "so does a row whose items nest their own choices and a shared one differen
   by_total = "zero {arabic_forms}".words().map(form => "{form} \{\{s@, select, f \{x} other \{}}}")
   arabic = "\{n@, plural, zero \{} one \{\{total, plural, {by_total.join(" ")}}} two \{} few \{} "
     + "many \{} other \{}}, "
-  rows = [english, arabic].map(item => List.filled_by(40, at => item.replace("@", "{at}")).join(""))
+  rows = [english, arabic].map(item => numbered(item, 40).join(""))
   expect found(rows[0], rows[1]) == []
 }
 
@@ -292,7 +289,7 @@ test "a branch that's missing around any correct row is reported once, if it rea
 
 test "a correct row may open a mark in each branch, and close it after the choice" {
   branches = "zero {arabic_forms}".words().map(form => "{form} \{\u{2068}#}").join(" ")
-  expect found(bold_counts(), row(at => "\{n{at}, plural, {branches}}\u{2069} ")) == []
+  expect found(bold_counts(), row_of("\{n@, plural, {branches}}\u{2069} ", "")) == []
 }
 
 // Every plural of the row leads to a choice by g, and so takes part in naming its branch.
@@ -305,8 +302,8 @@ test "one mistake in a choice that the whole row shares is reported once" {
 
   gender = "\{g, select, f \{{mistake}} other \{a}}"
   branches = "zero {arabic_forms}".words().map(form => "{form} \{{gender}}").join(" ")
-  english = row(at => "\{n{at}, plural, one \{a} other \{b}}")
-  lines = found(english, row(at => "\{n{at}, plural, {branches}} "))
+  english = row_of("\{n@, plural, one \{a} other \{b}}", "")
+  lines = found(english, row_of("\{n@, plural, {branches}} ", ""))
   expect lines.map(line => line.cut_text(" at ").0) == [expected]
 }
 

@@ -5,27 +5,13 @@
 import random { Rng }
 import ./conditions { Diagram }
 import ./direction
-import ./fixtures
+import ./fixtures { every_case, ranges_of }
 import ./marks_model { Symbol }
 import ./message { Message, Value, Values }
 import ./problem
 import ./reach { Family }
 import ./rewording
 import ./syntax
-
-// Returns each way to give the names one of their values.
-fn every_case(ranges: [(Text, List<Value>)]) -> List<Values> {
-  var cases: List<Values> = [Map()]
-  for (name, range) in ranges {
-    cases = cases.flat_map(values => range.map(value => {
-      var more = copy values
-      more[name] = value
-      more
-    }))
-  }
-
-  cases
-}
 
 // `answers` has one for each of the cases.
 fn are_enough<T: Equal>(deciders: Set<Text>, cases: [Values], answers: [T]) -> Bool {
@@ -222,7 +208,7 @@ test "two wordings are worked out to differ in just the cases where they do" (se
   for _ in 0..5 {
     sources = random_likes(edit rng, 2)
     pair = fixtures.cases_of(sources.0 + sources.1, "")
-    cases = every_case(pair.samples.map((name, samples) => (name, samples.typical)))
+    cases = every_case(ranges_of(pair, pair.samples.keys()))
     (like, open, closed) = (pair.message(:english), Set.of(pair.samples.keys()), Set<Text>())
     (a, b) = (Reading.new(sources.0, like, cases), Reading.new(sources.1, like, cases))
     var diagram = Diagram.new(pair, Family { values: cases[0], open })
@@ -248,7 +234,7 @@ test "no name that decides whether a case is missing is skipped" (seed: u64) {
   )
 
   pair = fixtures.cases_of(filled(english, [a, b]), arabic)
-  cases = every_case(pair.samples.map((name, samples) => (name, samples.typical)))
+  cases = every_case(ranges_of(pair, pair.samples.keys()))
   for suspect in problem.suspects(pair) {
     if suspect is :missing_distinction(distinction) and distinction.subject() == "c" {
       answers = cases.map(values => suspect.occurs(pair, values))
@@ -269,7 +255,7 @@ test "no name that decides a tag's fault is skipped, nor any case that has it" (
 
   spelled = filled(`{h, select, x {{n, plural, =2 {@} other {}}} other {}}@`, sources[1..])
   pair = fixtures.cases_of(sources[0], each(spelled, sources[1]), reads_tags: true)
-  cases = every_case(pair.samples.map((name, samples) => (name, samples.typical)))
+  cases = every_case(ranges_of(pair, pair.samples.keys()))
   for suspect in problem.suspects(pair).filter(each => each is :tag_fault(_)) {
     answers = cases.map(values => suspect.occurs(pair, values))
     varied = suspect.scope(pair).varied
