@@ -63,7 +63,9 @@ test "turning gender and number inside out, at any depth, changes no line of the
   expect_same_under_both_nestings(seed, reads_tags: false)
 }
 
-test "nor does it with tags" (seed: u64) { expect_same_under_both_nestings(seed, reads_tags: true) }
+test "with tags, turning gender and number inside out changes no line of the report" (seed: u64) {
+  expect_same_under_both_nestings(seed, reads_tags: true)
+}
 
 test "a copy is reported the same under both nestings" (seed: u64, reads_tags: Bool) {
   var rng = random.new(seed)
@@ -105,7 +107,7 @@ test "moving tags from around a choice into its branches changes no line of the 
   expect reported(Pair { ..pair, arabic }) == expected
 }
 
-test "nor does it for a copy" (seed: u64) {
+test "moving tags into a choice's branches changes no line of a copy's report" (seed: u64) {
   var rng = random.new(seed)
   plain = random_pairs.random_pair(edit rng)
   var pair = random_pairs.with_tags(edit rng, plain)

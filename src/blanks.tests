@@ -18,7 +18,7 @@ test "white space and direction marks are blank, in either language" {
   expect is_reported("a", "{c}") and not is_reported("{c}", "")
 }
 
-test "no other character is, even one that can't be seen" {
+test "only white space and direction marks are blank, and no other invisible character" {
   c = each("a.\u{0}\u{1C}\u{1F}\u{AD}\u{180E}\u{200B}\u{200D}\u{2060}\u{206A}\u{FEFF}".char_list())
   expect not is_reported("a", " {c} ") and is_reported(" {c} ", "")
 }

@@ -18,7 +18,7 @@ test "every text is a message, whatever its key begins with and however deep, ap
   expect catalog.keys() == names.map(each_name => "in.".repeat(depth) + each_name)
 }
 
-test "anything else under a key that begins with @ is skipped" {
+test "a value that isn't text is skipped if its key begins with @" {
   (name, value) = (each("@a", "@@a"), each(`{"b": "x"}`, `["x"]`, "1", "true", "null"))
   expect parse("\{\"a\": \"x\", \"{name}\": {value}}").keys() == ["a"]
 }

@@ -10,19 +10,19 @@ test "one changed character makes it no copy" {
   expect not is_reported("Pay now", arabic)
 }
 
-test "text is compared as it's shown" {
+test "a copy's text is compared as it's shown" {
   expect is_reported(`It''s '{'x'}'`, `It's '{x}'`)
   expect not is_reported(`a {n, number}`, "a \{n, number, \u{2066}#\u{2069}}")
 }
 
-test "placeholders are compared as they are for a lost one" {
+test "a copy's placeholders are compared as they are for a lost one" {
   expect is_reported(`a {n} {d, date, short}`, `a {n, number, integer} {d, date, long}`)
   expect not is_reported(`a {d, date}`, each(`a {d, time}`, `a {d}`, `a {e, date}`, "a "))
   expect not is_reported(`a {x}{y}`, `a {y}{x}`)
   expect not is_reported(`{n, plural, offset:1 other {a #}}`, `{n, plural, offset:1 other {a {n}}}`)
 }
 
-test "a choice has to have the same name, kind and offset" {
+test "a copy's choice has to have the same name, kind and offset" {
   arabic = each(
     `{m, plural, one {a} other {b}}`,
     `{n, selectordinal, one {a} other {b}}`,
@@ -31,7 +31,7 @@ test "a choice has to have the same name, kind and offset" {
   expect not is_reported(`{n, plural, one {a} other {b}}`, arabic)
 }
 
-test "only a form may be added, and it has to repeat other" {
+test "a copy may add only a form, which has to repeat other" {
   english = `{n, plural, =1 {a} other {b}}`
   expect is_reported(english, `{n, plural, one {b} other {b} =1 {a} few {b}}`)
   expect is_reported(`{n, selectordinal, other {b}}`, `{n, selectordinal, two {b} other {b}}`)
@@ -40,7 +40,7 @@ test "only a form may be added, and it has to repeat other" {
   expect not is_reported(`{n, select, other {b}}`, `{n, select, few {b} other {b}}`)
 }
 
-test "no branch or choice may be dropped or added, even if it reads the same" {
+test "a copy may not drop or add a branch or a choice, even one that reads the same" {
   expect not is_reported(`{n, plural, one {a} other {a}}`, each(`{n, plural, other {a}}`, "a"))
   expect not is_reported(`{g, select, f {a} other {a}}`, each(`{g, select, other {a}}`, "a"))
   expect not is_reported("a", each(`{n, plural, other {a}}`, `a{g, select, other {}}`))
@@ -109,7 +109,7 @@ test "gender and number may be arranged in any way, but no character may change"
   }
 }
 
-test "they still need the same branches" {
+test "a copy with gender and number rearranged still needs the same branches" {
   english = `{g, select, f {a} other {a}}{n, plural, one {b} other {b}}`
   expect is_reported(
     english,

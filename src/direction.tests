@@ -95,7 +95,7 @@ test "marks have the same faults in a pattern as they would beside it" (
     == found("", "{left}\{d, {format}}{middle}{right}")
 }
 
-test "the English is checked too" {
+test "a mark that the English leaves open is reported" {
   expect found(marked("<LRO>a"), "b") == ["unclosed English LRO in whole message at any values"]
 }
 

@@ -48,7 +48,7 @@ test "a message is reported once if ICU would leave any of its counts as a #" (
   expect_plain_hashes(english, arabic)
 }
 
-test "that holds for each way to write a # after any three tokens" {
+test "each way to write a #, after any three tokens, is reported just if ICU would leave it" {
   tokens = [each(Token.all), each(Token.all), each(Token.all)]
   for last in [Token.hash, :quoted, :in_pattern] { expect_plain_hashes([], tokens[..] + [last]) }
 }

@@ -60,7 +60,7 @@ const example_english: Str = embed "../example/en.json"
 const example_arabic: Str = embed "../example/ar.json"
 const example_report: Str = embed "../example/report.txt"
 
-test "catalogs that match" with scenarios {
+test "catalogs that match get just the summary, and end with 0" with scenarios {
   expect run(`{}`, `{}`) == CommandResult { stdout: "0 pairs of messages, 0 problems\n" }
   expect run(`{"a": {"b": "Hello"}}`, `{"a.b": "أهلا"}`)
     == CommandResult { stdout: "1 pair of messages, 0 problems\n" }

@@ -15,7 +15,7 @@ test "input that can't be used ends with 2" with scenarios {
   expect run(`{}`, `{}`, arguments: "en ar").exit_code == 2
 }
 
-test "an error is in ASCII too, whatever caused it" with scenarios {
+test "an error is in ASCII, whatever caused it" with scenarios {
   expect run(`{}`, `{}`, arguments: "--لا en ar rules")
     == refused(`unknown option "--\u0644\u0627" (see --help)`)
   expect run(`{}`, `{}`, arguments: "en لا rules")
@@ -60,7 +60,7 @@ test "a message that can't be expanded is reported" with scenarios {
     """)
 }
 
-test "rules that only the Arabic lacks are missed too" with scenarios {
+test "a message isn't checked if the table lacks its rules for just the Arabic" with scenarios {
   catalog = `{"a": "{n, selectordinal, other {}}"}`
   rules = "en cardinal other\nen ordinal other\nar cardinal other"
   expect run(catalog, catalog, rules) == reported("""

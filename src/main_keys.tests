@@ -37,7 +37,7 @@ test "a message is still checked if its partner is missing or malformed" with sc
     """)
 }
 
-test "a suggested partner is compared too" with scenarios {
+test "a message is compared with its suggested partner" with scenarios {
   expect run(`{"home.hello": "Hi {who}"}`, `{"homeHello": "Hi"}`) == reported("""
     "home.hello"
       renamed key? its Arabic partner may be "homeHello", so it's compared with that

@@ -67,7 +67,8 @@ test "a branch for one number may not show the count with the wrong offset" with
     """)
 }
 
-test "nor is its tag excused then, however gender and number are nested" with scenarios {
+test "a count with the wrong offset doesn't excuse its tag, however gender and number are nested"
+    with scenarios {
   keys = ["spelled", "wrong", "gender outside", "gender inside"]
   bold = you_and_others.replace("#", "<b>#</b>")
   english = catalog_of(keys[..].map(key => (key, bold[..])))

@@ -46,7 +46,7 @@ test "a correct row may hold a plural by one count in every branch" with scenari
   ) == CommandResult { stdout: "2 pairs of messages, 0 problems\n" }
 }
 
-test "or a name or a gender in just one branch" with scenarios {
+test "a correct row may have a name or a gender in just one branch of each plural" with scenarios {
   expect run_rows(
     [
       ("who", row_of(english_one(`a file from {who}`))),
@@ -61,7 +61,8 @@ test "or a name or a gender in just one branch" with scenarios {
   ) == CommandResult { stdout: "3 pairs of messages, 0 problems\n" }
 }
 
-test "one count that's lost from such a row is found" with scenarios {
+test "one count that's lost is found in a row whose plurals share a name or a count"
+    with scenarios {
   (who, pages) = (arabic_one(`ملف من {who}`), arabic_pages())
   sample = zero_counts.replace("n3=0", "n3=3")
   files = `\u0645\u0644\u0641\u0627\u062a`

@@ -32,7 +32,7 @@ fn linked_photos(is_gender_outside: Bool, drops_one: Bool) -> Text {
   "\{count, plural, {branches.join(" ")}}"
 }
 
-test "without --tags, they're just text" with scenarios {
+test "without --tags, tags are just text" with scenarios {
   english = catalog_of([
     ("terms", "Accept the <terms>Terms</terms> and <privacy>Policy</privacy>"),
     ("lines", "One<br/>Two"),

@@ -28,7 +28,7 @@ test "the table says how many numbers a form covers" {
   ) == []
 }
 
-test "only the number is excused" {
+test "a branch for one number may leave out no placeholder but that number" {
   expect found(
     `{who} has ` + items,
     `{n, plural, zero {{who}} one {} two {{who}} few {{who}#} many {{who}#} other {{who}#}}`,
@@ -46,7 +46,7 @@ test "a placeholder that every branch lacks is reported once" {
     == [`lost {who} in whole message at g=f`]
 }
 
-test "that holds too if only one branch has a choice inside it" {
+test "a placeholder that every branch lacks is reported once, even if just one holds a choice" {
   english = `{who}{g, select, f {{who}} other {}}{k, select, x {{who}} other {}}`
   arabic = `{g, select, f {{k, select, x {} other {}}} other {}}`
   expect found(english, arabic).filter(line => line.starts_with("lost"))

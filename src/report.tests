@@ -86,14 +86,14 @@ test "for messages of any shape under any table, the report is true and misses n
 }
 
 // The branches of such a message have much in common, which is where the search skips the most.
-test "that holds too with the English's gender moved to the outside" (seed: u64) {
+test "the report matches the model with the English's gender moved to the outside" (seed: u64) {
   var rng = random.new(seed)
   var pair = random_pairs.random_pair(edit rng)
   pair.english.nodes = random_pairs.with_gender_outermost(pair.english.nodes)
   expect mistake(pair).map(why => "{why} in {random_pairs.describe(pair)}") == none
 }
 
-test "that holds too if both messages are blank in many of their cases" (seed: u64) {
+test "the report matches the model if both messages are blank in many of their cases" (seed: u64) {
   var rng = random.new(seed)
   var pair = random_pairs.random_pair(edit rng)
   pair.english.nodes = random_pairs.mostly_blank(edit rng, pair.english.nodes)
@@ -101,14 +101,14 @@ test "that holds too if both messages are blank in many of their cases" (seed: u
   expect mistake(pair).map(why => "{why} in {random_pairs.describe(pair)}") == none
 }
 
-test "that holds too with tags anywhere in both messages" (seed: u64) {
+test "the report matches the model with tags anywhere in both messages" (seed: u64) {
   var rng = random.new(seed)
   plain = random_pairs.random_pair(edit rng)
   pair = random_pairs.with_tags(edit rng, plain)
   expect mistake(pair).map(why => "{why} in {random_pairs.describe(pair)}") == none
 }
 
-test "that holds too if many of those tags are blank" (seed: u64) {
+test "the report matches the model if many tags are blank" (seed: u64) {
   var rng = random.new(seed)
   var plain = random_pairs.random_pair(edit rng)
   plain.english.nodes = random_pairs.mostly_blank(edit rng, plain.english.nodes)
@@ -117,7 +117,7 @@ test "that holds too if many of those tags are blank" (seed: u64) {
   expect mistake(pair).map(why => "{why} in {random_pairs.describe(pair)}") == none
 }
 
-test "that holds too if most counts have a tag of their own" (seed: u64) {
+test "the report matches the model if most counts have a tag of their own" (seed: u64) {
   var rng = random.new(seed)
   var pair = Pair { ..random_pairs.random_pair(edit rng), reads_tags: true }
   pair.english.nodes = random_pairs.with_wrapped_counts(edit rng, pair.english.nodes)
@@ -126,13 +126,15 @@ test "that holds too if most counts have a tag of their own" (seed: u64) {
 }
 
 // Two counts are seldom both wrapped and both spelled out by chance.
-test "that holds too if two counts have the same tag, and are often spelled out" (seed: u64) {
+test "the report matches the model if two counts share a tag, and are often spelled out" (
+  seed: u64,
+) {
   var rng = random.new(seed)
   pair = random_pairs.with_two_wrapped_counts(edit rng)
   expect mistake(pair).map(why => "{why} in {random_pairs.describe(pair)}") == none
 }
 
-test "that holds too if one count is shown with several offsets" (seed: u64) {
+test "the report matches the model if one count is shown with several offsets" (seed: u64) {
   var rng = random.new(seed)
   pair = random_pairs.with_mixed_offsets(edit rng)
   expect mistake(pair).map(why => "{why} in {random_pairs.describe(pair)}") == none

@@ -93,7 +93,7 @@ test "a summary that wasn't translated is one empty case" (summary: Summary) {
     == ["g[f]"]
 }
 
-test "so is a row that's mostly blank" {
+test "a mostly blank row that wasn't translated is one empty case" {
   expect empty_branches(badges("a"), "") == ["whole message"]
 }
 
@@ -145,7 +145,7 @@ fn bold_counts() -> Text {
 }
 
 // Each plural spells out 0, 1 and 2, so the row has no tag at all for 3^20 of its cases.
-test "so does a row that spells out its small counts, and drops their tags" {
+test "a row matches a translation that spells out its small counts, and drops their tags" {
   branches = `zero {x} one {y} two {z} few {<b>#</b>} many {<b>#</b>} other {<b>#</b>}`
   arabic = each(
     row_of("\{n@, plural, {branches}} ", ""),
@@ -155,7 +155,7 @@ test "so does a row that spells out its small counts, and drops their tags" {
   expect found(bold_counts(), arabic, reads_tags: true) == []
 }
 
-test "so does a row with tags that's mostly blank" {
+test "a mostly blank row with tags matches itself" {
   row = each(badges("<b>a</b>"), "<b>{badges("a")}</b>", badges("<b></b>"))
   expect found(row, row, reads_tags: true) == []
 }
@@ -182,7 +182,7 @@ test "a row that has lost all its tags is reported once" {
   expect tag_faults(english, arabic) == ["lost <b> in whole message"]
 }
 
-test "but if it spells out its small counts, it's reported for each branch that shows one" {
+test "a row that lost its tags and spells out small counts is reported where it shows a count" {
   branches = `zero {x} one {y} two {z} few {#} many {#} other {#}`
   faults = tag_faults(bold_counts(), row_of("\{n@, plural, {branches}} ", ""))
   expected = "few many other".words().list().flat_map(form => numbered("lost <b> in n@[{form}]"))
@@ -254,7 +254,7 @@ test "any correct row matches, whatever its items share" (seed: u64, reads_tags:
 
 // The Arabic has total outside each item's own select, and the English has it in one branch of
 // that.
-test "so does a row whose items nest their own choices and a shared one differently" {
+test "a row matches one whose items nest their own choices and a shared one differently" {
   pages = `{total, plural, one {a page} other {pages}}`
   english = "\{n@, plural, one \{\{s@, select, f \{{pages}} other \{}}} other \{}}, "
   by_total = "zero {arabic_forms}".words().map(form => "{form} \{\{s@, select, f \{x} other \{}}}")

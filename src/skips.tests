@@ -103,7 +103,9 @@ test "no name that decides a mark's fault is skipped, in any message of up to fi
   }
 }
 
-test "nor in a larger one, which mixes embeddings and isolates" (seed: u64) {
+test "no name that decides a mark's fault is skipped, in a large mix of embeddings and isolates" (
+  seed: u64,
+) {
   var rng = random.new(seed)
   like = fixtures.arabic("")
   leaves = [Symbol.rli, :pdi, :rle, :pdf, :line_feed, :a].map(symbol => symbol.text)
@@ -193,7 +195,9 @@ fn filled(template: Str, fillers: [Text]) -> Text {
   before + fillers[0] + filled(after, fillers[1..])
 }
 
-test "nor for nested choices, or a row of them" (seed: u64) {
+test "no name that decides whether two wordings differ is skipped, for nested choices or a row" (
+  seed: u64,
+) {
   var rng = random.new(seed)
   (like, cases) = (fixtures.english(""), cases_of_choices())
   for _ in 0..20 {

@@ -1,7 +1,7 @@
 fn shown(name: Str) -> Part { :placeholder(Placeholder { name }) }
 fn parts_of(source: Str) -> List<Part> { parse(source).parts }
 
-test "text and placeholders" {
+test "a message is parsed into its text and placeholders" {
   expect parts_of("") == []
   expect parts_of(`Hi { name }, # {n, number, ::currency/EGP}}`)
     == [:text("Hi "), shown("name"), :text(", # "), shown("n"), :text("}")]
@@ -97,7 +97,7 @@ test "a < is text unless a letter follows it, or its slash" {
     == [:text("<"), tag("b", :opening), :text("<"), shown("n"), :text(">")]
 }
 
-test "anything else that begins like a tag is malformed, at its <" {
+test "what begins like a tag and isn't one is malformed, at its <" {
   bad = each(
     `<a href="x">`,
     "<b",

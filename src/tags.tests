@@ -95,7 +95,7 @@ test "a tag that wraps just a count may go with that count" {
   expect dual_faults(english, each("x", "x<b></b>")) == []
 }
 
-test "a tag that holds anything else may not, nor one that has such a namesake" {
+test "a tag isn't excused if it, or another of its name, holds more than a count" {
   english = each(
     `<b>{n} a</b>`,
     `<b>{n}{n}</b>`,
@@ -133,7 +133,7 @@ test "the tags of one name may wrap different counts" {
   expect two_count_faults(`<b>{m}</b> <b>{n}</b> <b>{m}</b>`, "x", "y") == []
 }
 
-test "they may only be lost or emptied where every one of those counts is rightly left out" {
+test "tags that wrap different counts are only excused where every count is rightly left out" {
   english = `<b>{m}</b> <b>{n}</b>`
   expect two_count_faults(english, "x", "#") == ["lost <b> in m[=2] n[=2] at m=2, n=2"]
   expect two_count_faults(english, "#", "y") == ["lost <b> in m[=2] n[=2] at m=2, n=2"]
