@@ -175,16 +175,14 @@ fn findings_by_diagram(problem: Problem, cases: Frozen<Cases>, scope: Scope) -> 
 // A diagram's work for a choice can grow with the square of its values, and starts out dearer. The
 // factors come from timing both ways.
 fn is_worth_a_diagram(problem: Problem, cases: Cases, names: Set<Text>) -> Bool {
-  if names.size <= 1 { return false }
-
   squares = names.map(name => cases.samples_of(name).typical.size.pow(2)).sum()
   break_even = match problem {
-    :missing_form(_, _) | :missing_distinction(_) | :lost(_) | :unknown(_) | :bad_mark(_, _) =>
-      4 * squares
-    // A blank Arabic is at fault in nearly every case, and a trial has to keep and widen them all.
-    :empty_case => squares / 32
-    // A trial could skip nothing, since the scope has every name and no family is ruled out.
-    :tag_fault(_) => 0
+    // A trial can skip nothing, since the scope has every name and no family is ruled out. So it
+    // only pays for about as many cases as one plural has.
+    :tag_fault(_) => 7
+    // A blank Arabic is at fault in nearly every combination, and a trial has to keep them all.
+    :empty_case if names.size > 1 => squares / 32
+    else => 4 * squares
   }
 
   var combinations = 1
