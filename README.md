@@ -1,13 +1,25 @@
 # Arabic Message Catalog Match
 
-Pairs English and Arabic interface messages branch by branch, however each nests its choices. It
-reports missing and empty cases, lost placeholders and unclosed direction marks, and suggests partners
-for renamed keys. With `--tags`, it checks tags too, and with `--copies`, it finds untranslated messages.
+This command checks an app's Arabic interface messages against the English ones that they translate.
+English has two plural forms and Arabic has six, often with a choice of gender as well, so a branch is
+easy to forget. The command compares the two messages for each count and gender, however each nests its
+choices. It reports missing and empty cases, lost placeholders and unclosed direction marks, and it
+suggests partners for renamed keys.
+
+## Running it
+Here is one message from [example/en.json](example/en.json), and its translation from
+[example/ar.json](example/ar.json):
+
+    "unread": "{count, plural, one {# message} other {# messages}}"
+    "unread": "{count, plural, zero {لا رسائل} one {رسالة} two {رسالتان} many {# رسالة} other {# رسالة}}"
+
+The Arabic has no `few` branch, which counts such as 3 to 10 need. To find that, build the command, and
+give it the English catalog, the Arabic catalog and a table of plural rules:
 
     stet build
     tmp/main example/en.json example/ar.json example/plurals.txt
 
-That finds [four mistakes](example/report.txt), such as this one:
+It prints [four problems](example/report.txt), and this is the one for that message:
 
     "inbox.unread"
       missing case: the Arabic has no count[few] branch
@@ -16,21 +28,18 @@ That finds [four mistakes](example/report.txt), such as this one:
         English: "3 messages"
         Arabic:  "3 \u0631\u0633\u0627\u0644\u0629"
 
-The report is plain ASCII. Each rendering is a Python string literal, with direction marks named, as
-in `\N{RLI}`. The exit code is 0 if the catalogs match, 1 if anything is reported, and 2 if a file
-can't be used. If the report can't be written, it's never 0.
+The `branch` is the part of the message that's at fault, and the `sample` has values that lead there. The
+last two lines show what each language says for those values. They're Python string literals, with
+direction marks named, as in `\N{RLI}`, so that any terminal shows them in the right order.
 
-To see all the cases of one message, with the branch that each language takes:
+The exit code is 0 if the catalogs match, 1 if anything is reported, and 2 if a file can't be used. If
+the report can't be written, it's never 0.
 
-    tmp/main example/en.json example/ar.json example/plurals.txt --cases inbox.shared
-
-To check tags as well, as in `Accept the <link>Terms</link>`, with or without `--cases`:
-
-    tmp/main example/en.json example/ar.json example/plurals.txt --tags
-
-To also report each Arabic message that's just a copy of the English, with or without those options:
-
-    tmp/main example/en.json example/ar.json example/plurals.txt --copies
+You can add any of these options to that command:
+- `--cases inbox.shared` checks just that message. It also lists all of its cases, with the branch that
+  each language takes. **A second `--cases` replaces the first,** with no warning.
+- `--tags` checks tags too, as in `Accept the <link>Terms</link>`.
+- `--copies` also reports each Arabic message that's just a copy of the English.
 
 ## Input
 **A catalog** is a JSON object of messages in ICU MessageFormat, with `select`, `plural` and
@@ -40,17 +49,16 @@ are skipped, with all that they hold, so ARB files work.
 
 **Tags** are just text without `--tags`. With it, `<b>` opens, `</b>` closes, and `<br/>` stands alone.
 Attributes aren't read, so a message with `<a href="x">` is malformed, and isn't checked. An apostrophe
-quotes a `<` as it does a brace, as in `'<b>'`. A rendering shows a `<` that's text as `\u003c`.
+quotes a `<` as it does a brace, as in `'<b>'`. The report shows a `<` that's text as `\u003c`.
 
-**The table of plural rules** has a row for each form: `en` or `ar`, `cardinal` or `ordinal`, the
-form, and its condition in CLDR's syntax. [example/plurals.txt](example/plurals.txt) has the standard
-rules.
+**The table of plural rules** has a row for each form. A row gives `en` or `ar`, `cardinal` or `ordinal`,
+the form, and its condition in CLDR's syntax. [example/plurals.txt](example/plurals.txt) has the standard
+rules, such as this one:
 
     ar  cardinal  few  n % 100 = 3..10
 
 Each language and kind that has any row needs its `other` row, anywhere in the table. Otherwise the
-table is refused, since it may have been cut short. **A row that's lost from the middle goes
-unnoticed,** and then no message is asked for that form.
+table is refused, since it may have been cut short.
 
 ## What it reports
 | Report | When |
@@ -80,123 +88,138 @@ count, as in `<b>#</b> photos`. The `<b>`s of that English wording may wrap diff
 has to wrap just one that the Arabic rightly leaves out.
 
 A copy has exactly the English's text, placeholders and choices. The syntax's spacing and the order of
-branches don't matter, nor do added plural forms that repeat `other`. As for every other problem, nor
-does the nesting of gender and number, or whether a tag stands around a choice or inside it.
-Placeholders aren't text, so `{done} / {total}` passes, and with `--tags`, neither are tags.
-**"PDF" is reported even if it's meant,** and so is a brand's name.
+branches don't matter, nor do added plural forms that repeat `other`. Nor does the nesting of gender and
+number, or whether a tag stands around a choice or inside it. Placeholders aren't text, so
+`{done} / {total}` passes, and with `--tags`, neither are tags. **"PDF" is reported even if it's meant,**
+and so is a brand's name.
 
-To cure a plain `#`, write the count by its name, as `{count}`, like the example's `inbox.shared`. If
-the plural has an offset, which `{count}` doesn't subtract, put the `select` outside the plural instead.
+**Two things do depend on how gender and number are nested.** One is a plain `#`. To cure that, write the
+count by its name, as `{count}`, like the example's `inbox.shared`. If the plural has an offset, which
+`{count}` doesn't subtract, put the `select` outside the plural instead. The other is an Arabic form with
+no gender, such as `zero`, where the English has one. That's a missing case, but with gender outside, the
+same words under each gender pass.
 
-**A misspelled `select` value can pass,** since the Arabic may have values of its own. `femal` goes
-unreported if the English words nothing differently for `female`, or if another Arabic `select` in that
-case has `female`.
+[NOTES.md](NOTES.md) has the finer points, and the order of the report.
 
-[NOTES.md](NOTES.md) has the finer points.
+## Mistakes that can pass
+- **A row that's lost from the middle of the table** goes unnoticed, and then no message is asked for
+  that form.
+- **A group under an `@` key** is skipped in silence, so nothing in `"@chat": {"hi": "Hi"}` is checked.
+- **A misspelled `select` value** can pass, since the Arabic may have values of its own. `femal` goes
+  unreported if the English words nothing differently for `female`, or if another Arabic `select` in that
+  case has `female`.
+- **A misspelled name of a choice,** such as `gendr`, passes too if the English reads the same for each
+  value, since the Arabic may choose by names of its own.
+- **One gender can lose its whole plural,** if the English reads the same for every count, as
+  `# selected` does, and another gender has the plural.
+- **A number's format isn't compared.** `{p, number, ::currency/EGP}` passes against
+  `{p, number, percent}`, and `{name}` passes against `{name, number}`.
+- **An Arabic that's only a zero-width space** isn't an empty case.
+- **One of two tags with the same name** can be lost, as in `<link>Terms</link> and <link>Privacy</link>`.
+  So can `<0>Terms</0>`, which is text, since a tag's name begins with a letter.
+- **An Arabic that's all English** passes `--copies` if it drops one of the English's branches, as an
+  ordinal that's cut down to `other` does. It also passes if it moves `You have` into a plural, unless the
+  message has a `select` too.
 
 ## Speed
 20,000 pairs with gender and number take about half a second, or a second and a half with tags in each.
 
 A row of twenty choices, joined by commas, takes under a second and little memory, with or without
-`--tags` and `--copies`, if it's correct and one of these:
-- plain plurals
+`--tags` and `--copies`, if it's correct and is made of one of these:
+- plain plurals, even with each count or each branch's text in a tag
 - plurals or optional clauses that each hold a plural by one shared count
 - plurals with a name or a gender in just one branch
 
 So does such a row with a `select` missing from both of its ends.
 
-There's no limit on work, and nothing is printed until every message is done. These are known to be slow:
+There's no limit on work, so no message is given up on, and nothing is printed until every message is
+done. These are known to be slow, and one of them holds up the whole report:
 - **A problem that depends on the whole row** is reported for each combination of branches that has it.
   That's so if a tag or a name is only lost when no other plural shows it, or if the Arabic is only blank
   when every plural is. A name that's lost from one of eight plurals can make 78,125 problems, and twenty
   plurals make too many to finish.
-- **A mistake in each branch of two long selects.** With 250 values in each, an open FSI or a lost `<b>`
-  takes half a minute.
-- **Choosing by many names, and then by them all again,** even if correct. If each is inside a choice of
-  its own the second time, and a placeholder depends on both, sixteen take three seconds and 1 GB. With
-  `--copies`, a rearranged copy of sixteen takes four seconds.
-- **Choices that each may or may not open a tag or a direction mark,** if all of those can be open at
-  once. Fourteen tags take five seconds, even if correct.
-- **A missing case around a row of nested choices with no text between them,** if their branches repeat
-  that case's own words. Twenty can take many seconds.
-- **Deep nesting.** 300 levels take half a second, and 990 take seven seconds. Mistakes at many levels
+- **A mistake in each branch of long selects** is slow. With two selects of 250 values, an open FSI takes
+  half a minute, and a lost `<b>` takes five seconds. An open `<b>` in one select of 2,000 takes ten.
+- **Choosing by many names, and then by them all again,** is slow even if it's correct. If each is inside
+  a choice of its own the second time, and a placeholder depends on both, sixteen take three seconds and
+  1 GB. With `--copies`, a rearranged copy of sixteen takes four seconds.
+- **Choices that each may or may not open a tag or a direction mark** are slow if all of those can be open
+  at once. Fourteen tags take five seconds, even if they're correct.
+- **A missing case around a row of nested choices with no text between them** is slow if their branches
+  repeat that case's own words. Twenty can take many seconds.
+- **Deep nesting** takes half a second for 300 levels, and seven seconds for 990. Mistakes at many levels
   take longer.
-- **`--cases` on a row,** since it lists every combination. Eight plurals print 930 MB, and take half a
-  minute and 2.2 GB.
-- **Renaming every key.** 20,000 take up to half a minute.
+- **`--cases` on a row** lists every combination. Eight plurals print 930 MB, and take half a minute and
+  2.2 GB.
+- **Renaming every key** takes up to half a minute for 20,000.
 
 ## What's proved, and what's tested
-The numbers are those of the rules in [NOTES.md](NOTES.md). The proofs begin once the options and the
-files have been read and handed to the checker, and are about runs that finish. None of them rules out
-a crash or a long wait.
+`stet prove` proves some things for every input, and `stet test --scripts` tries the rest on examples and
+on generated messages. The proofs begin once the options and the files have been read, and are about runs
+that finish. None of them rules out a crash or a long wait.
 
-Rules 1, 2, 3 and 7 are proved of the program's test for one problem in one case, which is one set of
-values. Which problems it looks for, and in which cases, is only tested (rule 4). That includes which
-placeholders and tags count as unknown.
+The program works in two layers. It *judges* whether one set of values, such as `count=3`, has a certain
+problem. And it *searches* for the problems and the values that are worth judging. Much of the judging is
+proved, but **that the search misses nothing is only tested.**
 
-1. **A sample selects the branch that's criticized.** Proved: the branch is in the message that the
-   problem blames, and the sample selects it, by ICU's rule and the table's first row that fits. The
-   program's test finds the problem at that sample. For a tag, or a problem that many choices bear on,
-   that's checked on every sample, with a panic if it fails. A choice that the sample reaches is only
-   left out of `branch:` if the problem stays for each sample value of that name. Only tested: that the
-   test is right about missing cases, empty cases and direction marks, and that the printed lines say
-   what was found. ([finding.stet](src/finding.stet))
-2. **Nesting is no difference.** Proved: take a `select` in which each branch holds just a plural,
-   all with the same branches, and turn it into a plural of selects, or back, at any depth of either
-   message. Then any values take the same branches and give the same wording. The test for each problem
-   gives the same answer too, though for a missing exact number or a missing plural that's only tested.
-   Also only tested: that the report is the same line for line, that a message of any shape matches
-   itself with gender moved to the outside, and that one gender may have an exact number which another
-   lacks. Two things do depend on the nesting. One is a plain `#`. The other is an Arabic form with no
-   gender, such as `zero`, where the English has one. That's a missing case, but with gender outside,
-   the same words under each gender pass. ([nesting.stet](src/nesting.stet))
-3. **Only a branch for one number may leave it out.** Proved, for any values and any table: a
-   placeholder that the English shows and the Arabic doesn't is lost, unless it's a count, no other
-   number would take the same Arabic branches, and the Arabic shows that name with no offset that the
-   English doesn't. A word, a date or a time is never excused. The few numbers that are tried are
-   proved to stand for all that a message can be given, apart from those below the offset, as NOTES.md
-   says. ([placeholders.stet](src/placeholders.stet))
-4. **Nothing is missed.** Proved: only that the sample numbers stand for the rest, and that every word
-   with a branch is a sample. The search skips names and cases that can't matter, and that's only
-   tested. The report is compared with a [model](src/model.tests) that shares no code with the program
-   and tries every value. Its messages have any shape, with offsets, ordinals and up to three names,
-   under generated tables. A second model tries the standard table up to 219, and a third pairs
-   direction marks by Unicode's definitions. The names that are varied for a mark, or to compare two
-   wordings, are also [tested](src/skips.tests) against trying every case, on all small messages of a
-   few kinds and on generated larger ones. Where many choices bear on a problem, its cases are
-   [worked out](src/conditions.stet) and not tried. That's [tested](src/search.tests) to give the same
-   findings as trying them.
-5. **The output is plain ASCII.** Proved: each line of the report and each error line is printable
-   ASCII, and the program prints nothing else but `--help`. Only tested: that `--help` is ASCII, and
-   that the escapes say exactly what the text was. ([main.stet](src/main.stet))
-6. **No message is passed over.** Proved: each key of either catalog, or the one after `--cases`, is
-   searched together with its partner, if it has one, or else has a reason why not. A key that both
-   catalogs have is its own partner. The printed report has the key and a line for each reason and
-   finding, and for each message in which the parser saw a plain `#`. Unless the input is refused, the
-   exit code is 0 just when each of those keys is in both catalogs, has no such `#`, wasn't marked as a
-   copy, and was searched with nothing found. Only tested: that a reason is true, which `#` is a plain
-   one, that each line stands under its own key, when input is refused, and which keys are skipped as
-   ARB's notes before any of this. ([audit.stet](src/audit.stet))
-7. **No problem with a tag is missed.** Proved: a tag is only lost if the English has it and the Arabic
-   doesn't. Such a tag can only be excused if it's an opening tag, and that Arabic wording rightly
-   leaves out some count. Only tested: that it's excused just when it wraps such counts and nothing
-   else, and which tags are unclosed, stray or empty. That's done against the model, which has its
-   [own way](src/tags_model.tests) to pair tags. ([tags.stet](src/tags.stet))
-8. **Where a tag stands is no difference.** Proved: tags around a choice, and the same tags inside each
-   of its branches, give that choice the same branches and the same wording for any values. Rule 2
-   covers gender and number. Only tested: that the report is the same line for line.
-   ([nesting.stet](src/nesting.stet))
-9. **Copies are reported.** Proved: when copies are looked for, a pair is marked as one just if it was
-   checked and the program's test for a copy accepts it. Otherwise no pair is marked. A marked pair gets
-   the line, makes the exit code 1, and is still searched for its other problems. Only tested: that the
-   test for a copy is right, also under rules 2 and 8, where the line stands, that no other pair gets
-   it, and that `--copies` changes no other line. That's done on edited copies of generated messages,
-   against a [model](src/copies_model.tests) that tries every combination of branches.
-   ([copies.stet](src/copies.stet))
-10. **A table has its `other` rows.** Proved: in any table that's accepted, each language and kind that
-    has a row has an `other` row. Only tested: that a whole table is accepted, and what the error says.
-    ([plurals.stet](src/plurals.stet))
+### Proved
+- **A sample selects the branch that's criticized.** The branch is in the message that's blamed, and the
+  sample leads there by ICU's rule and the first row of the table that fits. The program judges that the
+  problem is there for that sample. Where the search worked the sample out without trying it, that's
+  checked on every call, and the program crashes if it fails. A choice that the sample reaches is only left
+  out of `branch:` if the problem stays for each sample value of that choice.
+  ([finding.stet](src/finding.stet))
+- **Nesting doesn't change what a message says.** Take a `select` in which each branch holds just a plural,
+  all with the same branches, and turn it into a plural of selects, or back, at any depth. Then any values
+  take the same branches and give the same words. They're judged to have the same problems too, though for
+  a missing exact number or a missing plural that's only tested. Likewise, tags around a choice give the
+  same branches and words as those tags inside each of its branches. ([nesting.stet](src/nesting.stet))
+- **Only a branch for one number may leave that number out.** A placeholder that the English shows and the
+  Arabic doesn't is judged lost, with one exception. That's a count for which no other number would take
+  the same Arabic branches, if the Arabic shows it with no offset that the English doesn't. A word, a date
+  or a time is never excused. ([placeholders.stet](src/placeholders.stet))
+- **A tag is only judged lost if the English has it and the Arabic doesn't.** Such a tag can only be
+  excused if it's an opening tag, and the Arabic rightly leaves out some count there.
+  ([tags.stet](src/tags.stet))
+- **A few sample values stand for all the rest.** Each count that a message can be given takes the same
+  branches as one of the samples, and every `select` value that has a branch is a sample. That leaves out
+  a count that's below all of its plurals' offsets, unless a branch names it.
+  ([samples.stet](src/samples.stet))
+- **No message is passed over.** Each key of either catalog, or the one after `--cases`, is searched
+  together with its partner, if it has one, or else has a reason why not. A key that both catalogs have is
+  its own partner. The report has the key, and a line for each reason, each problem that was found and each
+  message in which a plain `#` was seen. ([audit.stet](src/audit.stet))
+- **The exit code tells whether anything was found.** Unless the input is refused, it's 0 just when each
+  of those keys is in both catalogs and was searched, with no problem found, no plain `#` seen and no copy
+  reported. ([main.stet](src/main.stet))
+- **A copy that's recognized is reported.** When copies are looked for, a pair is marked as one just if it
+  was checked and the program judges it a copy. Otherwise no pair is marked. A marked pair gets its line,
+  and is still searched for its other problems. ([audit.stet](src/audit.stet))
+- **The output is plain ASCII.** Each line of the report and each error is printable ASCII, and the
+  program prints nothing else but `--help`. ([main.stet](src/main.stet))
+- **A table that's accepted has its `other` rows,** one for each language and kind that has any row.
+  ([plurals.stet](src/plurals.stet))
 
-Also only tested: that each option takes effect, parsing the catalogs, the messages, their tags and the
-table, the suggestions for renamed keys, the cases that `--cases` lists, large catalogs, and the
-speed of rows.
+### Only tested
+- **The report is true and misses nothing.** It's compared with a slow [model](src/model.tests) that
+  shares no code with the program and tries every value. The messages for that are generated, with offsets,
+  ordinals, tags and up to three names, under generated tables. A second model tries the standard table up
+  to 219, and a third pairs direction marks by Unicode's definitions. Nothing proves that missing cases,
+  empty cases, direction marks, unknown placeholders, or unknown, unclosed, stray or empty tags are judged
+  rightly. Nor is it proved that a tag is excused just when it wraps counts that are rightly left out.
+- **The search's shortcuts hide nothing.** What it [skips](src/skips.tests) is compared with trying every
+  case, on all small messages of a few kinds and on generated larger ones. Its
+  [two ways](src/search.stet) of finding a problem's values are compared with each other.
+- **The report is the same line for line** under either nesting, and wherever a tag stands. A message of
+  any shape matches itself with gender moved to the outside, and one gender may have an exact number which
+  another lacks.
+- **Copies are judged rightly,** also when they're nested differently. Edited copies of generated messages
+  are compared with a [model](src/copies_model.tests) that tries every combination of branches. No other
+  pair gets that line, and `--copies` changes no other line.
+- **The input is read rightly.** That covers the options, the catalogs, the messages, their tags and the
+  table. It includes which keys are skipped, which `#` is a plain one, when input is refused, and that a
+  reason for not checking is true.
+- **The lines say what was found,** in the right order and under the right key. Their escapes say exactly
+  what the text was, and `--help` is ASCII.
+- The suggestions for renamed keys, the cases that `--cases` lists, large catalogs and the speed of rows
+  are only tested too.
