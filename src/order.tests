@@ -63,5 +63,17 @@ test "problems go by their kind, and then by each thing that they hold" {
   for at in 1..problems.size { expect ranks(problems[at - 1]) < ranks(problems[at]) }
 }
 
+// A generated tag may have any name, even an empty one, but the parser only makes those it can
+// read.
+fn is_possible(problem: Problem) -> Bool {
+  :tag_fault(fault) = problem else return true
+  parsed = syntax.parse("{fault.tag}", reads_tags: true) catch syntax.Malformed(_) { return false }
+  parsed.parts is [:tag(tag)] and tag == fault.tag
+}
+
+expect is_possible(bad_tag(:lost, "b", :closing)) and not is_possible(bad_tag(:lost, "", :closing))
+
 // A tie would leave the two in the order of the message, and so depend on its nesting.
-test "no two problems tie" (a: Problem, b: Problem) { expect (ranks(a) == ranks(b)) == (a == b) }
+test "no two problems tie" (a: Problem, b: Problem) {
+  if is_possible(a) and is_possible(b) { expect (ranks(a) == ranks(b)) == (a == b) }
+}
