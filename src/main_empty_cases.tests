@@ -1,6 +1,22 @@
 // Runs the command on messages whose Arabic shows nothing.
-import server/scenarios
-import ./main { arabic_photos, catalog_of, english_photos, reported, run }
+import server/scenarios { CommandResult }
+import ./fixtures { numbered }
+import ./main { arabic_photos, catalog_of, english_photos, reported, run, with_copies }
+
+// A status line has these two halves, which both choose by a1, a2 and so on.
+fn nested_half(word: Str, size: Size) -> Text {
+  numbered(`{a@, select, true {{b@, select, true {WORD } other {}}} other {}}`, size)
+    .join("")
+    .replace("WORD", word)
+}
+
+fn flat_half(word: Str, size: Size) -> Text {
+  numbered(`{a@, select, true {WORD } other {}}`, size).join("").replace("WORD", word)
+}
+
+fn english_status(size: Size) -> Text { nested_half("new", size) + flat_half("on", size) }
+
+fn arabic_status(size: Size) -> Text { flat_half("مفعل", size) + nested_half("جديد", size) }
 
 test "an Arabic message that shows nothing is reported, if the English shows something"
     with scenarios {
@@ -61,4 +77,40 @@ test "an unfilled branch is reported, unless the English is blank there too" wit
 
     3 pairs of messages, 2 problems
     """)
+}
+
+test "a status line matches an Arabic that has its halves the other way round" with scenarios {
+  english = each(english_status(24), nested_half("new", 24))
+  expect run(catalog_of([("status", english)]), catalog_of([("status", arabic_status(24))]))
+    == CommandResult { stdout: "1 pair of messages, 0 problems\n" }
+}
+
+test "a correct status line doesn't hold up another message's report" with scenarios {
+  english = catalog_of([("status", english_status(24)), ("hello", `Hi {who}`)])
+  arabic = catalog_of([("status", arabic_status(24)), ("hello", "أهلا")])
+  expect run(english, arabic, arguments: "{with_copies} --tags") == reported("""
+    "hello"
+      lost placeholder: the Arabic leaves out \{who}
+        branch:  Arabic whole message
+        sample:  any values
+        English: "Hi \{who}"
+        Arabic:  "\\u0623\\u0647\\u0644\\u0627"
+
+    2 pairs of messages, 1 problem
+    """)
+}
+
+test "an unfilled branch of a status line is reported where nothing else shows" with scenarios {
+  arabic = arabic_status(2).replace(`{a2, select, true {مفعل }`, `{a2, select, true {}`)
+  expect run(catalog_of([("status", english_status(2))]), catalog_of([("status", arabic)]))
+    == reported("""
+      "status"
+        empty case: the Arabic shows nothing, and the English does
+          branch:  Arabic a1[other] a2[true] b2[other]
+          sample:  a1=other, a2=true, b1=true, b2=other
+          English: "on "
+          Arabic:  ""
+
+      1 pair of messages, 1 problem
+      """)
 }
