@@ -252,6 +252,40 @@ test "any correct row matches, whatever its items share" (seed: u64, reads_tags:
   }
 }
 
+// Returns words that only show if two or three selects or plurals, one inside another, all allow
+// it. Its names come from a pool that other clauses share.
+fn random_clause(edit rng: Rng) -> Translation {
+  words = if rng.chance(0.8) { "a" } else { " " }
+  var clause = Translation { english: words, arabic: words }
+  for number in Set.of(List.filled_by(rng.between(2, 3), _ => rng.below(120))) {
+    clause = if number % 4 > 0 {
+      Translation {
+        english: "\{s{number}, select, true \{{clause.english}} other \{}}",
+        arabic: "\{s{number}, select, true \{{clause.arabic}} other \{}}",
+      }
+    } else {
+      branches = arabic_forms.words().map(form => "{form} \{{clause.arabic}}").join(" ")
+      Translation {
+        english: "\{n{number}, plural, =0 \{} one \{{clause.english}} other \{{clause.english}}}",
+        arabic: "\{n{number}, plural, zero \{} {branches}}",
+      }
+    }
+  }
+
+  clause
+}
+
+test "optional clauses match an Arabic that has them all, in any order and among others" (
+  seed: u64,
+  reads_tags: Bool,
+) {
+  var rng = random.new(seed)
+  var clauses = List.filled_by(100, _ => random_clause(edit rng))
+  english = clauses.first_items(rng.between(50, 100)).map(clause => clause.english).join("")
+  rng.shuffle(edit clauses)
+  expect found(english, clauses.map(clause => clause.arabic).join(""), reads_tags: reads_tags) == []
+}
+
 // The Arabic has total outside each item's own select, and the English has it in one branch of
 // that.
 test "a row matches one whose items nest their own choices and a shared one differently" {
