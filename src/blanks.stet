@@ -3,7 +3,7 @@ import ./cases { Cases }
 import ./conditions { Condition, Diagram }
 import ./direction
 import ./message { Message, Values }
-import ./reach
+import ./reach { Family }
 import ./syntax { Part }
 
 // Str.is_blank would also take a zero-width space or a joiner for blank.
@@ -42,4 +42,40 @@ pub fn deciders(cases: Cases) -> Set<Text> {
   var names = Set<Text>()
   for message in cases.messages { names.add_all(reach.deciders(message, is_visible)) }
   names
+}
+
+// A branch is visited once for each value that takes it, so nested plurals multiply. This allows
+// for about four of them, and leaves any more to the search.
+const max_visits = 1000
+
+// Whether the Arabic is sure to show something wherever these parts of the English do. They're
+// visited up to `visits` times in all.
+fn is_filled_for(parts: [Part], cases: Cases, family: Family, visits: Int) -> Bool {
+  (english, arabic) = (cases.message(:english), cases.message(:arabic))
+  parts.all(part => {
+    :choice(choice) = part else return not is_visible(part)
+    if not family.open.has(choice.name) {
+      return is_filled_for(english.pick(family.values, choice).1, cases, family, visits)
+    }
+
+    if visits > max_visits { return false }
+    typical = cases.samples_of(choice.name).typical
+
+    // A word or an exact number has a branch to itself, and the rest may all take the same one.
+    sharers = typical.size - choice.branches.count(branch => branch.key is :word(_) | :exactly(_))
+    var values = copy family.values, open = copy family.open
+    _ = open.swap_remove(choice.name)
+    typical.all(value => {
+      values[choice.name] = value
+      narrower = Family { values, open }
+      narrower.surely_reaches(arabic, is_visible)
+        or is_filled_for(english.pick(values, choice).1, cases, narrower, visits * sharers)
+    })
+  })
+}
+
+// If this is true, then none of the family's cases is an empty one. It takes the English's choices
+// one at a time, so that a row of them adds up, in whatever order the Arabic has them.
+pub fn is_surely_filled(cases: Cases, family: Family) -> Bool {
+  is_filled_for(cases.message(:english).parts, cases, family, 1)
 }

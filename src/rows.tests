@@ -80,6 +80,12 @@ test "a row that's mostly blank matches its translation" {
   expect found(badges("a"), each(badges("x"), by_gender(badges))) == []
 }
 
+// Five of Arabic's six forms take each `other`, so there are 5^20 ways to the words.
+test "a copy of plurals that are nested in each other's `other` has no empty case" {
+  nested = row_of(`{n@, plural, one {} other {`, "") + "a" + row_of("}}", "")
+  expect empty_branches(nested, nested) == []
+}
+
 fn empty_branches(english: Str, arabic: Str) -> List<Text> {
   found(english, arabic).filter_map(line => {
     line.cut_text(" at ").0.strip_prefix("empty in ").map(branch => "{branch}")

@@ -15,8 +15,11 @@
 //   whole families of cases, so that two long selects don't multiply.
 // - `is_always_matched` spares a correct message the comparing of its English wordings, which can
 //   take many times as long as all the rest.
+// - `blanks.is_surely_filled` spares a correct message of optional clauses a diagram, which can
+//   double with each clause if the same names come up again later.
 // - `Problem.scope` leaves so few names that most problems need no diagram.
 // - `Cases.all` only varies a name where a choice by it is reached, so separate branches add up.
+import ./blanks
 import ./cases { Cases, Scope }
 import ./conditions { Condition, Diagram }
 import ./distinctions { Distinction }
@@ -212,8 +215,11 @@ fn is_always_matched(distinction: Distinction, cases: Cases, first: Values) -> B
 
 fn is_surely_absent(problem: Problem, cases: Cases, every_case: Family) -> Bool {
   if problem.is_ruled_out(cases, every_case) { return true }
-  problem is :missing_distinction(distinction)
-    and is_always_matched(distinction, cases, every_case.values)
+  match problem {
+    :missing_distinction(distinction) => is_always_matched(distinction, cases, every_case.values)
+    :empty_case => blanks.is_surely_filled(cases, every_case)
+    else => false
+  }
 }
 
 fn scope_of(problem: Problem, cases: Cases) -> Scope {

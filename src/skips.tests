@@ -3,12 +3,15 @@
 // have the same answer. A wrong skip needs just the right shape, so they try every small message
 // too.
 import random { Rng }
+import ./blanks
+import ./cases { Cases }
 import ./conditions { Diagram }
 import ./direction
 import ./fixtures { every_case, ranges_of }
 import ./marks_model { Symbol }
 import ./message { Message, Value, Values }
 import ./problem
+import ./random_pairs
 import ./reach { Family }
 import ./rewording
 import ./syntax
@@ -272,6 +275,30 @@ test "no name that decides a tag's fault is skipped, nor any case that has it" (
       if not answers[at] { continue }
       var narrower = Diagram.new(pair, Family { values, open })
       expect suspect.when_occurs(pair, edit narrower) is not :no
+    }
+  }
+}
+
+// The Arabic is a message of its own or the English, with most of its words dropped.
+fn mostly_blank_pair(edit rng: Rng) -> Frozen<Cases> {
+  var pair = random_pairs.random_pair(edit rng)
+  if rng.chance(0.5) {
+    pair.english.nodes = random_pairs.mostly_blank(edit rng, pair.english.nodes)
+  }
+
+  source = if rng.chance(0.5) { pair.english.nodes } else { pair.arabic.nodes }
+  pair.arabic.nodes = random_pairs.mostly_blank(edit rng, source)
+  random_pairs.cases_of(pair)
+}
+
+test "a pair that's taken to be filled has no empty case" (seed: u64) {
+  var rng = random.new(seed)
+  for _ in 0..10 {
+    pair = mostly_blank_pair(edit rng)
+    (first, names) = (pair.first(), Set.of(pair.samples.keys()))
+    if blanks.is_surely_filled(pair, Family { values: first, open: names }) {
+      cases = every_case(ranges_of(pair, names.keys()))
+      expect not cases.any(values => blanks.is_empty_case(pair, values))
     }
   }
 }
