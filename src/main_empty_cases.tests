@@ -114,3 +114,34 @@ test "an unfilled branch of a status line is reported where nothing else shows" 
       1 pair of messages, 1 problem
       """)
 }
+
+test "each blank branch of a select is reported, if the English chooses by another name"
+    with scenarios {
+  english = catalog_of([("place", `{c, select, v1 {a} v2 {} v3 {} v4 {} other {}}`)])
+  arabic = catalog_of([("place", `{d, select, v1 {ب} v2 {} v3 {ب} v4 {} other {}}`)])
+  expect run(english, arabic) == reported("""
+    "place"
+      missing case: the Arabic has no c[v1] branch, and the English does
+        branch:  Arabic whole message
+        sample:  c=v1, d=v1
+        English: "a"
+        Arabic:  "\\u0628"
+      empty case: the Arabic shows nothing, and the English does
+        branch:  Arabic d[v2]
+        sample:  c=v1, d=v2
+        English: "a"
+        Arabic:  ""
+      empty case: the Arabic shows nothing, and the English does
+        branch:  Arabic d[v4]
+        sample:  c=v1, d=v4
+        English: "a"
+        Arabic:  ""
+      empty case: the Arabic shows nothing, and the English does
+        branch:  Arabic d[other]
+        sample:  c=v1, d=other
+        English: "a"
+        Arabic:  ""
+
+    1 pair of messages, 4 problems
+    """)
+}

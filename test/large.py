@@ -133,8 +133,34 @@ def check_rows():
                 assert lines[-1].startswith(f"1 pair of messages, {problems} problem"), lines
 
 
+def words(size):
+    return [f"v{i}" for i in range(1, size + 1)] + ["other"]
+
+
+def check_blanks_cost_no_more(english, name, keys, filled):
+    """The Arabic is a select that's blank but for the `filled` keys. Each blank branch has to be
+    reported, and about as quickly as an unknown placeholder in its place, on any machine."""
+    seconds = {}
+    for mistake, kind in [("{who}", "  unknown placeholder"), ("", "  empty case")]:
+        arabic = choice(name, "select", keys, lambda key: "ب" if key in filled else mistake)
+        start = cpu_seconds()
+        lines = run({"place": english}, {"place": arabic})
+        seconds[mistake] = cpu_seconds() - start
+        branches = [lines[at + 1] for at, line in enumerate(lines) if line.startswith(kind)]
+        expected = [f"    branch:  Arabic {name}[{key}]" for key in keys if key not in filled]
+        assert sorted(branches) == sorted(expected), (kind, branches)
+    assert seconds[""] < 3 * seconds["{who}"] + 0.1, seconds
+
+
+def check_two_long_selects():
+    keys = words(2_000)
+    english = choice("c", "select", keys, lambda key: "a" * (key == "v1"))
+    check_blanks_cost_no_more(english, "d", keys, set(keys[:-1:2]))
+
+
 check_many_messages()
 check_many_tags()
 check_many_copies()
 check_many_renames()
 check_rows()
+check_two_long_selects()
