@@ -3,6 +3,7 @@
 import ast
 import json
 import os
+import random
 import resource
 import subprocess
 
@@ -158,9 +159,22 @@ def check_two_long_selects():
     check_blanks_cost_no_more(english, "d", keys, set(keys[:-1:2]))
 
 
+def check_drawn_long_selects():
+    """Either language may have its text in any branches, and either name may come first."""
+    rng = random.Random(1)
+    for _ in range(6):
+        names, keys = rng.sample("cd", 2), words(rng.randint(1_500, 2_000))
+        worded = set(rng.sample(keys[:-1], rng.randint(1, 20)))
+        text = rng.choice(["a", gender(lambda g: "a" * (g == "female"))])
+        english = choice(names[0], "select", keys, lambda key: text * (key in worded))
+        filled = set(rng.sample(keys, rng.randint(1, len(keys) // 2)))
+        check_blanks_cost_no_more(english, names[1], keys, filled)
+
+
 check_many_messages()
 check_many_tags()
 check_many_copies()
 check_many_renames()
 check_rows()
 check_two_long_selects()
+check_drawn_long_selects()
