@@ -1,10 +1,10 @@
 // The rule about cases in which the Arabic shows nothing.
-import ./cases { Cases }
+import ./cases { Cases, Scope, with_value }
 import ./conditions { Condition, Diagram }
 import ./direction
-import ./message { Message, Values }
+import ./message { Message, Value, Values }
 import ./reach { Family }
-import ./syntax { Part }
+import ./syntax { Choice, Key, Part }
 
 // Str.is_blank would also take a zero-width space or a joiner for blank.
 fn is_blank_text(text: Str) -> Bool {
@@ -37,11 +37,45 @@ pub fn when_is_empty_case(cases: Cases, edit diagram: Diagram) -> Condition {
   diagram.unless(is_wanted, is_filled)
 }
 
-// Returns the names whose values can affect whether either message is blank.
-pub fn deciders(cases: Cases) -> Set<Text> {
-  var names = Set<Text>()
-  for message in cases.messages { names.add_all(reach.deciders(message, is_visible)) }
-  names
+// All that a branch of the English has to do with an empty case.
+type Look = blank | visible | depends(Key)
+
+fn look_of(english: Message, values: Values, choice: Choice) -> Look {
+  (key, body) = english.pick(values, choice)
+  if body.any(part => is_visible(part)) { return :visible }
+  if syntax.all_parts(body).any(part => is_visible(part)) { :depends(key) } else { :blank }
+}
+
+fn choices_named(name: Str, message: Message) -> List<read Choice> {
+  syntax.all_choices(message.parts).filter(choice => choice.name == name)
+}
+
+// Values are alike if the English looks the same for them, and the Arabic takes the same branches.
+// Returns just the first of each such group, or none if the Arabic leaves too few alike to pay.
+fn distinct_values(cases: Cases, name: Str) -> List<Value>? {
+  (english, arabic) = (cases.message(:english), cases.message(:arabic))
+  (typical, in_arabic) = (cases.samples_of(name).typical, choices_named(name, arabic))
+  if in_arabic.any(choice => choice.branches.size >= typical.size / 2) { return none }
+
+  in_english = choices_named(name, english)
+  groups = typical.group_by(value => {
+    values = with_value(Map(), name, value)
+    looks = in_english.map(choice => look_of(english, values, choice))
+    (looks, in_arabic.map(choice => arabic.pick(values, choice).0))
+  })
+
+  groups.map((_, alike) => alike[0])
+}
+
+// Varies the names whose values can affect whether either message is blank.
+pub fn scope(cases: Cases) -> Scope {
+  var varied = Set<Text>(), narrowed = Map<Text, List<Value>>()
+  for message in cases.messages { varied.add_all(reach.deciders(message, is_visible)) }
+  for name in varied {
+    if distinct_values(cases, name) is some(values) { narrowed[name] = values }
+  }
+
+  Scope { varied, narrowed }
 }
 
 // A branch is visited once for each value that takes it, so nested plurals multiply. This allows

@@ -123,6 +123,14 @@ pub data Scope {
   varied: Set<Text>,
   // The test of a case will try other values of this name, so all of its branches count as reached.
   compared: Text? = none,
+  // For some names, a few of the typical values that stand for them all in this test.
+  narrowed: Map<Text, List<Value>> = Map(),
+}
+
+pub fn Scope.values_of(self, name: Str, cases: Cases) -> [Value] {
+  from self, cases
+
+  @narrowed.get(name) else cases.samples_of(name).typical
 }
 
 // Returns the name of the first choice that the values reach and that's still to be varied.
@@ -161,7 +169,7 @@ pub fn Cases.all(
     if not surely_pass(Family { values, open: rest.varied }) {
       if @next_name(values, rest) is some(name) {
         _ = rest.varied.swap_remove(name)
-        untried.push((name, @samples_of(name).typical))
+        untried.push((name, scope.values_of(name, self)))
       } else if not passes(values) {
         return false
       }

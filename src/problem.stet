@@ -97,7 +97,7 @@ pub fn Problem.scope(self, cases: Cases) -> Scope {
     :unknown(placeholder) => Scope { varied: placeholders.deciders(message, placeholder) }
     :bad_mark(_, _) => Scope { varied: direction.deciders(message) }
     :tag_fault(_) => Scope { varied: Set.of(cases.samples.keys()) }
-    :empty_case => Scope { varied: blanks.deciders(cases) }
+    :empty_case => blanks.scope(cases)
   }
 }
 

@@ -17,7 +17,8 @@
 //   take many times as long as all the rest.
 // - `blanks.is_surely_filled` spares a correct message of optional clauses a diagram, which can
 //   double with each clause if the same names come up again later.
-// - `Problem.scope` leaves so few names that most problems need no diagram.
+// - `Problem.scope` leaves so few names that most problems need no diagram. For an empty case it
+//   also leaves out values that are alike, so that two long selects are quick to try.
 // - `Cases.all` only varies a name where a choice by it is reached, so separate branches add up.
 import ./blanks
 import ./cases { Cases, Scope }
@@ -174,23 +175,26 @@ fn findings_by_diagram(problem: Problem, cases: Frozen<Cases>, scope: Scope) -> 
   found
 }
 
-// Whether it's quicker to work out a condition than to try each combination of these names' values.
+// Whether it's quicker to work out a condition than to try each combination of the scope's values.
 // A diagram's work for a choice can grow with the square of its values, and starts out dearer. The
 // factors come from timing both ways.
-fn is_worth_a_diagram(problem: Problem, cases: Cases, names: Set<Text>) -> Bool {
-  squares = names.map(name => cases.samples_of(name).typical.size.pow(2)).sum()
+fn is_worth_a_diagram(problem: Problem, cases: Cases, scope: Scope) -> Bool {
+  sizes = scope.varied.map(name => scope.values_of(name, cases).size)
+  squares = sizes.sum(size => size.pow(2))
   break_even = match problem {
     // A trial can skip nothing, since the scope has every name and no family is ruled out. So it
     // only pays for about as many cases as one plural has.
     :tag_fault(_) => 7
     // A blank Arabic is at fault in nearly every combination, and a trial has to keep them all.
-    :empty_case if names.size > 1 => squares / 32
+    // But a diagram looks at each value, even those that the scope leaves out.
+    :empty_case =>
+      max(squares / 32, scope.varied.map(name => cases.samples_of(name).typical.size).sum())
     else => 4 * squares
   }
 
   var combinations = 1
-  for name in names {
-    combinations *= cases.samples_of(name).typical.size
+  for size in sizes {
+    combinations *= size
     if combinations > break_even { return true }
   }
 
@@ -199,15 +203,15 @@ fn is_worth_a_diagram(problem: Problem, cases: Cases, names: Set<Text>) -> Bool 
 
 // Whether the Arabic makes the distinction in every case where the English does.
 fn is_always_matched(distinction: Distinction, cases: Cases, first: Values) -> Bool {
-  varied = distinction.match_deciders(cases)
-  if is_worth_a_diagram(:missing_distinction(distinction), cases, varied) {
-    var diagram = Diagram.in_reading_order(cases, Family { values: first, open: varied })
+  scope = Scope { varied: distinction.match_deciders(cases) }
+  if is_worth_a_diagram(:missing_distinction(distinction), cases, scope) {
+    var diagram = Diagram.in_reading_order(cases, Family { values: first, open: scope.varied })
     return distinction.when_is_unmatched(cases, edit diagram) is :no
   }
 
   cases.all(
     first,
-    Scope { varied },
+    scope,
     family => distinction.is_surely_matched(cases, family),
     values => not distinction.is_unmatched(cases, values),
   )
@@ -232,7 +236,7 @@ fn findings_of(problem: Problem, cases: Frozen<Cases>, every_case: Family) -> Li
   if is_surely_absent(problem, cases, every_case) { return [] }
 
   scope = scope_of(problem, cases)
-  if is_worth_a_diagram(problem, cases, scope.varied) {
+  if is_worth_a_diagram(problem, cases, scope) {
     findings_by_diagram(problem, cases, scope)
   } else {
     findings_by_trial(problem, cases, scope)

@@ -1,4 +1,4 @@
-import random
+import random { Rng }
 import ./fixtures { arabic_form, cases_of, found }
 import ./forms
 import ./message { Value }
@@ -200,5 +200,35 @@ test "a diagram gives the same findings as trying each case, in the same order" 
       expect by_diagram.map(finding => (finding.branch, finding.sample))
         == findings_by_trial(suspect, cases, scope).map(finding => (finding.branch, finding.sample))
     }
+  }
+}
+
+// Returns a row of selects with mostly blank branches. Each has a branch for up to `most` words.
+fn random_selects(edit rng: Rng, names: [Str], most: Int, depth: Int) -> Text {
+  if depth == 0 { return ["", " ", "a"][rng.below(3)] }
+  var source = ""
+  for _ in 0..rng.between(1, 2) {
+    words = Set.of(List.filled_by(rng.between(0, most), _ => "v{rng.below(6)}")).keys() + ["other"]
+    branches = words.map(word => {
+      "{word} \{{random_selects(edit rng, names, most, if rng.chance(0.2) { depth - 1 } else { 0 })}}"
+    })
+
+    source.add("\{{names[rng.below(names.size)]}, select, {branches.join(" ")}}")
+  }
+
+  source
+}
+
+test "leaving out values that are alike changes no empty case, nor its sample" (seed: u64) {
+  var rng = random.new(seed)
+  for _ in 0..10 {
+    english = random_selects(edit rng, ["c", "d", "e"], 6, 2)
+    cases = cases_of(english, random_selects(edit rng, ["b", "d", "e"], 2, 2))
+    scope = scope_of(:empty_case, cases)
+    results = [scope, Scope { varied: scope.varied }].map(tried => {
+      findings_by_trial(:empty_case, cases, tried).map(finding => (finding.branch, finding.sample))
+    })
+
+    expect results[0] == results[1]
   }
 }
