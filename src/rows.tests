@@ -81,9 +81,10 @@ test "a row that's mostly blank matches its translation" {
 }
 
 // Five of Arabic's six forms take each `other`, so there are 5^20 ways to the words.
-test "a copy of plurals that are nested in each other's `other` has no empty case" {
+test "deeply nested plurals have an empty case just if the Arabic loses their words" {
   nested = row_of(`{n@, plural, one {} other {`, "") + "a" + row_of("}}", "")
   expect empty_branches(nested, nested) == []
+  expect empty_branches(nested, "") == ["whole message"]
 }
 
 fn empty_branches(english: Str, arabic: Str) -> List<Text> {
