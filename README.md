@@ -140,9 +140,14 @@ done. These are known to be slow, and one of them holds up the whole report:
   plurals make too many to finish.
 - **A mistake in each branch of long selects** is slow. With two selects of 250 values, an open FSI takes
   half a minute, and a lost `<b>` takes five seconds. An open `<b>` in one select of 2,000 takes ten.
+- **A long select that the Arabic lacks** takes half a minute for 2,000 values, if each has text.
+- **Empty cases in two long selects** are slow if both languages have both selects. With 2,000 values,
+  they take six seconds.
 - **Choosing by many names, and then by them all again,** is slow even if it's correct. If each is inside
   a choice of its own the second time, and a placeholder depends on both, sixteen take three seconds and
   1 GB. With `--copies`, a rearranged copy of sixteen takes four seconds.
+- **An empty case in such a message** is slow even with no placeholder. Twenty names take two seconds and
+  650 MB, and each one more doubles both.
 - **Choices that each may or may not open a tag or a direction mark** are slow if all of those can be open
   at once. Fourteen tags take five seconds, even if they're correct.
 - **A missing case around a row of nested choices with no text between them** is slow if their branches
